@@ -1,0 +1,48 @@
+// What the four kinds of file have in common: their lines, color names, and how one is refused.
+import unicode
+
+pub const max_color_bytes = 60
+
+// Why a file can't be read. Lines are counted from 1, and `line` is none if no one line is at fault.
+pub data Malformed { line: Int?, reason: Literal }
+
+pub Malformed is Shown {
+  fn text(self) -> LogLine {
+    if @line is some(line) { "line {line}: {@reason}" } else { "{@reason}" }
+  }
+}
+
+pub data Line { number: Int, text: Str }
+
+pub fn Line.malformed(self, reason: Literal) -> Malformed { Malformed { line: @number, reason } }
+
+// Returns the lines that aren't blank. It drops what an editor adds unseen, which is a byte order
+// mark and spaces at the end of a line.
+pub fn lines(file: Str) -> List<Line> {
+  var found = List<Line>()
+  for index, text in file.trim_prefix("\u{feff}").lines() {
+    if not text.is_blank() { found.push(Line { number: index + 1, text: text.trim_end() }) }
+  }
+
+  found
+}
+
+// Like `lines`, for a file in which a line that begins with # is a comment.
+pub fn statements(file: Str) -> List<Line> {
+  lines(file).filter(line => not line.text.trim().starts_with("#"))
+}
+
+// The name of a color or a dye, in the one spelling that `color` gives it.
+pub type Color = Text
+
+// Reads a name in `line`. Case and spacing don't count, so "Soga  Brown" is "soga brown".
+pub fn color(line: Line, written: Str) -> Color {
+  name = unicode.name_key(written.words().list().join(" "))
+  if name.is_empty() { fail line.malformed("a color's name is missing") }
+  if name.size > max_color_bytes { fail line.malformed("a color's name may take 60 bytes") }
+  if name.char_list().any(c => c is '+' | '=' | '#' or c.is_unsafe_to_print()) {
+    fail line.malformed("a color's name can't have +, =, # or a control character")
+  }
+
+  name
+}
