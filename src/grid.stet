@@ -1,0 +1,100 @@
+// Character grids, and how one is lined up with another by its alignment marks.
+import ./syntax { Line, Malformed }
+
+pub const max_side = 300
+
+// Rows and columns are counted from 1, at the top left.
+pub type Position = Int where 1 <= it <= max_side
+pub data Point { row: Position, column: Position }
+
+pub type Distance = Int where -max_side <= it <= max_side
+pub data Offset { down: Distance, right: Distance }
+
+// A mark is a digit. Each is used once, so that a flipped grid doesn't fit by symmetry.
+pub type Marks = Map<u8, Point>
+
+pub data Grid { rows: List<Text>, marks: Marks }
+
+// Reads a rectangle of marks, dots and whichever other characters `is_symbol` accepts. `hint` says
+// which those are.
+pub fn parse(lines: [Line], is_symbol: fn(u8) -> Bool, hint: Literal) -> Grid {
+  first = lines.first() else fail Malformed { line: none, reason: "the grid is missing" }
+  var marks = Map<u8, Point>()
+  for down, line in lines {
+    if line.number != first.number + down { fail line.malformed("a grid can't have a blank row") }
+    row = Position.of(down + 1) else fail line.malformed("a grid may have 300 rows")
+    for across, symbol in line.text.bytes {
+      column = Position.of(across + 1) else fail line.malformed("a grid may have 300 columns")
+      if symbol.is_digit() {
+        if marks.has(symbol) { fail line.malformed("an alignment mark is used twice") }
+        marks[symbol] = Point { row, column }
+      } else if symbol != '.' and not is_symbol(symbol) {
+        fail line.malformed(hint)
+      }
+    }
+
+    if line.text.size != first.text.size { fail line.malformed("every row must be as long as the first") }
+  }
+
+  if marks.is_empty() {
+    fail Malformed { line: none, reason: "a grid needs an alignment mark, which is a digit" }
+  }
+
+  Grid { rows: lines.map(line => copy line.text), marks }
+}
+
+// Returns none outside the grid.
+pub fn Grid.at(self, row: Int, column: Int) -> u8? {
+  if row < 1 or column < 1 { return none }
+  (try @rows.get(row - 1)).get(column - 1)
+}
+
+// Every point of the grid with its character, in reading order.
+pub fn Grid.cells(self) -> List<(Point, u8)> {
+  var cells = List<(Point, u8)>()
+  for down, row in @rows {
+    for across, symbol in row.bytes { cells.push((Point { row: down + 1, column: across + 1 }, symbol)) }
+  }
+
+  cells
+}
+
+pub fn Point.offset_to(self, other: Point) -> Offset {
+  Offset { down: other.row - @row, right: other.column - @column }
+}
+
+// Returns none if that's outside any grid.
+pub fn Point.moved(self, by: Offset) -> Point? {
+  Point { row: try Position.of(@row + by.down), column: try Position.of(@column + by.right) }
+}
+
+// Sliding by `offset` puts each of `marks` on the target's mark of the same digit.
+pub spec fn lines_up(marks: Marks, target: Marks, offset: Offset) -> Bool {
+  every digit, from in marks {
+    target.get(digit) is some(to)
+      and to.row == from.row + offset.down
+      and to.column == from.column + offset.right
+  }
+}
+
+// Returns how far to slide a grid that has `marks`, so that they all land on the target's. The
+// target may have more.
+pub fn align(marks: Marks, target: Marks) -> Offset? {
+  claim if result is some(offset) { lines_up(marks, target, offset) }
+  claim if result is none and not marks.is_empty() {
+    every offset: Offset { not lines_up(marks, target, offset) }
+  }
+
+  var agreed: Offset? = none
+  for digit, from in marks {
+    invariant every seen, point in marks {
+      _rest.has(seen) or (target.get(seen) is some(to) and agreed == point.offset_to(to))
+    }
+
+    offset = from.offset_to(try target.get(digit))
+    if agreed is some(earlier) and earlier != offset { return none }
+    agreed = offset
+  }
+
+  agreed
+}

@@ -1,0 +1,32 @@
+// A waxing or wax-removal layer. It's a grid with a # in each cell that it acts on:
+//
+//     1....2
+//     .##...
+//     3.....
+import ./grid { Grid, Marks, Offset, Point }
+import ./syntax
+
+pub fn parse(file: Str) -> Grid {
+  grid.parse(
+    syntax.lines(file),
+    symbol => symbol == '#',
+    "a layer may only have #, dots and digits",
+  )
+}
+
+// A layer that has been slid into place over a chart.
+pub data Stencil { grid: Grid, offset: Offset }
+
+// Returns none if the layer's marks don't fit the chart's.
+pub fn place(take layer: Grid, chart_marks: Marks) -> Stencil? {
+  offset = try grid.align(layer.marks, chart_marks)
+  Stencil { grid: layer, offset }
+}
+
+// Whether the layer acts on this point of the chart.
+pub fn Stencil.covers(self, point: Point) -> Bool {
+  @grid.at(point.row - @offset.down, point.column - @offset.right) == '#'
+}
+
+// How many cells the layer acts on, whether or not they're over the cloth.
+pub fn Stencil.size(self) -> Int { @grid.rows.sum(row => row.count("#")) }
