@@ -33,7 +33,9 @@ pub fn parse(lines: [Line], is_symbol: fn(u8) -> Bool, hint: Literal) -> Grid {
       }
     }
 
-    if line.text.size != first.text.size { fail line.malformed("every row must be as long as the first") }
+    if line.text.size != first.text.size {
+      fail line.malformed("every row must be as long as the first")
+    }
   }
 
   if marks.is_empty() {
@@ -53,7 +55,9 @@ pub fn Grid.at(self, row: Int, column: Int) -> u8? {
 pub fn Grid.cells(self) -> List<(Point, u8)> {
   var cells = List<(Point, u8)>()
   for down, row in @rows {
-    for across, symbol in row.bytes { cells.push((Point { row: down + 1, column: across + 1 }, symbol)) }
+    for across, symbol in row.bytes {
+      cells.push((Point { row: down + 1, column: across + 1 }, symbol))
+    }
   }
 
   cells

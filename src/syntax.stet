@@ -3,7 +3,8 @@ import unicode
 
 pub const max_color_bytes = 60
 
-// Why a file can't be read. Lines are counted from 1, and `line` is none if no one line is at fault.
+// Why a file can't be read. Lines are counted from 1, and `line` is none if no one line is at
+// fault.
 pub data Malformed { line: Int?, reason: Literal }
 
 pub Malformed is Shown {
@@ -21,7 +22,9 @@ pub fn Line.malformed(self, reason: Literal) -> Malformed { Malformed { line: @n
 pub fn lines(file: Str) -> List<Line> {
   var found = List<Line>()
   for index, text in file.trim_prefix("\u{feff}").lines() {
-    if not text.is_blank() { found.push(Line { number: index + 1, text: text.trim_end() }) }
+    if not text.is_blank() {
+      found.push(Line { number: index + 1, text: text.trim_end() })
+    }
   }
 
   found

@@ -1,0 +1,59 @@
+// The intended color chart. A legend gives each letter its color, and then a grid shows the cloth.
+// Its dots and alignment marks aren't part of the cloth.
+//
+//     w = white
+//     g = green
+//
+//     1....2
+//     .wwgg.
+//     3.....
+import ./grid { Grid, Point }
+import ./syntax { Color, Line, Malformed }
+
+// `cloth` has the intended color of each cell of the cloth, in reading order.
+pub data Chart { grid: Grid, cloth: Map<Point, Color> }
+
+pub fn parse(file: Str) -> Chart {
+  lines = syntax.lines(file)
+  legend_size = lines.find_where(line => not line.text.has('=')) else lines.size
+  legend = parse_legend(lines[..legend_size])
+  drawing = grid.parse(
+    lines[legend_size..],
+    symbol => legend.has(symbol),
+    "a chart may only have its legend's letters, dots and digits",
+  )
+
+  var cloth = Map<Point, Color>()
+  for (point, symbol) in drawing.cells() {
+    if legend.get(symbol) is some(color) { cloth[point] = color }
+  }
+
+  if cloth.is_empty() {
+    fail Malformed { line: none, reason: "a chart needs a colored cell" }
+  }
+
+  Chart { grid: drawing, cloth }
+}
+
+fn parse_legend(lines: [Line]) -> Map<u8, Color> {
+  var legend = Map<u8, Color>()
+  for line in lines {
+    (key, name) = line.text.cut('=')
+    [letter] = key.trim().bytes else fail line.malformed("write a legend's line as LETTER = COLOR")
+    if not letter.is_letter() { fail line.malformed("a legend's symbol must be a letter") }
+    if legend.has(letter) { fail line.malformed("the legend has this letter already") }
+    legend[letter] = syntax.color(line, name else panic("each line of a legend has an ="))
+  }
+
+  legend
+}
+
+// Returns the chart's rows, with each cell of the cloth replaced by its symbol.
+pub fn Chart.draw(self, symbol_at: fn(Point) -> Char) -> List<Text> {
+  var rows: List<Text> = List.filled(@grid.rows.size, "")
+  for (point, written) in @grid.cells() {
+    rows[point.row - 1].push_char(if @cloth.has(point) { symbol_at(point) } else { Char(written) })
+  }
+
+  rows
+}
