@@ -1,0 +1,105 @@
+// What happens to one cell of cloth as it's waxed and dyed.
+import ./dyes { Combination, DyeTable }
+import ./grid { Point }
+import ./layer { Stencil }
+import ./syntax { Color }
+
+// `unknown` holds the first combination that the cell met and the table lacks.
+pub type Shade = known(Color) | unknown(Combination)
+
+pub type Step = wax(Stencil) | remove(Stencil) | dye(Color)
+
+// All that decides how a cloth comes out. `cloth` is its color before the first step.
+pub data Recipe { cloth: Color, steps: List<Step>, dye_table: DyeTable }
+
+// The shade that the cell at `point` has after the last step.
+pub fn Recipe.shade_at(self, point: Point) -> Shade {
+  claim result == shade_after(self, point, @steps.size)
+
+  var shade = Shade.known(@cloth), is_waxed = false
+  for done, step in @steps {
+    invariant shade == shade_after(self, point, done)
+    invariant is_waxed == is_waxed_after(self, point, done)
+
+    match step {
+      :wax(stencil) => if stencil.covers(point) { is_waxed = true }
+      :remove(stencil) => if stencil.covers(point) { is_waxed = false }
+      :dye(dye) => if not is_waxed and shade is :known(cloth) {
+        combination = Combination { cloth, dye }
+        shade = if @dye_table.get(combination) is some(color) {
+          :known(color)
+        } else {
+          :unknown(combination)
+        }
+      }
+    }
+  }
+
+  shade
+}
+
+// Whether the cell has wax on it once `count` steps are done.
+pub spec fn is_waxed_after(recipe: Recipe, point: Point, count: Int) -> Bool {
+  if count <= 0 or count > recipe.steps.size { return false }
+  was_waxed = is_waxed_after(recipe, point, count - 1)
+  match recipe.steps[count - 1] {
+    :wax(stencil) => was_waxed or stencil.covers(point)
+    :remove(stencil) => was_waxed and not stencil.covers(point)
+    :dye(_) => was_waxed
+  }
+}
+
+// The cell's shade once `count` steps are done.
+pub spec fn shade_after(recipe: Recipe, point: Point, count: Int) -> Shade {
+  if count <= 0 or count > recipe.steps.size { return :known(recipe.cloth) }
+  before = shade_after(recipe, point, count - 1)
+  :dye(dye) = recipe.steps[count - 1] else return before
+  if is_waxed_after(recipe, point, count - 1) { return before }
+  :known(cloth) = before else return before
+  match recipe.dye_table.get(Combination { cloth, dye }) {
+    some(color) => :known(color)
+    none => :unknown(Combination { cloth, dye })
+  }
+}
+
+// A cell that step `waxed` covers keeps its shade through any number of baths, for as long as no
+// step removes the wax from it.
+pub proof fn wax_keeps_the_color(recipe: Recipe, point: Point, waxed: Int, count: Int) {
+  require 0 <= waxed < count <= recipe.steps.size
+  require recipe.steps[waxed] is :wax(stencil) and stencil.covers(point)
+  require every at in waxed..count {
+    not (recipe.steps[at] is :remove(removal) and removal.covers(point))
+  }
+
+  claim shade_after(recipe, point, count) == shade_after(recipe, point, waxed)
+  claim is_waxed_after(recipe, point, count)
+
+  if count > waxed + 1 { wax_keeps_the_color(recipe, point, waxed, count - 1) }
+}
+
+// If step `bath` dips a bare cell in a combination that the table lacks, the cell is reported with
+// that combination, whatever comes later.
+pub proof fn a_gap_is_never_guessed(
+  recipe: Recipe,
+  point: Point,
+  bath: Int,
+  gap: Combination,
+  count: Int,
+) {
+  require 0 <= bath < count <= recipe.steps.size
+  require recipe.steps[bath] is :dye(dye) and dye == gap.dye
+  require not is_waxed_after(recipe, point, bath)
+  require shade_after(recipe, point, bath) is :known(cloth) and cloth == gap.cloth
+  require not recipe.dye_table.has(gap)
+
+  claim shade_after(recipe, point, count) is :unknown(reported) and reported == gap
+
+  if count > bath + 1 { a_gap_is_never_guessed(recipe, point, bath, gap, count - 1) }
+}
+
+// A combination is only reported as unknown if the table does lack it.
+pub proof fn only_gaps_are_unknown(recipe: Recipe, point: Point, count: Int) {
+  claim if shade_after(recipe, point, count) is :unknown(gap) { not recipe.dye_table.has(gap) }
+
+  if count > 0 { only_gaps_are_unknown(recipe, point, count - 1) }
+}
