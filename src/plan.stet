@@ -1,0 +1,109 @@
+// Puts a design's separate files together, or says why they don't fit.
+import json { Json }
+import ./baths { BathOrder }
+import ./chart { Chart }
+import ./dyeing { Recipe, Step }
+import ./dyes
+import ./file_names
+import ./layer { Stencil }
+import ./syntax
+
+// The text of each file by its name, including the dye table.
+pub type Files = Map<Text, Text>
+
+// An upload that can't be read is refused, so `unreadable` is for one that an older release took.
+pub type ProblemKind = missing | unreadable | misaligned
+pub data Problem is Json { kind: ProblemKind, file: Text }
+
+// These may be mistakes, but the cloth can still be made.
+pub type WarningKind = unused | off_the_cloth
+pub data Warning is Json { kind: WarningKind, file: Text }
+
+// `file_names` are the files that it takes to make the cloth, which leaves out unused layers.
+pub data Plan { chart: Chart, recipe: Recipe, file_names: List<Text>, warnings: List<Warning> }
+
+pub type Assembly = consistent(Plan) | inconsistent(List<Problem>)
+
+// Fails with syntax.Malformed unless `text` is a good file of the kind that `name` stands for.
+pub fn validate(name: Str, text: Str) {
+  if name == file_names.chart {
+    _ = chart.parse(text)
+  } else if name == file_names.baths {
+    _ = baths.parse(text)
+  } else if name == file_names.dyes {
+    _ = dyes.parse(text)
+  } else {
+    _ = layer.parse(text)
+  }
+}
+
+pub fn assemble(files: Files) -> Assembly {
+  var problems = List<Problem>()
+  found_chart = read(files, file_names.chart, edit problems, text => chart.parse(text))
+  found_table = read(files, file_names.dyes, edit problems, text => dyes.parse(text))
+  order = read(files, file_names.baths, edit problems, text => baths.parse(text))
+    else return :inconsistent(problems)
+
+  var stencils = Map<Text, Stencil>()
+  for name in order.layers() {
+    drawing = read(files, name, edit problems, text => layer.parse(text)) else continue
+    marks = found_chart?.grid.marks else continue
+    match layer.place(drawing, marks) {
+      some(stencil) => stencils[name] = stencil
+      none => problems.push(Problem { kind: :misaligned, file: name })
+    }
+  }
+
+  (some(intended), some(dye_table), true) =
+    (found_chart, found_table, problems.is_empty()) else return :inconsistent(problems)
+
+  :consistent(Plan {
+    warnings: warnings(files, stencils, intended),
+    chart: intended,
+    recipe: Recipe { cloth: order.cloth, steps: steps(order, stencils), dye_table },
+    file_names: [file_names.baths, file_names.chart, file_names.dyes].map(name => copy name)
+      + order.layers(),
+  })
+}
+
+// Returns none just when it has added a problem.
+fn read<T: Owned>(
+  files: Files,
+  name: Str,
+  edit problems: List<Problem>,
+  parse: fn(Str) -> T fails syntax.Malformed,
+) -> T? {
+  text = files.get(name) else {
+    problems.push(Problem { kind: :missing, file: name })
+    return none
+  }
+
+  parse(text) catch _ {
+    problems.push(Problem { kind: :unreadable, file: name })
+    return none
+  }
+}
+
+// `stencils` has every layer that `order` names.
+fn steps(order: BathOrder, stencils: Map<Text, Stencil>) -> List<Step> {
+  order.steps.map(step => match step {
+    :wax(name) => Step.wax(stencils[name])
+    :remove(name) => Step.remove(stencils[name])
+    :dye(color) => Step.dye(color)
+  })
+}
+
+fn warnings(files: Files, stencils: Map<Text, Stencil>, intended: Chart) -> List<Warning> {
+  var found = List<Warning>()
+  for name in files.keys().filter(name => file_names.is_layer(name)).sorted() {
+    match stencils.get(name) {
+      none => found.push(Warning { kind: :unused, file: name })
+      some(stencil) => if intended.cloth.count((point, _) => stencil.covers(point))
+          < stencil.size() {
+        found.push(Warning { kind: :off_the_cloth, file: name })
+      }
+    }
+  }
+
+  found
+}
