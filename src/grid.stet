@@ -1,11 +1,12 @@
 // Character grids, and how one is lined up with another by its alignment marks.
+import json { Json }
 import ./syntax { Line, Malformed }
 
 pub const max_side = 300
 
 // Rows and columns are counted from 1, at the top left.
 pub type Position = Int where 1 <= it <= max_side
-pub data Point { row: Position, column: Position }
+pub data Point is Json { row: Position, column: Position }
 
 pub type Distance = Int where -max_side <= it <= max_side
 pub data Offset { down: Distance, right: Distance }
