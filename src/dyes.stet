@@ -1,9 +1,10 @@
 // A workshop's table of dye combinations. Each line says what a dye makes of cloth of one color:
 //
 //     yellow + indigo = green
+import json { Json }
 import ./syntax { Color }
 
-pub data Combination { cloth: Color, dye: Color }
+pub data Combination is Json { cloth: Color, dye: Color }
 
 // Only what's written counts. The order of the two colors matters, and a color dipped in its own
 // dye needs a line like any other.
