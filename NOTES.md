@@ -10,7 +10,8 @@ SPEC.md is a brief, so these were decided here. The owner may want them otherwis
   marks don't then fit is reported.
 - **Does each layer carry its own place in the bath order?** No. A design has one bath order, which
   names its layers, so one grid can both put wax on and take it off.
-- **Who may use a workshop?** Anyone may sign up and found one, and its owners add the others.
+- **Who may use a workshop?** Anyone may sign up and found one, and its owners add the others by
+  their account ids.
 
 ## Rules that must always hold
 1. A waxed cell never changes color until its wax is removed.

@@ -8,14 +8,26 @@ import server/auth
 import server/config
 import server/http
 import server/members
+import server/private_rows
 import server/saved_state
+import ./access
 import ./accounts
+import ./dye_tables
 import ./state { database }
 import ./workshops
+
+// A workshop's rows can only be read for one of its people, or by the rules on each change. That
+// takes this claim and those in access.stet.
+claim never uses private_rows.read_as except [
+  access.viewer_for,
+  access.writer_for,
+  state.State.rules,
+]
 
 fn add_routes(edit router: http.Router<Text>) {
   accounts.add_routes(edit router)
   workshops.add_routes(edit router)
+  dye_tables.add_routes(edit router)
   router.health("/healthz", () => true)
 }
 

@@ -1,20 +1,37 @@
 // These tests run the real server on a simulated network, disk and clock.
 import json
+import tasks
 import server/access_test { Customer }
 import server/request_search
-import server/scenarios { TestClient, anonymous, as_user, kill, start }
+import server/scenarios { Reply, TestClient, anonymous, as_user, kill, start }
+import ./originals
+import ./sample
 
 fn with_server(scenario: fn()) { scenarios.run(main, scenario) }
 
-fn sign_up(name: Str) -> TestClient {
-  as_user(name).with_login(anonymous().post("/join", "name={name}&password={name}+password", :form))
+fn join(name: Str) -> Reply {
+  anonymous().post("/join", "name={name}&password={name}+password", :form)
 }
+
+fn sign_up(name: Str) -> TestClient { as_user(name).with_login(join(name)) }
 
 fn named(name: Str) -> Text { json.object().put("name", name).finish() }
 
 // Founds a workshop, and returns its path.
 fn found_workshop(owner: TestClient) -> Text {
   "/workshops/{owner.post("/workshops", named("{owner.name}'s workshop")).text_at("id")}"
+}
+
+fn set_role(owner: TestClient, person: Str, role: Str) -> Int {
+  owner.put(person, json.object().put("role", role).finish()).status()
+}
+
+// Signs someone up and adds them to a workshop. Returns them, and their path among its people.
+fn hire(owner: TestClient, workshop: Str, name: Str, role: Str) -> (TestClient, Text) {
+  joined = join(name)
+  path = "{workshop}/people/{joined.text_at("id")}"
+  expect set_role(owner, path, role) == 200
+  (as_user(name).with_login(joined), path)
 }
 
 test "a workshop is founded once for each idempotency key, even across a crash" with scenarios {
@@ -34,16 +51,86 @@ test "a workshop needs a name, and a founder who is signed in" with scenarios {
   })
 }
 
+test "an owner adds people and removes them, and anyone may leave" with scenarios {
+  with_server(() => {
+    ann = sign_up("ann")
+    workshop = found_workshop(ann)
+    (dewi, dewi_path) = hire(ann, workshop, "dewi", "designer")
+    (adi, adi_path) = hire(ann, workshop, "adi", "artisan")
+    expect adi.get("/workshops").text_at("items.0.role") == "artisan"
+    expect set_role(ann, "{workshop}/people/nobody", "artisan") == 404
+    expect set_role(dewi, dewi_path, "owner") == 403
+    expect dewi.delete(adi_path).status() == 403
+
+    first_page = adi.get("{workshop}/people?limit=2")
+    expect first_page.int_at("items.size") == 2
+    expect adi.get("{workshop}/people?from={first_page.text_at("next")}").int_at("items.size") == 1
+
+    expect ann.delete(dewi_path).status() == 204 and adi.delete(adi_path).status() == 204
+    expect dewi.get("{workshop}/people").status() == 404
+    expect adi.get("/workshops").int_at("items.size") == 0
+  })
+}
+
+test "when both owners step down at once, one stays" with scenarios {
+  with_server(() => {
+    ann = sign_up("ann")
+    workshop = found_workshop(ann)
+    ann_path = "{workshop}/people/{ann.get("{workshop}/people").text_at("items.0.id")}"
+    owners = [(copy ann, ann_path), hire(ann, workshop, "bo", "owner")]
+    statuses = simulate(
+      only: [],
+      () => tasks.map(owners, ((owner, path)) => set_role(owner, path, "artisan")),
+    )
+    expect statuses.has(200) and statuses.has(409)
+  })
+}
+
+test "a dye table comes back as it was uploaded, unless it's refused" with scenarios {
+  with_server(() => {
+    ann = sign_up("ann")
+    dyes = "{found_workshop(ann)}/dyes"
+    text = "\u{feff}White + Blue = Blue \r\n"
+    version = ann.put(dyes, text, :text).text_at("version")
+    expect version == originals.digest_of(text)
+
+    refused = ann.put(dyes, "a + b = c\nnonsense", :text)
+    expect refused.status() == 400 and refused.text_at("error") == "bad_file"
+    expect refused.text_at("message") == "line 2: write a combination as COLOR + DYE = COLOR"
+    expect ann.call_with_bytes("PUT", dyes, [0xff]).status() == 400
+    expect ann.put("{dyes}?if_version={each("", "stale")}", sample.dyes, :text).status() == 409
+    expect ann.get(dyes).bytes() == text.bytes
+
+    expect ann.put("{dyes}?if_version={version}", sample.dyes, :text).status() == 200
+    expect ann.get(dyes).body == sample.dyes
+  })
+}
+
 // Creates one workshop, for the tests below, which find each route by themselves.
 fn set_up_customer(name: Str) -> Customer {
   owner = sign_up(name)
-  _ = found_workshop(owner)
-  Customer { people: [owner] }
+  workshop = found_workshop(owner)
+  (designer, _) = hire(owner, workshop, "{name}designer", "designer")
+  (artisan, _) = hire(owner, workshop, "{name}artisan", "artisan")
+  (spare, spare_path) = hire(owner, workshop, "{name}spare", "owner")
+  expect designer.put("{workshop}/dyes", "# {name}'s dyes\n{sample.dyes}", :text).status() == 200
+  Customer {
+    people: [owner, designer, artisan],
+    refused: [
+      (designer, "PUT /workshops/:workshop/people/:id"),
+      (artisan, "PUT /workshops/:workshop/*"),
+    ],
+    leavers: [(spare, owner.new_request("DELETE", spare_path, ""))],
+  }
 }
 
 test "each route keeps workshops apart" with scenarios {
   set_time_limit(5m)
-  access_test.run(with_server, set_up_customer)
+
+  // Someone may work in several workshops, by giving each owner their account's id.
+  access_test.run(with_server, set_up_customer, [
+    :shared_input("PUT /workshops/:workshop/people/:id", "id"),
+  ])
 }
 
 // This sends thousands of generated requests, and fails if one breaks a rule in state.stet, causes

@@ -1,27 +1,42 @@
-// The stored data, and the rules that every change to it has to pass.
+// The stored data. rules.stet has the rules that every change to it has to pass.
 import server/private_rows { Private }
-import server/saved_state { Tx }
-import server/store
-
-pub const max_workshops_founded = 20
+import server/saved_state
+import server/store { InMemory, Table }
+import ./roles { Action, Role, may }
+import ./rules
 
 // The name of a workshop, a design or a cloth.
 pub type Title = Text
   where it.size <= 200 and not it.is_blank(), "must be 1 to 200 bytes, and not blank"
 
-pub data Workshop { name: Title, founder: Text }
-pub data WorkshopIndexes { founder: store.Index<Text> }
+// The SHA-256 of a file, in hex.
+pub type Digest = Text
+pub data Original { text: Text }
+
+pub data Workshop { name: Title, founder: Text, dyes: Digest }
+pub data WorkshopIndexes { founder: store.Index<Text>, holds: store.Index<Key> }
 
 pub WorkshopIndexes is store.Indexes<Text, Private<Workshop>> {
-  fn add_keys(edit self, _id: Text, stored: Private<Workshop>) {
+  fn add_keys(edit self, id: Text, stored: Private<Workshop>) {
     @founder.add(stored.read_for_index(@founder).founder)
+    @holds.add((id, stored.read_for_index(@holds).dyes))
   }
+}
+
+// A workshop's id, and then a row's own.
+pub type Key = (Text, Text)
+
+pub data PeopleIndexes { member: store.Index<Text> }
+
+pub PeopleIndexes is store.Indexes<Key, Role> {
+  fn add_keys(edit self, key: Key, _role: Role) { @member.add(key.1) }
 }
 
 // A `Private` row's owner is its workshop.
 pub type State {
-  pub workshops: store.Table<Text, Private<Workshop>, store.InMemory, WorkshopIndexes> =
-    store.Table(),
+  pub workshops: Table<Text, Private<Workshop>, InMemory, WorkshopIndexes> = Table(),
+  pub people: Table<Key, Role, InMemory, PeopleIndexes> = Table(),
+  pub originals: Table<Key, Private<Original>> = Table(),  // by digest
 }
 
 pub State is store.Tables
@@ -31,18 +46,25 @@ pub const database = saved_state.Database<State>.new()
 pub State is saved_state.Stored {
   keeps_members = true
 
-  fn rules(before: State, after: State, edit tx: Tx) {
-    // A new table won't compile until it's listed here.
-    State { workshops } = after
-
-    true_owner =
-      workshops.all_changes(before.workshops, (id, _, row) => row is none or row?.owner == id)
-    tx.guard_rule("a row belongs to the workshop in its key", true_owner)
-
-    tx.guard_rule(
-      "a member founds at most 20 workshops",
-      workshops.count_by(it => it.founder, tx.user_id) <= max_workshops_founded,
-      message: "You have founded too many workshops.",
+  fn rules(before: State, after: State, edit tx: saved_state.Tx) {
+    // These are proved for every route, as well as guarded.
+    follows_roles = tx.keeps_rule(
+      "people change only what their role allows",
+      rules.follows_roles(before, after, tx),
     )
+    proved require follows_roles
+
+    rules.guard(before, after, edit tx)
   }
+}
+
+pub fn State.role(self, member: Str, workshop: Str) -> Role? { @people.get((workshop, member)) }
+
+pub fn State.allows(self, member: Str, workshop: Str, action: Action) -> Bool {
+  @role(member, workshop) is some(role) and may(role, action)
+}
+
+// Whether anything still needs this original.
+pub fn State.is_held(self, original: Key) -> Bool {
+  @workshops.count_by(it => it.holds, original) > 0
 }

@@ -1,0 +1,49 @@
+// The routes for a workshop's table of dye combinations.
+import json { Json }
+import server/http { Request, Response, SignedIn }
+import server/private_rows { Private }
+import server/verbs { Verbs }
+import ./access
+import ./file_names
+import ./originals
+import ./state { database, Workshop }
+import ./transfers { Precondition }
+
+pub fn add_routes(edit router: http.Router<Text>) {
+  router.read("GET /workshops/:workshop/dyes", download)
+  router.with(
+    transfers.upload_limits,
+    group => group.write("PUT /workshops/:workshop/dyes", replace),
+  )
+}
+
+fn download(caller: SignedIn<Text>, request: Request, workshop: Str) -> Response {
+  text = database.read(request, state => {
+    viewer = access.viewer_for(state, caller, workshop, :see)
+    originals.text_of(state, viewer, viewer.details(state).dyes)
+  })
+
+  transfers.download(file_names.dyes, text)
+}
+
+// A table's version is its SHA-256.
+data Saved is Json { version: Text }
+
+fn replace(
+  caller: SignedIn<Text>,
+  request: Request,
+  workshop: Str,
+  seen: Precondition,
+  body: http.Body,
+) -> Response {
+  text = transfers.accept(file_names.dyes, body)
+  database.write(request, caller, (state, tx) => {
+    viewer = access.writer_for(state, tx, workshop, :design)
+    before = viewer.details(state)
+    transfers.require_version(seen.if_version, before.dyes)
+    dyes = originals.keep(edit state, viewer, text)
+    state.workshops.put(workshop, Private(workshop, Workshop { ..before, dyes }))
+    originals.release(edit state, viewer, before.dyes)
+    http.json_of(200, Saved { version: dyes })
+  })
+}

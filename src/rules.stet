@@ -1,0 +1,96 @@
+// These run after every change, whichever route made it. If one is broken, nothing is saved. Those
+// with a message are ones that a request may break, and it then gets 409.
+import server/private_rows { Private }
+import server/saved_state { Tx }
+import ./originals { digest_of }
+import ./roles
+import ./state { Key, State }
+
+pub fn guard(before: State, after: State, edit tx: Tx) {
+  // A new table won't compile until it's listed here.
+  State { workshops, people: _, originals } = after
+
+  guard_quotas(before, after, edit tx)
+  guard_originals(before, after, edit tx)
+
+  true_owners = workshops.all_changes(before.workshops, (id, _, row) => belongs_to(id, row))
+    and originals.all_changes(before.originals, ((id, _), _, row) => belongs_to(id, row))
+  tx.guard_rule("a row belongs to the workshop in its key", true_owners)
+
+  has_owner = after.people.all_changes(before.people, ((workshop, _), _, _) => {
+    after.people.all().under(workshop).values().has(:owner)
+  })
+
+  tx.guard_rule("a workshop has an owner", has_owner, message: "A workshop needs an owner.")
+}
+
+fn belongs_to<T>(workshop: Str, row: Private<T>?) -> Bool { row is none or row?.owner == workshop }
+
+fn contents<T: Copy + Owned>(stored: Private<T>) -> T {
+  stored.read(private_rows.read_as(stored.owner)) else panic("an owner can read its own row")
+}
+
+fn guard_originals(before: State, after: State, edit tx: Tx) {
+  true_digests = after.originals.all_changes(before.originals, ((_, digest), _, row) => {
+    if row is some(stored) { digest_of(contents(stored).text) == digest } else { true }
+  })
+
+  tx.guard_rule("a file is stored under its own hash", true_digests)
+
+  // This can be broken from either side, by changing a file or a row that holds one.
+  is_in_step = after.originals.all_changes(
+    before.originals,
+    (key, _, _) => is_kept_if_held(after, key),
+  )
+    and after.workshops.all_changes(before.workshops, (id, was, now) => {
+      [was, now].all(
+        row => row is not some(stored) or is_kept_if_held(after, (id, contents(stored).dyes))
+      )
+    })
+
+  tx.guard_rule("a file is kept for just as long as it's held", is_in_step)
+}
+
+fn is_kept_if_held(state: State, original: Key) -> Bool {
+  state.originals.has(original) == state.is_held(original)
+}
+
+pub fn follows_roles(before: State, after: State, tx: Tx) -> Bool {
+  after.workshops.all_changes(before.workshops, (id, _, _) => may(before, tx, id, :design))
+    and after.originals.all_changes(
+      before.originals,
+      ((id, _), _, _) => may(before, tx, id, :design),
+    )
+    and after.people.all_changes(before.people, ((workshop, member), _, role) => {
+      is_leaving = member == tx.user_id and role is none
+      is_leaving or may(before, tx, workshop, :manage_people)
+    })
+}
+
+// Whoever founds a workshop has no role in it yet.
+fn may(before: State, tx: Tx, workshop: Str, action: roles.Action) -> Bool {
+  before.allows(tx.user_id, workshop, action) or not before.workshops.has(workshop)
+}
+
+fn guard_quotas(before: State, after: State, edit tx: Tx) {
+  tx.guard_rule(
+    "a member founds at most 20 workshops",
+    after.workshops.count_by(it => it.founder, tx.user_id) <= 20,
+    message: "You may found 20 workshops.",
+  )
+
+  tx.guard_rule(
+    "a workshop has at most 500 people",
+    after.people.all_changes(before.people, ((id, _), _, _) => after.people.count_under(id) <= 500),
+    message: "A workshop may have 500 people.",
+  )
+
+  tx.guard_rule(
+    "a workshop has at most 5,000 files",
+    after.originals.all_changes(
+      before.originals,
+      ((id, _), _, _) => after.originals.count_under(id) <= 5_000,
+    ),
+    message: "A workshop may keep 5,000 different files.",
+  )
+}

@@ -1,0 +1,95 @@
+// These tests break each rule on purpose. The routes never do, so nothing else would notice if a
+// rule were weakened or removed.
+import server/private_rows { Private }
+import server/saved_state
+import ./state { Original, Workshop }
+
+// In workshop "w", Ann is the owner, Dewi a designer and Adi an artisan. Bo is an outsider.
+fn sample_state() -> State {
+  var state = State {}
+  add_workshop(edit state, "w", "ann")
+  state.people.put(("w", "dewi"), :designer)
+  state.people.put(("w", "adi"), :artisan)
+  state
+}
+
+fn add_workshop(edit state: State, id: Str, founder: Str) {
+  dyes = add_original(edit state, id, "# dyes")
+  state.workshops.put(id, Private(id, Workshop { name: "Solo", founder, dyes }))
+  state.people.put((id, founder), :owner)
+}
+
+fn add_original(edit state: State, workshop: Str, text: Str) -> Text {
+  state.originals.put((workshop, digest_of(text)), Private(workshop, Original { text }))
+  digest_of(text)
+}
+
+// Gives "w" another dye table, and doesn't touch the originals.
+fn point_at_dyes(edit state: State, text: Str) {
+  state.workshops.put("w", Private("w", Workshop {
+    name: "Solo",
+    founder: "ann",
+    dyes: digest_of(text),
+  }))
+}
+
+fn is_allowed(user_id: Str, make_edit: fn(edit State)) -> Bool {
+  before = sample_state()
+  var after = copy before, tx = saved_state.fake_tx(user_id, Moment.epoch())
+  make_edit(edit after)
+  saved_state.run_rules(before, after, edit tx)
+  tx.broken_rule is none
+}
+
+fn who_may(make_edit: fn(edit State)) -> List<Str> {
+  ["ann", "dewi", "adi", "bo", ""].filter(user_id => is_allowed(user_id, make_edit))
+}
+
+test "a row belongs to the workshop in its key" {
+  workshop = Workshop { name: "Solo", founder: "ann", dyes: digest_of("# dyes") }
+  expect not is_allowed("ann", state => state.workshops.put("w", Private("other", workshop)))
+}
+
+test "only an owner changes who works there, but anyone may leave" {
+  expect who_may(state => state.people.put(("w", "bo"), :artisan)) == ["ann"]
+  expect who_may(state => state.people.put(("w", "adi"), :owner)) == ["ann"]
+  expect who_may(state => state.people.remove(("w", "adi"))) == ["ann", "adi"]
+}
+
+test "a workshop has an owner" {
+  expect who_may(state => state.people.remove(("w", "ann"))).is_empty()
+  expect who_may(state => state.people.put(("w", "ann"), :designer)).is_empty()
+}
+
+test "a member founds at most 20 workshops" {
+  expect is_allowed("ann", state => for i in 1..20 { add_workshop(edit state, "{i}", "ann") })
+  expect not is_allowed("ann", state => for i in 1..21 { add_workshop(edit state, "{i}", "ann") })
+}
+
+test "a workshop has at most 500 people" {
+  expect is_allowed("ann", state => for i in 3..500 { state.people.put(("w", "{i}"), :artisan) })
+  expect not is_allowed(
+    "ann",
+    state => for i in 3..501 { state.people.put(("w", "{i}"), :artisan) },
+  )
+}
+
+test "a file is never edited" {
+  edited = Private("w", Original { text: "# other dyes" })
+  expect who_may(state => state.originals.put(("w", digest_of("# dyes")), edited)).is_empty()
+}
+
+test "a dye table's file is swapped with it, and only by a designer or an owner" {
+  (adds, points, removes) = (each(true, false), each(true, false), each(true, false))
+  allowed = who_may(state => {
+    if adds { _ = add_original(edit state, "w", "# new") }
+    if points { point_at_dyes(edit state, "# new") }
+    if removes { state.originals.remove(("w", digest_of("# dyes"))) }
+  })
+
+  if adds and points and removes {
+    expect allowed == ["ann", "dewi"]
+  } else if adds or points or removes {
+    expect allowed.is_empty()
+  }
+}

@@ -1,0 +1,34 @@
+// What the routes that take or send a file have in common.
+import error
+import server/http { Response }
+import ./plan
+
+// This fits the largest grid and its legend.
+pub const upload_limits = http.Options { max_body: 128 << 10 }
+
+// Returns the body's text, if it's a good file of the kind that `name` stands for.
+pub fn accept(name: Str, body: http.Body) -> Text {
+  text =
+    body.bytes.utf8() else fail error.bad_request("a file must be UTF-8 text", code: "bad_file")
+  plan.validate(name, text) catch e {
+    line = e.line else fail error.bad_request("{e.reason}", code: "bad_file")
+    fail error.bad_request("line {line}: {e.reason}", code: "bad_file")
+  }
+
+  text
+}
+
+pub fn download(name: Str, text: Str) -> Response {
+  http.user_file_download("text/plain; charset=utf-8", name, copy text.bytes)
+}
+
+// A client sends the version that it last saw, so that it can't act on changes that it hasn't seen.
+// An empty one matches nothing, and isn't taken for none.
+pub data Precondition { if_version: Text? }
+pub Precondition is http.Query { null_is_none = false }
+
+pub fn require_version(expected: Text?, current: Str) {
+  if expected is some(version) and version != current {
+    fail error.conflict("the files have changed since that version", code: "changed")
+  }
+}
