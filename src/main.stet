@@ -12,6 +12,7 @@ import server/private_rows
 import server/saved_state
 import ./access
 import ./accounts
+import ./designs
 import ./dye_tables
 import ./state { database }
 import ./workshops
@@ -28,6 +29,7 @@ fn add_routes(edit router: http.Router<Text>) {
   accounts.add_routes(edit router)
   workshops.add_routes(edit router)
   dye_tables.add_routes(edit router)
+  designs.add_routes(edit router)
   router.health("/healthz", () => true)
 }
 

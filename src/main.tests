@@ -106,6 +106,78 @@ test "a dye table comes back as it was uploaded, unless it's refused" with scena
   })
 }
 
+fn upload(designer: TestClient, design: Str, name: Str, text: Str) -> Int {
+  designer.put("{design}/files/{name}", text, :text).status()
+}
+
+// Uploads the sample's dye table and design, and returns the design's path.
+fn add_sample(designer: TestClient, workshop: Str) -> Text {
+  id = designer.post("{workshop}/designs", named("{designer.name}'s kawung")).text_at("id")
+  design = "{workshop}/designs/{id}"
+  for name, text in sample.files() {
+    path = if name == "dyes.txt" { "{workshop}/dyes" } else { "{design}/files/{name}" }
+    expect designer.put(path, text, :text).status() == 200
+  }
+
+  design
+}
+
+// Runs a scene with Ann, her workshop's path, and the path of the sample design in it.
+fn with_sample(scene: fn(TestClient, Str, Str)) {
+  with_server(() => {
+    ann = sign_up("ann")
+    workshop = found_workshop(ann)
+    scene(ann, workshop, add_sample(ann, workshop))
+  })
+}
+
+test "a design's files survive a crash, and a bad upload changes nothing" with scenarios {
+  with_sample((ann, workshop, design) => {
+    for name in ["chart.txt", "baths.txt", "first.txt"] {
+      expect upload(ann, design, name, "?") == 400
+    }
+
+    for name in ["Dots.txt", "dots"] { expect upload(ann, design, name, "1#") == 400 }
+    expect upload(ann, design, "dyes.txt", sample.dyes) == 400
+    expect ann.delete("{design}/files/dyes.txt").status() == 400
+    kill()
+    start([])
+    expect ann.get("{workshop}/designs").text_at("items.0.name") == "ann's kawung"
+    expect ann.get(design).int_at("files.size") == 6
+    for name, text in sample.files() { expect ann.get("{design}/files/{name}").body == text }
+  })
+}
+
+test "the same text may be shared by files and designs, which come and go alone" with scenarios {
+  with_sample((ann, workshop, design) => {
+    other = add_sample(ann, workshop)
+    for _ in 0..2 { expect upload(ann, other, "twin.txt", sample.first) == 200 }
+    expect ann.delete(design).status() == 204 and ann.get(design).status() == 404
+    expect ann.delete("{other}/files/first.txt").status() == 204
+    expect ann.get("{other}/files/first.txt").status() == 404
+    expect ann.get("{other}/files/twin.txt").body == sample.first
+    expect upload(ann, other, "first.txt", sample.first) == 200
+      and ann.delete(other).status() == 204
+  })
+}
+
+test "of two designers who saw the same version, only one replaces a file" with scenarios {
+  with_sample((ann, _, design) => {
+    path = "first.txt?if_version={ann.get(design).text_at("version")}"
+    statuses = simulate(only: [], () => tasks.map_index(2, i => upload(ann, design, path, "{i}#")))
+    expect statuses.sorted() == [200, 409]
+    expect ann.get("{design}/files/first.txt").body == if statuses[0] == 200 { "0#" } else { "1#" }
+  })
+}
+
+test "a design with 120 files can have one replaced, but not added" with scenarios {
+  with_sample((ann, _, design) => {
+    for i in 5..120 { expect upload(ann, design, "{i}.txt", "1#") == 200 }
+    expect upload(ann, design, "more.txt", "1#") == 409
+      and upload(ann, design, "5.txt", "2#") == 200
+  })
+}
+
 // Creates one workshop, for the tests below, which find each route by themselves.
 fn set_up_customer(name: Str) -> Customer {
   owner = sign_up(name)
@@ -113,12 +185,14 @@ fn set_up_customer(name: Str) -> Customer {
   (designer, _) = hire(owner, workshop, "{name}designer", "designer")
   (artisan, _) = hire(owner, workshop, "{name}artisan", "artisan")
   (spare, spare_path) = hire(owner, workshop, "{name}spare", "owner")
+  _ = add_sample(designer, workshop)
   expect designer.put("{workshop}/dyes", "# {name}'s dyes\n{sample.dyes}", :text).status() == 200
   Customer {
     people: [owner, designer, artisan],
     refused: [
       (designer, "PUT /workshops/:workshop/people/:id"),
       (artisan, "PUT /workshops/:workshop/*"),
+      (artisan, "POST DELETE /workshops/:workshop/designs/*"),
     ],
     leavers: [(spare, owner.new_request("DELETE", spare_path, ""))],
   }

@@ -4,16 +4,17 @@ import server/private_rows { Private }
 import server/saved_state { Tx }
 import ./originals { digest_of }
 import ./roles
-import ./state { Key, State }
+import ./state { Digest, Key, State }
 
 pub fn guard(before: State, after: State, edit tx: Tx) {
   // A new table won't compile until it's listed here.
-  State { workshops, people: _, originals } = after
+  State { workshops, people: _, designs, originals } = after
 
   guard_quotas(before, after, edit tx)
   guard_originals(before, after, edit tx)
 
   true_owners = workshops.all_changes(before.workshops, (id, _, row) => belongs_to(id, row))
+    and designs.all_changes(before.designs, ((id, _), _, row) => belongs_to(id, row))
     and originals.all_changes(before.originals, ((id, _), _, row) => belongs_to(id, row))
   tx.guard_rule("a row belongs to the workshop in its key", true_owners)
 
@@ -43,12 +44,25 @@ fn guard_originals(before: State, after: State, edit tx: Tx) {
     (key, _, _) => is_kept_if_held(after, key),
   )
     and after.workshops.all_changes(before.workshops, (id, was, now) => {
-      [was, now].all(
-        row => row is not some(stored) or is_kept_if_held(after, (id, contents(stored).dyes))
-      )
+      are_in_step(after, id, [was, now], workshop => [workshop.dyes])
+    })
+    and after.designs.all_changes(before.designs, ((id, _), was, now) => {
+      are_in_step(after, id, [was, now], design => design.files.values())
     })
 
   tx.guard_rule("a file is kept for just as long as it's held", is_in_step)
+}
+
+fn are_in_step<T: Copy + Owned>(
+  state: State,
+  workshop: Str,
+  rows: [Private<T>?],
+  held_by: fn(T) -> List<Digest>,
+) -> Bool {
+  rows.all(row => {
+    stored = row else return true
+    held_by(contents(stored)).all(digest => is_kept_if_held(state, (workshop, digest)))
+  })
 }
 
 fn is_kept_if_held(state: State, original: Key) -> Bool {
@@ -57,6 +71,7 @@ fn is_kept_if_held(state: State, original: Key) -> Bool {
 
 pub fn follows_roles(before: State, after: State, tx: Tx) -> Bool {
   after.workshops.all_changes(before.workshops, (id, _, _) => may(before, tx, id, :design))
+    and after.designs.all_changes(before.designs, ((id, _), _, _) => may(before, tx, id, :design))
     and after.originals.all_changes(
       before.originals,
       ((id, _), _, _) => may(before, tx, id, :design),
@@ -83,6 +98,15 @@ fn guard_quotas(before: State, after: State, edit tx: Tx) {
     "a workshop has at most 500 people",
     after.people.all_changes(before.people, ((id, _), _, _) => after.people.count_under(id) <= 500),
     message: "A workshop may have 500 people.",
+  )
+
+  tx.guard_rule(
+    "a workshop has at most 1,000 designs",
+    after.designs.all_changes(
+      before.designs,
+      ((id, _), _, _) => after.designs.count_under(id) <= 1_000,
+    ),
+    message: "A workshop may have 1,000 designs.",
   )
 
   tx.guard_rule(

@@ -2,7 +2,7 @@
 // rule were weakened or removed.
 import server/private_rows { Private }
 import server/saved_state
-import ./state { Original, Workshop }
+import ./state { Design, Original, Workshop }
 
 // In workshop "w", Ann is the owner, Dewi a designer and Adi an artisan. Bo is an outsider.
 fn sample_state() -> State {
@@ -10,6 +10,7 @@ fn sample_state() -> State {
   add_workshop(edit state, "w", "ann")
   state.people.put(("w", "dewi"), :designer)
   state.people.put(("w", "adi"), :artisan)
+  add_design(edit state, "d", ["1#"])
   state
 }
 
@@ -22,6 +23,12 @@ fn add_workshop(edit state: State, id: Str, founder: Str) {
 fn add_original(edit state: State, workshop: Str, text: Str) -> Text {
   state.originals.put((workshop, digest_of(text)), Private(workshop, Original { text }))
   digest_of(text)
+}
+
+fn add_design(edit state: State, id: Str, texts: [Text]) {
+  var files = Map<Text, Digest>()
+  for at, text in texts { files["{at}.txt"] = add_original(edit state, "w", text) }
+  state.designs.put(("w", id), Private("w", Design { name: "Kawung", files }))
 }
 
 // Gives "w" another dye table, and doesn't touch the originals.
@@ -92,4 +99,26 @@ test "a dye table's file is swapped with it, and only by a designer or an owner"
   } else if adds or points or removes {
     expect allowed.is_empty()
   }
+}
+
+test "only a designer or an owner changes a design" {
+  expect who_may(state => add_design(edit state, "e", [])) == ["ann", "dewi"]
+}
+
+test "a design's file is removed with it, and not before" {
+  key = ("w", digest_of("1#"))
+  expect not is_allowed("ann", state => state.originals.remove(key))
+  expect not is_allowed("ann", state => state.designs.remove(("w", "d")))
+  expect is_allowed("ann", state => {
+    state.designs.remove(("w", "d"))
+    state.originals.remove(key)
+  })
+}
+
+test "a workshop has at most 1,000 designs and 5,000 files" {
+  extra = each(0, 1)
+  expect is_allowed("ann", state => for i in 1..1_000 + extra { add_design(edit state, "{i}", []) })
+    == (extra == 0)
+  texts = List.filled_by(4_998 + extra, i => "# {i}")
+  expect is_allowed("ann", state => add_design(edit state, "e", texts)) == (extra == 0)
 }

@@ -32,10 +32,24 @@ pub PeopleIndexes is store.Indexes<Key, Role> {
   fn add_keys(edit self, key: Key, _role: Role) { @member.add(key.1) }
 }
 
+// The digest of each file in a set, by its name.
+pub type Manifest = Map<Text, Digest>
+
+// `files` doesn't have the dye table, which is the workshop's.
+pub data Design { name: Title, files: Manifest }
+pub data DesignIndexes { holds: store.Index<Key> }
+
+pub DesignIndexes is store.Indexes<Key, Private<Design>> {
+  fn add_keys(edit self, key: Key, stored: Private<Design>) {
+    for _, digest in stored.read_for_index(@holds).files { @holds.add((key.0, digest)) }
+  }
+}
+
 // A `Private` row's owner is its workshop.
 pub type State {
   pub workshops: Table<Text, Private<Workshop>, InMemory, WorkshopIndexes> = Table(),
   pub people: Table<Key, Role, InMemory, PeopleIndexes> = Table(),
+  pub designs: Table<Key, Private<Design>, InMemory, DesignIndexes> = Table(),
   pub originals: Table<Key, Private<Original>> = Table(),  // by digest
 }
 
@@ -67,4 +81,5 @@ pub fn State.allows(self, member: Str, workshop: Str, action: Action) -> Bool {
 // Whether anything still needs this original.
 pub fn State.is_held(self, original: Key) -> Bool {
   @workshops.count_by(it => it.holds, original) > 0
+    or @designs.count_by(it => it.holds, original) > 0
 }

@@ -1,6 +1,7 @@
 // What the routes that take or send a file have in common.
 import error
 import server/http { Response }
+import ./file_names
 import ./plan
 
 // This fits the largest grid and its legend.
@@ -8,6 +9,13 @@ pub const upload_limits = http.Options { max_body: 128 << 10 }
 
 // Returns the body's text, if it's a good file of the kind that `name` stands for.
 pub fn accept(name: Str, body: http.Body) -> Text {
+  if not file_names.is_valid(name) {
+    fail error.bad_request(
+      "a file's name is up to 60 of a-z, 0-9, - and _, and then .txt",
+      code: "bad_name",
+    )
+  }
+
   text =
     body.bytes.utf8() else fail error.bad_request("a file must be UTF-8 text", code: "bad_file")
   plan.validate(name, text) catch e {
