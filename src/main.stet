@@ -12,6 +12,7 @@ import server/private_rows
 import server/saved_state
 import ./access
 import ./accounts
+import ./checks
 import ./designs
 import ./dye_tables
 import ./state { database }
@@ -30,6 +31,7 @@ fn add_routes(edit router: http.Router<Text>) {
   workshops.add_routes(edit router)
   dye_tables.add_routes(edit router)
   designs.add_routes(edit router)
+  checks.add_routes(edit router)
   router.health("/healthz", () => true)
 }
 

@@ -178,6 +178,61 @@ test "a design with 120 files can have one replaced, but not added" with scenari
   })
 }
 
+test "a design's check follows its files, and its workshop's dye table" with scenarios {
+  with_sample((ann, workshop, design) => {
+    checked = ann.get("{design}/check")
+    expect checked.text_at("verdict") == "right"
+    expect checked.text_at("version") == ann.get(design).text_at("version")
+
+    expect ann.put("{workshop}/dyes", sample.dyes.replace("yellow + blue", "blue + yellow"), :text)
+        .status()
+      == 200
+    unknown = ann.get("{design}/check")
+    expect unknown.text_at("verdict") == "unknown"
+      and unknown.text_at("version") != checked.text_at("version")
+    expect unknown.json_at("missing_combinations") == `[{"cloth":"yellow","dye":"blue"}]`
+
+    expect ann.delete("{design}/files/scrape.txt").status() == 204
+    expect ann.get("{design}/check").json_at("problems")
+      == `[{"kind":"missing","file":"scrape.txt"}]`
+  })
+}
+
+test "a preview changes nothing, and foretells the check after the real replacement"
+    with scenarios {
+  with_sample((ann, workshop, design) => {
+    (name, text, verdict) = each(
+      ("second.txt", sample.leaky_second, "wrong"),
+      ("second.txt", sample.flipped_second, "inconsistent"),
+      ("chart.txt", "w = white\n1....2\n.w....\n......\n3.....", "right"),
+      ("baths.txt", "cloth white\ndye red", "unknown"),
+      ("dyes.txt", "", "unknown"),
+      ("new.txt", "1#", "right"),
+    )
+    before = ann.get("{design}/check")
+    previewed = ann.post("{design}/preview/{name}", text, :text)
+    expect ann.get("{design}/check").body == before.body
+    expect previewed.text_at("after.verdict") == verdict
+    expect before.body.ends_with(previewed.json_at("before")[1..])
+
+    path = if name == "dyes.txt" {
+      "{workshop}/dyes"
+    } else {
+      "{design}/files/{name}?if_version={previewed.text_at("version")}"
+    }
+
+    expect ann.put(path, text, :text).status() == 200
+    expect ann.get("{design}/check").body.ends_with(previewed.json_at("after")[1..])
+  })
+}
+
+test "a preview refuses a file that an upload would" with scenarios {
+  with_sample((ann, _, design) => {
+    expect ann.post("{design}/preview/first.txt", "1x", :text).text_at("error") == "bad_file"
+    expect ann.post("{design}/preview/First", "1#", :text).text_at("error") == "bad_name"
+  })
+}
+
 // Creates one workshop, for the tests below, which find each route by themselves.
 fn set_up_customer(name: Str) -> Customer {
   owner = sign_up(name)
@@ -185,7 +240,10 @@ fn set_up_customer(name: Str) -> Customer {
   (designer, _) = hire(owner, workshop, "{name}designer", "designer")
   (artisan, _) = hire(owner, workshop, "{name}artisan", "artisan")
   (spare, spare_path) = hire(owner, workshop, "{name}spare", "owner")
-  _ = add_sample(designer, workshop)
+  design = add_sample(designer, workshop)
+  expect upload(designer, design, "spare.txt", "1#") == 200
+  expect designer.delete("{design}/files/spare.txt").status() == 204
+  expect designer.post("{design}/preview/second.txt", sample.leaky_second, :text).status() == 200
   expect designer.put("{workshop}/dyes", "# {name}'s dyes\n{sample.dyes}", :text).status() == 200
   Customer {
     people: [owner, designer, artisan],

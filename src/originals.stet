@@ -4,7 +4,9 @@ import codec
 import sha256
 import server/private_rows { Private }
 import ./access { Viewer }
-import ./state { Digest, Original, State }
+import ./manifest
+import ./plan { Files }
+import ./state { Digest, Manifest, Original, State }
 
 pub fn digest_of(text: Str) -> Digest { codec.hex(sha256.sha256(text)) }
 
@@ -26,4 +28,13 @@ pub fn release(edit state: State, viewer: Viewer, digest: Digest) {
 pub fn text_of(state: State, viewer: Viewer, digest: Digest) -> Text {
   stored = state.originals.get(viewer.key(digest)) else panic("a file is kept while it's held")
   viewer.open(stored).text
+}
+
+// A set of files as it was at one moment, which later changes don't touch.
+pub data Snapshot { version: Text, files: Files }
+
+pub fn snapshot(state: State, viewer: Viewer, listed: Manifest) -> Snapshot {
+  var files = Map<Text, Text>()
+  for name, digest in listed { files[name] = text_of(state, viewer, digest) }
+  Snapshot { version: manifest.version(listed), files }
 }

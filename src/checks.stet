@@ -1,0 +1,61 @@
+// The routes that check a design, and preview a replacement. Neither saves anything.
+import format { Flat }
+import json { Json }
+import server/http { Request, SignedIn }
+import server/verbs { Verbs }
+import ./access
+import ./designs
+import ./originals { Snapshot }
+import ./preview { Preview }
+import ./report { Report }
+import ./roles { Action }
+import ./state { database }
+import ./transfers
+
+pub fn add_routes(edit router: http.Router<Text>) {
+  router.read("GET /workshops/:workshop/designs/:id/check", check_design)
+  router.with(transfers.upload_limits, group => {
+    group.read("POST /workshops/:workshop/designs/:id/preview/:name", preview_file)
+  })
+}
+
+// `version` says which files the answer is for.
+data Checked is Json { version: Text, report: Flat<Report> }
+data Previewed is Json { version: Text, preview: Flat<Preview> }
+
+fn check_design(caller: SignedIn<Text>, request: Request, workshop: Str, id: Str) -> Checked {
+  snapshot = read_design(caller, request, workshop, id, :see)
+  found = request.compute(() => report.check(snapshot.files).report())
+  Checked { version: snapshot.version, report: Flat(found) }
+}
+
+fn preview_file(
+  caller: SignedIn<Text>,
+  request: Request,
+  workshop: Str,
+  id: Str,
+  name: Str,
+  body: http.Body,
+) -> Previewed {
+  snapshot = read_design(caller, request, workshop, id, :design)
+  text = transfers.accept(name, body)
+  found = request.compute(() => preview.of(snapshot.files, name, text))
+  Previewed { version: snapshot.version, preview: Flat(found) }
+}
+
+fn read_design(
+  caller: SignedIn<Text>,
+  request: Request,
+  workshop: Str,
+  id: Str,
+  action: Action,
+) -> Snapshot {
+  database.read(request, state => {
+    viewer = access.viewer_for(state, caller, workshop, action)
+    originals.snapshot(
+      state,
+      viewer,
+      designs.current_files(state, viewer, viewer.design(state, id)),
+    )
+  })
+}
