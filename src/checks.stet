@@ -1,11 +1,13 @@
-// The routes that check a design, and preview a replacement. Neither saves anything.
+// The routes that put a design's files together, to check them, download them or preview a
+// replacement. None saves anything.
 import format { Flat }
 import json { Json }
-import server/http { Request, SignedIn }
+import server/http { Request, Response, SignedIn }
 import server/verbs { Verbs }
 import ./access
 import ./designs
 import ./originals { Snapshot }
+import ./plan
 import ./preview { Preview }
 import ./report { Report }
 import ./roles { Action }
@@ -14,6 +16,7 @@ import ./transfers
 
 pub fn add_routes(edit router: http.Router<Text>) {
   router.read("GET /workshops/:workshop/designs/:id/check", check_design)
+  router.read("GET /workshops/:workshop/designs/:id/originals", download_design)
   router.with(transfers.upload_limits, group => {
     group.read("POST /workshops/:workshop/designs/:id/preview/:name", preview_file)
   })
@@ -27,6 +30,17 @@ fn check_design(caller: SignedIn<Text>, request: Request, workshop: Str, id: Str
   snapshot = read_design(caller, request, workshop, id, :see)
   found = request.compute(() => report.check(snapshot.files).report())
   Checked { version: snapshot.version, report: Flat(found) }
+}
+
+fn download_design(caller: SignedIn<Text>, request: Request, workshop: Str, id: Str) -> Response {
+  var snapshot = read_design(caller, request, workshop, id, :see)
+  needed = request.compute(() => {
+    :consistent(found) = plan.assemble(snapshot.files) else fail transfers.inconsistent()
+    found.file_names
+  })
+
+  snapshot.files.retain((name, _) => needed.has(name))
+  transfers.download_set(request, snapshot)
 }
 
 fn preview_file(

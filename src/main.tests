@@ -6,6 +6,7 @@ import server/request_search
 import server/scenarios { Reply, TestClient, anonymous, as_user, kill, start }
 import ./originals
 import ./sample
+import ./unzip
 
 fn with_server(scenario: fn()) { scenarios.run(main, scenario) }
 
@@ -230,6 +231,42 @@ test "a preview refuses a file that an upload would" with scenarios {
   with_sample((ann, _, design) => {
     expect ann.post("{design}/preview/first.txt", "1x", :text).text_at("error") == "bad_file"
     expect ann.post("{design}/preview/First", "1#", :text).text_at("error") == "bad_name"
+  })
+}
+
+test "a download is the whole set as it was uploaded, and only if it fits together" with scenarios {
+  with_sample((ann, _, design) => {
+    expect upload(ann, design, "spare.txt", "9#") == 200
+    download = ann.get("{design}/originals")
+    expect unzip.unpack(download.bytes()) == sample.files()
+    expect download.header("x-design-version") == ann.get(design).text_at("version")
+
+    expect upload(ann, design, "second.txt", sample.flipped_second) == 200
+    expect ann.get("{design}/originals").text_at("error") == "inconsistent"
+    expect ann.delete("{design}/files/second.txt").status() == 204
+    expect ann.get("{design}/originals").status() == 409
+  })
+}
+
+test "a download never mixes versions, even while files are being replaced" with scenarios {
+  with_sample((ann, _, design) => {
+    var middle = sample.files_with("second.txt", sample.leaky_second), last = copy middle
+    last["first.txt"] = "1#"
+    simulate(only: [], () => {
+      _ = tasks.map_index(3, task => {
+        if task == 0 {
+          for name in ["second.txt", "first.txt"] {
+            expect upload(ann, design, name, last[name]) == 200
+          }
+        } else {
+          for _ in 0..2 {
+            expect [sample.files(), middle, last].has(
+              unzip.unpack(ann.get("{design}/originals").bytes())
+            )
+          }
+        }
+      })
+    })
   })
 }
 

@@ -2,7 +2,9 @@
 import error
 import server/http { Response }
 import ./file_names
+import ./originals { Snapshot }
 import ./plan
+import ./zip
 
 // This fits the largest grid and its legend.
 pub const upload_limits = http.Options { max_body: 128 << 10 }
@@ -39,4 +41,17 @@ pub fn require_version(expected: Text?, current: Str) {
   if expected is some(version) and version != current {
     fail error.conflict("the files have changed since that version", code: "changed")
   }
+}
+
+pub fn download_set(request: http.Request, set: Snapshot) -> Response {
+  archive = request.compute(() => zip.pack(set.files))
+  http.user_file_download("application/zip", "batik-{set.version.first_bytes(12)}.zip", archive)
+    .header("x-design-version", set.version)
+}
+
+pub fn inconsistent() -> error.Error {
+  error.conflict(
+    "the design's files don't fit together, and its check says why",
+    code: "inconsistent",
+  )
 }
