@@ -4,7 +4,7 @@ import server/http { SignedIn }
 import server/private_rows { Private, Reader }
 import server/saved_state { Tx }
 import ./roles { Action, may }
-import ./state { Design, State, Workshop }
+import ./state { Cloth, Design, State, Workshop }
 
 // Someone who has been let into one workshop.
 pub check Viewer { reader: Reader }
@@ -48,3 +48,5 @@ pub fn Viewer.open<T: Copy + Owned>(self, stored: Private<T>?) -> T {
 pub fn Viewer.details(self, state: State) -> Workshop { @open(state.workshops.get(@workshop())) }
 
 pub fn Viewer.design(self, state: State, id: Str) -> Design { @open(state.designs.get(@key(id))) }
+
+pub fn Viewer.cloth(self, state: State, id: Str) -> Cloth { @open(state.cloths.get(@key(id))) }

@@ -65,11 +65,6 @@ fn read_design(
   action: Action,
 ) -> Snapshot {
   database.read(request, state => {
-    viewer = access.viewer_for(state, caller, workshop, action)
-    originals.snapshot(
-      state,
-      viewer,
-      designs.current_files(state, viewer, viewer.design(state, id)),
-    )
+    designs.snapshot(state, access.viewer_for(state, caller, workshop, action), id)
   })
 }

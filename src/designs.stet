@@ -7,7 +7,7 @@ import server/verbs { Verbs }
 import ./access { Viewer }
 import ./file_names
 import ./manifest { Entry }
-import ./originals
+import ./originals { Snapshot }
 import ./paging { Listing, Wanted }
 import ./state { database, Design, Manifest, State, Title }
 import ./transfers { Precondition }
@@ -31,6 +31,10 @@ pub fn current_files(state: State, viewer: Viewer, design: Design) -> Manifest {
   var files = copy design.files
   files[file_names.dyes] = viewer.details(state).dyes
   files
+}
+
+pub fn snapshot(state: State, viewer: Viewer, id: Str) -> Snapshot {
+  originals.snapshot(state, viewer, current_files(state, viewer, viewer.design(state, id)))
 }
 
 data DesignView is Json { id: Text, name: Text, version: Text, files: List<Entry> }

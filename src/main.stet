@@ -13,6 +13,7 @@ import server/saved_state
 import ./access
 import ./accounts
 import ./checks
+import ./cloths
 import ./designs
 import ./dye_tables
 import ./state { database }
@@ -32,6 +33,7 @@ fn add_routes(edit router: http.Router<Text>) {
   dye_tables.add_routes(edit router)
   designs.add_routes(edit router)
   checks.add_routes(edit router)
+  cloths.add_routes(edit router)
   router.health("/healthz", () => true)
 }
 

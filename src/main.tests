@@ -270,6 +270,83 @@ test "a download never mixes versions, even while files are being replaced" with
   })
 }
 
+// `more` is any other fields of the request, each after a comma.
+fn start_cloth(artisan: TestClient, design: Str, more: Str = "") -> Reply {
+  (workshop, some(id)) = design.cut_text("/designs/") else panic("that isn't a design's path")
+  artisan.post(
+    "{workshop}/cloths",
+    "\{\"name\":\"{artisan.name}'s sarong\",\"design\":\"{id}\"{more}}",
+  )
+}
+
+test "a flawed design starts only if that's accepted, and an inconsistent one never does"
+    with scenarios {
+  with_sample((ann, workshop, design) => {
+    seen = ",\"if_version\":\"{ann.get(design).text_at("version")}\""
+    expect start_cloth(ann, design, seen).status() == 201
+
+    (name, text) = each(("second.txt", sample.leaky_second), ("baths.txt", "cloth white\ndye red"))
+    expect upload(ann, design, name, text) == 200
+    expect start_cloth(ann, design, seen).text_at("error") == "changed"
+    expect start_cloth(ann, design).text_at("error") == "flawed"
+    expect start_cloth(ann, design, `,"accept_flaws":true`).status() == 201
+
+    expect ann.delete("{design}/files/chart.txt").status() == 204
+    expect start_cloth(ann, design, `,"accept_flaws":true`).text_at("error") == "inconsistent"
+    expect start_cloth(ann, "{workshop}/designs/none").status() == 404
+    expect ann.get("{workshop}/cloths").int_at("items.size") == 2
+  })
+}
+
+test "a cloth can be deleted once it's finished" with scenarios {
+  with_sample((ann, workshop, design) => {
+    cloth = "{workshop}/cloths/{start_cloth(ann, design).text_at("id")}"
+    expect ann.delete(cloth).text_at("error") == "in_progress"
+    finished_at = ann.post("{cloth}/finish", "").text_at("finished_at")
+    scenarios.wait(1h)
+    expect ann.post("{cloth}/finish", "").text_at("finished_at") == finished_at
+    expect ann.delete(design).status() == 204
+    expect ann.delete(cloth).status() == 204 and ann.get(cloth).status() == 404
+  })
+}
+
+test "a cloth never starts with a file that was replaced while it was being checked"
+    with scenarios {
+  with_sample((ann, _, design) => {
+    good = ann.get(design)
+    replies = simulate(only: [], () => tasks.map_index(3, task => {
+      if task == 1 {
+        ann.put("{design}/files/second.txt", sample.leaky_second, :text)
+      } else {
+        start_cloth(ann, design)
+      }
+    }))
+
+    expect replies[1].status() == 200
+    for started in [replies[0], replies[2]] {
+      expect started.status() == 409 or started.json_at("files") == good.json_at("files")
+    }
+  })
+}
+
+// This runs many times, with a crash, a power loss, a full disk or a failed sync at each write.
+test "whatever fails, an acknowledged cloth is kept and a retry doesn't start it twice"
+    with scenarios {
+  with_sample((ann, workshop, design) => {
+    artisans = List.filled_by(2, i => ann.with_header("idempotency-key", "key-{i}"))
+    replies = simulate(() => tasks.map(artisans, artisan => start_cloth(artisan, design)))
+    saved = ann.get("{workshop}/cloths")
+    for reply in replies {
+      if reply.end is :status(201) { expect saved.contains(reply.text_at("id")) }
+    }
+
+    ids = artisans.map(artisan => start_cloth(artisan, design).text_at("id"))
+    expect ann.delete(design).status() == 204
+    expect artisans.map(artisan => start_cloth(artisan, design).text_at("id")) == ids
+    expect ann.get("{workshop}/cloths").int_at("items.size") == 2
+  })
+}
+
 // Creates one workshop, for the tests below, which find each route by themselves.
 fn set_up_customer(name: Str) -> Customer {
   owner = sign_up(name)
@@ -278,15 +355,24 @@ fn set_up_customer(name: Str) -> Customer {
   (artisan, _) = hire(owner, workshop, "{name}artisan", "artisan")
   (spare, spare_path) = hire(owner, workshop, "{name}spare", "owner")
   design = add_sample(designer, workshop)
+  expect start_cloth(artisan, design).status() == 201
+  for is_kept in [true, false] {
+    cloth = "{workshop}/cloths/{start_cloth(artisan, design).text_at("id")}"
+    expect artisan.post("{cloth}/finish", "").status() == 200
+    if not is_kept { expect designer.delete(cloth).status() == 204 }
+  }
+
   expect upload(designer, design, "spare.txt", "1#") == 200
   expect designer.delete("{design}/files/spare.txt").status() == 204
   expect designer.post("{design}/preview/second.txt", sample.leaky_second, :text).status() == 200
-  expect designer.put("{workshop}/dyes", "# {name}'s dyes\n{sample.dyes}", :text).status() == 200
+  dyes = "{workshop}/dyes?if_version={originals.digest_of(sample.dyes)}"
+  expect designer.put(dyes, "# {name}'s dyes\n{sample.dyes}", :text).status() == 200
   Customer {
     people: [owner, designer, artisan],
     refused: [
       (designer, "PUT /workshops/:workshop/people/:id"),
       (artisan, "PUT /workshops/:workshop/*"),
+      (artisan, "DELETE /workshops/:workshop/cloths/:id"),
       (artisan, "POST DELETE /workshops/:workshop/designs/*"),
     ],
     leavers: [(spare, owner.new_request("DELETE", spare_path, ""))],

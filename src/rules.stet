@@ -8,13 +8,14 @@ import ./state { Digest, Key, State }
 
 pub fn guard(before: State, after: State, edit tx: Tx) {
   // A new table won't compile until it's listed here.
-  State { workshops, people: _, designs, originals } = after
+  State { workshops, people: _, designs, cloths, originals } = after
 
   guard_quotas(before, after, edit tx)
   guard_originals(before, after, edit tx)
 
   true_owners = workshops.all_changes(before.workshops, (id, _, row) => belongs_to(id, row))
     and designs.all_changes(before.designs, ((id, _), _, row) => belongs_to(id, row))
+    and cloths.all_changes(before.cloths, ((id, _), _, row) => belongs_to(id, row))
     and originals.all_changes(before.originals, ((id, _), _, row) => belongs_to(id, row))
   tx.guard_rule("a row belongs to the workshop in its key", true_owners)
 
@@ -49,6 +50,9 @@ fn guard_originals(before: State, after: State, edit tx: Tx) {
     and after.designs.all_changes(before.designs, ((id, _), was, now) => {
       are_in_step(after, id, [was, now], design => design.files.values())
     })
+    and after.cloths.all_changes(before.cloths, ((id, _), was, now) => {
+      are_in_step(after, id, [was, now], cloth => cloth.files.values())
+    })
 
   tx.guard_rule("a file is kept for just as long as it's held", is_in_step)
 }
@@ -69,6 +73,14 @@ fn is_kept_if_held(state: State, original: Key) -> Bool {
   state.originals.has(original) == state.is_held(original)
 }
 
+pub fn keeps_cloths(before: State, after: State) -> Bool {
+  after.cloths.all_changes(before.cloths, (_, was, now) => {
+    earlier = contents(was else return true)
+    later = contents(now else return earlier.finished_at is not none)
+    later.files == earlier.files and later.version == earlier.version
+  })
+}
+
 pub fn follows_roles(before: State, after: State, tx: Tx) -> Bool {
   after.workshops.all_changes(before.workshops, (id, _, _) => may(before, tx, id, :design))
     and after.designs.all_changes(before.designs, ((id, _), _, _) => may(before, tx, id, :design))
@@ -76,6 +88,9 @@ pub fn follows_roles(before: State, after: State, tx: Tx) -> Bool {
       before.originals,
       ((id, _), _, _) => may(before, tx, id, :design),
     )
+    and after.cloths.all_changes(before.cloths, ((id, _), _, row) => {
+      may(before, tx, id, if row is none { :design } else { :make_cloth })
+    })
     and after.people.all_changes(before.people, ((workshop, member), _, role) => {
       is_leaving = member == tx.user_id and role is none
       is_leaving or may(before, tx, workshop, :manage_people)
@@ -107,6 +122,15 @@ fn guard_quotas(before: State, after: State, edit tx: Tx) {
       ((id, _), _, _) => after.designs.count_under(id) <= 1_000,
     ),
     message: "A workshop may have 1,000 designs.",
+  )
+
+  tx.guard_rule(
+    "a workshop has at most 10,000 cloths",
+    after.cloths.all_changes(
+      before.cloths,
+      ((id, _), _, _) => after.cloths.count_under(id) <= 10_000,
+    ),
+    message: "A workshop may have 10,000 cloths.",
   )
 
   tx.guard_rule(

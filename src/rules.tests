@@ -2,7 +2,7 @@
 // rule were weakened or removed.
 import server/private_rows { Private }
 import server/saved_state
-import ./state { Design, Original, Workshop }
+import ./state { Cloth, Design, Original, Workshop }
 
 // In workshop "w", Ann is the owner, Dewi a designer and Adi an artisan. Bo is an outsider.
 fn sample_state() -> State {
@@ -11,6 +11,8 @@ fn sample_state() -> State {
   state.people.put(("w", "dewi"), :designer)
   state.people.put(("w", "adi"), :artisan)
   add_design(edit state, "d", ["1#"])
+  put_cloth(edit state, "started", "2#")
+  put_cloth(edit state, "finished", "2#", finished_at: Moment.epoch())
   state
 }
 
@@ -29,6 +31,20 @@ fn add_design(edit state: State, id: Str, texts: [Text]) {
   var files = Map<Text, Digest>()
   for at, text in texts { files["{at}.txt"] = add_original(edit state, "w", text) }
   state.designs.put(("w", id), Private("w", Design { name: "Kawung", files }))
+}
+
+fn put_cloth(edit state: State, id: Str, text: Str, finished_at: Moment? = none) {
+  files: Map<Text, Digest> = Map.of_pairs([("0.txt", add_original(edit state, "w", text))])
+  cloth = Cloth {
+    name: "Sarong",
+    design: "d",
+    version: "v",
+    files,
+    started_at: Moment.epoch(),
+    finished_at,
+  }
+
+  state.cloths.put(("w", id), Private("w", cloth))
 }
 
 // Gives "w" another dye table, and doesn't touch the originals.
@@ -119,6 +135,24 @@ test "a workshop has at most 1,000 designs and 5,000 files" {
   extra = each(0, 1)
   expect is_allowed("ann", state => for i in 1..1_000 + extra { add_design(edit state, "{i}", []) })
     == (extra == 0)
-  texts = List.filled_by(4_998 + extra, i => "# {i}")
+  texts = List.filled_by(4_997 + extra, i => "# {i}")
   expect is_allowed("ann", state => add_design(edit state, "e", texts)) == (extra == 0)
+}
+
+test "nobody can change a cloth's files, or remove it while it's in progress" {
+  expect who_may(state => put_cloth(edit state, "started", "1#")).is_empty()
+  expect who_may(state => state.originals.remove(("w", digest_of("2#")))).is_empty()
+  expect who_may(state => state.cloths.remove(("w", "started"))).is_empty()
+}
+
+test "an artisan may start and finish a cloth, but not remove one" {
+  expect who_may(state => put_cloth(edit state, "new", "1#")) == ["ann", "dewi", "adi"]
+  expect who_may(state => put_cloth(edit state, "started", "2#", Moment.epoch()))
+    == ["ann", "dewi", "adi"]
+  expect who_may(state => state.cloths.remove(("w", "finished"))) == ["ann", "dewi"]
+}
+
+test "a workshop has at most 10,000 cloths" {
+  expect is_allowed("adi", state => for i in 2..10_000 { put_cloth(edit state, "{i}", "2#") })
+  expect not is_allowed("adi", state => for i in 2..10_001 { put_cloth(edit state, "{i}", "2#") })
 }

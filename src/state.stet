@@ -45,11 +45,30 @@ pub DesignIndexes is store.Indexes<Key, Private<Design>> {
   }
 }
 
+// `version` is the one that its design had when it started, and `files` includes the dye table.
+pub data Cloth {
+  name: Title,
+  design: Text,
+  version: Text,
+  files: Manifest,
+  started_at: Moment,
+  finished_at: Moment? = none,
+}
+
+pub data ClothIndexes { holds: store.Index<Key> }
+
+pub ClothIndexes is store.Indexes<Key, Private<Cloth>> {
+  fn add_keys(edit self, key: Key, stored: Private<Cloth>) {
+    for _, digest in stored.read_for_index(@holds).files { @holds.add((key.0, digest)) }
+  }
+}
+
 // A `Private` row's owner is its workshop.
 pub type State {
   pub workshops: Table<Text, Private<Workshop>, InMemory, WorkshopIndexes> = Table(),
   pub people: Table<Key, Role, InMemory, PeopleIndexes> = Table(),
   pub designs: Table<Key, Private<Design>, InMemory, DesignIndexes> = Table(),
+  pub cloths: Table<Key, Private<Cloth>, InMemory, ClothIndexes> = Table(),
   pub originals: Table<Key, Private<Original>> = Table(),  // by digest
 }
 
@@ -68,6 +87,12 @@ pub State is saved_state.Stored {
     )
     proved require follows_roles
 
+    keeps_cloths = tx.keeps_rule(
+      "a cloth keeps its files, and stays until it's finished",
+      rules.keeps_cloths(before, after),
+    )
+    proved require keeps_cloths
+
     rules.guard(before, after, edit tx)
   }
 }
@@ -82,4 +107,5 @@ pub fn State.allows(self, member: Str, workshop: Str, action: Action) -> Bool {
 pub fn State.is_held(self, original: Key) -> Bool {
   @workshops.count_by(it => it.holds, original) > 0
     or @designs.count_by(it => it.holds, original) > 0
+    or @cloths.count_by(it => it.holds, original) > 0
 }
