@@ -1,5 +1,5 @@
-// The routes that put a design's files together, to check them, download them or preview a
-// replacement. None saves anything.
+// The routes that take the files of a design or a cloth as a set, to check them, download them or
+// preview a replacement. None saves anything.
 import format { Flat }
 import json { Json }
 import server/http { Request, Response, SignedIn }
@@ -17,6 +17,8 @@ import ./transfers
 pub fn add_routes(edit router: http.Router<Text>) {
   router.read("GET /workshops/:workshop/designs/:id/check", check_design)
   router.read("GET /workshops/:workshop/designs/:id/originals", download_design)
+  router.read("GET /workshops/:workshop/cloths/:id/check", check_cloth)
+  router.read("GET /workshops/:workshop/cloths/:id/originals", download_cloth)
   router.with(transfers.upload_limits, group => {
     group.read("POST /workshops/:workshop/designs/:id/preview/:name", preview_file)
   })
@@ -27,7 +29,14 @@ data Checked is Json { version: Text, report: Flat<Report> }
 data Previewed is Json { version: Text, preview: Flat<Preview> }
 
 fn check_design(caller: SignedIn<Text>, request: Request, workshop: Str, id: Str) -> Checked {
-  snapshot = read_design(caller, request, workshop, id, :see)
+  checked(request, read_design(caller, request, workshop, id, :see))
+}
+
+fn check_cloth(caller: SignedIn<Text>, request: Request, workshop: Str, id: Str) -> Checked {
+  checked(request, read_cloth(caller, request, workshop, id))
+}
+
+fn checked(request: Request, snapshot: Snapshot) -> Checked {
   found = request.compute(() => report.check(snapshot.files).report())
   Checked { version: snapshot.version, report: Flat(found) }
 }
@@ -41,6 +50,10 @@ fn download_design(caller: SignedIn<Text>, request: Request, workshop: Str, id: 
 
   snapshot.files.retain((name, _) => needed.has(name))
   transfers.download_set(request, snapshot)
+}
+
+fn download_cloth(caller: SignedIn<Text>, request: Request, workshop: Str, id: Str) -> Response {
+  transfers.download_set(request, read_cloth(caller, request, workshop, id))
 }
 
 fn preview_file(
@@ -66,5 +79,13 @@ fn read_design(
 ) -> Snapshot {
   database.read(request, state => {
     designs.snapshot(state, access.viewer_for(state, caller, workshop, action), id)
+  })
+}
+
+fn read_cloth(caller: SignedIn<Text>, request: Request, workshop: Str, id: Str) -> Snapshot {
+  database.read(request, state => {
+    viewer = access.viewer_for(state, caller, workshop, :see)
+    cloth = viewer.cloth(state, id)
+    Snapshot { version: cloth.version, files: originals.load(state, viewer, cloth.files) }
   })
 }

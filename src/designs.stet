@@ -34,7 +34,8 @@ pub fn current_files(state: State, viewer: Viewer, design: Design) -> Manifest {
 }
 
 pub fn snapshot(state: State, viewer: Viewer, id: Str) -> Snapshot {
-  originals.snapshot(state, viewer, current_files(state, viewer, viewer.design(state, id)))
+  listed = current_files(state, viewer, viewer.design(state, id))
+  Snapshot { version: manifest.version(listed), files: originals.load(state, viewer, listed) }
 }
 
 data DesignView is Json { id: Text, name: Text, version: Text, files: List<Entry> }

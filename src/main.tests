@@ -298,6 +298,28 @@ test "a flawed design starts only if that's accepted, and an inconsistent one ne
   })
 }
 
+test "a cloth keeps its files and its check, whatever happens to its design" with scenarios {
+  with_sample((ann, workshop, design) => {
+    (adi, _) = hire(ann, workshop, "adi", "artisan")
+    expect upload(ann, design, "spare.txt", "9#") == 200
+    first_check = adi.get("{design}/check")
+    cloth = "{workshop}/cloths/{start_cloth(adi, design).text_at("id")}"
+
+    expect upload(ann, design, "second.txt", sample.leaky_second) == 200
+    expect ann.put("{workshop}/dyes", "white + yellow = orange", :text).status() == 200
+    expect ann.delete("{design}/files/first.txt").status() == 204
+    expect ann.delete(design).status() == 204
+    scenarios.power_loss()
+    start([])
+
+    download = adi.get("{cloth}/originals")
+    expect unzip.unpack(download.bytes()) == sample.files()
+    expect download.header("x-design-version") == first_check.text_at("version")
+    expect adi.get("{cloth}/check").text_at("verdict") == "right"
+    expect adi.get("{cloth}/check").json_at("map") == first_check.json_at("map")
+  })
+}
+
 test "a cloth can be deleted once it's finished" with scenarios {
   with_sample((ann, workshop, design) => {
     cloth = "{workshop}/cloths/{start_cloth(ann, design).text_at("id")}"

@@ -4,7 +4,6 @@ import codec
 import sha256
 import server/private_rows { Private }
 import ./access { Viewer }
-import ./manifest
 import ./plan { Files }
 import ./state { Digest, Manifest, Original, State }
 
@@ -33,8 +32,8 @@ pub fn text_of(state: State, viewer: Viewer, digest: Digest) -> Text {
 // A set of files as it was at one moment, which later changes don't touch.
 pub data Snapshot { version: Text, files: Files }
 
-pub fn snapshot(state: State, viewer: Viewer, listed: Manifest) -> Snapshot {
+pub fn load(state: State, viewer: Viewer, listed: Manifest) -> Files {
   var files = Map<Text, Text>()
   for name, digest in listed { files[name] = text_of(state, viewer, digest) }
-  Snapshot { version: manifest.version(listed), files }
+  files
 }
