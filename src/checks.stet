@@ -14,13 +14,16 @@ import ./roles { Action }
 import ./state { database }
 import ./transfers
 
+// The largest design takes a second or two, which these may spend behind other people's requests.
 pub fn add_routes(edit router: http.Router<Text>) {
-  router.read("GET /workshops/:workshop/designs/:id/check", check_design)
-  router.read("GET /workshops/:workshop/designs/:id/originals", download_design)
-  router.read("GET /workshops/:workshop/cloths/:id/check", check_cloth)
-  router.read("GET /workshops/:workshop/cloths/:id/originals", download_cloth)
-  router.with(transfers.upload_limits, group => {
-    group.read("POST /workshops/:workshop/designs/:id/preview/:name", preview_file)
+  router.with(http.Options { slow: :cut }, slow => {
+    slow.read("GET /workshops/:workshop/designs/:id/check", check_design)
+    slow.read("GET /workshops/:workshop/designs/:id/originals", download_design)
+    slow.read("GET /workshops/:workshop/cloths/:id/check", check_cloth)
+    slow.read("GET /workshops/:workshop/cloths/:id/originals", download_cloth)
+    slow.with(transfers.upload_limits, group => {
+      group.read("POST /workshops/:workshop/designs/:id/preview/:name", preview_file)
+    })
   })
 }
 

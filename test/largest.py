@@ -1,0 +1,130 @@
+#!/usr/bin/env python3
+"""Runs the largest designs through the built server, kills it, and opens its ZIPs with Python's reader."""
+import hashlib
+import io
+import json
+import os
+import subprocess
+import time
+import urllib.request
+import zipfile
+from concurrent.futures import ThreadPoolExecutor
+
+SIDE = 300
+CLOTH_CELLS = SIDE * SIDE - 1  # One cell is the alignment mark.
+opener = urllib.request.build_opener(urllib.request.ProxyHandler({}))
+
+
+def start():
+    server = subprocess.Popen([os.environ["PROGRAM"]], stdout=subprocess.PIPE)
+    assert server.stdout.readline(), "the server didn't start"
+    return server
+
+
+def call(method, path, body=None):
+    """Sends text as it is, and anything else as JSON. Returns JSON, or else bytes."""
+    request = urllib.request.Request(os.environ["URL"] + path, method=method)
+    if body is not None:
+        is_text = isinstance(body, str)
+        request.data = (body if is_text else json.dumps(body)).encode()
+        request.add_header("content-type", "text/plain" if is_text else "application/json")
+
+    began = time.monotonic()
+    with opener.open(request, timeout=60) as reply:
+        data = reply.read()
+        if time.monotonic() - began > 0.1:
+            print(f"{time.monotonic() - began:.2f} s, {len(data)} bytes: {method} {path}")
+        return json.loads(data) if "json" in reply.headers.get("content-type", "") else data
+
+
+def color(number):
+    return f"{number:060}"
+
+
+def grid(symbol_at):
+    rows = ("".join(symbol_at(row, column) for column in range(SIDE)) for row in range(SIDE))
+    return "1" + "\r\n".join(rows)[1:]
+
+
+def checkerboard(letters):
+    legend = f"a = {color(1000)}\nb = {color(1001)}\nc = {color(1002)}\n"
+    return legend + grid(lambda row, column: letters[(row + column) % 2])
+
+
+def add_design(workshop, files):
+    design = f"{workshop}/designs/" + call("POST", f"{workshop}/designs", {"name": "x" * 200})["id"]
+    for name, text in files.items():
+        call("PUT", f"{design}/files/{name}", text)
+    return design
+
+
+def start_cloth(workshop, design):
+    wanted = {"name": "sarong", "design": design.split("/")[-1], "accept_flaws": True}
+    return f"{workshop}/cloths/" + call("POST", f"{workshop}/cloths", wanted)["id"]
+
+
+def unzip(path):
+    archive = zipfile.ZipFile(io.BytesIO(call("GET", path)))
+    return {name: archive.read(name).decode() for name in archive.namelist()}
+
+
+def try_most_baths(workshop):
+    """Each cell takes 100 baths, of which the last is unknown, and is an area of its own."""
+    baths = f"cloth {color(0)}\n" + f"dye {color(0)}\n" * 99 + f"dye {color(1)}\n"
+    design = add_design(workshop, {"chart.txt": checkerboard("ab"), "baths.txt": baths})
+    checked = call("GET", f"{design}/check")
+    assert checked["area_count"] == checked["cells"]["unknown"] == CLOTH_CELLS
+    assert checked["missing_combinations"] == [{"cloth": color(99), "dye": color(1)}]
+
+    def preview_and_start(_):
+        previewed = call("POST", f"{design}/preview/chart.txt", checkerboard("ca"))
+        assert previewed["changes"]["area_count"] == CLOTH_CELLS
+        return start_cloth(workshop, design)
+
+    with ThreadPoolExecutor(4) as people:
+        assert len(set(people.map(preview_and_start, range(4)))) == 4
+
+
+def start_cloth_of_most_layers(workshop):
+    """Returns the path of a cloth whose design has been deleted, and that design's files."""
+    files = {
+        f"{n:060}.txt": grid(lambda row, column: "#" if row == n or column % 2 else ".")
+        for n in range(100)
+    }
+    files["baths.txt"] = f"cloth {color(0)}\n" + "".join(f"wax {name}\n" for name in files)
+    files["chart.txt"] = checkerboard("ab")
+    design = add_design(workshop, files)
+    assert call("POST", f"{design}/preview/{0:060}.txt", "1#")["changes"]["changed_cells"] == 0
+    assert unzip(f"{design}/originals").keys() == files.keys() | {"dyes.txt"}
+
+    cloth = start_cloth(workshop, design)
+    call("DELETE", design)
+    return cloth, files
+
+
+server = start()
+try:
+    token = call("POST", "/join", {"name": "ann", "password": "a long password"})["token"]
+    opener.addheaders = [("authorization", f"Bearer {token}")]
+    workshop = "/workshops/" + call("POST", "/workshops", {"name": "Solo"})["id"]
+    dyes = "".join(f"{color(n)} + {color(0)} = {color(n + 1)}\n" for n in range(700))
+    dyes = dyes.ljust(128 << 10, "#")
+    saved = call("PUT", f"{workshop}/dyes", dyes)
+    assert saved["version"] == hashlib.sha256(dyes.encode()).hexdigest()
+
+    try_most_baths(workshop)
+    cloth, files = start_cloth_of_most_layers(workshop)
+    call("PUT", f"{workshop}/dyes", "")
+
+    server.kill()
+    server.wait()
+    server = start()
+    assert unzip(f"{cloth}/originals") == files | {"dyes.txt": dyes}
+    assert call("GET", f"{cloth}/check")["cells"]["wrong"] == CLOTH_CELLS
+    call("POST", f"{cloth}/finish")
+    call("DELETE", cloth)
+
+    server.terminate()
+    assert server.wait(10) == 0, "the server didn't stop cleanly"
+finally:
+    server.kill()
