@@ -4,6 +4,7 @@ import tasks
 import server/access_test { Customer }
 import server/request_search
 import server/scenarios { Reply, TestClient, anonymous, as_user, kill, start }
+import server/two_worlds
 import ./originals
 import ./sample
 import ./unzip
@@ -408,6 +409,28 @@ test "each route keeps workshops apart" with scenarios {
   access_test.run(with_server, set_up_customer, [
     :shared_input("PUT /workshops/:workshop/people/:id", "id"),
   ])
+}
+
+// This runs in two worlds, and Ann uploads her table in only one. Bo then uploads the same text, so
+// it would show if workshops shared their originals.
+test "nobody outside a workshop can tell what it stores" with scenarios {
+  set_time_limit(5m)
+  two_worlds.run(with_server, worlds => {
+    (ann, bo) = (sign_up("ann"), sign_up("bo"))
+    (hers, his) = (found_workshop(ann), found_workshop(bo))
+    _ = worlds.secretly(
+      owner: ann,
+      outsiders: [bo, anonymous()],
+      () => ann.put("{hers}/dyes", sample.dyes, :text),
+    )
+    expect bo.put("{his}/dyes", sample.dyes, :text).status() == 200
+    for outsider in [bo, anonymous()] {
+      _ = upload(outsider, "{hers}/designs/x", "first.txt", sample.first)
+      _ = start_cloth(outsider, "{hers}/designs/x")
+      _ = outsider.post("{hers}/cloths/x/finish", "")
+      for path in ["people/x", "cloths/x"] { _ = outsider.delete("{hers}/{path}") }
+    }
+  })
 }
 
 // This sends thousands of generated requests, and fails if one breaks a rule in state.stet, causes
