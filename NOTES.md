@@ -21,3 +21,20 @@ SPEC.md is a brief, so these were decided here. The owner may want them otherwis
 5. What I download is one whole set that fits together, byte for byte as it was uploaded.
 6. A preview shows just what the replacement would do, and changes nothing.
 7. Only a workshop's own people see or change its work, and each only as their role allows.
+
+## Other rules that a user would notice
+- A cell that's unknown stays unknown, and is reported with the first combination that it lacked. So
+  adding that line to the table may bring up the next.
+- One wrong cell makes a design's verdict `wrong`, even if others are unknown.
+- One removal takes off all of a cell's wax, and removing wax from a bare cell does nothing.
+- Cells that only touch at a corner are in different areas.
+- A file that can't be read is refused with its line. One that merely doesn't fit the others is
+  stored, so that files can be uploaded in any order.
+- A dye table may repeat a combination, but not with another result. A new workshop's table is empty.
+- A replaced file is gone, unless a cloth holds it. Designs have no history.
+- Deleting a design leaves its cloths and their files.
+- To preview a new chart, it's laid over the old one at the lowest mark that they share, or else at
+  the top left corner. Positions are the new chart's, and cells that it drops are only counted.
+- A workshop's last owner can't leave or step down. Accounts and workshops can't be deleted.
+- An outsider gets 404 for a workshop, and someone whose role is too low gets 403.
+- When the server is busy, the check of a very large design may get 429 or 503, and can be sent again.

@@ -1,5 +1,111 @@
 # Wax layers for batik designs
 
-An HTTP store that checks a batik design's wax layers against its dye baths. SPEC.md has the brief.
+An HTTP store for a batik workshop's designs. It aligns a design's wax layers, dyes the cloth by the
+workshop's own table, and reports the areas that would come out wrong or unknown. Designers preview a
+replacement before they upload it, and a cloth keeps the files that it started with.
 
-    stet run        # serves it at http://127.0.0.1:8080
+    stet build && tmp/main    # serves http://127.0.0.1:8080, and keeps its data in data/
+
+`HOST`, `PORT` and `DATA` change those. Anyone who can reach it may sign up.
+
+## Try it
+This uses the small flower in example/, and needs curl and Python.
+
+```sh
+api=http://127.0.0.1:${PORT:-8080}
+field() { python3 -c "import json, sys; print(json.load(sys.stdin)['$1'])"; }
+token=$(curl -s $api/join --json '{"name": "ann", "password": "a long password"}' | field token)
+call() { curl -s -w '\n' -H "Authorization: Bearer $token" "$@"; }
+
+workshop=$api/workshops/$(call $api/workshops --json '{"name": "Solo"}' | field id)
+call -T example/dyes.txt $workshop/dyes
+id=$(call $workshop/designs --json '{"name": "Flower"}' | field id)
+for name in chart baths petals heart tips; do
+  call -T example/$name.txt $workshop/designs/$id/files/$name.txt | field version
+done
+call $workshop/designs/$id/check
+
+# What if the heart's wax were one cell to the left?
+sed 's/\.#/#./' example/heart.txt | call --data-binary @- $workshop/designs/$id/preview/heart.txt
+
+cloth=$(call $workshop/cloths --json '{"name": "Sarong", "design": "'$id'"}' | field id)
+call -o tmp/sarong.zip $workshop/cloths/$cloth/originals
+```
+
+## The files
+All are UTF-8 text. Color names ignore case and extra spaces, and may take 60 bytes.
+
+| File | What it holds |
+|-|-|
+| `dyes.txt` | The workshop's table, with lines such as `yellow + indigo = green`: the cloth's color, the dye and the result. Nothing is inferred, not even the reverse order or `blue + blue`. |
+| `baths.txt` | The bath order: `cloth COLOR`, and then one `wax LAYER`, `remove LAYER` or `dye COLOR` on each line. |
+| `chart.txt` | A legend with lines such as `g = green`, and then a grid of those letters. Its dots and marks aren't cloth. |
+| Any other `NAME.txt` | A layer, which is a grid with `#` where wax goes on or comes off, and `.` elsewhere. NAME is up to 60 of a-z, 0-9, `-` and `_`. |
+
+In the first two, a line that begins with `#` is a comment.
+
+**Alignment marks** are digits. A grid needs at least one, and may use each once. A layer is slid
+until all of its marks lie on the chart's marks of the same digits, so it may have margins of its own.
+Use three that aren't in a line, and a layer that's flipped or turned will be caught.
+
+## Routes
+`POST /join` and `/login` take `{name, password}`, and return an account's `id` and a bearer `token`.
+`POST /logout` ends the session. `POST /workshops` founds one from `{name}`, and `GET /workshops` lists
+yours. The rest are under `/workshops/:workshop`. An artisan may use every GET, a designer may do all
+that an artisan may, and an owner may do everything.
+
+| Route | Who may write | What it does |
+|-|-|-|
+| `GET /people` | | Lists the workshop's people |
+| `PUT`, `DELETE /people/:id` | owner | Gives an account a `{role}` of `owner`, `designer` or `artisan`, or removes it. Anyone may remove themselves |
+| `GET`, `PUT /dyes` | designer | The dye table |
+| `GET`, `POST /designs` | designer | Lists designs, or makes one from `{name}` |
+| `GET`, `DELETE /designs/:id` | designer | A design's `version`, and each file's SHA-256 |
+| `GET`, `PUT`, `DELETE /designs/:id/files/:name` | designer | One file, as the body |
+| `POST /designs/:id/preview/:name` | designer | What the body would change as that file, which may be `dyes.txt`. It saves nothing |
+| `GET`, `POST /cloths` | artisan | Lists cloths, or starts one from `{name, design}`. A wrong or unknown design also needs `"accept_flaws": true` |
+| `GET`, `DELETE /cloths/:id` | designer | A cloth and its files. It can be deleted once it's finished |
+| `POST /cloths/:id/finish` | artisan | Marks it finished |
+| `GET /designs/:id/check`, `/cloths/:id/check` | | The check |
+| `GET /designs/:id/originals`, `/cloths/:id/originals` | | A ZIP of the chart, the bath order, its layers and the dye table. An inconsistent design gets 409 |
+
+A list returns `items`, and `next` to send as `?from=`. An error is `{error, message}`.
+
+A design's `version` changes with any of its files, or the dye table. Checks and previews return it,
+and so does a ZIP's `x-design-version` header. Send it as `?if_version=` with a change to the design, or
+as `if_version` when you start a cloth, and you get 409 if it's out of date. For `PUT /dyes`, send the
+table's own SHA-256.
+
+**A check** has a `verdict` of `right`, `wrong`, `unknown` or `inconsistent`.
+- `problems` are the files that are `missing` or `misaligned`. They make it inconsistent, and then no color is given.
+- `warnings` are the layers that are `unused`, or reach `off_the_cloth`.
+- `areas` are connected cells with the same flaw. Each has its `intended` color, its real `color` or the `missing` combination, and its bounds, counted from 1 in the chart's grid. The 1,000 largest are listed, out of `area_count`.
+- `missing_combinations` are the lines that the dye table needs next.
+- `map` is the chart with `-` for right, `X` for wrong and `?` for unknown.
+
+**A preview** has the checks `before` and `after`. If both are consistent, it also has `changes`, whose
+areas and map show the cells that are `fixed` (`+`), `spoiled` (`!`), otherwise `altered` (`~`) or
+`added` by a new chart (`*`).
+
+**Limits.** A file may take 128 KiB, a grid 300 by 300 cells, a bath order 100 steps, and a design 120
+files. A workshop may have 500 people, 1,000 designs, 10,000 cloths and 5,000 different files, and an
+account may found 20 workshops. All stored data has to fit in memory.
+
+## What's proved, and what's tested
+Proved, for all inputs:
+- A waxed cell keeps its color until a step removes its wax.
+- A bare cell that meets a combination missing from the table ends as unknown, and only a missing combination is reported so.
+- A cloth is judged right just if every cell comes out as intended, and wrong just if some cell is known not to.
+- An alignment puts every mark of the layer on the chart's, and is found whenever there is one.
+- Given the cells before and after, a preview's comparison picks out just those that differ.
+- No route changes a cloth's list of files and hashes, or deletes a cloth that's in progress.
+- A workshop's rows are changed only as the caller's role allows, and its names, files, designs and cloths are opened only for its people. This trusts sign-in and the store.
+
+Checked on every change to the data, which is refused otherwise: each file is stored under its own
+hash, and is kept for as long as a cloth, a design or a workshop holds it.
+
+Only tested: reading the files, which cells an aligned layer covers, and turning a bath order into
+steps, all against a plain model too; grouping areas, and writing reports, maps and ZIPs; that a download
+is one version, and that a preview matches the real replacement; the table of what each role may do, and
+who sees the list of people; and crashes, retries and simultaneous requests. test/largest.py runs the
+largest designs through the built server, where a preview takes about 2 s and 160 MB.

@@ -1,0 +1,7 @@
+1.......2
+....#....
+...###...
+.###.###.
+...###...
+....#....
+3........
