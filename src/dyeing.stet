@@ -18,6 +18,7 @@ pub fn Recipe.shade_at(self, point: Point) -> Shade {
 
   var shade = Shade.known(@cloth), is_waxed = false
   for done, step in @steps {
+    // The loop keeps in step with the two definitions below, which the lemmas are about.
     invariant shade == shade_after(self, point, done)
     invariant is_waxed == is_waxed_after(self, point, done)
 
