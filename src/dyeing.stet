@@ -44,8 +44,8 @@ pub spec fn is_waxed_after(recipe: Recipe, point: Point, count: Int) -> Bool {
   if count <= 0 or count > recipe.steps.size { return false }
   was_waxed = is_waxed_after(recipe, point, count - 1)
   match recipe.steps[count - 1] {
-    :wax(stencil) => was_waxed or stencil.covers(point)
-    :remove(stencil) => was_waxed and not stencil.covers(point)
+    :wax(stencil) => was_waxed or stencil.has_hash_over(point)
+    :remove(stencil) => was_waxed and not stencil.has_hash_over(point)
     :dye(_) => was_waxed
   }
 }
@@ -67,9 +67,9 @@ pub spec fn shade_after(recipe: Recipe, point: Point, count: Int) -> Shade {
 // step removes the wax from it.
 pub proof fn wax_keeps_the_color(recipe: Recipe, point: Point, waxed: Int, count: Int) {
   require 0 <= waxed < count <= recipe.steps.size
-  require recipe.steps[waxed] is :wax(stencil) and stencil.covers(point)
+  require recipe.steps[waxed] is :wax(stencil) and stencil.has_hash_over(point)
   require every at in waxed..count {
-    not (recipe.steps[at] is :remove(removal) and removal.covers(point))
+    not (recipe.steps[at] is :remove(removal) and removal.has_hash_over(point))
   }
 
   claim shade_after(recipe, point, count) == shade_after(recipe, point, waxed)

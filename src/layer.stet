@@ -23,8 +23,22 @@ pub fn place(take layer: Grid, chart_marks: Marks) -> Stencil? {
   Stencil { grid: layer, offset }
 }
 
+// Sliding the layer carries one of its # to `point`. Claims say this and not `covers`, so that a
+// slip in the code can't change what they mean.
+pub spec fn Stencil.has_hash_over(self, point: Point) -> Bool {
+  any down, row in @grid.rows {
+    any across, symbol in row.bytes {
+      symbol == '#'
+        and down + 1 + @offset.down == point.row
+        and across + 1 + @offset.right == point.column
+    }
+  }
+}
+
 // Whether the layer acts on this point of the chart.
 pub fn Stencil.covers(self, point: Point) -> Bool {
+  claim result == @has_hash_over(point)
+
   @grid.at(point.row - @offset.down, point.column - @offset.right) == '#'
 }
 
