@@ -14,17 +14,60 @@ pub data Offset { down: Distance, right: Distance }
 // A mark is a digit. Each is used once, so that a flipped grid doesn't fit by symmetry.
 pub type Marks = Map<u8, Point>
 
-pub data Grid { rows: List<Text>, marks: Marks }
+pub type Grid { pub readonly rows: List<Text>, pub readonly marks: Marks }
+  claim not @marks.is_empty()
+
+  // The marks are just the digits that are written, so none is made up, misplaced or overlooked.
+  claim every digit, point in @marks {
+    @rows.get(point.row - 1) is some(row) and is_digit_at(row, point.column, digit)
+  }
+
+  claim every down, row in @rows { has_digits_of(@marks, down + 1, row, row.size) }
+
+spec fn is_digit_at(text: Str, column: Int, digit: u8) -> Bool {
+  digit.is_digit() and text.bytes.get(column - 1) == digit
+}
+
+// Each digit in the first `columns` of `text` is a mark, in its own column of `row`.
+spec fn has_digits_of(marks: Marks, row: Int, text: Str, columns: Int) -> Bool {
+  every across, symbol in text.bytes {
+    if across < columns and symbol.is_digit() {
+      marks.get(symbol) is some(point) and point.row == row and point.column == across + 1
+    }
+  }
+}
 
 // Reads a rectangle of marks, dots and whichever other characters `is_symbol` accepts. `hint` says
 // which those are.
 pub fn parse(lines: [Line], is_symbol: fn(u8) -> Bool, hint: Literal) -> Grid {
+  claim if succeeds {
+    result.rows.size == lines.size and every at, line in lines { result.rows[at] == line.text }
+  }
+
   first = lines.first() else fail Malformed { line: none, reason: "the grid is missing" }
   var marks = Map<u8, Point>()
   for down, line in lines {
+    invariant every digit, point in marks {
+      lines.get(point.row - 1) is some(written) and is_digit_at(written.text, point.column, digit)
+    }
+
+    invariant every at in 0..down {
+      has_digits_of(marks, at + 1, lines[at].text, lines[at].text.size)
+    }
+
     if line.number != first.number + down { fail line.malformed("a grid can't have a blank row") }
     row = Position.of(down + 1) else fail line.malformed("a grid may have 300 rows")
     for across, symbol in line.text.bytes {
+      invariant every digit, point in marks {
+        lines.get(point.row - 1) is some(written) and is_digit_at(written.text, point.column, digit)
+      }
+
+      invariant every at in 0..down {
+        has_digits_of(marks, at + 1, lines[at].text, lines[at].text.size)
+      }
+
+      invariant has_digits_of(marks, row, line.text, across)
+
       column = Position.of(across + 1) else fail line.malformed("a grid may have 300 columns")
       if symbol.is_digit() {
         if marks.has(symbol) { fail line.malformed("an alignment mark is used twice") }
