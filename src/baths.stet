@@ -45,10 +45,22 @@ fn layer_name(line: Line, name: Str) -> Text {
   name
 }
 
+// Some step puts wax on, or takes it off, by the layer `name`.
+pub spec fn BathOrder.names_layer(self, name: Str) -> Bool {
+  any step in @steps { step is :wax(used) | :remove(used) and used == name }
+}
+
 // The names of the layers that it uses, once each.
 pub fn BathOrder.layers(self) -> List<Text> {
+  claim every name: Text { result.has(name) == @names_layer(name) }
+
   var names = List<Text>()
-  for step in @steps {
+  for done, step in @steps {
+    invariant every name: Text {
+      names.has(name)
+        == any earlier in @steps[..done] { earlier is :wax(used) | :remove(used) and used == name }
+    }
+
     if step is :wax(name) | :remove(name) { names.push_unique(name) }
   }
 

@@ -3,7 +3,7 @@
 //     1....2
 //     .##...
 //     3.....
-import ./grid { Grid, Marks, Offset, Point }
+import ./grid { Grid, Marks, Offset, Point, lines_up }
 import ./syntax
 
 pub fn parse(file: Str) -> Grid {
@@ -19,6 +19,14 @@ pub data Stencil { grid: Grid, offset: Offset }
 
 // Returns none if the layer's marks don't fit the chart's.
 pub fn place(take layer: Grid, chart_marks: Marks) -> Stencil? {
+  claim if result is some(stencil) {
+    identical(stencil.grid, layer) and lines_up(layer.marks, chart_marks, stencil.offset)
+  }
+
+  claim if result is none {
+    every offset: Offset { not lines_up(layer.marks, chart_marks, offset) }
+  }
+
   offset = try grid.align(layer.marks, chart_marks)
   Stencil { grid: layer, offset }
 }

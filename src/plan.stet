@@ -5,6 +5,7 @@ import ./chart { Chart }
 import ./dyeing { Recipe, Step }
 import ./dyes
 import ./file_names
+import ./fitting { chart_in, fits_together, is_placed, is_real, is_recipe_of, layer_fits, needs }
 import ./layer { Stencil }
 import ./syntax
 
@@ -38,6 +39,18 @@ pub fn validate(name: Str, text: Str) {
 }
 
 pub fn assemble(files: Files) -> Assembly {
+  claim (result is :consistent(_)) == fits_together(files)
+  claim if result is :consistent(plan) {
+    identical(chart_in(files), some(plan.chart))
+      and is_recipe_of(plan.recipe, files)
+      and every name: Text { plan.file_names.has(name) == needs(files, name) }
+  }
+
+  // A refusal always gives a reason, and never blames a file for a fault that it doesn't have.
+  claim if result is :inconsistent(found) {
+    not found.is_empty() and every problem in found { is_real(problem, files) }
+  }
+
   var problems = List<Problem>()
   found_chart = read(files, file_names.chart, edit problems, text => chart.parse(text))
   found_table = read(files, file_names.dyes, edit problems, text => dyes.parse(text))
@@ -45,7 +58,21 @@ pub fn assemble(files: Files) -> Assembly {
     else return :inconsistent(problems)
 
   var stencils = Map<Text, Stencil>()
-  for name in order.layers() {
+  names = order.layers()
+  for done, name in names {
+    invariant problems.is_empty()
+      == (found_chart is some(intended)
+        and found_table is not none
+        and every at in 0..done { layer_fits(files, names[at], intended) })
+    invariant if problems.is_empty() {
+      every at in 0..done { stencils.has(names[at]) }
+    }
+
+    invariant every problem in problems { is_real(problem, files) }
+    invariant every placed, stencil in stencils {
+      found_chart is some(intended) and is_placed(stencil, files, placed, intended)
+    }
+
     drawing = read(files, name, edit problems, text => layer.parse(text)) else continue
     marks = found_chart?.grid.marks else continue
     match layer.place(drawing, marks) {
@@ -62,7 +89,7 @@ pub fn assemble(files: Files) -> Assembly {
     chart: intended,
     recipe: Recipe { cloth: order.cloth, steps: steps(order, stencils), dye_table },
     file_names: [file_names.baths, file_names.chart, file_names.dyes].map(name => copy name)
-      + order.layers(),
+      + names,
   })
 }
 

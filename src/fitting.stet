@@ -1,0 +1,92 @@
+// What it means for a design's files to fit together, and which recipe they stand for. Only claims
+// use these definitions. They share the parsers with the code, and nothing else.
+import ./baths { BathOrder }
+import ./chart { Chart }
+import ./dyeing { Recipe }
+import ./dyes { DyeTable }
+import ./grid { Grid, Offset, lines_up }
+import ./layer { Stencil }
+import ./plan { Files, Problem }
+
+// The design has a chart, a dye table and a bath order, and each layer that the bath order names is
+// there and can be slid onto the chart's marks. All of those can be read.
+pub spec fn fits_together(files: Files) -> Bool {
+  chart_in(files) is some(intended)
+    and dyes_in(files) is not none
+    and baths_in(files) is some(order)
+    and every name: Text {
+      if order.names_layer(name) { layer_fits(files, name, intended) }
+    }
+}
+
+pub spec fn layer_fits(files: Files, name: Str, intended: Chart) -> Bool {
+  layer_in(files, name) is some(drawing)
+    and any offset: Offset { lines_up(drawing.marks, intended.grid.marks, offset) }
+}
+
+// Whether a cloth can't be made without the file `name`.
+pub spec fn needs(files: Files, name: Str) -> Bool {
+  name == "chart.txt"
+    or name == "baths.txt"
+    or name == "dyes.txt"
+    or (baths_in(files) is some(order) and order.names_layer(name))
+}
+
+// The recipe has the design's own dye table, and just the steps of its bath order, in their order.
+pub spec fn is_recipe_of(recipe: Recipe, files: Files) -> Bool {
+  chart_in(files) is some(intended)
+    and baths_in(files) is some(order)
+    and identical(dyes_in(files), some(recipe.dye_table))
+    and recipe.cloth == order.cloth
+    and recipe.steps.size == order.steps.size
+    and every at, written in order.steps {
+      match (written, recipe.steps[at]) {
+        (:wax(name), :wax(stencil)) | (:remove(name), :remove(stencil)) =>
+          is_placed(stencil, files, name, intended)
+        (:dye(asked), :dye(dye)) => dye == asked
+        else => false
+      }
+    }
+}
+
+// The stencil is the layer `name`, with each of its marks on the chart's.
+pub spec fn is_placed(stencil: Stencil, files: Files, name: Str, intended: Chart) -> Bool {
+  identical(layer_in(files, name), some(stencil.grid))
+    and lines_up(stencil.grid.marks, intended.grid.marks, stencil.offset)
+}
+
+// The problem is with a file that the cloth needs, and is of the kind that it says.
+pub spec fn is_real(problem: Problem, files: Files) -> Bool {
+  needs(files, problem.file) and match problem.kind {
+    :missing => not files.has(problem.file)
+    :unreadable => files.has(problem.file)
+    :misaligned => chart_in(files) is some(intended)
+      and layer_in(files, problem.file) is not none
+      and not layer_fits(files, problem.file, intended)
+  }
+}
+
+// These four are none if the file is missing, or can't be read.
+pub spec fn chart_in(files: Files) -> Chart? {
+  if files.get("chart.txt") is some(text) and chart.parse(text) returns found {
+    found
+  } else {
+    none
+  }
+}
+
+spec fn dyes_in(files: Files) -> DyeTable? {
+  if files.get("dyes.txt") is some(text) and dyes.parse(text) returns found { found } else { none }
+}
+
+spec fn baths_in(files: Files) -> BathOrder? {
+  if files.get("baths.txt") is some(text) and baths.parse(text) returns found {
+    found
+  } else {
+    none
+  }
+}
+
+spec fn layer_in(files: Files, name: Str) -> Grid? {
+  if files.get(name) is some(text) and layer.parse(text) returns found { found } else { none }
+}
