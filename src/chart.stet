@@ -23,16 +23,36 @@ pub fn parse(file: Str) -> Chart {
     "a chart may only have its legend's letters, dots and digits",
   )
 
-  var cloth = Map<Point, Color>()
-  for (point, symbol) in drawing.cells() {
-    if legend.get(symbol) is some(color) { cloth[point] = color }
-  }
-
+  cloth = colored_cells(drawing, legend)
   if cloth.is_empty() {
     fail Malformed { line: none, reason: "a chart needs a colored cell" }
   }
 
   Chart { grid: drawing, cloth }
+}
+
+fn colored_cells(drawing: Grid, legend: Map<u8, Color>) -> Map<Point, Color> {
+  // A cell that was left out would never be judged.
+  claim every point: Point {
+    result.get(point)
+      == if drawing.written_at(point) is some(symbol) { legend.get(symbol) } else { none }
+  }
+
+  var cloth = Map<Point, Color>()
+  cells = drawing.cells()
+  for done, (point, symbol) in cells {
+    invariant every colored, color in cloth {
+      drawing.written_at(colored) is some(letter) and legend.get(letter) == color
+    }
+
+    invariant every at in 0..done {
+      if legend.has(cells[at].1) { cloth.has(cells[at].0) }
+    }
+
+    if legend.get(symbol) is some(color) { cloth[point] = color }
+  }
+
+  cloth
 }
 
 fn parse_legend(lines: [Line]) -> Map<u8, Color> {

@@ -95,11 +95,38 @@ pub fn Grid.at(self, row: Int, column: Int) -> u8? {
   (try @rows.get(row - 1)).get(column - 1)
 }
 
+// The character that's written at `point`, for claims.
+pub spec fn Grid.written_at(self, point: Point) -> u8? {
+  (try @rows.get(point.row - 1)).bytes.get(point.column - 1)
+}
+
 // Every point of the grid with its character, in reading order.
 pub fn Grid.cells(self) -> List<(Point, u8)> {
+  claim every cell in result { @written_at(cell.0) == cell.1 }
+  claim every point: Point {
+    if @written_at(point) is not none {
+      any cell in result { cell.0 == point }
+    }
+  }
+
   var cells = List<(Point, u8)>()
   for down, row in @rows {
+    invariant every cell in cells { @written_at(cell.0) == cell.1 }
+    invariant every point: Point {
+      if @written_at(point) is not none and point.row <= down {
+        any cell in cells { cell.0 == point }
+      }
+    }
+
     for across, symbol in row.bytes {
+      invariant every cell in cells { @written_at(cell.0) == cell.1 }
+      invariant every point: Point {
+        if @written_at(point) is not none
+            and (point.row <= down or (point.row == down + 1 and point.column <= across)) {
+          any cell in cells { cell.0 == point }
+        }
+      }
+
       cells.push((Point { row: down + 1, column: across + 1 }, symbol))
     }
   }
