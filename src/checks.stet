@@ -9,7 +9,7 @@ import ./designs
 import ./originals { Snapshot }
 import ./plan
 import ./preview { Preview }
-import ./report { Report }
+import ./report { Report, is_verdict_for }
 import ./roles { Action }
 import ./state { database }
 import ./transfers
@@ -31,15 +31,33 @@ pub fn add_routes(edit router: http.Router<Text>) {
 data Checked is Json { version: Text, report: Flat<Report> }
 data Previewed is Json { version: Text, preview: Flat<Preview> }
 
+spec fn Checked.is_for(self, snapshot: Snapshot) -> Bool {
+  @version == snapshot.version and is_verdict_for(@report.value.verdict, snapshot.files)
+}
+
 fn check_design(caller: SignedIn<Text>, request: Request, workshop: Str, id: Str) -> Checked {
+  claim if succeeds {
+    any read_design(workshop: from, id: found) returned snapshot {
+      from == workshop and found == id and result.is_for(snapshot)
+    }
+  }
+
   checked(request, read_design(caller, request, workshop, id, :see))
 }
 
 fn check_cloth(caller: SignedIn<Text>, request: Request, workshop: Str, id: Str) -> Checked {
+  claim if succeeds {
+    any read_cloth(workshop: from, id: found) returned snapshot {
+      from == workshop and found == id and result.is_for(snapshot)
+    }
+  }
+
   checked(request, read_cloth(caller, request, workshop, id))
 }
 
 fn checked(request: Request, snapshot: Snapshot) -> Checked {
+  claim if succeeds { result.is_for(snapshot) }
+
   found = request.compute(() => report.check(snapshot.files).report())
   Checked { version: snapshot.version, report: Flat(found) }
 }

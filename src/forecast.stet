@@ -39,7 +39,7 @@ pub fn of(recipe: Recipe, intended: Map<Point, Color>) -> Forecast {
   Forecast { status: overall_status(cells), cells }
 }
 
-spec fn final_shade(recipe: Recipe, point: Point) -> Shade {
+pub spec fn final_shade(recipe: Recipe, point: Point) -> Shade {
   shade_after(recipe, point, recipe.steps.size)
 }
 

@@ -3,8 +3,10 @@ import format { Flat }
 import json { Json }
 import ./areas { Extent }
 import ./chart { Chart }
+import ./dyeing { Recipe }
 import ./dyes { Combination }
-import ./forecast { Forecast, Outcome, Status }
+import ./fitting { fits_together, needs }
+import ./forecast { Forecast, Outcome, Status, final_shade }
 import ./grid { Point }
 import ./plan { Files, Problem, Warning }
 
@@ -13,6 +15,11 @@ pub type Check = dyed(Dyed) | inconsistent(List<Problem>)
 pub data Dyed { chart: Chart, forecast: Forecast, file_names: List<Text>, warnings: List<Warning> }
 
 pub fn check(files: Files) -> Check {
+  claim is_verdict_for(result.verdict(), files)
+  claim if result is :dyed(dyed) {
+    every name: Text { dyed.file_names.has(name) == needs(files, name) }
+  }
+
   match plan.assemble(files) {
     :inconsistent(problems) => :inconsistent(problems)
     :consistent(found) => :dyed(Dyed {
@@ -25,6 +32,24 @@ pub fn check(files: Files) -> Check {
 }
 
 pub type Verdict = right | wrong | unknown | inconsistent
+
+// The one verdict that these files deserve. `assemble`'s claims say which recipe they stand for.
+pub spec fn is_verdict_for(verdict: Verdict, files: Files) -> Bool {
+  if not fits_together(files) { return verdict is :inconsistent }
+  plan.assemble(files) is :consistent(found) and verdict == deserved(found.recipe, found.chart)
+}
+
+spec fn deserved(recipe: Recipe, intended: Chart) -> Verdict {
+  is_right = every point, color in intended.cloth {
+    final_shade(recipe, point) is :known(dyed) and dyed == color
+  }
+
+  is_wrong = any point, color in intended.cloth {
+    final_shade(recipe, point) is :known(dyed) and dyed != color
+  }
+
+  if is_right { :right } else if is_wrong { :wrong } else { :unknown }
+}
 
 pub fn Check.verdict(self) -> Verdict {
   :dyed(dyed) = self else return :inconsistent
@@ -40,6 +65,12 @@ pub data OutcomeView { status: Status, intended: Text, color: Text?, missing: Co
 pub OutcomeView is Json
 
 pub fn view(outcome: Outcome) -> OutcomeView {
+  // A color is never shown for a cell that's unknown.
+  claim match outcome.shade {
+    :known(color) => result.color == color and result.missing is none
+    :unknown(gap) => result.color is none and result.missing == gap and result.status is :unknown
+  }
+
   OutcomeView {
     status: outcome.status(),
     intended: outcome.intended,
@@ -70,6 +101,9 @@ table symbol(status: Status) -> Char {
 }
 
 pub fn Check.report(self) -> Report {
+  claim result.verdict == @verdict()
+  claim if self is :dyed(dyed) { lists_gaps(result.missing_combinations, dyed.forecast.cells) }
+
   match self {
     :inconsistent(problems) => Report { verdict: @verdict(), problems }
     :dyed(dyed) => {
@@ -106,9 +140,26 @@ fn tally(cells: Map<Point, Outcome>) -> Tally {
   }
 }
 
+// `gaps` are just the combinations that leave some cell unknown.
+spec fn lists_gaps(gaps: [Combination], cells: Map<Point, Outcome>) -> Bool {
+  every gap: Combination {
+    gaps.has(gap) == any _, outcome in cells { outcome.shade is :unknown(met) and met == gap }
+  }
+}
+
 fn missing_combinations(cells: Map<Point, Outcome>) -> List<Combination> {
+  claim lists_gaps(result, cells)
+
   var gaps = Set<Combination>()
   for _, outcome in cells {
+    invariant every gap in gaps {
+      any _, done in cells { done.shade is :unknown(met) and met == gap }
+    }
+
+    invariant every point, done in cells {
+      if not _rest.has(point) and done.shade is :unknown(gap) { gaps.has(gap) }
+    }
+
     if outcome.shade is :unknown(gap) { _ = gaps.add(gap) }
   }
 
