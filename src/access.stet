@@ -39,6 +39,11 @@ pub fn Viewer.workshop(self) -> Str { @reader.owner }
 // The key of one of the workshop's rows.
 pub fn Viewer.key(self, id: Str) -> (Text, Text) { (@workshop(), id) }
 
+// What `open` finds, for claims.
+pub spec fn Viewer.sees<T: Copy + Owned>(self, stored: Private<T>?) -> T? {
+  (try stored).read(@reader)
+}
+
 // Fails with 404 if there's no row, or it's another workshop's.
 pub fn Viewer.open<T: Copy + Owned>(self, stored: Private<T>?) -> T {
   row = error.found(stored)

@@ -5,7 +5,9 @@ import json { Json }
 import server/http { Request, Response, SignedIn }
 import server/verbs { Verbs }
 import ./access
+import ./cloths
 import ./designs
+import ./fitting { fits_together, is_needed_part }
 import ./originals { Snapshot }
 import ./plan
 import ./preview { Preview }
@@ -63,18 +65,35 @@ fn checked(request: Request, snapshot: Snapshot) -> Checked {
 }
 
 fn download_design(caller: SignedIn<Text>, request: Request, workshop: Str, id: Str) -> Response {
-  var snapshot = read_design(caller, request, workshop, id, :see)
-  needed = request.compute(() => {
-    :consistent(found) = plan.assemble(snapshot.files) else fail transfers.inconsistent()
-    found.file_names
-  })
+  claim before transfers.download_set(_, version, files) {
+    any read_design(workshop: from, id: found) returned snapshot {
+      from == workshop
+        and found == id
+        and version == snapshot.version
+        and is_needed_part(files, snapshot.files)
+        and fits_together(files)
+    }
+  }
 
-  snapshot.files.retain((name, _) => needed.has(name))
-  transfers.download_set(request, snapshot)
+  snapshot = read_design(caller, request, workshop, id, :see)
+  files = request.compute(() => plan.whole_set(snapshot.files)) else fail transfers.inconsistent()
+  prove is_needed_part(files, snapshot.files)
+  prove fits_together(files)
+  transfers.download_set(request, snapshot.version, files)
 }
 
 fn download_cloth(caller: SignedIn<Text>, request: Request, workshop: Str, id: Str) -> Response {
-  transfers.download_set(request, read_cloth(caller, request, workshop, id))
+  claim before transfers.download_set(_, version, files) {
+    any read_cloth(workshop: from, id: found) returned snapshot {
+      from == workshop
+        and found == id
+        and version == snapshot.version
+        and identical(files, snapshot.files)
+    }
+  }
+
+  snapshot = read_cloth(caller, request, workshop, id)
+  transfers.download_set(request, snapshot.version, snapshot.files)
 }
 
 fn preview_file(
@@ -98,15 +117,25 @@ fn read_design(
   id: Str,
   action: Action,
 ) -> Snapshot {
+  claim if succeeds {
+    any designs.snapshot(viewer: who, id: found) returned loaded {
+      who.workshop() == workshop and found == id and identical(loaded, result)
+    }
+  }
+
   database.read(request, state => {
     designs.snapshot(state, access.viewer_for(state, caller, workshop, action), id)
   })
 }
 
 fn read_cloth(caller: SignedIn<Text>, request: Request, workshop: Str, id: Str) -> Snapshot {
+  claim if succeeds {
+    any cloths.snapshot(viewer: who, id: found) returned loaded {
+      who.workshop() == workshop and found == id and identical(loaded, result)
+    }
+  }
+
   database.read(request, state => {
-    viewer = access.viewer_for(state, caller, workshop, :see)
-    cloth = viewer.cloth(state, id)
-    Snapshot { version: cloth.version, files: originals.load(state, viewer, cloth.files) }
+    cloths.snapshot(state, access.viewer_for(state, caller, workshop, :see), id)
   })
 }

@@ -5,13 +5,13 @@ import json { Json }
 import server/http { Created, Reply, Request, Response, SignedIn }
 import server/private_rows { Private }
 import server/verbs { Verbs }
-import ./access
+import ./access { Viewer }
 import ./designs
 import ./manifest { Entry }
-import ./originals
+import ./originals { Snapshot }
 import ./paging { Listing, Wanted }
 import ./report { Verdict }
-import ./state { database, Cloth, Title }
+import ./state { database, Cloth, State, Title }
 import ./transfers
 
 pub fn add_routes(edit router: http.Router<Text>) {
@@ -20,6 +20,17 @@ pub fn add_routes(edit router: http.Router<Text>) {
   router.read("GET /workshops/:workshop/cloths/:id", show)
   router.write("POST /workshops/:workshop/cloths/:id/finish", finish)
   router.write("DELETE /workshops/:workshop/cloths/:id", delete)
+}
+
+pub fn snapshot(state: State, viewer: Viewer, id: Str) -> Snapshot {
+  claim if succeeds {
+    viewer.sees(state.cloths.row((viewer.workshop(), id))) is some(cloth)
+      and identical(result.listed, cloth.files)
+      and result.version == cloth.version
+  }
+
+  cloth = viewer.cloth(state, id)
+  originals.load(state, viewer, cloth.version, cloth.files)
 }
 
 // A list leaves out `files`.

@@ -33,9 +33,21 @@ pub fn current_files(state: State, viewer: Viewer, design: Design) -> Manifest {
   files
 }
 
+// `listed` is what the design `id` has in this state, with its workshop's dye table.
+pub spec fn lists_design(listed: Manifest, state: State, viewer: Viewer, id: Str) -> Bool {
+  viewer.sees(state.designs.row((viewer.workshop(), id))) is some(design)
+    and viewer.sees(state.workshops.row(viewer.workshop())) is some(workshop)
+    and listed.get("dyes.txt") == workshop.dyes
+    and every name: Text {
+      name == "dyes.txt" or listed.get(name) == design.files.get(name)
+    }
+}
+
 pub fn snapshot(state: State, viewer: Viewer, id: Str) -> Snapshot {
+  claim if succeeds { lists_design(result.listed, state, viewer, id) }
+
   listed = current_files(state, viewer, viewer.design(state, id))
-  Snapshot { version: manifest.version(listed), files: originals.load(state, viewer, listed) }
+  originals.load(state, viewer, manifest.version(listed), listed)
 }
 
 data DesignView is Json { id: Text, name: Text, version: Text, files: List<Entry> }

@@ -32,6 +32,22 @@ pub spec fn needs(files: Files, name: Str) -> Bool {
     or (baths_in(files) is some(order) and order.names_layer(name))
 }
 
+// `part` has just the files that a cloth needs, each exactly as it is in `files`.
+pub spec fn is_needed_part(part: Files, files: Files) -> Bool {
+  every name: Text {
+    part.get(name) == if needs(files, name) { files.get(name) } else { none }
+  }
+}
+
+// So what's downloaded, or kept with a cloth, makes the very cloth that was checked.
+pub proof fn unused_files_make_no_difference(part: Files, files: Files) {
+  require is_needed_part(part, files)
+
+  claim fits_together(part) == fits_together(files)
+  claim identical(chart_in(part), chart_in(files))
+  claim every recipe: Recipe { is_recipe_of(recipe, part) == is_recipe_of(recipe, files) }
+}
+
 // The recipe has the design's own dye table, and just the steps of its bath order, in their order.
 pub spec fn is_recipe_of(recipe: Recipe, files: Files) -> Bool {
   chart_in(files) is some(intended)

@@ -24,16 +24,36 @@ pub fn release(edit state: State, viewer: Viewer, digest: Digest) {
   if not state.is_held(viewer.key(digest)) { state.originals.remove(viewer.key(digest)) }
 }
 
+spec fn stored_text(state: State, viewer: Viewer, digest: Digest) -> Text? {
+  viewer.sees(state.originals.row((viewer.workshop(), digest)))?.text
+}
+
 pub fn text_of(state: State, viewer: Viewer, digest: Digest) -> Text {
+  claim if succeeds { stored_text(state, viewer, digest) == result }
+
   stored = state.originals.get(viewer.key(digest)) else panic("a file is kept while it's held")
   viewer.open(stored).text
 }
 
-// A set of files as it was at one moment, which later changes don't touch.
-pub data Snapshot { version: Text, files: Files }
+// A set of files as it was at one moment, which later changes don't touch. Only `load` makes one,
+// so `files` are always the texts that were stored under the hashes in `listed`.
+pub type Snapshot {
+  pub readonly version: Text,
+  pub readonly listed: Manifest,
+  pub readonly files: Files,
+}
+  claim every name: Text { @files.has(name) == @listed.has(name) }
 
-pub fn load(state: State, viewer: Viewer, listed: Manifest) -> Files {
+pub fn load(state: State, viewer: Viewer, version: Str, listed: Manifest) -> Snapshot {
+  claim if succeeds {
+    result.version == version
+      and identical(result.listed, listed)
+      and every name, digest in listed {
+        result.files.get(name) == stored_text(state, viewer, digest)
+      }
+  }
+
   var files = Map<Text, Text>()
   for name, digest in listed { files[name] = text_of(state, viewer, digest) }
-  files
+  Snapshot { version, listed, files }
 }

@@ -5,7 +5,9 @@ import ./chart { Chart }
 import ./dyeing { Recipe, Step }
 import ./dyes
 import ./file_names
-import ./fitting { chart_in, fits_together, is_placed, is_real, is_recipe_of, layer_fits, needs }
+import ./fitting {
+  chart_in, fits_together, is_needed_part, is_placed, is_real, is_recipe_of, layer_fits, needs,
+}
 import ./layer { Stencil }
 import ./syntax
 
@@ -91,6 +93,17 @@ pub fn assemble(files: Files) -> Assembly {
     file_names: [file_names.baths, file_names.chart, file_names.dyes].map(name => copy name)
       + names,
   })
+}
+
+// Returns the files that it takes to make the cloth, or none if they don't fit together.
+pub fn whole_set(files: Files) -> Files? {
+  claim (result is not none) == fits_together(files)
+  claim if result is some(set) { is_needed_part(set, files) and fits_together(set) }
+
+  :consistent(found) = assemble(files) else return none
+  set = files.filter((name, _) => found.file_names.has(name))
+  proof fitting.unused_files_make_no_difference(set, files)
+  set
 }
 
 // Returns none just when it has added a problem.

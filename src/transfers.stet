@@ -2,8 +2,7 @@
 import error
 import server/http { Response }
 import ./file_names
-import ./originals { Snapshot }
-import ./plan
+import ./plan { Files }
 import ./zip
 
 // This fits the largest grid and its legend.
@@ -43,10 +42,10 @@ pub fn require_version(expected: Text?, current: Str) {
   }
 }
 
-pub fn download_set(request: http.Request, set: Snapshot) -> Response {
-  archive = request.compute(() => zip.pack(set.files))
-  http.user_file_download("application/zip", "batik-{set.version.first_bytes(12)}.zip", archive)
-    .header("x-design-version", set.version)
+pub fn download_set(request: http.Request, version: Str, files: Files) -> Response {
+  archive = request.compute(() => zip.pack(files))
+  http.user_file_download("application/zip", "batik-{version.first_bytes(12)}.zip", archive)
+    .header("x-design-version", version)
 }
 
 pub fn inconsistent() -> error.Error {
