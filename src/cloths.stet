@@ -6,13 +6,14 @@ import server/http { Created, Reply, Request, Response, SignedIn }
 import server/private_rows { Private }
 import server/verbs { Verbs }
 import ./access { Viewer }
+import ./assessment { Assessment, Terms }
 import ./designs
+import ./fitting { fits_together }
 import ./manifest { Entry }
 import ./originals { Snapshot }
 import ./paging { Listing, Wanted }
-import ./report { Verdict }
+import ./report { is_verdict_for }
 import ./state { database, Cloth, State, Title }
-import ./transfers
 
 pub fn add_routes(edit router: http.Router<Text>) {
   router.write("POST /workshops/:workshop/cloths", start)
@@ -55,59 +56,77 @@ fn view(id: Str, cloth: Cloth) -> ClothView {
 
 data NewCloth is Json { name: Title, design: Text, if_version: Text?, accept_flaws: Bool = false }
 
-// What the check found of one version of a design.
-data Assessment { version: Text, verdict: Verdict, file_names: List<Text> }
+fn NewCloth.terms(self) -> Terms {
+  Terms { if_version: @if_version, accept_flaws: @accept_flaws }
+}
 
 // The check is too slow to run in the change, so the change makes sure that it still applies. All
 // of the design's refusals are in the change too, so that a retry gets its first answer even if the
 // design has been spoiled or deleted since.
 fn start(caller: SignedIn<Text>, request: Request, workshop: Str, new: NewCloth) -> Response {
-  assessment = assess(caller, request, workshop, new.design)
+  claim before add(_, viewer, _, asked, _, _) { viewer.workshop() == workshop and asked == new }
+
+  found = assess(caller, request, workshop, new.design)
   database.write(request, caller, (state, tx) => {
     viewer = access.writer_for(state, tx, workshop, :make_cloth)
-    var files = designs.current_files(state, viewer, viewer.design(state, new.design))
-    Assessment { version, verdict, file_names } = error.found(assessment)
-    transfers.require_version(version, manifest.version(files))
-    transfers.require_version(new.if_version, version)
-    require_fit_to_start(verdict, new.accept_flaws)
-
-    files.retain((name, _) => file_names.has(name))
     id = tx.new_id()
-    cloth = Cloth { name: new.name, design: new.design, version, files, started_at: tx.now }
-    state.cloths.insert(viewer.key(id), Private(workshop, cloth))
+    cloth = add(edit state, viewer, id, new, error.found(found), tx.now)
     Created(view(id, cloth)).respond()
   })
 }
 
+fn add(
+  edit state: State,
+  viewer: Viewer,
+  id: Str,
+  new: NewCloth,
+  found: Assessment,
+  now: Moment,
+) -> Cloth {
+  // A flawed design starts only if that's accepted, and one that doesn't fit together never does.
+  claim if succeeds {
+    is_verdict_for(:right, found.checked) or (new.accept_flaws and fits_together(found.checked))
+  }
+
+  // A right design that hasn't changed can always be started.
+  claim if designs.lists_design(found.listed, old state, viewer, new.design)
+      and new.if_version is none
+      and found.verdict is :right {
+    succeeds
+  }
+
+  // The cloth that's saved has just the files that were checked, which its design still has.
+  claim if succeeds {
+    designs.lists_design(found.listed, old state, viewer, new.design)
+      and viewer.sees(state.cloths.row((viewer.workshop(), id))) is some(saved)
+      and identical(saved, result)
+      and found.is_needed_part(saved.files)
+      and saved.version == found.version
+  }
+
+  current = designs.current_files(state, viewer, viewer.design(state, new.design))
+  files = found.files_to_start(current, new.terms())
+  cloth = Cloth {
+    name: new.name,
+    design: new.design,
+    version: found.version,
+    files,
+    started_at: now,
+  }
+
+  state.cloths.insert(viewer.key(id), Private(viewer.workshop(), cloth))
+  cloth
+}
+
 // Returns none if there's no such design.
 fn assess(caller: SignedIn<Text>, request: Request, workshop: Str, design: Str) -> Assessment? {
-  snapshot = try database.read(request, state => {
+  loaded = try database.read(request, state => {
     viewer = access.viewer_for(state, caller, workshop, :make_cloth)
     if not state.designs.has(viewer.key(design)) { return none }
     some(designs.snapshot(state, viewer, design))
   })
 
-  request.compute(() => {
-    check = report.check(snapshot.files)
-    Assessment {
-      version: snapshot.version,
-      verdict: check.verdict(),
-      file_names: if check is :dyed(dyed) { dyed.file_names } else { [] },
-    }
-  })
-}
-
-fn require_fit_to_start(verdict: Verdict, accept_flaws: Bool) {
-  match verdict {
-    :right => {}
-    :inconsistent => fail transfers.inconsistent()
-    :wrong | :unknown => if not accept_flaws {
-      fail error.conflict(
-        "the design's verdict is {verdict}, so starting it takes accept_flaws",
-        code: "flawed",
-      )
-    }
-  }
+  request.compute(() => assessment.of(loaded))
 }
 
 fn list(

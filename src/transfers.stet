@@ -37,9 +37,11 @@ pub data Precondition { if_version: Text? }
 pub Precondition is http.Query { null_is_none = false }
 
 pub fn require_version(expected: Text?, current: Str) {
-  if expected is some(version) and version != current {
-    fail error.conflict("the files have changed since that version", code: "changed")
-  }
+  if expected is some(version) and version != current { fail changed() }
+}
+
+pub fn changed() -> error.Error {
+  error.conflict("the files have changed since that version", code: "changed")
 }
 
 pub fn download_set(request: http.Request, version: Str, files: Files) -> Response {

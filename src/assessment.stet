@@ -1,0 +1,80 @@
+// Whether a cloth may be started from a design, and with which files.
+import error
+import ./fitting { needs }
+import ./originals { Snapshot }
+import ./plan { Files }
+import ./report { Verdict, is_verdict_for }
+import ./state { Manifest }
+import ./transfers
+
+// What the check found of one version of a design. `listed` are the hashes of the `checked` texts.
+// Only `of` makes one, so a verdict can't be made up, or moved to other files.
+pub type Assessment {
+  pub readonly version: Text,
+  pub readonly listed: Manifest,
+  pub readonly checked: ProofOnly<Files>,
+  pub readonly verdict: Verdict,
+  file_names: List<Text>,
+}
+  claim is_verdict_for(@verdict, @checked)
+  claim if @verdict is not :inconsistent {
+    every name: Text {
+      @file_names.has(name) == needs(@checked, name)
+        and if needs(@checked, name) { @listed.has(name) }
+    }
+  }
+
+pub fn of(snapshot: Snapshot) -> Assessment {
+  claim result.version == snapshot.version
+  claim identical(result.listed, snapshot.listed) and identical(result.checked, snapshot.files)
+
+  check = report.check(snapshot.files)
+  Assessment {
+    version: snapshot.version,
+    listed: snapshot.listed,
+    checked: proof_only(snapshot.files),
+    verdict: check.verdict(),
+    file_names: if check is :dyed(dyed) { dyed.file_names } else { [] },
+  }
+}
+
+// What an artisan asks for, beyond the design.
+pub data Terms { if_version: Text?, accept_flaws: Bool }
+
+// The design still has the files that were checked, and is the version that was asked for. It's
+// right, or else its flaws are accepted.
+pub spec fn Assessment.allows(self, current: Manifest, terms: Terms) -> Bool {
+  current == @listed
+    and (terms.if_version is none or terms.if_version == @version)
+    and (@verdict is :right or (terms.accept_flaws and @verdict is :wrong | :unknown))
+}
+
+// `files` has every file that the checked cloth needs, under the hash that was checked, and no
+// other.
+pub spec fn Assessment.is_needed_part(self, files: Manifest) -> Bool {
+  every name: Text {
+    files.has(name) == needs(@checked, name)
+      and if files.has(name) { files.get(name) == @listed.get(name) }
+  }
+}
+
+// Returns the files for a new cloth, given those that its design has now. Otherwise fails with 409.
+pub fn Assessment.files_to_start(self, current: Manifest, terms: Terms) -> Manifest {
+  claim succeeds == @allows(current, terms)
+  claim if succeeds { @is_needed_part(result) }
+
+  if current != @listed { fail transfers.changed() }
+  transfers.require_version(terms.if_version, @version)
+  match @verdict {
+    :right => {}
+    :inconsistent => fail transfers.inconsistent()
+    :wrong | :unknown => if not terms.accept_flaws {
+      fail error.conflict(
+        "the design's verdict is {@verdict}, so starting it takes accept_flaws",
+        code: "flawed",
+      )
+    }
+  }
+
+  current.filter((name, _) => @file_names.has(name))
+}
