@@ -2,6 +2,7 @@
 // with a message are ones that a request may break, and it then gets 409.
 import server/private_rows { Private }
 import server/saved_state { Tx }
+import ./file_names
 import ./originals { digest_of }
 import ./roles
 import ./state { Digest, Key, State }
@@ -78,6 +79,22 @@ pub fn keeps_cloths(before: State, after: State) -> Bool {
     earlier = contents(was else return true)
     later = contents(now else return earlier.finished_at is not none)
     later.files == earlier.files and later.version == earlier.version
+  })
+}
+
+// Which layers a cloth needs takes too long to work out here, so `cloths.add` claims that.
+pub fn starts_from_design(before: State, after: State) -> Bool {
+  after.cloths.all_changes(before.cloths, ((id, _), was, now) => {
+    if was is not none { return true }
+    cloth = contents(now else return true)
+    workshop = contents(before.workshops.get(id) else return false)
+    design = contents(before.designs.get((id, cloth.design)) else return false)
+    cloth.files.has(file_names.chart)
+      and cloth.files.has(file_names.baths)
+      and cloth.files.get(file_names.dyes) == workshop.dyes
+      and cloth.files.all(
+        (name, digest) => name == file_names.dyes or design.files.get(name) == digest
+      )
   })
 }
 

@@ -2,7 +2,7 @@
 // rule were weakened or removed.
 import server/private_rows { Private }
 import server/saved_state
-import ./state { Cloth, Design, Original, Workshop }
+import ./state { Cloth, Design, Manifest, Original, Workshop }
 
 // In workshop "w", Ann is the owner, Dewi a designer and Adi an artisan. Bo is an outsider.
 fn sample_state() -> State {
@@ -10,7 +10,8 @@ fn sample_state() -> State {
   add_workshop(edit state, "w", "ann")
   state.people.put(("w", "dewi"), :designer)
   state.people.put(("w", "adi"), :artisan)
-  add_design(edit state, "d", ["1#"])
+  _ = add_original(edit state, "w", "1#")
+  state.designs.put(("w", "d"), Private("w", Design { name: "Kawung", files: design_files() }))
   put_cloth(edit state, "started", "2#")
   put_cloth(edit state, "finished", "2#", finished_at: Moment.epoch())
   state
@@ -33,18 +34,31 @@ fn add_design(edit state: State, id: Str, texts: [Text]) {
   state.designs.put(("w", id), Private("w", Design { name: "Kawung", files }))
 }
 
-fn put_cloth(edit state: State, id: Str, text: Str, finished_at: Moment? = none) {
-  files: Map<Text, Digest> = Map.of_pairs([("0.txt", add_original(edit state, "w", text))])
-  cloth = Cloth {
-    name: "Sarong",
-    design: "d",
-    version: "v",
-    files,
-    started_at: Moment.epoch(),
-    finished_at,
-  }
+// The rules don't read a file, so one text does for all of those in the design "d".
+fn design_files() -> Manifest {
+  Map.of(["chart.txt", "baths.txt", "dots.txt"], name => (copy name, digest_of("1#")))
+}
 
+fn files_to_start() -> Manifest {
+  var files = design_files()
+  files["dyes.txt"] = digest_of("# dyes")
+  files
+}
+
+fn cloth_with(files: Manifest) -> Cloth {
+  Cloth { name: "Sarong", design: "d", version: "v", files, started_at: Moment.epoch() }
+}
+
+const fit_cloth = cloth_with(files_to_start())
+
+fn start_cloth(edit state: State, id: Str, cloth: Cloth = fit_cloth) {
   state.cloths.put(("w", id), Private("w", cloth))
+}
+
+// Saves a cloth of one file, as if its design had changed since it started.
+fn put_cloth(edit state: State, id: Str, text: Str, finished_at: Moment? = none) {
+  files: Manifest = Map.of_pairs([("0.txt", add_original(edit state, "w", text))])
+  state.cloths.put(("w", id), Private("w", Cloth { ..cloth_with(files), finished_at }))
 }
 
 // Gives "w" another dye table, and doesn't touch the originals.
@@ -146,13 +160,32 @@ test "nobody can change a cloth's files, or remove it while it's in progress" {
 }
 
 test "an artisan may start and finish a cloth, but not remove one" {
-  expect who_may(state => put_cloth(edit state, "new", "1#")) == ["ann", "dewi", "adi"]
+  expect who_may(state => start_cloth(edit state, "new")) == ["ann", "dewi", "adi"]
   expect who_may(state => put_cloth(edit state, "started", "2#", Moment.epoch()))
     == ["ann", "dewi", "adi"]
   expect who_may(state => state.cloths.remove(("w", "finished"))) == ["ann", "dewi"]
 }
 
+test "a cloth can't start with a file that isn't its design's, or with another dye table" {
+  var files = files_to_start()
+  files[each(files.keys() + ["other.txt"])] = digest_of("2#")
+  expect who_may(state => start_cloth(edit state, "new", cloth_with(files))).is_empty()
+}
+
+test "a cloth can start without a layer, but not without any other file" {
+  var files = files_to_start()
+  name = each(files.keys())
+  _ = files.swap_remove(name)
+  expect is_allowed("adi", state => start_cloth(edit state, "new", cloth_with(files)))
+    == (name == "dots.txt")
+}
+
+test "a cloth can't start without a design" {
+  cloth = Cloth { ..fit_cloth, design: "none" }
+  expect who_may(state => start_cloth(edit state, "new", cloth)).is_empty()
+}
+
 test "a workshop has at most 10,000 cloths" {
-  expect is_allowed("adi", state => for i in 2..10_000 { put_cloth(edit state, "{i}", "2#") })
-  expect not is_allowed("adi", state => for i in 2..10_001 { put_cloth(edit state, "{i}", "2#") })
+  expect is_allowed("adi", state => for i in 2..10_000 { start_cloth(edit state, "{i}") })
+  expect not is_allowed("adi", state => for i in 2..10_001 { start_cloth(edit state, "{i}") })
 }

@@ -93,6 +93,12 @@ pub State is saved_state.Stored {
     )
     proved require keeps_cloths
 
+    starts_from_design = tx.keeps_rule(
+      "a cloth starts with its design's files, and its workshop's dye table",
+      rules.starts_from_design(before, after),
+    )
+    proved require starts_from_design
+
     rules.guard(before, after, edit tx)
   }
 }
