@@ -5,7 +5,7 @@ import server/saved_state { Tx }
 import ./file_names
 import ./originals { digest_of }
 import ./roles
-import ./state { Digest, Key, State }
+import ./state { Cloth, Digest, Key, State }
 
 pub fn guard(before: State, after: State, edit tx: Tx) {
   // A new table won't compile until it's listed here.
@@ -80,6 +80,21 @@ pub fn keeps_cloths(before: State, after: State) -> Bool {
     later = contents(now else return earlier.finished_at is not none)
     later.files == earlier.files and later.version == earlier.version
   })
+}
+
+pub spec fn holds_file(stored: Private<Cloth>, digest: Digest) -> Bool {
+  any _, held in contents(stored).files { held == digest }
+}
+
+// No stored file is edited or removed while a cloth holds it.
+pub spec fn keeps_files_of_cloths(before: State, after: State) -> Bool {
+  every cloth: Key, digest: Digest {
+    if after.cloths.row(cloth) is some(stored)
+        and holds_file(stored, digest)
+        and before.originals.row((cloth.0, digest)) is some(file) {
+      after.originals.row((cloth.0, digest)) == file
+    }
+  }
 }
 
 // Which layers a cloth needs takes too long to work out here, so `cloths.add` claims that.

@@ -2,7 +2,7 @@
 // rule were weakened or removed.
 import server/private_rows { Private }
 import server/saved_state
-import ./state { Cloth, Design, Manifest, Original, Workshop }
+import ./state { Design, Manifest, Original, Workshop }
 
 // In workshop "w", Ann is the owner, Dewi a designer and Adi an artisan. Bo is an outsider.
 fn sample_state() -> State {

@@ -3,7 +3,7 @@ import server/private_rows { Private }
 import server/saved_state
 import server/store { InMemory, Table }
 import ./roles { Action, Role, may }
-import ./rules
+import ./rules { holds_file }
 
 // The name of a workshop, a design or a cloth.
 pub type Title = Text
@@ -59,6 +59,11 @@ pub data ClothIndexes { holds: store.Index<Key> }
 
 pub ClothIndexes is store.Indexes<Key, Private<Cloth>> {
   fn add_keys(edit self, key: Key, stored: Private<Cloth>) {
+    claim every held: Key {
+      @holds.has(held)
+        == ((old @holds).has(held) or (held.0 == key.0 and holds_file(stored, held.1)))
+    }
+
     for _, digest in stored.read_for_index(@holds).files { @holds.add((key.0, digest)) }
   }
 }
@@ -99,6 +104,12 @@ pub State is saved_state.Stored {
     )
     proved require starts_from_design
 
+    // This one is only proved, since the guards on originals cover it as the server runs. Only a
+    // test that breaks a rule on purpose skips the proof.
+    if not tx.skips_proof {
+      proved require rules.keeps_files_of_cloths(before, after)
+    }
+
     rules.guard(before, after, edit tx)
   }
 }
@@ -111,6 +122,10 @@ pub fn State.allows(self, member: Str, workshop: Str, action: Action) -> Bool {
 
 // Whether anything still needs this original.
 pub fn State.is_held(self, original: Key) -> Bool {
+  claim every id: Text {
+    if @cloths.row((original.0, id)) is some(stored) and holds_file(stored, original.1) { result }
+  }
+
   @workshops.count_by(it => it.holds, original) > 0
     or @designs.count_by(it => it.holds, original) > 0
     or @cloths.count_by(it => it.holds, original) > 0
