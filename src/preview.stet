@@ -2,10 +2,11 @@
 import format { Flat }
 import json { Json }
 import ./areas { Extent }
+import ./fitting { fits_together }
 import ./forecast { Outcome }
-import ./grid { Marks, Offset, Point }
+import ./grid { Marks, Offset, Point, lines_up }
 import ./plan { Files }
-import ./report { Dyed, OutcomeView, Report }
+import ./report { Dyed, OutcomeView, Report, is_verdict_for }
 
 // There are no `changes` unless the design is consistent both before and after.
 pub data Preview is Json { before: Report, after: Report, changes: Changes? }
@@ -33,11 +34,20 @@ pub table Effect | symbol: Char {
   added          | '*'
 }
 
+type Cells = Map<Point, Outcome>
+
 // `before` is none for a cell that a new chart adds.
 data Change { before: Outcome?, after: Outcome }
 
 // `name` may also be a file that the design doesn't have yet.
 pub fn of(files: Files, name: Str, text: Str) -> Preview {
+  claim is_verdict_for(result.before.verdict, files)
+  claim any changed: Files {
+    is_replaced(changed, files, name, text)
+      and is_verdict_for(result.after.verdict, changed)
+      and (result.changes is not none) == (fits_together(files) and fits_together(changed))
+  }
+
   var replaced = copy files
   replaced[name] = text
   (before, after) = (report.check(files), report.check(replaced))
@@ -48,14 +58,26 @@ pub fn of(files: Files, name: Str, text: Str) -> Preview {
   }
 }
 
+spec fn is_replaced(changed: Files, files: Files, name: Str, text: Str) -> Bool {
+  changed.get(name) == text
+    and every other: Text { other == name or changed.get(other) == files.get(other) }
+}
+
 fn compare(before: Dyed, after: Dyed) -> Changes {
+  claim any overlay: Offset {
+    is_overlay(overlay, after.chart.grid.marks, before.chart.grid.marks)
+      and result.changed_cells
+        == count_changed(before.forecast.cells, after.forecast.cells, overlay)
+      and result.removed_cells
+        == count_removed(before.forecast.cells, after.forecast.cells, overlay)
+  }
+
   back = offset_between(after.chart.grid.marks, before.chart.grid.marks)
   changed = changed_cells(before.forecast.cells, after.forecast.cells, back)
-  kept = after.forecast.cells.size - changed.count((_, change) => change.before is none)
   found = areas.group(changed)
   Changes {
     changed_cells: changed.size,
-    removed_cells: before.forecast.cells.size - kept,
+    removed_cells: removed_cells(before.forecast.cells, after.forecast.cells, back),
     area_count: found.size,
     areas: found.first_items(areas.max_listed).map(area => ChangedArea {
       effect: area.label.effect(),
@@ -71,42 +93,104 @@ fn compare(before: Dyed, after: Dyed) -> Changes {
   }
 }
 
+// Sliding a chart by `offset` puts its `point` on `under`.
+spec fn lies_over(point: Point, under: Point, offset: Offset) -> Bool {
+  under.row == point.row + offset.down and under.column == point.column + offset.right
+}
+
 // Two charts are laid over each other at the lowest mark that they share, so that a new margin
 // changes nothing. If they share none, their top left corners meet.
+spec fn is_overlay(offset: Offset, from: Marks, to: Marks) -> Bool {
+  if every digit, _ in from { not to.has(digit) } { return offset.down == 0 and offset.right == 0 }
+  any digit, point in from {
+    to.get(digit) is some(under)
+      and lies_over(point, under, offset)
+      and every lower, _ in from { lower >= digit or not to.has(lower) }
+  }
+}
+
 fn offset_between(from: Marks, to: Marks) -> Offset {
+  claim is_overlay(result, from, to)
+
+  // If the marks agree on any way to lay the charts, that's the way that's used.
+  claim every offset: Offset {
+    if not from.is_empty() and lines_up(from, to, offset) { result == offset }
+  }
+
   digit = from.keys().filter(digit => to.has(digit)).min() else return Offset { down: 0, right: 0 }
   from[digit].offset_to(to[digit])
 }
 
+// The cell at `point` comes out as `now`, and so did the one under it.
+spec fn is_unchanged(before: Cells, point: Point, now: Outcome, back: Offset) -> Bool {
+  any under, was in before { lies_over(point, under, back) and was == now }
+}
+
+spec fn count_changed(before: Cells, after: Cells, back: Offset) -> Int {
+  after.entry_list().count(cell => not is_unchanged(before, cell.key, cell.value, back))
+}
+
+spec fn count_removed(before: Cells, after: Cells, back: Offset) -> Int {
+  before.entry_list()
+    .count(cell => every point, _ in after { not lies_over(point, cell.key, back) })
+}
+
 // `back` leads from a point in `after` to the same cell in `before`.
-fn changed_cells(
-  before: Map<Point, Outcome>,
-  after: Map<Point, Outcome>,
-  back: Offset,
-) -> Map<Point, Change> {
+fn changed_cells(before: Cells, after: Cells, back: Offset) -> Map<Point, Change> {
   // A cell is listed just if it differs.
   claim every point: Point {
-    result.has(point) == (after.get(point) is some(now) and earlier(before, point, back) != now)
+    result.has(point)
+      == (after.get(point) is some(now) and not is_unchanged(before, point, now, back))
   }
 
+  claim result.size == count_changed(before, after, back)
   claim every point, change in result {
-    change.before == earlier(before, point, back) and after.get(point) == change.after
+    after.get(point) == change.after and is_outcome_under(change.before, before, point, back)
   }
 
   var changed = Map<Point, Change>()
   for point, now in after {
-    was = earlier(before, point, back)
+    was = outcome_under(before, point, back)
     if was != now { changed[point] = Change { before: was, after: now } }
   }
 
   changed
 }
 
-fn earlier(before: Map<Point, Outcome>, point: Point, back: Offset) -> Outcome? {
-  before.get(try point.moved(back))
+fn removed_cells(before: Cells, after: Cells, back: Offset) -> Int {
+  claim result == count_removed(before, after, back)
+
+  forth = Offset { down: -back.down, right: -back.right }
+  before.count((point, _) => outcome_under(after, point, forth) is none)
+}
+
+// `found` is the cell that `point` lies over, or none if there's no cloth there.
+spec fn is_outcome_under(found: Outcome?, cells: Cells, point: Point, offset: Offset) -> Bool {
+  match found {
+    some(outcome) => any under, there in cells {
+      lies_over(point, under, offset) and there == outcome
+    }
+    none => every under, _ in cells { not lies_over(point, under, offset) }
+  }
+}
+
+fn outcome_under(cells: Cells, point: Point, offset: Offset) -> Outcome? {
+  claim is_outcome_under(result, cells, point, offset)
+
+  cells.get(try point.moved(offset))
+}
+
+spec fn is_as_intended(outcome: Outcome) -> Bool {
+  outcome.shade is :known(color) and color == outcome.intended
 }
 
 fn Change.effect(self) -> Effect {
+  claim (result is :added) == (@before is none)
+  claim (result is :fixed)
+    == (@before is some(was) and not is_as_intended(was) and is_as_intended(@after))
+  claim (result is :spoiled)
+    == (@before is some(was) and is_as_intended(was) and not is_as_intended(@after))
+
   was = @before else return :added
   match (was.status() is :right, @after.status() is :right) {
     (false, true) => :fixed

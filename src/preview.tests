@@ -49,6 +49,45 @@ test "a new chart may add cells, drop them, and intend other colors" {
   expect changes.changed_cells == 4 and changes.removed_cells == 4
 }
 
+// Previews one chart in place of another, on red cloth that's never dyed.
+fn between_charts(before: Str, after: Str) -> Changes {
+  var files = sample.files_with("baths.txt", "cloth red")
+  files["chart.txt"] = "r = red\ng = green\n{before}"
+  changes_of(files, "chart.txt", "r = red\ng = green\n{after}")
+}
+
+test "two charts that share no mark meet at their top left corners" {
+  same_place = between_charts("1rg", "2rg")
+  expect same_place.map == ["2--"] and same_place.removed_cells == 0
+
+  shifted = between_charts("1rg", ".2rr")
+  expect shifted.map == [".2+*"] and shifted.removed_cells == 1
+}
+
+test "when two charts' shared marks disagree, the lowest decides, wherever it's written" {
+  by_the_last = between_charts("3rg2", "3.rg2")
+  expect by_the_last.map == ["3.--2"] and by_the_last.removed_cells == 0
+
+  by_the_first = between_charts("2rg3", "2.rg3")
+  expect by_the_first.map == ["2.+*3"] and by_the_first.removed_cells == 1
+
+  // A lower mark that only one of them has doesn't count.
+  expect between_charts("0.2rg3", "12rg.3").changed_cells == 0
+}
+
+test "charts that meet at opposite corners of the largest grid have no cell in common" {
+  blank = "{".".repeat(300)}\n".repeat(298)
+  top = "1{".".repeat(299)}\n{blank}{".".repeat(299)}r"
+  bottom = "r{".".repeat(299)}\n{blank}{".".repeat(299)}1"
+  changes = if each(true, false) {
+    between_charts(top, bottom)
+  } else {
+    between_charts(bottom, top)
+  }
+
+  expect changes.areas.map(area => area.effect) == [:added] and changes.removed_cells == 1
+}
+
 test "a layer that doesn't fit gives a problem, and no colors to compare" {
   flipped = of(sample.files(), "second.txt", sample.flipped_second)
   expect flipped.after.verdict == :inconsistent and flipped.changes is none
