@@ -1,3 +1,4 @@
+import ./model { Sketch, spot_of }
 import ./sample
 
 fn report_with(name: Str, text: Str) -> Report { check(sample.files_with(name, text)).report() }
@@ -44,4 +45,34 @@ test "past 1,000 areas, the largest are listed and all are counted" {
   expect found.area_count == 1_051 and found.areas.size == 1_000
   expect found.areas[0].extent.value.cells == 100
   expect found.cells?.wrong == 1_150 and found.map.join("").count("X") == 1_150
+}
+
+test "a report agrees with a plain model" (sketch: Sketch) {
+  found = check(sketch.files()).report()
+  expect found.verdict == sketch.verdict()
+  outcomes = sketch.outcomes() else {
+    expect found == Report { verdict: :inconsistent, problems: found.problems }
+    return
+  }
+
+  (right, wrong, unknown) = (
+    outcomes.count((_, outcome) => outcome.status is :right),
+    outcomes.count((_, outcome) => outcome.status is :wrong),
+    outcomes.count((_, outcome) => outcome.status is :unknown),
+  )
+  expect found.cells == Tally { right, wrong, unknown }
+  expect Set.of(found.missing_combinations)
+    == Set.of(outcomes.values().filter_map(outcome => outcome.missing))
+  expect found.map == sketch.map(spot => match outcomes[spot].status {
+    :right => '-'
+    :wrong => 'X'
+    :unknown => '?'
+  })
+
+  expect found.area_count == found.areas.size
+  expect found.areas.sum(area => area.extent.value.cells) == wrong + unknown
+  for area in found.areas {
+    expect area.outcome.value == outcomes[spot_of(area.extent.value.start)]
+    expect area.outcome.value.status is not :right
+  }
 }
