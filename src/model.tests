@@ -116,7 +116,7 @@ pub fn Sketch.needed_files(self) -> Map<Text, Text> {
 }
 
 // How far down and to the right one spot is from another.
-fn distance(from: Int, to: Int) -> (Int, Int) { (to / 4 - from / 4, to % 4 - from % 4) }
+pub fn distance(from: Int, to: Int) -> (Int, Int) { (to / 4 - from / 4, to % 4 - from % 4) }
 
 // The chart's spots that a layer acts on, or none if it's missing or doesn't fit.
 fn Sketch.spots_under(self, layer: Layer) -> List<Int>? {
@@ -182,6 +182,13 @@ pub fn Sketch.verdict(self) -> Verdict {
 // The chart, with a symbol in place of each of its colored cells.
 pub fn Sketch.map(self, symbol_at: fn(Int) -> Char) -> List<Text> {
   @chart.marking.rows(spot => if @chart.hue_at(spot) is none { '.' } else { symbol_at(spot) })
+}
+
+// How far this chart is slid to lie over an older one, which is by the lowest mark that they share.
+pub fn Sketch.slide_onto(self, older: Sketch) -> (Int, Int) {
+  (from, to) = (@chart.marking, older.chart.marking)
+  if from.low() is some(start) and to.low() is some(end) { return distance(start, end) }
+  distance(from.anchor, to.anchor)
 }
 
 pub fn spot_of(point: Point) -> Int { (point.row - 1) * 4 + point.column - 1 }

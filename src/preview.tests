@@ -1,3 +1,4 @@
+import ./model { Moves, Picture, Replacement, Sketch, distance, spot_of }
 import ./sample
 
 fn changes_of(files: Files, name: Str, text: Str) -> Changes {
@@ -95,4 +96,66 @@ test "a layer that doesn't fit gives a problem, and no colors to compare" {
   mended = of(sample.files_with("second.txt", sample.flipped_second), "second.txt", sample.second)
   expect mended.before.verdict == :inconsistent and mended.after.verdict == :right
   expect mended.changes is none
+}
+
+// Works out what changes between two consistent designs, by comparing every pair of their cells.
+fn expect_changes(found: Changes, before: Sketch, after: Sketch, slide: (Int, Int)) {
+  (some(was), some(now)) = (before.outcomes(), after.outcomes()) else panic("both are consistent")
+  var under = Map<Int, OutcomeView>()
+  for spot, _ in now {
+    for old_spot, outcome in was {
+      if distance(spot, old_spot) == slide { under[spot] = outcome }
+    }
+  }
+
+  var symbols = Map<Int, Char>()
+  for spot, outcome in now {
+    symbols[spot] = match under.get(spot) {
+      none => '*'
+      some(earlier) if earlier == outcome => '-'
+      some(earlier) if earlier.status is :right and outcome.status is not :right => '!'
+      some(earlier) if earlier.status is not :right and outcome.status is :right => '+'
+      some(_) => '~'
+    }
+  }
+
+  expect found.map == after.map(spot => symbols[spot])
+  expect found.changed_cells == symbols.count((_, symbol) => symbol != '-')
+  expect found.removed_cells == was.size - under.size
+  expect found.area_count == found.areas.size
+  expect found.areas.sum(area => area.extent.value.cells) == found.changed_cells
+  for area in found.areas {
+    spot = spot_of(area.extent.value.start)
+    expect area.effect.symbol == symbols[spot]
+      and area.before == under.get(spot)
+      and area.after == now[spot]
+  }
+}
+
+test "a preview of any file agrees with a plain model" (before: Sketch, replacement: Replacement) {
+  (after, name) = (before.after(replacement), replacement.file_name())
+  found = of(before.files(), name, after.files()[name])
+  expect found.before == report.check(before.files()).report()
+  expect found.after == report.check(after.files()).report()
+  expect (found.changes is none) == (before.outcomes() is none or after.outcomes() is none)
+  if found.changes is some(changes) {
+    expect_changes(changes, before, after, after.slide_onto(before))
+  }
+}
+
+// It has no layers, so that any chart will do.
+test "a new chart is laid over the old as in a plain model" (
+  sketch: Sketch,
+  chart: Picture,
+  shares_marks: Bool,
+) {
+  before = Sketch { ..sketch, moves: sketch.moves.filter(move => move is :dye(_)) }
+  after = before.after(:chart(chart))
+  var files = before.files()
+  if not shares_marks {
+    files["chart.txt"] = files["chart.txt"].replace("9", "8").replace("1", "0")
+  }
+
+  found = changes_of(files, "chart.txt", after.files()["chart.txt"])
+  expect_changes(found, before, after, if shares_marks { after.slide_onto(before) } else { (0, 0) })
 }
