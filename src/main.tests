@@ -5,6 +5,7 @@ import server/access_test { Customer }
 import server/request_search
 import server/scenarios { Reply, TestClient, anonymous, as_user, kill, start }
 import server/two_worlds
+import ./model { Replacement, Sketch }
 import ./originals
 import ./sample
 import ./unzip
@@ -112,16 +113,22 @@ fn upload(designer: TestClient, design: Str, name: Str, text: Str) -> Int {
   designer.put("{design}/files/{name}", text, :text).status()
 }
 
-// Uploads the sample's dye table and design, and returns the design's path.
-fn add_sample(designer: TestClient, workshop: Str) -> Text {
+// Uploads one of a design's files, or its workshop's dye table.
+fn save(designer: TestClient, workshop: Str, design: Str, name: Str, text: Str) {
+  path = if name == "dyes.txt" { "{workshop}/dyes" } else { "{design}/files/{name}" }
+  expect designer.put(path, text, :text).status() == 200
+}
+
+// Uploads a dye table and a design, and returns the design's path.
+fn add_design(designer: TestClient, workshop: Str, files: Map<Text, Text>) -> Text {
   id = designer.post("{workshop}/designs", named("{designer.name}'s kawung")).text_at("id")
   design = "{workshop}/designs/{id}"
-  for name, text in sample.files() {
-    path = if name == "dyes.txt" { "{workshop}/dyes" } else { "{design}/files/{name}" }
-    expect designer.put(path, text, :text).status() == 200
-  }
-
+  for name, text in files { save(designer, workshop, design, name, text) }
   design
+}
+
+fn add_sample(designer: TestClient, workshop: Str) -> Text {
+  add_design(designer, workshop, sample.files())
 }
 
 // Runs a scene with Ann, her workshop's path, and the path of the sample design in it.
@@ -349,6 +356,96 @@ test "a cloth never starts with a file that was replaced while it was being chec
     for started in [replies[0], replies[2]] {
       expect started.status() == 409 or started.json_at("files") == good.json_at("files")
     }
+  })
+}
+
+test "a cloth never starts with a dye table that was replaced while it was being checked"
+    with scenarios {
+  with_sample((ann, workshop, design) => {
+    replies = simulate(only: [], () => tasks.map_index(3, task => {
+      if task == 1 { ann.put("{workshop}/dyes", "", :text) } else { start_cloth(ann, design) }
+    }))
+
+    expect replies[1].status() == 200
+    for started in [replies[0], replies[2]] {
+      if started.status() == 409 { continue }
+      download = ann.get("{workshop}/cloths/{started.text_at("id")}/originals")
+      expect unzip.unpack(download.bytes()) == sample.files()
+    }
+  })
+}
+
+type Event =
+  | replace(Replacement)
+  | delete_b
+  | start(accept_flaws: Bool)
+  | delete_oldest_cloth
+  | power_loss
+
+type Events = List<Event> where it.size <= 10
+
+// Expects a design or a cloth to have the model's verdict, and to download as its needed files.
+fn expect_like(client: TestClient, path: Str, sketch: Sketch) {
+  expect client.get("{path}/check").text_at("verdict") == sketch.verdict().name
+  download = client.get("{path}/originals")
+  if sketch.verdict() is :inconsistent {
+    expect download.text_at("error") == "inconsistent"
+  } else {
+    expect unzip.unpack(download.bytes()) == sketch.needed_files()
+  }
+}
+
+test "a design and its cloths agree with a plain model, whatever is done to them" (
+  first: Sketch,
+  events: Events,
+) with scenarios {
+  set_time_limit(120s)
+  with_server(() => {
+    ann = sign_up("ann")
+    workshop = found_workshop(ann)
+    design = add_design(ann, workshop, first.files())
+    var sketch = first, started = List<(Text, Sketch)>()
+    for event in [Event.start(true)] + events {
+      match event {
+        :replace(replacement) => {
+          sketch = sketch.after(replacement)
+          name = replacement.file_name()
+          before = ann.get("{design}/check").body
+          previewed = ann.post("{design}/preview/{name}", sketch.files()[name], :text)
+          expect ann.get("{design}/check").body == before
+            and before.ends_with(previewed.json_at("before")[1..])
+          save(ann, workshop, design, name, sketch.files()[name])
+          expect ann.get("{design}/check").body.ends_with(previewed.json_at("after")[1..])
+        }
+        :delete_b => {
+          expect ann.delete("{design}/files/b.txt").status()
+            == if sketch.b is none { 404 } else { 204 }
+          sketch.b = none
+        }
+        :start(accept_flaws) => {
+          reply = start_cloth(ann, design, ",\"accept_flaws\":{accept_flaws}")
+          match (sketch.verdict(), accept_flaws) {
+            (:inconsistent, _) => expect reply.text_at("error") == "inconsistent"
+            (:wrong | :unknown, false) => expect reply.text_at("error") == "flawed"
+            else => started.push(("{workshop}/cloths/{reply.text_at("id")}", sketch))
+          }
+        }
+        :delete_oldest_cloth => if not started.is_empty() {
+          (cloth, _) = started.remove(0)
+          expect ann.post("{cloth}/finish", "").status() == 200
+            and ann.delete(cloth).status() == 204
+        }
+        :power_loss => {
+          scenarios.power_loss()
+          start([])
+        }
+      }
+
+      expect_like(ann, design, sketch)
+      for (cloth, as_started) in started { expect_like(ann, cloth, as_started) }
+    }
+
+    expect ann.get("{workshop}/cloths").int_at("items.size") == started.size
   })
 }
 
