@@ -13,3 +13,10 @@ pub table may(role: Role, action: Action) -> Bool {
   :artisan  | :see or :make_cloth => true
   :artisan  | _                   => false
 }
+
+// The claims about access all go through `may`, so this says what it must and mustn't allow.
+pub proof fn each_role_has_its_own_rights(role: Role) {
+  claim may(role, :see) and may(role, :make_cloth)
+  claim may(role, :design) == (role is not :artisan)
+  claim may(role, :manage_people) == (role is :owner)
+}
