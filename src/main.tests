@@ -530,6 +530,30 @@ test "nobody outside a workshop can tell what it stores" with scenarios {
   })
 }
 
+// Every id and word in the scene is tried in every input, so the design has no files.
+test "nobody outside a workshop can tell that it has a design" with scenarios {
+  set_time_limit(5m)
+  two_worlds.run(with_server, worlds => {
+    (ann, bo) = (sign_up("ann"), sign_up("bo"))
+    hers = found_workshop(ann)
+    id = worlds
+      .secretly(
+        owner: ann,
+        outsiders: [bo, anonymous()],
+        () => ann.post("{hers}/designs", named("Kawung")),
+      )
+      .text_at("id")
+    for outsider in [bo, anonymous()] {
+      _ = upload(outsider, "{hers}/designs/{id}", "first.txt", sample.first)
+      _ = start_cloth(outsider, "{hers}/designs/{id}")
+      _ = outsider.post("{hers}/cloths/{id}/finish", "")
+      for path in ["people/{id}", "cloths/{id}", "designs/{id}/files/first.txt"] {
+        _ = outsider.delete("{hers}/{path}")
+      }
+    }
+  })
+}
+
 // This sends thousands of generated requests, and fails if one breaks a rule in state.stet, causes
 // a panic or gets a 500.
 test "no sequence of requests breaks a rule" (seed: request_search.Seed) with scenarios {
