@@ -55,12 +55,7 @@ pub fn BathOrder.layers(self) -> List<Text> {
   claim every name: Text { result.has(name) == @names_layer(name) }
 
   var names = List<Text>()
-  for done, step in @steps {
-    invariant every name: Text {
-      names.has(name)
-        == any earlier in @steps[..done] { earlier is :wax(used) | :remove(used) and used == name }
-    }
-
+  for step in @steps {
     if step is :wax(name) | :remove(name) { names.push_unique(name) }
   }
 

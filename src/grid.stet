@@ -47,14 +47,6 @@ pub fn parse(lines: [Line], is_symbol: fn(u8) -> Bool, hint: Literal) -> Grid {
   first = lines.first() else fail Malformed { line: none, reason: "the grid is missing" }
   var marks = Map<u8, Point>()
   for down, line in lines {
-    invariant every digit, point in marks {
-      lines.get(point.row - 1) is some(written) and is_digit_at(written.text, point.column, digit)
-    }
-
-    invariant every at in 0..down {
-      has_digits_of(marks, at + 1, lines[at].text, lines[at].text.size)
-    }
-
     if line.number != first.number + down { fail line.malformed("a grid can't have a blank row") }
     row = Position.of(down + 1) else fail line.malformed("a grid may have 300 rows")
     for across, symbol in line.text.bytes {
@@ -111,15 +103,7 @@ pub fn Grid.cells(self) -> List<(Point, u8)> {
 
   var cells = List<(Point, u8)>()
   for down, row in @rows {
-    invariant every cell in cells { @written_at(cell.0) == cell.1 }
-    invariant every point: Point {
-      if @written_at(point) is not none and point.row <= down {
-        any cell in cells { cell.0 == point }
-      }
-    }
-
     for across, symbol in row.bytes {
-      invariant every cell in cells { @written_at(cell.0) == cell.1 }
       invariant every point: Point {
         if @written_at(point) is not none
             and (point.row <= down or (point.row == down + 1 and point.column <= across)) {
