@@ -17,6 +17,18 @@ pub data Dyed { chart: Chart, forecast: Forecast, file_names: List<Text>, warnin
 pub fn check(files: Files) -> Check {
   claim is_verdict_for(result.verdict(), files)
   claim if result is :dyed(dyed) {
+    plan.assemble(files) is :consistent(found)
+      and identical(dyed.chart, found.chart)
+      and every point: Point {
+        match dyed.forecast.cells.get(point) {
+          some(cell) => found.chart.cloth.get(point) == cell.intended
+            and cell.shade == final_shade(found.recipe, point)
+          none => not found.chart.cloth.has(point)
+        }
+      }
+  }
+
+  claim if result is :dyed(dyed) {
     every name: Text { dyed.file_names.has(name) == needs(files, name) }
   }
 
