@@ -90,7 +90,7 @@ fn add(
 
   // A right design that hasn't changed can always be started.
   claim if designs.lists_design(found.listed, old state, viewer, new.design)
-      and new.if_version is none
+      and (new.if_version is none or new.if_version == found.version)
       and found.verdict is :right {
     succeeds
   }

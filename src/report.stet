@@ -16,6 +16,10 @@ pub data Dyed { chart: Chart, forecast: Forecast, file_names: List<Text>, warnin
 
 pub fn check(files: Files) -> Check {
   claim is_verdict_for(result.verdict(), files)
+  claim if result is :inconsistent(problems) {
+    plan.assemble(files) is :inconsistent(found) and problems == found
+  }
+
   claim if result is :dyed(dyed) {
     plan.assemble(files) is :consistent(found)
       and identical(dyed.chart, found.chart)
@@ -114,6 +118,7 @@ table symbol(status: Status) -> Char {
 
 pub fn Check.report(self) -> Report {
   claim result.verdict == @verdict()
+  claim if self is :inconsistent(problems) { result.problems == problems }
   claim if self is :dyed(dyed) { lists_gaps(result.missing_combinations, dyed.forecast.cells) }
 
   match self {
