@@ -33,8 +33,11 @@ SPEC.md is a brief, so these were decided here. The owner may want them otherwis
 - A dye table may repeat a combination, but not with another result. A new workshop's table is empty.
 - A replaced file is gone, unless a cloth holds it. Designs have no history.
 - Deleting a design leaves its cloths and their files.
-- To preview a new chart, it's laid over the old one at the lowest mark that they share, or else at
-  the top left corner. Positions are the new chart's, and cells that it drops are only counted.
+- To preview a new chart, it's laid over the old one at the lowest mark that they share, even if their
+  other marks then disagree, or else at the top left corner. Positions are the new chart's, and cells
+  that it drops are only counted.
+- A preview doesn't count files, so the real upload may still be refused if a design or a workshop
+  is full.
 - A workshop's last owner can't leave or step down. Accounts and workshops can't be deleted.
 - An outsider gets 404 for a workshop, and someone whose role is too low gets 403.
 - When the server is busy, the check of a very large design may get 429 or 503, and can be sent again.

@@ -92,20 +92,42 @@ files. A workshop may have 500 people, 1,000 designs, 10,000 cloths and 5,000 di
 account may found 20 workshops. All stored data has to fit in memory.
 
 ## What's proved, and what's tested
-Proved, for all inputs:
+The proofs hold for all inputs. They begin with what the parsers make of each file's text, and end
+before a reply is written as JSON or as a ZIP. They trust sign-in, the store and the server library.
+
+**Proved of layers and dyes**
+- A grid's marks are just the digits that are written in it. Given a chart's grid and legend, its cloth is just the cells that have a legend's letter, in that letter's color.
+- An alignment puts every mark of the layer on the chart's, and is found whenever there is one. The layer then acts on just the cells that are under a `#`.
+- A design is consistent just if its chart, dye table and bath order can be read, and every layer that the bath order names is there, can be read and lines up. Otherwise a problem is given. A file that's called missing or misaligned really is.
+- A consistent design is dyed by its own table, and by just the steps of its bath order, in their order.
 - A waxed cell keeps its color until a step removes its wax.
-- A bare cell that meets a combination missing from the table ends as unknown, and only a missing combination is reported so.
-- A cloth is judged right just if every cell comes out as intended, and wrong just if some cell is known not to.
-- An alignment puts every mark of the layer on the chart's, and is found whenever there is one.
-- Given the cells before and after, a preview's comparison picks out just those that differ.
-- No route changes a cloth's list of files and hashes, or deletes a cloth that's in progress.
-- A workshop's rows are changed only as the caller's role allows, and its names, files, designs and cloths are opened only for its people. This trusts sign-in and the store.
+- A bare cell that meets a combination missing from the table ends as unknown, and only a missing combination is reported so. `missing_combinations` has just those.
 
-Checked on every change to the data, which is refused otherwise: each file is stored under its own
-hash, and is kept for as long as a cloth, a design or a workshop holds it.
+**Proved of checks, downloads and previews**
+- The verdict that a check's route returns is for the stored files of that design or cloth, read at one moment. It's `inconsistent` just if they don't fit. Otherwise it's `right` just if every cell comes out as intended, and `wrong` just if some cell is known not to.
+- What's packed for a design's download is just the files that its cloth needs, as they were stored at one moment. They fit together, and make the same cloth as the whole design. What's packed for a cloth is just its own files.
+- Given a design's files, a preview's verdicts are those before and after that one replacement, and it has `changes` just if both are consistent.
+- Given the cells before and after, the charts are laid over each other at their lowest shared mark, or else at the top left. The comparison picks out just the cells that differ, and its counts of changed and removed cells are exact. So is its choice of `fixed`, `spoiled`, `altered` or `added`.
 
-Only tested: reading the files, which cells an aligned layer covers, and turning a bath order into
-steps, all against a plain model too; grouping areas, and writing reports, maps and ZIPs; that a download
-is one version, and that a preview matches the real replacement; the table of what each role may do, and
-who sees the list of people; and crashes, retries and simultaneous requests. test/largest.py runs the
-largest designs through the built server, where a preview takes about 2 s and 160 MB.
+**Proved of cloths and access**
+- `cloths.add`, by which `POST /cloths` saves a cloth, starts one only if its design still has the files that were checked, and they're right, or they're consistent and its flaws are accepted. The cloth gets just the checked files that it needs, dye table included. The check never holds back a right design that hasn't changed, unless `if_version` differs.
+- On any route, a new cloth has its design's chart and bath order, its workshop's dye table, and no file that isn't the design's.
+- No route changes a cloth's list of files and hashes, edits or removes a stored file that a cloth holds, or deletes a cloth that's in progress.
+- A workshop's rows are changed only as the caller's role allows, and its names, files, designs and cloths are opened only for its people. Only an owner adds people, sets their roles or removes others, and an artisan can't change a design or the dye table.
+
+**Checked, but not proved.** The compiler checks that a preview saves nothing. A change to the data is
+refused unless each file is stored under its own hash, and is stored for just as long as a cloth, a
+design or a workshop holds it. That a hash always stands for the same text rests on that, and on SHA-256.
+The quotas, and that a workshop has an owner, are checked in the same way.
+
+**Only tested**
+- The rest of reading the files: their lines, color names, legends, steps and dye tables.
+- Warnings, which files are called unreadable, and that every problem is listed.
+- A report's tally, the areas and maps of reports and previews, versions, JSON and ZIPs.
+- That an upload is stored byte for byte, and that a preview matches the real replacement.
+- That a valid request gets through its route, who sees the list of people, and that an outsider can't tell what dye table or designs a workshop has.
+- Crashes, retries and simultaneous requests.
+
+src/model.tests is a plain model of a small design. Generated designs are compared with it as reports,
+as previews, and through the server as they're edited and started. test/largest.py runs the largest
+designs through the built server, where a preview takes about 2 s and 160 MB.
