@@ -17,8 +17,9 @@ import ./state { database }
 import ./transfers
 
 // The largest design takes a second or two, which these may spend behind other people's requests.
+// Under `slow: :cut`, work that ends just past the CPU limit gets 500, as test/largest.py shows.
 pub fn add_routes(edit router: http.Router<Text>) {
-  router.with(http.Options { slow: :cut }, slow => {
+  router.with(http.Options { slow: :finish }, slow => {
     slow.read("GET /workshops/:workshop/designs/:id/check", check_design)
     slow.read("GET /workshops/:workshop/designs/:id/originals", download_design)
     slow.read("GET /workshops/:workshop/cloths/:id/check", check_cloth)

@@ -85,6 +85,24 @@ def try_most_baths(workshop):
         assert len(set(people.map(preview_and_start, range(4)))) == 4
 
 
+def try_around_the_cpu_limit(workshop):
+    """Work that ends just past the server's usual 250 ms once got 500, though longer work didn't.
+    Baths are added and dropped to keep each route near that time, however fast this machine is."""
+    design = add_design(workshop, {"chart.txt": checkerboard("ab")})
+    for request in (
+        lambda: call("GET", f"{design}/check"),
+        lambda: call("POST", f"{design}/preview/spare.txt", "1#"),
+        lambda: start_cloth(workshop, design),
+    ):
+        count = 20
+        for _ in range(30):
+            baths = f"cloth {color(0)}\n" + f"dye {color(0)}\n" * count
+            call("PUT", f"{design}/files/baths.txt", baths)
+            began = time.monotonic()
+            request()
+            count = min(count + 3, 100) if time.monotonic() - began < 0.28 else max(count - 3, 0)
+
+
 def start_cloth_of_most_layers(workshop):
     """Returns the path of a cloth whose design has been deleted, and that design's files."""
     files = {
@@ -113,6 +131,7 @@ try:
     assert saved["version"] == hashlib.sha256(dyes.encode()).hexdigest()
 
     try_most_baths(workshop)
+    try_around_the_cpu_limit(workshop)
     cloth, files = start_cloth_of_most_layers(workshop)
     call("PUT", f"{workshop}/dyes", "")
 
