@@ -157,6 +157,17 @@ test "a design's files survive a crash, and a bad upload changes nothing" with s
   })
 }
 
+test "a bath can't hide behind a carriage return" with scenarios {
+  with_sample((ann, _, design) => {
+    text = "{sample.baths}\n# Once more\rdye blue\n"
+    previewed = ann.post("{design}/preview/baths.txt", text, :text)
+    for refused in [previewed, ann.put("{design}/files/baths.txt", text, :text)] {
+      expect refused.status() == 400
+      expect refused.text_at("message") == "line 7: end each line with LF or CR LF"
+    }
+  })
+}
+
 test "the same text may be shared by files and designs, which come and go alone" with scenarios {
   with_sample((ann, workshop, design) => {
     other = add_sample(ann, workshop)
