@@ -33,7 +33,7 @@ call -o tmp/sarong.zip $workshop/cloths/$cloth/originals
 ```
 
 ## The files
-All are UTF-8 text. Color names ignore case and extra spaces, and may take 60 bytes.
+All are UTF-8 text, with lines that end in LF or CR LF. Color names ignore case and extra spaces, and may take 60 bytes.
 
 | File | What it holds |
 |-|-|

@@ -40,6 +40,13 @@ pub fn validate(name: Str, text: Str) {
   }
 }
 
+// A new file also has to have just one meaning. A check can't ask that of a stored file, since an
+// older release may have taken it, and a cloth can't have it replaced.
+pub fn validate_upload(name: Str, text: Str) {
+  syntax.refuse_odd_breaks(text)
+  validate(name, text)
+}
+
 pub fn assemble(files: Files) -> Assembly {
   claim (result is :consistent(_)) == fits_together(files)
   claim if result is :consistent(plan) {

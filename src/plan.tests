@@ -45,6 +45,12 @@ test "wax on the chart's margin, or beyond it, gets a warning" {
   expect plan.warnings == [Warning { kind: :off_the_cloth, file: "second.txt" }]
 }
 
+test "a stored file with an odd line break is still read, though it can't be uploaded" {
+  text = "# A note\u{2028}that goes on\n{sample.baths}"
+  expect validate_upload("baths.txt", text) fails syntax.Malformed { line: some(1), .. }
+  expect problems_of(sample.files_with("baths.txt", text)).is_empty()
+}
+
 test "a file of any text is read or reported" (text: Text, which: u8) {
   file = sample.files().keys()[which % 6]
   is_readable = {

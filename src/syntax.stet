@@ -30,6 +30,20 @@ pub fn lines(file: Str) -> List<Line> {
   found
 }
 
+// Some editors begin a new line at each of these and others don't, so any reading would be a guess.
+fn is_odd_break(c: Char) -> Bool {
+  c is '\r' | '\u{b}' | '\u{c}' | '\u{85}' | '\u{2028}' | '\u{2029}'
+}
+
+// Fails if one of the file's `lines` could look like several, as when a comment hides a step.
+pub fn refuse_odd_breaks(file: Str) {
+  for line in lines(file) {
+    if unicode.trim(line.text).char_list().any(is_odd_break) {
+      fail line.malformed("end each line with LF or CR LF")
+    }
+  }
+}
+
 // Like `lines`, for a file in which a line that begins with # is a comment.
 pub fn statements(file: Str) -> List<Line> {
   lines(file).filter(line => not line.text.trim().starts_with("#"))

@@ -19,7 +19,7 @@ pub fn accept(name: Str, body: http.Body) -> Text {
 
   text =
     body.bytes.utf8() else fail error.bad_request("a file must be UTF-8 text", code: "bad_file")
-  plan.validate(name, text) catch e {
+  plan.validate_upload(name, text) catch e {
     line = e.line else fail error.bad_request("{e.reason}", code: "bad_file")
     fail error.bad_request("line {line}: {e.reason}", code: "bad_file")
   }
