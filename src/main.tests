@@ -218,6 +218,25 @@ test "a design's check follows its files, and its workshop's dye table" with sce
   })
 }
 
+test "what can't be seen in a color's name doesn't change a check" with scenarios {
+  with_sample((ann, workshop, design) => {
+    expect upload(ann, design, "baths.txt", sample.baths.replace("dye blue", "dye deep blue"))
+      == 200
+    dyes = sample.dyes.replace("+ blue", "+ deep blue")
+    pasted = each(
+      dyes.replace("deep blue", "deep\u{a0}blue"),
+      dyes.replace("\nyellow", "\n\u{feff}yellow"),  // as when two files are joined
+      dyes.replace("green", "green\u{200b}"),
+    )
+    save(ann, workshop, design, "dyes.txt", pasted)
+    expect ann.get("{design}/check").text_at("verdict") == "right"
+
+    contradicted = ann.put("{workshop}/dyes", "{pasted}yellow + deep blue = black", :text)
+    expect contradicted.text_at("message")
+      == "line 4: an earlier line gives this combination another color"
+  })
+}
+
 test "a preview changes nothing, and foretells the check after the real replacement"
     with scenarios {
   with_sample((ann, workshop, design) => {
