@@ -1,0 +1,43 @@
+import ./baths
+import ./chart
+import ./dyes
+
+// Every character that has this Unicode property, apart from control characters.
+fn printable_with(property: Str) -> List<Char> {
+  var found = List<Char>()
+  for range in (unicode.property_ranges(property) else panic("it's a property")).chunks(2) {
+    for code in range[0]..=range[1] {
+      if Char.of(u32(code)) is some(c) and not c.is_unsafe_to_print() { found.push(c) }
+    }
+  }
+
+  found
+}
+
+const plain_dyes = " # A note \n soga brown + deep blue = black \n"
+const plain_baths = " # A note \n cloth soga brown \n wax a.txt \n dye deep blue \n"
+const plain_legend = " b = soga brown \n"
+
+test "every kind of space means what a plain one does" {
+  spaces = printable_with("White_Space")
+  expect spaces.has('\u{a0}') and spaces.has('\u{3000}')
+  for space in spaces {
+    expect dyes.parse(plain_dyes.replace(" ", "{space}")) == dyes.parse(plain_dyes)
+    expect baths.parse(plain_baths.replace(" ", "{space}")) == baths.parse(plain_baths)
+    expect chart.parse("{plain_legend.replace(" ", "{space}")}1b")
+      == chart.parse("{plain_legend}1b")
+  }
+}
+
+test "no invisible character, wherever it's put, makes another color" {
+  (line, name) = (Line { number: 1, text: "" }, " e\u{301}cru  two ".char_list())
+  invisible = printable_with("Default_Ignorable_Code_Point")
+  expect invisible.has('\u{ad}') and invisible.has('\u{feff}')
+  for unseen in invisible {
+    for at in 0..=name.size {
+      var written = copy name
+      written.insert(at, unseen)
+      expect color(line, written.map(c => "{c}").join("")) == "écru two"
+    }
+  }
+}
