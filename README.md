@@ -33,7 +33,8 @@ call -o tmp/sarong.zip $workshop/cloths/$cloth/originals
 ```
 
 ## The files
-All are UTF-8 text, with lines that end in LF or CR LF. Color names ignore case and extra spaces, and may take 60 bytes.
+All are UTF-8 text, with lines that end in LF or CR LF. Color names ignore case, extra spaces of any kind
+and invisible characters, and may take 60 bytes in lower case.
 
 | File | What it holds |
 |-|-|

@@ -4,6 +4,7 @@
 //     wax dots.txt
 //     dye indigo
 //     remove dots.txt
+import unicode
 import ./file_names
 import ./syntax { Color, Line, Malformed }
 
@@ -36,7 +37,7 @@ fn parse_step(line: Line) -> Instruction {
 }
 
 fn split_verb(line: Line) -> (Text, Text) {
-  words = line.text.words().list()
+  words = unicode.words(line.text)
   (words[0].lower_ascii(), words[1..].join(" "))
 }
 

@@ -22,6 +22,8 @@ expect parse("cloth white{"\ndye red".repeat(100)}").steps.size == 100
 expect parse("cloth white{"\ndye red".repeat(101)}") fails Malformed { line: some(102), .. }
 
 test "a line of any spaces is blank" {
-  expect parse("cloth white\n{each("\t", "\u{b}", "\u{c}", "\r", "\u{a0}")}\n").steps.is_empty()
+  expect parse(
+    "cloth white\n{each("\t", "\u{b}", "\u{c}", "\r", "\u{a0}", "\u{85}", "\u{2028}")}\n"
+  ).steps.is_empty()
   expect parse("cloth white\n\u{0}\n") fails Malformed { line: some(2), .. }
 }

@@ -7,6 +7,7 @@
 //     1....2
 //     .wwgg.
 //     3.....
+import unicode
 import ./grid { Grid, Point }
 import ./syntax { Color, Line, Malformed }
 
@@ -59,7 +60,8 @@ fn parse_legend(lines: [Line]) -> Map<u8, Color> {
   var legend = Map<u8, Color>()
   for line in lines {
     (key, name) = line.text.cut('=')
-    [letter] = key.trim().bytes else fail line.malformed("write a legend's line as LETTER = COLOR")
+    [letter] =
+      unicode.trim(key).bytes else fail line.malformed("write a legend's line as LETTER = COLOR")
     if not letter.is_letter() { fail line.malformed("a legend's symbol must be a letter") }
     if legend.has(letter) { fail line.malformed("the legend has this letter already") }
     legend[letter] = syntax.color(line, name else panic("each line of a legend has an ="))

@@ -2,7 +2,7 @@
 //
 //     yellow + indigo = green
 import json { Json }
-import ./syntax { Color }
+import ./syntax { Color, Line }
 
 pub data Combination is Json { cloth: Color, dye: Color }
 
@@ -10,25 +10,33 @@ pub data Combination is Json { cloth: Color, dye: Color }
 // dye needs a line like any other.
 pub type DyeTable = Map<Combination, Color>
 
+// A combination that's given two results is left out, so it's reported as unknown. Such a table
+// can't be uploaded, but an older release may have taken its names for different colors.
 pub fn parse(file: Str) -> DyeTable {
-  var results = Map<Combination, Color>()
+  var results = Map<Combination, Color>(), disputed = Set<Combination>()
   for line in syntax.statements(file) {
-    (inputs, output) = line.text.cut('=')
-    (cloth, dye) = inputs.cut('+')
-    (some(dye_name), some(result_name)) =
-      (dye, output) else fail line.malformed("write a combination as COLOR + DYE = COLOR")
-    combination = Combination {
-      cloth: syntax.color(line, cloth),
-      dye: syntax.color(line, dye_name),
-    }
-
-    color = syntax.color(line, result_name)
-    if results.get(combination) is some(earlier) and earlier != color {
-      fail line.malformed("an earlier line gives this combination another color")
-    }
-
-    results[combination] = color
+    (combination, color) = parse_line(line)
+    if results.get_or_insert(combination, color) != color { _ = disputed.add(combination) }
   }
 
-  results
+  results.filter((combination, _) => not disputed.has(combination))
+}
+
+pub fn refuse_contradictions(file: Str) {
+  var results = Map<Combination, Color>()
+  for line in syntax.statements(file) {
+    (combination, color) = parse_line(line)
+    if results.get_or_insert(combination, color) != color {
+      fail line.malformed("an earlier line gives this combination another color")
+    }
+  }
+}
+
+fn parse_line(line: Line) -> (Combination, Color) {
+  (inputs, output) = line.text.cut('=')
+  (cloth, dye) = inputs.cut('+')
+  (some(dye_name), some(result_name)) =
+    (dye, output) else fail line.malformed("write a combination as COLOR + DYE = COLOR")
+  combination = Combination { cloth: syntax.color(line, cloth), dye: syntax.color(line, dye_name) }
+  (combination, syntax.color(line, result_name))
 }

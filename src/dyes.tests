@@ -14,7 +14,13 @@ test "case, spacing and what an editor adds don't count" {
 
 test "a combination may be repeated, but not contradicted" {
   expect parse("a + b = c\nA + b = c").size == 1
-  expect parse("a + b = c\n\nA + b = d") fails Malformed { line: some(3), .. }
+  expect refuse_contradictions("a + b = c\nA + b = c") == ()
+  expect refuse_contradictions("a + b = c\n\nA + b = d") fails Malformed { line: some(3), .. }
+}
+
+test "a stored table that contradicts itself is still read, and neither result is guessed" {
+  stored = "a + b = c\n\u{feff}a + b = d\nx + y = z\n{each("", "a + b = c")}"
+  expect parse(stored) == parse("x + y = z")
 }
 
 test "a line that isn't a combination is refused" {

@@ -46,20 +46,27 @@ pub fn refuse_odd_breaks(file: Str) {
 
 // Like `lines`, for a file in which a line that begins with # is a comment.
 pub fn statements(file: Str) -> List<Line> {
-  lines(file).filter(line => not line.text.trim().starts_with("#"))
+  lines(file).filter(line => not unicode.trim(line.text).starts_with("#"))
 }
 
 // The name of a color or a dye, in the one spelling that `color` gives it.
 pub type Color = Text
 
-// Reads a name in `line`. Case and spacing don't count, so "Soga  Brown" is "soga brown".
+// Reads a name in `line`. Case, spacing and invisible characters don't count, so "Soga  Brown" is
+// "soga brown".
 pub fn color(line: Line, written: Str) -> Color {
-  name = unicode.name_key(written.words().list().join(" "))
-  if name.is_empty() { fail line.malformed("a color's name is missing") }
+  if unicode.trim(written).is_empty() { fail line.malformed("a color's name is missing") }
+  visible = unicode.split_where(written, is_invisible).join("")
+  name = unicode.name_key(unicode.words(visible).join(" "))
   if name.size > max_color_bytes { fail line.malformed("a color's name may take 60 bytes") }
   if name.char_list().any(c => c is '+' | '=' | '#' or c.is_unsafe_to_print()) {
     fail line.malformed("a color's name can't have +, =, # or a control character")
   }
 
   name
+}
+
+// A mark that changes the direction of text does show, by its effect.
+fn is_invisible(c: Char) -> Bool {
+  unicode.is_default_ignorable(c) and not c.is_unsafe_to_print()
 }
