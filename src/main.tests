@@ -336,6 +336,16 @@ test "a flawed design starts only if that's accepted, and an inconsistent one ne
   })
 }
 
+test "a cloth doesn't start if the version in its address is out of date" with scenarios {
+  with_sample((ann, workshop, design) => {
+    seen = ann.get(design)
+    expect upload(ann, design, "spare.txt", "1#") == 200
+    wanted = json.object().put("name", "Sarong").put("design", seen.text_at("id")).finish()
+    expect ann.post("{workshop}/cloths?if_version={seen.text_at("version")}", wanted).status()
+      == 409
+  })
+}
+
 test "a cloth keeps its files and its check, whatever happens to its design" with scenarios {
   with_sample((ann, workshop, design) => {
     (adi, _) = hire(ann, workshop, "adi", "artisan")
