@@ -14,6 +14,7 @@ import ./originals { Snapshot }
 import ./paging { Listing, Wanted }
 import ./report { is_verdict_for }
 import ./state { database, Cloth, State, Title }
+import ./transfers { Precondition }
 
 pub fn add_routes(edit router: http.Router<Text>) {
   router.write("POST /workshops/:workshop/cloths", start)
@@ -63,8 +64,17 @@ fn NewCloth.terms(self) -> Terms {
 // The check is too slow to run in the change, so the change makes sure that it still applies. All
 // of the design's refusals are in the change too, so that a retry gets its first answer even if the
 // design has been spoiled or deleted since.
-fn start(caller: SignedIn<Text>, request: Request, workshop: Str, new: NewCloth) -> Response {
+fn start(
+  caller: SignedIn<Text>,
+  request: Request,
+  workshop: Str,
+  seen: Precondition,
+  new: NewCloth,
+) -> Response {
   claim before add(_, viewer, _, asked, _, _) { viewer.workshop() == workshop and asked == new }
+  claim before add(_, _, _, _, checked, _) {
+    seen.if_version is none or seen.if_version == checked.version
+  }
 
   found = assess(caller, request, workshop, new.design)
   database.write(request, caller, (state, tx) => {

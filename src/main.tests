@@ -346,6 +346,37 @@ test "a cloth doesn't start if the version in its address is out of date" with s
   })
 }
 
+test "whatever acts on a design's files does so just for the version that it's given"
+    with scenarios {
+  with_sample((ann, workshop, design) => {
+    id = ann.get(design).text_at("id")
+    (method, path, body) = each(
+      ("PUT", "{workshop}/dyes", "a + b = c"),
+      ("PUT", "{design}/files/first.txt", "1#"),
+      ("DELETE", "{design}/files/first.txt", ""),
+      ("DELETE", copy design, ""),
+      ("POST", "{workshop}/cloths", json.object().put("name", "Sarong").put("design", id).finish()),
+    )
+    is_table = path.ends_with("/dyes")
+    earlier = if is_table {
+      originals.digest_of(sample.dyes)
+    } else {
+      ann.get(design).text_at("version")
+    }
+
+    dyes = ann.put("{workshop}/dyes", "# New\n{sample.dyes}", :text).text_at("version")
+    before = ann.get(design)
+    for version in [earlier, ""] {
+      expect ann.call(method, "{path}?if_version={version}", body).text_at("error") == "changed"
+    }
+
+    expect ann.get(design).body == before.body
+    expect ann.get("{workshop}/cloths").int_at("items.size") == 0
+    current = if is_table { dyes } else { before.text_at("version") }
+    expect ann.call(method, "{path}?if_version={current}", body).status() is 200 | 201 | 204
+  })
+}
+
 test "a cloth keeps its files and its check, whatever happens to its design" with scenarios {
   with_sample((ann, workshop, design) => {
     (adi, _) = hire(ann, workshop, "adi", "artisan")
