@@ -73,9 +73,9 @@ that an artisan may, and an owner may do everything.
 A list returns `items`, and `next` to send as `?from=`. An error is `{error, message}`.
 
 A design's `version` changes with any of its files, or the dye table. Checks and previews return it,
-and so does a ZIP's `x-design-version` header. Send it as `?if_version=` with a change to the design, or
-as `if_version` when you start a cloth, and you get 409 if it's out of date. For `PUT /dyes`, send the
-table's own SHA-256.
+and so does a ZIP's `x-design-version` header. Send it as `?if_version=` when you change the design or
+start a cloth, and you get 409 if it's out of date. A new cloth may also have `if_version` in its body.
+For `PUT /dyes`, send the table's own SHA-256.
 
 **A check** has a `verdict` of `right`, `wrong`, `unknown` or `inconsistent`.
 - `problems` are the files that are `missing` or `misaligned`. They make it inconsistent, and then no color is given.

@@ -79,8 +79,10 @@ fn start(
   found = assess(caller, request, workshop, new.design)
   database.write(request, caller, (state, tx) => {
     viewer = access.writer_for(state, tx, workshop, :make_cloth)
+    assessed = error.found(found)
+    transfers.require_version(seen.if_version, assessed.version)
     id = tx.new_id()
-    cloth = add(edit state, viewer, id, new, error.found(found), tx.now)
+    cloth = add(edit state, viewer, id, new, assessed, tx.now)
     Created(view(id, cloth)).respond()
   })
 }
