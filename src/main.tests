@@ -168,6 +168,16 @@ test "a bath can't hide behind a carriage return" with scenarios {
   })
 }
 
+test "someone who has left can't get a design again by repeating an upload" with scenarios {
+  with_sample((ann, workshop, design) => {
+    (dewi, dewi_path) = hire(ann, workshop, "dewi", "designer")
+    repeating = dewi.with_header("idempotency-key", "k")
+    expect upload(repeating, design, "spare.txt", "1#") == 200
+    expect dewi.delete(dewi_path).status() == 204
+    expect upload(repeating, design, "spare.txt", "1#") == 409
+  })
+}
+
 test "the same text may be shared by files and designs, which come and go alone" with scenarios {
   with_sample((ann, workshop, design) => {
     other = add_sample(ann, workshop)
