@@ -548,6 +548,36 @@ test "whatever fails, an acknowledged cloth is kept and a retry doesn't start it
   })
 }
 
+test "however someone goes, no write that they repeat shows them the workshop" with scenarios {
+  with_sample((ann, workshop, design) => {
+    (bo, bo_path) = hire(ann, workshop, "bo", "owner")
+    cloth = "{workshop}/cloths/{start_cloth(ann, design).text_at("id")}"
+    wanted = json.object().put("name", "Sarong").put("design", ann.get(design).text_at("id"))
+    writes = [
+      ("PUT", copy bo_path, `{"role":"owner"}`),
+      ("PUT", "{workshop}/dyes", sample.dyes),
+      ("POST", "{workshop}/designs", named("Parang")),
+      ("PUT", "{design}/files/spare.txt", "1#"),
+      ("POST", "{workshop}/cloths", wanted.finish()),
+      ("POST", "{cloth}/finish", ""),
+    ]
+    for at, (method, path, body) in writes {
+      expect bo.with_header("idempotency-key", "{at}").call(method, path, body).status() is 200
+        | 201
+    }
+
+    remover = each(copy ann, copy bo).with_header("idempotency-key", "going")
+    for _ in 0..2 { expect remover.delete(bo_path).status() == 204 }
+    for at, (method, path, body) in writes {
+      repeat = bo.with_header("idempotency-key", "{at}").call(method, path, body)
+
+      // Starting a cloth reads its design first, and so is refused before it's seen as a repeat.
+      expect repeat.text_at("error")
+        == if path.ends_with("/cloths") { "not_found" } else { "already_done" }
+    }
+  })
+}
+
 // Creates one workshop, for the tests below, which find each route by themselves.
 fn set_up_customer(name: Str) -> Customer {
   owner = sign_up(name)
