@@ -39,5 +39,7 @@ SPEC.md is a brief, so these were decided here. The owner may want them otherwis
 - A preview doesn't count files, so the real upload may still be refused if a design or a workshop
   is full.
 - A workshop's last owner can't leave or step down. Accounts and workshops can't be deleted.
+- Once someone leaves a workshop or is removed, the replies to their earlier writes aren't sent again,
+  in any workshop. A retry under an old `idempotency-key` gets 409 `already_done`, and isn't done twice.
 - An outsider gets 404 for a workshop, and someone whose role is too low gets 403.
 - When the server is busy, the check of a very large design may get 429 or 503, and can be sent again.

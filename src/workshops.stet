@@ -92,7 +92,7 @@ fn remove_person(caller: SignedIn<Text>, request: Request, workshop: Str, id: St
       access.writer_for(state, tx, workshop, if id == tx.user_id { :see } else { :manage_people })
     if not state.people.has(viewer.key(id)) { fail error.not_found() }
     state.people.remove(viewer.key(id))
-    if id != tx.user_id { tx.withhold_stored_responses(id) }
+    tx.withhold_stored_responses(id)
     http.empty(204)
   })
 }
