@@ -111,7 +111,7 @@ before a reply is written as JSON or as a ZIP. They trust sign-in, the store and
 - Given the cells before and after, the charts are laid over each other at their lowest shared mark, or else at the top left. The comparison picks out just the cells that differ, and its counts of changed and removed cells are exact. So is its choice of `fixed`, `spoiled`, `altered` or `added`.
 
 **Proved of cloths and access**
-- `cloths.add`, by which `POST /cloths` saves a cloth, starts one only if its design still has the files that were checked, and they're right, or they're consistent and its flaws are accepted. The cloth gets just the checked files that it needs, dye table included. The check never holds back a right design that hasn't changed, unless `if_version` differs.
+- `cloths.add`, by which `POST /cloths` saves a cloth, starts one only if its design still has the files that were checked, and they're right, or they're consistent and its flaws are accepted. The cloth gets just the checked files that it needs, dye table included. An `if_version` that differs always stops it. Otherwise the check never holds back a right design that hasn't changed.
 - On any route, a new cloth has its design's chart and bath order, its workshop's dye table, and no file that isn't the design's.
 - No route changes a cloth's list of files and hashes, edits or removes a stored file that a cloth holds, or deletes a cloth that's in progress.
 - A workshop's rows are changed only as the caller's role allows, and its names, files, designs and cloths are opened only for its people. Only an owner adds people, sets their roles or removes others, and an artisan can't change a design or the dye table.

@@ -100,6 +100,8 @@ fn add(
     is_verdict_for(:right, found.checked) or (new.accept_flaws and fits_together(found.checked))
   }
 
+  claim if succeeds { new.if_version is none or new.if_version == found.version }
+
   // A right design that hasn't changed can always be started.
   claim if designs.lists_design(found.listed, old state, viewer, new.design)
       and (new.if_version is none or new.if_version == found.version)
