@@ -12,6 +12,22 @@ SPEC.md is a brief, so these were decided here. The owner may want them otherwis
   names its layers, so one grid can both put wax on and take it off.
 - **Who may use a workshop?** Anyone may sign up and found one, and its owners add the others by
   their account ids.
+- **Should sign-up be closed, or an account's storage be limited in bytes?** Neither is. The quotas
+  let one stranger store over 12 GB, and once memory is full every workshop's new work gets 507.
+- **Should a person have to accept being added?** They don't. Someone who knows their id can make them
+  a workshop's owner and leave, and then they can't leave it.
+- **Should one account's checks be limited?** Only by the server's slots. Many of the largest at once
+  take about 2 GB, and slow other workshops' large checks from 1 s to over 10 s.
+- **Should a preview say that the upload wouldn't fit?** It doesn't count files, so the real upload
+  still gets 409 if a design or a workshop is full.
+- **When a new chart's marks disagree with the old one's, which decide?** The lowest. So moving just a
+  mark 1 that no layer uses is previewed as a shift of the whole cloth, though the check is the same.
+  Going by most of the marks, or by those that the layers use, would show no change.
+- **Should a stored file with an odd line break be flagged?** It isn't. One with a lone CR or the like
+  inside a line is refused as an upload, but if an older release took it, that's still read as one
+  line, so a comment can hide a step. Uploading it again finds that out.
+- **Should layers named `aux.txt`, `con.txt` or `nul.txt` be refused?** They're allowed, though Windows
+  reserves those names and may not unpack them.
 
 ## Rules that must always hold
 1. A waxed cell never changes color until its wax is removed.
@@ -30,16 +46,17 @@ SPEC.md is a brief, so these were decided here. The owner may want them otherwis
 - Cells that only touch at a corner are in different areas.
 - A file that can't be read is refused with its line. One that merely doesn't fit the others is
   stored, so that files can be uploaded in any order.
-- A dye table may repeat a combination, but not with another result. A new workshop's table is empty.
+- A dye table may repeat a combination, but not with another result. If a stored one does, that
+  combination is unknown. A new workshop's table is empty.
 - A replaced file is gone, unless a cloth holds it. Designs have no history.
 - Deleting a design leaves its cloths and their files.
 - To preview a new chart, it's laid over the old one at the lowest mark that they share, even if their
   other marks then disagree, or else at the top left corner. Positions are the new chart's, and cells
   that it drops are only counted.
-- A preview doesn't count files, so the real upload may still be refused if a design or a workshop
-  is full.
 - A workshop's last owner can't leave or step down. Accounts and workshops can't be deleted.
 - Once someone leaves a workshop or is removed, the replies to their earlier writes aren't sent again,
   in any workshop. A retry under an old `idempotency-key` gets 409 `already_done`, and isn't done twice.
-- An outsider gets 404 for a workshop, and someone whose role is too low gets 403.
-- When the server is busy, the check of a very large design may get 429 or 503, and can be sent again.
+- An outsider gets 404 for a workshop, and someone whose role is too low gets 403. A request that's
+  malformed may get 400 first, whether or not there's such a workshop.
+- When the server is busy, the check of a very large design may get 429, 503 or 504, or 507 if memory
+  is short, and can be sent again.

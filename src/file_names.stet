@@ -6,7 +6,7 @@ pub const dyes = "dyes.txt"
 
 const stem_characters = ascii_set("abcdefghijklmnopqrstuvwxyz0123456789-_")
 
-// These are safe to unpack on any disk, even one that ignores case.
+// These can't leave their folder when they're unpacked, or collide on a disk that ignores case.
 pub fn is_valid(name: Str) -> Bool {
   stem = name.strip_suffix(".txt") else return false
   1 <= stem.size <= 60 and stem.bytes.all(byte => stem_characters.has(byte))
