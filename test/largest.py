@@ -86,7 +86,7 @@ def try_most_baths(workshop):
 
 
 def try_around_the_cpu_limit(workshop):
-    """Work that ends just past the server's usual 250 ms once got 500, though longer work didn't.
+    """A request may cross the server's usual 250 ms of CPU time as its reply is being written.
     Baths are added and dropped to keep each route near that time, however fast this machine is."""
     design = add_design(workshop, {"chart.txt": checkerboard("ab")})
     for request in (
@@ -95,7 +95,7 @@ def try_around_the_cpu_limit(workshop):
         lambda: start_cloth(workshop, design),
     ):
         count = 20
-        for _ in range(30):
+        for _ in range(int(os.environ.get("ROUNDS", 30))):
             baths = f"cloth {color(0)}\n" + f"dye {color(0)}\n" * count
             call("PUT", f"{design}/files/baths.txt", baths)
             began = time.monotonic()
