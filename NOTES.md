@@ -16,8 +16,6 @@ SPEC.md is a brief, so these were decided here. The owner may want them otherwis
   let one stranger store over 12 GB, and once memory is full every workshop's new work gets 507.
 - **Should a person have to accept being added?** They don't. Someone who knows their id can make them
   a workshop's owner and leave, and then they can't leave it.
-- **Should one account's checks be limited?** Only by the server's slots. Many of the largest at once
-  take about 2 GB, and slow other workshops' large checks from 1 s to over 10 s.
 - **Should a preview say that the upload wouldn't fit?** It doesn't count files, so the real upload
   still gets 409 if a design or a workshop is full.
 - **When a new chart's marks disagree with the old one's, which decide?** The lowest. So moving just a
@@ -58,5 +56,6 @@ SPEC.md is a brief, so these were decided here. The owner may want them otherwis
   in any workshop. A retry under an old `idempotency-key` gets 409 `already_done`, and isn't done twice.
 - An outsider gets 404 for a workshop, and someone whose role is too low gets 403. A request that's
   malformed may get 400 first, whether or not there's such a workshop.
-- When the server is busy, the check of a very large design may get 429, 503 or 504, or 507 if memory
-  is short, and can be sent again.
+- Eight checks, previews, ZIPs or starts of a cloth are worked on at once, and four for one account.
+  The others wait up to 20 s, and then get 429. On an overloaded server they may also get 503 or 504,
+  or 507 if memory is short. They can be sent again.

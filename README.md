@@ -132,4 +132,4 @@ The quotas, and that a workshop has an owner, are checked in the same way.
 src/model.tests is a plain model of a small design. Generated designs are compared with it as reports,
 as previews, and through the server as they're edited and started. test/largest.py runs the largest
 designs through the built server, where a preview takes about 2 s and 160 MB, and then designs whose
-checks take about as long as the server's CPU limit.
+checks take about as long as the server's usual CPU limit. slow/near_cpu_limit.sh sends many more of those.

@@ -8,6 +8,7 @@ import ./access
 import ./cloths
 import ./designs
 import ./fitting { fits_together, is_needed_part }
+import ./heavy
 import ./originals { Snapshot }
 import ./plan
 import ./preview { Preview }
@@ -16,10 +17,8 @@ import ./roles { Action }
 import ./state { database }
 import ./transfers
 
-// The largest design takes a second or two, which these may spend behind other people's requests.
-// Under `slow: :cut`, work that ends just past the CPU limit gets 500, as test/largest.py shows.
 pub fn add_routes(edit router: http.Router<Text>) {
-  router.with(http.Options { slow: :finish }, slow => {
+  router.with(heavy.limits, slow => {
     slow.read("GET /workshops/:workshop/designs/:id/check", check_design)
     slow.read("GET /workshops/:workshop/designs/:id/originals", download_design)
     slow.read("GET /workshops/:workshop/cloths/:id/check", check_cloth)
@@ -61,7 +60,7 @@ fn check_cloth(caller: SignedIn<Text>, request: Request, workshop: Str, id: Str)
 fn checked(request: Request, snapshot: Snapshot) -> Checked {
   claim if succeeds { result.is_for(snapshot) }
 
-  found = request.compute(() => report.check(snapshot.files).report())
+  found = heavy.compute(request, () => report.check(snapshot.files).report())
   Checked { version: snapshot.version, report: Flat(found) }
 }
 
@@ -77,7 +76,8 @@ fn download_design(caller: SignedIn<Text>, request: Request, workshop: Str, id: 
   }
 
   snapshot = read_design(caller, request, workshop, id, :see)
-  files = request.compute(() => plan.whole_set(snapshot.files)) else fail transfers.inconsistent()
+  files =
+    heavy.compute(request, () => plan.whole_set(snapshot.files)) else fail transfers.inconsistent()
   prove is_needed_part(files, snapshot.files)
   prove fits_together(files)
   transfers.download_set(request, snapshot.version, files)
@@ -107,7 +107,7 @@ fn preview_file(
 ) -> Previewed {
   snapshot = read_design(caller, request, workshop, id, :design)
   text = transfers.accept(name, body)
-  found = request.compute(() => preview.of(snapshot.files, name, text))
+  found = heavy.compute(request, () => preview.of(snapshot.files, name, text))
   Previewed { version: snapshot.version, preview: Flat(found) }
 }
 

@@ -9,6 +9,7 @@ import ./access { Viewer }
 import ./assessment { Assessment, Terms }
 import ./designs
 import ./fitting { fits_together }
+import ./heavy
 import ./manifest { Entry }
 import ./originals { Snapshot }
 import ./paging { Listing, Wanted }
@@ -17,7 +18,7 @@ import ./state { database, Cloth, State, Title }
 import ./transfers { Precondition }
 
 pub fn add_routes(edit router: http.Router<Text>) {
-  router.write("POST /workshops/:workshop/cloths", start)
+  router.with(heavy.limits, group => group.write("POST /workshops/:workshop/cloths", start))
   router.read("GET /workshops/:workshop/cloths", list)
   router.read("GET /workshops/:workshop/cloths/:id", show)
   router.write("POST /workshops/:workshop/cloths/:id/finish", finish)
@@ -140,7 +141,7 @@ fn assess(caller: SignedIn<Text>, request: Request, workshop: Str, design: Str) 
     some(designs.snapshot(state, viewer, design))
   })
 
-  request.compute(() => assessment.of(loaded))
+  heavy.compute(request, () => assessment.of(loaded))
 }
 
 fn list(

@@ -275,6 +275,13 @@ test "a preview changes nothing, and foretells the check after the real replacem
   })
 }
 
+test "more checks at once than there are slots wait their turn" with scenarios {
+  with_sample((ann, _, design) => {
+    replies = simulate(only: [], () => tasks.map_index(10, _ => ann.get("{design}/check")))
+    for reply in replies { expect reply.text_at("verdict") == "right" }
+  })
+}
+
 test "a preview refuses a file that an upload would" with scenarios {
   with_sample((ann, _, design) => {
     expect ann.post("{design}/preview/first.txt", "1x", :text).text_at("error") == "bad_file"

@@ -2,6 +2,7 @@
 import error
 import server/http { Response }
 import ./file_names
+import ./heavy
 import ./plan { Files }
 import ./zip
 
@@ -47,7 +48,7 @@ pub fn changed() -> error.Error {
 pub fn download_set(request: http.Request, version: Str, files: Files) -> Response {
   claim before zip.pack(packed) { identical(packed, files) }
 
-  archive = request.compute(() => zip.pack(files))
+  archive = heavy.compute(request, () => zip.pack(files))
   http.user_file_download("application/zip", "batik-{version.first_bytes(12)}.zip", archive)
     .header("x-design-version", version)
 }

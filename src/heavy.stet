@@ -1,0 +1,17 @@
+// Work on a design's whole set of files, which for the largest takes about 2 s and 160 MB.
+import error
+import server/http { Request }
+import server/slots
+
+// For each route that calls `compute`. No request may come near its CPU limit, since one that
+// crosses it after its work, while its reply is written, gets 500. `slow` doesn't prevent that.
+pub const limits = http.Options { cpu: 20s }
+
+// Runs `work` in its turn, so that a flood can't use up the memory, or one account every slot.
+pub inline fn compute<R: Copy + Owned>(
+  request: Request,
+  work: pure fn() -> R fails error.Error,
+) -> R {
+  slots.run_when_free("heavy", () => 8, 20s, max_per_tenant: 4, () => request.compute(work))
+    else fail error.new(429, "too many checks are waiting, so try again soon", code: "too_many")
+}
