@@ -7,7 +7,8 @@ import server/slots
 // crosses it after its work, while its reply is written, gets 500. `slow` doesn't prevent that.
 pub const limits = http.Options { cpu: 20s }
 
-// Runs `work` in its turn, so that a flood can't use up the memory, or one account every slot.
+// Runs `work` in its turn, which bounds the memory that it uses, and keeps slots for other
+// accounts. A request that's waiting still holds the files that it has read.
 pub inline fn compute<R: Copy + Owned>(
   request: Request,
   work: pure fn() -> R fails error.Error,
