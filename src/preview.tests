@@ -76,6 +76,58 @@ test "when two charts' shared marks disagree, the lowest decides, wherever it's 
   expect between_charts("0.2rg3", "12rg.3").changed_cells == 0
 }
 
+fn blue_chart(grid: Str) -> Text { "w = white\nb = blue\n{grid}" }
+
+// White cloth that's waxed by each of `layers`, and then dyed blue.
+fn blue_design(grid: Str, layers: [(Str, Str)]) -> Files {
+  var files = Map<Text, Text>(), baths = "cloth white\n"
+  for (name, text) in layers {
+    files[name] = text
+    baths += "wax {name}\n"
+  }
+
+  files["baths.txt"] = "{baths}dye indigo"
+  files["chart.txt"] = blue_chart(grid)
+  files["dyes.txt"] = "white + indigo = blue"
+  files
+}
+
+const layer_with_2_and_3 = ".....2\n.#....\n..#...\n3....."
+
+test "moving a mark that no layer in the bath order has changes nothing" {
+  var files = blue_design("1....2\n.wbbb.\n.bwbb.\n3.....", [("a.txt", layer_with_2_and_3)])
+  if each(false, true) { files["spare.txt"] = "1#" }
+  (grid, map) = each(
+    (".1...2\n.wbbb.\n.bwbb.\n3.....", ".1...2\n.----.\n.----.\n3....."),
+    ("1.....2\n..wbbb.\n..bwbb.\n.3.....", "1.....2\n..----.\n..----.\n.3....."),
+  )
+  found = of(files, "chart.txt", blue_chart(grid))
+  expect found.before.verdict == :right and found.after.verdict == :right
+  changes = found.changes else panic("a design is inconsistent")
+  expect changes.changed_cells == 0 and changes.removed_cells == 0 and changes.areas.is_empty()
+  expect changes.map.join("\n") == map
+}
+
+// Previews moving mark 1, which b.txt has, and so b.txt's wax with it.
+fn moving_mark_1(a: Str) -> Preview {
+  files = blue_design("1....2\n.wbwb.\n.bwbb.\n3.....", [("a.txt", a), ("b.txt", "1...\n...#")])
+  of(files, "chart.txt", blue_chart(".1...2\n.wbwb.\n.bwbb.\n3....."))
+}
+
+test "two marks that stay outvote one that moves" {
+  found = moving_mark_1(layer_with_2_and_3)
+  expect found.before.verdict == :right and found.after.verdict == :wrong
+  changes = found.changes else panic("a design is inconsistent")
+  expect changes.changed_cells == 2 and changes.removed_cells == 0
+  expect changes.map == [".1...2", ".--!!.", ".----.", "3....."]
+}
+
+test "when the layers' marks tie, the lowest decides" {
+  changes = moving_mark_1(".....2\n.#....\n..#...").changes else panic("a design is inconsistent")
+  expect changes.changed_cells == 7 and changes.removed_cells == 2
+  expect changes.map == [".1...2", ".*~!!.", ".*~~-.", "3....."]
+}
+
 test "charts that meet at opposite corners of the largest grid have no cell in common" {
   blank = "{".".repeat(300)}\n".repeat(298)
   top = "1{".".repeat(299)}\n{blank}{".".repeat(299)}r"
