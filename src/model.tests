@@ -184,10 +184,21 @@ pub fn Sketch.map(self, symbol_at: fn(Int) -> Char) -> List<Text> {
   @chart.marking.rows(spot => if @chart.hue_at(spot) is none { '.' } else { symbol_at(spot) })
 }
 
-// How far this chart is slid to lie over an older one, which is by the lowest mark that they share.
+// Whether a layer in the bath order has the mark 1.
+pub fn Sketch.uses_low_mark(self) -> Bool {
+  (@has_step_with(:a) and @a.marking.low() is not none)
+    or (@has_step_with(:b) and @b is some(drawing) and drawing.marking.low() is not none)
+}
+
+// How far this chart is slid to lie over an older one. The 9 always counts. If the 1 does too, they
+// either agree or tie, and so the 1 decides.
 pub fn Sketch.slide_onto(self, older: Sketch) -> (Int, Int) {
   (from, to) = (@chart.marking, older.chart.marking)
-  if from.low() is some(start) and to.low() is some(end) { return distance(start, end) }
+  counts_low = @uses_low_mark() or not Layer.all.any(layer => @has_step_with(layer))
+  if counts_low and from.low() is some(start) and to.low() is some(end) {
+    return distance(start, end)
+  }
+
   distance(from.anchor, to.anchor)
 }
 

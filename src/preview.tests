@@ -1,4 +1,4 @@
-import ./model { Moves, Picture, Replacement, Sketch, distance, spot_of }
+import ./model { Move, Moves, Picture, Replacement, Sketch, Spot, distance, spot_of }
 import ./sample
 
 fn changes_of(files: Files, name: Str, text: Str) -> Changes {
@@ -210,4 +210,94 @@ test "a new chart is laid over the old as in a plain model" (
 
   found = changes_of(files, "chart.txt", after.files()["chart.txt"])
   expect_changes(found, before, after, if shares_marks { after.slide_onto(before) } else { (0, 0) })
+}
+
+test "wherever a mark that no layer has is moved in the margin, nothing changes" (
+  sketch: Sketch,
+  from: Spot,
+  to: Spot,
+) {
+  var before = copy sketch
+  before.moves = ([Move.wax(:a)] + sketch.moves).first_items(6).map(move => move)
+  before.a.marking.other = none
+  if edit before.b is some(drawing) { drawing.marking.other = none } else { before.b = before.a }
+  for spot in [from, to] { before.chart.hues[spot] = none }
+  before.chart.marking.other = from
+
+  var after = copy before
+  after.chart.marking.other = to
+  changes = changes_of(before.files(), "chart.txt", after.files()["chart.txt"])
+  expect changes.changed_cells == 0 and changes.removed_cells == 0 and changes.areas.is_empty()
+}
+
+// Each of six marks has a square of 2 by 2 to move in, so that they often agree, and often tie.
+type Corner = Int where 0 <= it < 4
+type Use = old_chart_only | new_chart_only | no_layer | spare_layer | wax | removal | two_layers
+data Mark { before: Corner, after: Corner, use: Use }
+
+// The lowest isn't the first to be written.
+const digits = [3, 0, 5, 1, 4, 2]
+
+// The squares are one below another, and below them are the mark `own` and a cloth of 2 by 2.
+fn chart_of_squares(corners: [Corner?], own: Int) -> Text {
+  var text = "r = red\n"
+  for at, found in corners {
+    for corner in 0..4 {
+      text += if found == corner { "{digits[at]}" } else { "." }
+      if corner % 2 == 1 { text += "\n" }
+    }
+  }
+
+  "{text}{own}.\nrr\nrr"
+}
+
+// Tries every slide. Each is ranked by how many marks it matches, and then by the lowest of those.
+fn best_slide(counted: [(Int, Mark)]) -> (Int, Int) {
+  var best = (0, 0), best_rank = (0, 0)
+  for down in -1..=1 {
+    for right in -1..=1 {
+      matched = counted.filter(((_, mark)) => {
+        mark.after / 2 + down == mark.before / 2 and mark.after % 2 + right == mark.before % 2
+      })
+
+      rank = (matched.size, -(matched.map(((digit, _)) => digit).min() else continue))
+      if rank > best_rank {
+        best = (down, right)
+        best_rank = rank
+      }
+    }
+  }
+
+  best
+}
+
+test "a new chart is slid to match most of the marks that count" (marks: [Mark; 6]) {
+  has_steps = each(true, false)
+  var files = sample.files(), baths = "cloth red\n"
+  var on_layers = List<(Int, Mark)>(), in_both = List<(Int, Mark)>()
+  for at, mark in marks {
+    if mark.use is :old_chart_only | :new_chart_only { continue }
+    in_both.push((digits[at], mark))
+    if mark.use is :no_layer { continue }
+    for name in ["{at}.txt", "{at}-again.txt"] { files[name] = "{digits[at]}#" }
+    if mark.use is :spare_layer or not has_steps { continue }
+    on_layers.push((digits[at], mark))
+    baths += if mark.use is :removal { "remove {at}.txt\n" } else { "wax {at}.txt\n" }
+    if mark.use is :two_layers { baths += "wax {at}-again.txt\n" }
+  }
+
+  before = marks.map(mark => if mark.use is :new_chart_only { none } else { some(mark.before) })
+  after = marks.map(mark => if mark.use is :old_chart_only { none } else { some(mark.after) })
+  files["baths.txt"] = baths
+  files["chart.txt"] = chart_of_squares(before, 8)
+  changes = changes_of(files, "chart.txt", chart_of_squares(after, 9))
+
+  // Which cells are added shows what the slide was.
+  (down, right) = best_slide(if on_layers.is_empty() { in_both } else { on_layers })
+  for row in 0..2 {
+    for column in 0..2 {
+      is_over_cloth = 0 <= row + down < 2 and 0 <= column + right < 2
+      expect changes.map[13 + row][column] == if is_over_cloth { '-' } else { '*' }
+    }
+  }
 }
