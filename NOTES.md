@@ -13,6 +13,8 @@ None.
 7. Only a workshop's own people see or change its work, and each only as their role allows.
 8. An outsider can't tell what a workshop holds.
 9. While a join code is set, nobody gets an account without it.
+10. If the bath order names layers, then moving a mark that none of them has, within the chart's margin,
+    is never previewed as a change.
 
 ## Other rules that a user would notice
 - A cloth starts from a design that would come out wrong or unknown only if the artisan says
@@ -36,9 +38,7 @@ None.
   combination is unknown. A new workshop's table is empty.
 - A replaced file is gone, unless a cloth holds it. Designs have no history.
 - Deleting a design leaves its cloths and their files.
-- To preview a new chart, it's laid over the old one at the lowest mark that they share, even if their
-  other marks then disagree, or else at the top left corner. Positions are the new chart's, and cells
-  that it drops are only counted.
+- In a preview of a new chart, positions are the new chart's, and cells that it drops are only counted.
 - Anyone with an account may found a workshop, and its owners add the others by their account ids.
   People needn't accept being added, so someone who knows their id can make them its last owner.
 - There's no quota in bytes. One account can store over 12 GB, and once memory is full every

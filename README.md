@@ -88,6 +88,15 @@ For `PUT /dyes`, send the table's own SHA-256.
 areas and map show the cells that are `fixed` (`+`), `spoiled` (`!`), otherwise `altered` (`~`) or
 `added` by a new chart (`*`).
 
+**A new chart** is laid over the old one by its marks.
+- Only the marks on layers that the bath order names count, each digit once. If it names no layer, all the marks that the charts share count.
+- The new chart is slid so that as many of those as possible lie on the old chart's. Of slides that tie, the one that matches the lowest mark is taken.
+- If no mark counts, the top left corners meet.
+
+The files can't always settle what moved. If you move most of the marks that count, or the lowest of
+those that tie, the preview takes it that the cloth moved and they stayed. Its `changes` may then list
+cells that come out as before. The checks `before` and `after` don't depend on this.
+
 **Limits.** A file may take 128 KiB, a grid 300 by 300 cells, a bath order 100 steps, and a design 120
 files. A workshop may have 500 people, 1,000 designs, 10,000 cloths and 5,000 different files, and an
 account may found 20 workshops. All stored data has to fit in memory.
@@ -108,7 +117,8 @@ before a reply is written as JSON or as a ZIP. They trust sign-in, the store and
 - The verdict that a check's route returns is for the stored files of that design or cloth, read at one moment. It's `inconsistent` just if they don't fit. Otherwise it's `right` just if every cell comes out as intended, and `wrong` just if some cell is known not to.
 - What's packed for a design's download is just the files that its cloth needs, as they were stored at one moment. They fit together, and make the same cloth as the whole design. What's packed for a cloth is just its own files.
 - Given a design's files, a preview's verdicts are those before and after that one replacement, and it has `changes` just if both are consistent.
-- Given the cells before and after, the charts are laid over each other at their lowest shared mark, or else at the top left. The comparison picks out just the cells that differ, and its counts of changed and removed cells are exact. So is its choice of `fixed`, `spoiled`, `altered` or `added`.
+- The marks that count for a new chart are just those of the layers that the bath order names, or all of its marks if it names none.
+- Given the designs before and after, no slide matches more of those marks than the one that's used, and none that ties with it matches a lower one. If the charts share none of them, they meet at the top left. The comparison picks out just the cells that differ, and its counts of changed and removed cells are exact. So is its choice of `fixed`, `spoiled`, `altered` or `added`.
 
 **Proved of cloths and access**
 - `cloths.add`, by which `POST /cloths` saves a cloth, starts one only if its design still has the files that were checked, and they're right, or they're consistent and its flaws are accepted. The cloth gets just the checked files that it needs, dye table included. An `if_version` that differs always stops it. Otherwise the check never holds back a right design that hasn't changed.

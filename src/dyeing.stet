@@ -39,6 +39,22 @@ pub fn Recipe.shade_at(self, point: Point) -> Shade {
   shade
 }
 
+// The digits of the alignment marks on its layers.
+pub fn Recipe.marks(self) -> Set<u8> {
+  claim every digit: u8 {
+    result.has(digit) == any step in @steps {
+      step is :wax(stencil) | :remove(stencil) and stencil.grid.marks.has(digit)
+    }
+  }
+
+  var digits = Set<u8>()
+  for step in @steps {
+    if step is :wax(stencil) | :remove(stencil) { digits.extend(stencil.grid.marks.keys()) }
+  }
+
+  digits
+}
+
 // Whether the cell has wax on it once `count` steps are done.
 pub spec fn is_waxed_after(recipe: Recipe, point: Point, count: Int) -> Bool {
   if count <= 0 or count > recipe.steps.size { return false }

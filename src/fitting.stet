@@ -32,6 +32,28 @@ pub spec fn needs(files: Files, name: Str) -> Bool {
     or (baths_in(files) is some(order) and order.names_layer(name))
 }
 
+// Whether a layer that the bath order names has the mark `digit`.
+pub spec fn uses_mark(files: Files, digit: u8) -> Bool {
+  baths_in(files) is some(order) and any name: Text {
+    order.names_layer(name) and layer_in(files, name) is some(drawing) and drawing.marks.has(digit)
+  }
+}
+
+pub spec fn names_a_layer(files: Files) -> Bool {
+  baths_in(files) is some(order) and any name: Text { order.names_layer(name) }
+}
+
+// Every layer has a mark, so some mark is used just if a layer is named.
+pub proof fn named_layers_have_marks(files: Files) {
+  require fits_together(files)
+
+  claim names_a_layer(files) == any digit: u8 { uses_mark(files, digit) }
+
+  prove every name: Text {
+    if layer_in(files, name) is some(drawing) { drawing.marks.has(drawing.marks.keys()[0]) }
+  }
+}
+
 // `part` has just the files that a cloth needs, each exactly as it is in `files`.
 pub spec fn is_needed_part(part: Files, files: Files) -> Bool {
   every name: Text {

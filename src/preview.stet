@@ -65,14 +65,14 @@ spec fn is_replaced(changed: Files, files: Files, name: Str, text: Str) -> Bool 
 
 fn compare(before: Dyed, after: Dyed) -> Changes {
   claim any overlay: Offset {
-    is_overlay(overlay, after.chart.grid.marks, before.chart.grid.marks)
+    is_overlay(overlay, counted_marks(after), before.chart.grid.marks)
       and result.changed_cells
         == count_changed(before.forecast.cells, after.forecast.cells, overlay)
       and result.removed_cells
         == count_removed(before.forecast.cells, after.forecast.cells, overlay)
   }
 
-  back = offset_between(after.chart.grid.marks, before.chart.grid.marks)
+  back = offset_between(counted_marks(after), before.chart.grid.marks)
   changed = changed_cells(before.forecast.cells, after.forecast.cells, back)
   found = areas.group(changed)
   Changes {
@@ -98,14 +98,43 @@ spec fn lies_over(point: Point, under: Point, offset: Offset) -> Bool {
   under.row == point.row + offset.down and under.column == point.column + offset.right
 }
 
-// Two charts are laid over each other at the lowest mark that they share, so that a new margin
-// changes nothing. If they share none, their top left corners meet.
+// The marks of its chart that count when it's laid over another. The others place no wax, so moving
+// one of those mustn't move the cloth.
+fn counted_marks(design: Dyed) -> Marks {
+  claim every digit: u8 {
+    result.get(digit)
+      == if design.layer_marks.is_empty() or design.layer_marks.has(digit) {
+        design.chart.grid.marks.get(digit)
+      } else {
+        none
+      }
+  }
+
+  used = design.layer_marks
+  design.chart.grid.marks.filter((digit, _) => used.is_empty() or used.has(digit))
+}
+
+// Sliding by `offset` puts the mark `digit` of one chart on that of the other.
+spec fn is_matched(digit: u8, from: Marks, to: Marks, offset: Offset) -> Bool {
+  from.get(digit) is some(point)
+    and to.get(digit) is some(under)
+    and lies_over(point, under, offset)
+}
+
+spec fn count_matched(from: Marks, to: Marks, offset: Offset) -> Int {
+  from.keys().count(digit => is_matched(digit, from, to, offset))
+}
+
+// No slide matches more of the marks in `from`, and none that matches as many matches a lower one.
+// If `to` has none of them, the top left corners meet.
 spec fn is_overlay(offset: Offset, from: Marks, to: Marks) -> Bool {
   if every digit, _ in from { not to.has(digit) } { return offset.down == 0 and offset.right == 0 }
-  any digit, point in from {
-    to.get(digit) is some(under)
-      and lies_over(point, under, offset)
-      and every lower, _ in from { lower >= digit or not to.has(lower) }
+  any lowest, _ in from {
+    is_matched(lowest, from, to, offset) and every other: Offset {
+      count_matched(from, to, other) < count_matched(from, to, offset)
+        or (count_matched(from, to, other) == count_matched(from, to, offset)
+          and every digit, _ in from { digit >= lowest or not is_matched(digit, from, to, other) })
+    }
   }
 }
 
@@ -117,8 +146,43 @@ fn offset_between(from: Marks, to: Marks) -> Offset {
     if not from.is_empty() and lines_up(from, to, offset) { result == offset }
   }
 
-  digit = from.keys().filter(digit => to.has(digit)).min() else return Offset { down: 0, right: 0 }
-  from[digit].offset_to(to[digit])
+  shared = from.keys().filter(digit => to.has(digit))
+  best = shared.min_by(digit => (-votes_for(from[digit].offset_to(to[digit]), from, to), digit))
+    else return Offset { down: 0, right: 0 }
+  found = from[best].offset_to(to[best])
+  prove is_matched(best, from, to, found)
+  prove every digit, _ in from {
+    if to.has(digit) { shared.has(digit) }
+  }
+
+  prove every digit in shared {
+    count_matched(from, to, from[digit].offset_to(to[digit])) < count_matched(from, to, found)
+      or (count_matched(from, to, from[digit].offset_to(to[digit]))
+          == count_matched(from, to, found)
+        and digit >= best)
+  }
+
+  prove count_matched(from, to, found) > 0
+  prove every other: Offset, digit: u8 {
+    if is_matched(digit, from, to, other) {
+      count_matched(from, to, other) < count_matched(from, to, found)
+        or (count_matched(from, to, other) == count_matched(from, to, found) and digit >= best)
+    }
+  }
+
+  prove every other: Offset {
+    count_matched(from, to, other) == 0
+      or any digit, _ in from { is_matched(digit, from, to, other) }
+  }
+
+  found
+}
+
+fn votes_for(offset: Offset, from: Marks, to: Marks) -> Int {
+  claim result == count_matched(from, to, offset)
+
+  from.keys()
+    .count(digit => to.get(digit) is some(under) and from[digit].offset_to(under) == offset)
 }
 
 // The cell at `point` comes out as `now`, and so did the one under it.

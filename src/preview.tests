@@ -65,7 +65,7 @@ test "two charts that share no mark meet at their top left corners" {
   expect shifted.map == [".2+*"] and shifted.removed_cells == 1
 }
 
-test "when two charts' shared marks disagree, the lowest decides, wherever it's written" {
+test "when two charts' shared marks tie, the lowest decides, wherever it's written" {
   by_the_last = between_charts("3rg2", "3.rg2")
   expect by_the_last.map == ["3.--2"] and by_the_last.removed_cells == 0
 
@@ -74,6 +74,10 @@ test "when two charts' shared marks disagree, the lowest decides, wherever it's 
 
   // A lower mark that only one of them has doesn't count.
   expect between_charts("0.2rg3", "12rg.3").changed_cells == 0
+}
+
+test "a tie goes to the lowest mark of the tied slides, though a lower one may have been outvoted" {
+  expect between_charts("1.34rg25", "1..34rg.25").map == ["1..34*!.25"]
 }
 
 fn blue_chart(grid: Str) -> Text { "w = white\nb = blue\n{grid}" }

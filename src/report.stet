@@ -5,14 +5,22 @@ import ./areas { Extent }
 import ./chart { Chart }
 import ./dyeing { Recipe }
 import ./dyes { Combination }
-import ./fitting { fits_together, needs }
+import ./fitting { fits_together, needs, uses_mark }
 import ./forecast { Forecast, Outcome, Status, final_shade }
 import ./grid { Point }
 import ./plan { Files, Problem, Warning }
 
 // A design's files, once they've been put together and dyed.
 pub type Check = dyed(Dyed) | inconsistent(List<Problem>)
-pub data Dyed { chart: Chart, forecast: Forecast, file_names: List<Text>, warnings: List<Warning> }
+
+// `layer_marks` are the digits on the layers that the bath order names.
+pub data Dyed {
+  chart: Chart,
+  forecast: Forecast,
+  file_names: List<Text>,
+  layer_marks: Set<u8>,
+  warnings: List<Warning>,
+}
 
 pub fn check(files: Files) -> Check {
   claim is_verdict_for(result.verdict(), files)
@@ -36,12 +44,17 @@ pub fn check(files: Files) -> Check {
     every name: Text { dyed.file_names.has(name) == needs(files, name) }
   }
 
+  claim if result is :dyed(dyed) {
+    every digit: u8 { dyed.layer_marks.has(digit) == uses_mark(files, digit) }
+  }
+
   match plan.assemble(files) {
     :inconsistent(problems) => :inconsistent(problems)
     :consistent(found) => :dyed(Dyed {
       forecast: forecast.of(found.recipe, found.chart.cloth),
       chart: found.chart,
       file_names: found.file_names,
+      layer_marks: found.recipe.marks(),
       warnings: found.warnings,
     })
   }
