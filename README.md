@@ -119,6 +119,7 @@ before a reply is written as JSON or as a ZIP. They trust sign-in, the store and
 - Given a design's files, a preview's verdicts are those before and after that one replacement, and it has `changes` just if both are consistent.
 - The marks that count for a new chart are just those of the layers that the bath order names, or all of its marks if it names none.
 - Given the designs before and after, no slide matches more of those marks than the one that's used, and none that ties with it matches a lower one. If the charts share none of them, they meet at the top left. The comparison picks out just the cells that differ, and its counts of changed and removed cells are exact. So is its choice of `fixed`, `spoiled`, `altered` or `added`.
+- If a design has layers, their marks stay where they were on the chart, and every cell comes out as it did, then the comparison finds no change, wherever the other marks go. That moving those leaves the cells as they were is only tested.
 
 **Proved of cloths and access**
 - `cloths.add`, by which `POST /cloths` saves a cloth, starts one only if its design still has the files that were checked, and they're right, or they're consistent and its flaws are accepted. The cloth gets just the checked files that it needs, dye table included. An `if_version` that differs always stops it. Otherwise the check never holds back a right design that hasn't changed.

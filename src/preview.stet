@@ -72,7 +72,11 @@ fn compare(before: Dyed, after: Dyed) -> Changes {
         == count_removed(before.forecast.cells, after.forecast.cells, overlay)
   }
 
+  // A mark that no layer has can't make the cloth seem to change.
+  claim if is_same_cloth(before, after) { result.changed_cells == 0 and result.removed_cells == 0 }
+
   back = offset_between(counted_marks(after), before.chart.grid.marks)
+  prove if is_same_cloth(before, after) { back.down == 0 and back.right == 0 }
   changed = changed_cells(before.forecast.cells, after.forecast.cells, back)
   found = areas.group(changed)
   Changes {
@@ -91,6 +95,15 @@ fn compare(before: Dyed, after: Dyed) -> Changes {
       '-'
     }),
   }
+}
+
+// Every cell comes out as it did. The design has layers, and their marks are where they were.
+spec fn is_same_cloth(before: Dyed, after: Dyed) -> Bool {
+  after.forecast.cells == before.forecast.cells
+    and not after.layer_marks.is_empty()
+    and every digit in after.layer_marks {
+      after.chart.grid.marks.get(digit) == before.chart.grid.marks.get(digit)
+    }
 }
 
 // Sliding a chart by `offset` puts its `point` on `under`.
