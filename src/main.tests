@@ -208,6 +208,26 @@ test "a design with 120 files can have one replaced, but not added" with scenari
   })
 }
 
+fn preview(designer: TestClient, design: Str, name: Str, text: Str) -> Reply {
+  designer.post("{design}/preview/{name}", text, :text)
+}
+
+fn refusal(reply: Reply) -> (Int, Text, Text) {
+  (reply.status(), reply.text_at("error"), reply.text_at("message"))
+}
+
+test "a preview of a 121st file is refused, as its upload is" with scenarios {
+  with_sample((ann, _, design) => {
+    for i in 5..120 { expect upload(ann, design, "{i}.txt", "1#") == 200 }
+    previewed = preview(ann, design, "more.txt", "1#")
+    expect previewed.status() == 409 and previewed.text_at("error") == "too_many_files"
+    expect refusal(previewed) == refusal(ann.put("{design}/files/more.txt", "1#", :text))
+    for name in ["5.txt", "dyes.txt"] {
+      expect preview(ann, design, name, if name == "dyes.txt" { "" } else { "1#" }).status() == 200
+    }
+  })
+}
+
 test "a design's check follows its files, and its workshop's dye table" with scenarios {
   with_sample((ann, workshop, design) => {
     checked = ann.get("{design}/check")
@@ -332,6 +352,44 @@ fn start_cloth(artisan: TestClient, design: Str, more: Str = "") -> Reply {
     "{workshop}/cloths",
     "\{\"name\":\"{artisan.name}'s sarong\",\"design\":\"{id}\"{more}}",
   )
+}
+
+// Adds designs whose layers are all different, until the server's one workshop has 5,000 files.
+fn fill_workshop(designer: TestClient, workshop: Str) {
+  layers = List.filled_by(5_000 - scenarios.stored_rows("originals").size, i => {
+    "9{i.to_radix(2, 13).replace("0", ".").replace("1", "#")}"
+  })
+
+  for texts in layers.chunks(20) {
+    design = add_design(designer, workshop, Map())
+    for at, text in texts { expect upload(designer, design, "{at}.txt", text) == 200 }
+  }
+}
+
+test "a preview of a workshop's 5,001st file is refused, unless it frees another" with scenarios {
+  set_time_limit(5m)
+  with_server(() => {
+    ann = sign_up("ann")
+    workshop = found_workshop(ann)
+    a = ".....2\n.#....\n..#...\n3....."
+    design = add_design(ann, workshop, Map.of_pairs([
+      ("dyes.txt", "white + indigo = blue"),
+      ("chart.txt", "w = white\nb = blue\n1....2\n.wbbb.\n.bwbb.\n3....."),
+      ("baths.txt", "cloth white\nwax a.txt\ndye indigo"),
+      ("a.txt", a),
+      ("spare.txt", "1#"),
+    ]))
+    expect start_cloth(ann, design).status() == 201
+    fill_workshop(ann, workshop)
+
+    for (name, text) in [("more.txt", "2#"), ("a.txt", "2#"), ("dyes.txt", "a + b = c")] {
+      expect refusal(preview(ann, design, name, text))
+        == (409, "conflict", "A workshop may keep 5,000 different files.")
+    }
+
+    expect preview(ann, design, "spare.txt", "2#").status() == 200
+    expect preview(ann, design, "more.txt", a).status() == 200
+  })
 }
 
 test "a flawed design starts only if that's accepted, and an inconsistent one never does"
