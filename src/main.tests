@@ -1,5 +1,6 @@
 // These tests run the real server on a simulated network, disk and clock.
 import json
+import random
 import tasks
 import server/access_test { Customer }
 import server/request_search
@@ -114,9 +115,13 @@ fn upload(designer: TestClient, design: Str, name: Str, text: Str) -> Int {
 }
 
 // Uploads one of a design's files, or its workshop's dye table.
-fn save(designer: TestClient, workshop: Str, design: Str, name: Str, text: Str) {
+fn try_save(designer: TestClient, workshop: Str, design: Str, name: Str, text: Str) -> Reply {
   path = if name == "dyes.txt" { "{workshop}/dyes" } else { "{design}/files/{name}" }
-  expect designer.put(path, text, :text).status() == 200
+  designer.put(path, text, :text)
+}
+
+fn save(designer: TestClient, workshop: Str, design: Str, name: Str, text: Str) {
+  expect try_save(designer, workshop, design, name, text).status() == 200
 }
 
 // Uploads a dye table and a design, and returns the design's path.
@@ -389,6 +394,57 @@ test "a preview of a workshop's 5,001st file is refused, unless it frees another
 
     expect preview(ann, design, "spare.txt", "2#").status() == 200
     expect preview(ann, design, "more.txt", a).status() == 200
+  })
+}
+
+// Filling a workshop is slow, so this draws one long run. A few texts come and go at both limits,
+// held by several names, designs and cloths. All but the last will do as a layer or as a dye table.
+test "at either limit, a preview is refused just as its upload is" with scenarios {
+  set_time_limit(5m)
+  texts = ["#1", "#1.", "#1..", "#1#", "#1##", "#1.#", "#1#.", "?"]
+  with_server(() => {
+    ann = sign_up("ann")
+    workshop = found_workshop(ann)
+    files: Map<Text, Text> = Map.of_pairs([
+      ("dyes.txt", texts[0]),
+      ("chart.txt", "r = red\nr1"),
+      ("baths.txt", "cloth red\nwax a.txt"),
+      ("a.txt", texts[1]),
+      ("b.txt", texts[2]),
+    ])
+    designs = List.filled_by(2, _ => add_design(ann, workshop, files))
+    for i in 4..120 { expect upload(ann, designs[0], "{i}.txt", "1#") == 200 }
+    fill_workshop(ann, workshop)
+
+    var rng = random.new(1), cloths = List<Text>(), answers = Set<Text>()
+    for _ in 0..1_000 {
+      design = designs[rng.below(2)]
+      name = ["a.txt", "b.txt", "c.txt", "dyes.txt"][rng.below(4)]
+      match rng.below(12) {
+        0 => _ = ann.delete("{design}/files/{name}")
+        1 => {
+          started = start_cloth(ann, design)
+          if started.status() == 201 { cloths.push("{workshop}/cloths/{started.text_at("id")}") }
+        }
+        2 | 3 => if cloths.pop() is some(cloth) {
+          expect ann.post("{cloth}/finish", "").status() == 200
+            and ann.delete(cloth).status() == 204
+        }
+        else => {
+          text = texts[rng.below(texts.size)]
+          before = ann.get(design).body
+          previewed = preview(ann, design, name, text)
+          expect ann.get(design).body == before
+
+          saved = try_save(ann, workshop, design, name, text)
+          expect previewed.status() == saved.status()
+          if saved.status() != 200 { expect previewed.body == saved.body }
+          _ = answers.add(if saved.status() == 200 { "saved" } else { saved.text_at("error") })
+        }
+      }
+    }
+
+    expect answers.keys().sorted() == ["bad_file", "conflict", "saved", "too_many_files"]
   })
 }
 
