@@ -15,6 +15,7 @@ None.
 9. While a join code is set, nobody gets an account without it.
 10. If the bath order names layers, then moving a mark that none of them has, within the chart's margin,
     is never previewed as a change.
+11. A preview is refused for lack of room just when its upload would be.
 
 ## Other rules that a user would notice
 - A cloth starts from a design that would come out wrong or unknown only if the artisan says
@@ -38,6 +39,8 @@ None.
   combination is unknown. A new workshop's table is empty.
 - A replaced file is gone, unless a cloth holds it. Designs have no history.
 - Deleting a design leaves its cloths and their files.
+- The room that a preview checks is a design's 120 files and a workshop's 5,000. It doesn't foresee a
+  507 from a server whose memory or disk is full.
 - In a preview of a new chart, positions are the new chart's, and cells that it drops are only counted.
 - Anyone with an account may found a workshop, and its owners add the others by their account ids.
   People needn't accept being added, so someone who knows their id can make them its last owner.

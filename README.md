@@ -63,7 +63,7 @@ that an artisan may, and an owner may do everything.
 | `GET`, `POST /designs` | designer | Lists designs, or makes one from `{name}` |
 | `GET`, `DELETE /designs/:id` | designer | A design's `version`, and each file's SHA-256 |
 | `GET`, `PUT`, `DELETE /designs/:id/files/:name` | designer | One file, as the body |
-| `POST /designs/:id/preview/:name` | designer | What the body would change as that file, which may be `dyes.txt`. It saves nothing |
+| `POST /designs/:id/preview/:name` | designer | What the body would change as that file, which may be `dyes.txt`. It saves nothing, and gets its upload's 409 if the design or the workshop has no room for the file |
 | `GET`, `POST /cloths` | artisan | Lists cloths, or starts one from `{name, design}`. A wrong or unknown design also needs `"accept_flaws": true` |
 | `GET`, `DELETE /cloths/:id` | designer | A cloth and its files. It can be deleted once it's finished |
 | `POST /cloths/:id/finish` | artisan | Marks it finished |
@@ -136,7 +136,7 @@ The quotas, and that a workshop has an owner, are checked in the same way.
 - The rest of reading the files: their lines, color names, legends, steps and dye tables.
 - Warnings, which files are called unreadable, and that every problem is listed.
 - A report's tally, the areas and maps of reports and previews, versions, JSON and ZIPs.
-- That an upload is stored byte for byte, and that a preview matches the real replacement.
+- That an upload is stored byte for byte, and that a preview matches the real replacement, and is refused for lack of room just when its upload is.
 - That a valid request gets through its route, who sees the list of people, and that an outsider can't tell what dye table or designs a workshop has.
 - Crashes, retries and simultaneous requests.
 

@@ -1,20 +1,23 @@
 // The routes that take the files of a design or a cloth as a set, to check them, download them or
 // preview a replacement. None saves anything.
+import error
 import format { Flat }
 import json { Json }
 import server/http { Request, Response, SignedIn }
 import server/verbs { Verbs }
-import ./access
+import ./access { Viewer }
 import ./cloths
 import ./designs
+import ./dye_tables
+import ./file_names
 import ./fitting { fits_together, is_needed_part }
 import ./heavy
 import ./originals { Snapshot }
 import ./plan
 import ./preview { Preview }
 import ./report { Report, is_verdict_for }
-import ./roles { Action }
-import ./state { database }
+import ./rules
+import ./state { database, State }
 import ./transfers
 
 pub fn add_routes(edit router: http.Router<Text>) {
@@ -44,7 +47,7 @@ fn check_design(caller: SignedIn<Text>, request: Request, workshop: Str, id: Str
     }
   }
 
-  checked(request, read_design(caller, request, workshop, id, :see))
+  checked(request, read_design(caller, request, workshop, id))
 }
 
 fn check_cloth(caller: SignedIn<Text>, request: Request, workshop: Str, id: Str) -> Checked {
@@ -75,7 +78,7 @@ fn download_design(caller: SignedIn<Text>, request: Request, workshop: Str, id: 
     }
   }
 
-  snapshot = read_design(caller, request, workshop, id, :see)
+  snapshot = read_design(caller, request, workshop, id)
   files =
     heavy.compute(request, () => plan.whole_set(snapshot.files)) else fail transfers.inconsistent()
   prove is_needed_part(files, snapshot.files)
@@ -105,19 +108,33 @@ fn preview_file(
   name: Str,
   body: http.Body,
 ) -> Previewed {
-  snapshot = read_design(caller, request, workshop, id, :design)
-  text = transfers.accept(name, body)
+  (snapshot, text) = database.read(request, state => {
+    viewer = access.viewer_for(state, caller, workshop, :design)
+    loaded = designs.snapshot(state, viewer, id)
+    accepted = transfers.accept(name, body)
+    require_room(state, viewer, id, name, accepted)
+    (loaded, accepted)
+  })
+
   found = heavy.compute(request, () => preview.of(snapshot.files, name, text))
   Previewed { version: snapshot.version, preview: Flat(found) }
 }
 
-fn read_design(
-  caller: SignedIn<Text>,
-  request: Request,
-  workshop: Str,
-  id: Str,
-  action: Action,
-) -> Snapshot {
+// Fails as the file's upload would if the design or its workshop is full. It makes that upload in a
+// copy of the data, since a replacement may need no room, or free as much as it takes.
+fn require_room(state: State, viewer: Viewer, id: Str, name: Str, text: Str) {
+  var after = copy state
+  if name == file_names.dyes {
+    // allow(lost-edit): a preview saves nothing
+    _ = dye_tables.store(edit after, viewer, text)
+  } else {
+    designs.store_file(edit after, viewer, id, viewer.design(state, id), name, text)
+  }
+
+  if not rules.has_room_for_files(state, after) { fail error.conflict("{rules.no_room_for_files}") }
+}
+
+fn read_design(caller: SignedIn<Text>, request: Request, workshop: Str, id: Str) -> Snapshot {
   claim if succeeds {
     any designs.snapshot(viewer: who, id: found) returned loaded {
       who.workshop() == workshop and found == id and identical(loaded, result)
@@ -125,7 +142,7 @@ fn read_design(
   }
 
   database.read(request, state => {
-    designs.snapshot(state, access.viewer_for(state, caller, workshop, action), id)
+    designs.snapshot(state, access.viewer_for(state, caller, workshop, :see), id)
   })
 }
 

@@ -141,17 +141,21 @@ fn put_file(
   text = transfers.accept(name, body)
   database.write(request, caller, (state, tx) => {
     viewer = access.writer_for(state, tx, workshop, :design)
-    var design = design_to_change(state, viewer, id, seen)
-    replaced = design.files.swap_remove(name)
-    if design.files.size >= max_files {
-      fail error.conflict("A design may have {max_files} files.", code: "too_many_files")
-    }
-
-    design.files[name] = originals.keep(edit state, viewer, text)
-    state.designs.put(viewer.key(id), Private(workshop, design))
-    if replaced is some(digest) { originals.release(edit state, viewer, digest) }
+    store_file(edit state, viewer, id, design_to_change(state, viewer, id, seen), name, text)
     http.json_of(200, view(state, viewer, id))
   })
+}
+
+// All that an upload does to the data. A preview tries it on a copy.
+pub fn store_file(edit state: State, viewer: Viewer, id: Str, take design: Design, name: Str, text: Str) {
+  replaced = design.files.swap_remove(name)
+  if design.files.size >= max_files {
+    fail error.conflict("A design may have {max_files} files.", code: "too_many_files")
+  }
+
+  design.files[name] = originals.keep(edit state, viewer, text)
+  state.designs.put(viewer.key(id), Private(viewer.workshop(), design))
+  if replaced is some(digest) { originals.release(edit state, viewer, digest) }
 }
 
 fn delete_file(

@@ -3,10 +3,10 @@ import json { Json }
 import server/http { Request, Response, SignedIn }
 import server/private_rows { Private }
 import server/verbs { Verbs }
-import ./access
+import ./access { Viewer }
 import ./file_names
 import ./originals
-import ./state { database, Workshop }
+import ./state { database, Digest, State, Workshop }
 import ./transfers { Precondition }
 
 pub fn add_routes(edit router: http.Router<Text>) {
@@ -39,11 +39,16 @@ fn replace(
   text = transfers.accept(file_names.dyes, body)
   database.write(request, caller, (state, tx) => {
     viewer = access.writer_for(state, tx, workshop, :design)
-    before = viewer.details(state)
-    transfers.require_version(seen.if_version, before.dyes)
-    dyes = originals.keep(edit state, viewer, text)
-    state.workshops.put(workshop, Private(workshop, Workshop { ..before, dyes }))
-    originals.release(edit state, viewer, before.dyes)
-    http.json_of(200, Saved { version: dyes })
+    transfers.require_version(seen.if_version, viewer.details(state).dyes)
+    http.json_of(200, Saved { version: store(edit state, viewer, text) })
   })
+}
+
+// All that an upload does to the data. A preview tries it on a copy.
+pub fn store(edit state: State, viewer: Viewer, text: Str) -> Digest {
+  before = viewer.details(state)
+  dyes = originals.keep(edit state, viewer, text)
+  state.workshops.put(viewer.workshop(), Private(viewer.workshop(), Workshop { ..before, dyes }))
+  originals.release(edit state, viewer, before.dyes)
+  dyes
 }

@@ -300,6 +300,22 @@ test "a preview changes nothing, and foretells the check after the real replacem
   })
 }
 
+test "previews that run beside an upload leave only the upload's file" with scenarios {
+  with_sample((ann, _, design) => {
+    statuses = simulate(only: [], () => tasks.map_index(3, task => {
+      if task == 1 {
+        upload(ann, design, "second.txt", sample.leaky_second)
+      } else {
+        preview(ann, design, "second.txt", "1#").status()
+      }
+    }))
+
+    expect statuses == [200, 200, 200]
+    expect ann.get("{design}/files/second.txt").body == sample.leaky_second
+    expect scenarios.stored_rows("originals").size == sample.files().size
+  })
+}
+
 test "more checks at once than there are slots wait their turn" with scenarios {
   with_sample((ann, _, design) => {
     replies = simulate(only: [], () => tasks.map_index(10, _ => ann.get("{design}/check")))

@@ -167,10 +167,17 @@ fn guard_quotas(before: State, after: State, edit tx: Tx) {
 
   tx.guard_rule(
     "a workshop has at most 5,000 files",
-    after.originals.all_changes(
-      before.originals,
-      ((id, _), _, _) => after.originals.count_under(id) <= 5_000,
-    ),
-    message: "A workshop may keep 5,000 different files.",
+    has_room_for_files(before, after),
+    message: no_room_for_files,
+  )
+}
+
+pub const no_room_for_files: Literal = "A workshop may keep 5,000 different files."
+
+// A preview asks this too.
+pub fn has_room_for_files(before: State, after: State) -> Bool {
+  after.originals.all_changes(
+    before.originals,
+    ((id, _), _, _) => after.originals.count_under(id) <= 5_000,
   )
 }
