@@ -137,7 +137,7 @@ The quotas, and that a workshop has an owner, are checked in the same way.
 - Warnings, which files are called unreadable, and that every problem is listed.
 - A report's tally, the areas and maps of reports and previews, versions, JSON and ZIPs.
 - That an upload is stored byte for byte, and that a preview matches the real replacement, and is refused for lack of room just when its upload is.
-- That a valid request gets through its route, who sees the list of people, and that an outsider can't tell what dye table or designs a workshop has.
+- That a valid request gets through its route, who sees the list of people, and that an outsider can't tell what dye table, designs or cloths a workshop has.
 - Crashes, retries and simultaneous requests.
 
 src/model.tests is a plain model of a small design. Generated designs are compared with it as reports,

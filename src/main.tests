@@ -802,6 +802,42 @@ test "nobody outside a workshop can tell that it has a design" with scenarios {
   })
 }
 
+// A design that can be started has too many words for two worlds, so this compares the replies with
+// those for a made-up workshop and cloth. It finds a cloth's routes by itself.
+test "no route tells an outsider whether there's such a cloth" with scenarios {
+  with_sample((ann, hers, design) => {
+    bo = sign_up("bo")
+    his = found_workshop(bo)
+    (adi, adi_path) = hire(ann, hers, "adi", "artisan")
+    (in_progress, finished) =
+      (start_cloth(adi, design).text_at("id"), start_cloth(adi, design).text_at("id"))
+    expect adi.post("{hers}/cloths/{finished}/finish", "").status() == 200
+    expect ann.delete(adi_path).status() == 204
+
+    made_up = "0".repeat(finished.size)
+    wanted =
+      json.object().put("name", "Sarong").put("design", ann.get(design).text_at("id")).finish()
+    routes = scenarios.served_routes().filter(((_, pattern)) => pattern.contains("/cloths"))
+    expect routes.size >= 7
+    for (method, pattern) in routes {
+      body = if method == "POST" { copy wanted } else { "" }
+      for (outsider, status) in [(copy bo, 404), (copy adi, 404), (anonymous(), 401)] {
+        usual =
+          outsider.call(method, pattern.replace(":workshop", made_up).replace(":id", made_up), body)
+        expect usual.status() == status
+        for id in [made_up, in_progress, finished] {
+          for workshop in [hers, his] {
+            if workshop == his and not pattern.contains(":id") { continue }
+            path = pattern.replace("/workshops/:workshop", workshop).replace(":id", id)
+            reply = outsider.call(method, path, body)
+            expect reply.status() == status and reply.body == usual.body
+          }
+        }
+      }
+    }
+  })
+}
+
 // This sends thousands of generated requests, and fails if one breaks a rule in state.stet, causes
 // a panic or gets a 500.
 test "no sequence of requests breaks a rule" (seed: request_search.Seed) with scenarios {
