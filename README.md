@@ -6,7 +6,13 @@ replacement before they upload it, and a cloth keeps the files that it started w
 
     stet build && tmp/main    # serves http://127.0.0.1:8080, and keeps its data in data/
 
-`HOST`, `PORT` and `DATA` change those. Anyone who can reach it may sign up.
+`HOST`, `PORT` and `DATA` change those.
+
+**Set `JOIN_CODE` whenever strangers can reach the server.** Without it anyone may sign up and fill the
+server's memory, and then every workshop's new work is refused. With it, `POST /join` also needs exactly
+that text as `code` in its body, or it gets 403 `bad_code`. It has to be at least 16 bytes, or the server
+won't start. Guesses aren't limited, so choose a random one, as from `openssl rand -hex 16`. Change it and
+restart if it gets out. Accounts that already exist, their tokens and logging in aren't affected.
 
 ## Try it
 This uses the small flower in example/, and needs curl and Python.
@@ -51,7 +57,7 @@ Use three that aren't in a line, and a layer that's flipped or turned will be ca
 
 ## Routes
 `POST /join` and `/login` take `{name, password}`, and return an account's `id` and a bearer `token`.
-`POST /logout` ends the session. `POST /workshops` founds one from `{name}`, and `GET /workshops` lists
+`/join` also takes the `code`, if one is set. `POST /logout` ends the session. `POST /workshops` founds one from `{name}`, and `GET /workshops` lists
 yours. The rest are under `/workshops/:workshop`. An artisan may use every GET, a designer may do all
 that an artisan may, and an owner may do everything.
 
@@ -126,8 +132,10 @@ before a reply is written as JSON or as a ZIP. They trust sign-in, the store and
 - On any route, a new cloth has its design's chart and bath order, its workshop's dye table, and no file that isn't the design's.
 - No route changes a cloth's list of files and hashes, edits or removes a stored file that a cloth holds, or deletes a cloth that's in progress.
 - A workshop's rows are changed only as the caller's role allows, and its names, files, designs and cloths are opened only for its people. Only an owner adds people, sets their roles or removes others, and an artisan can't change a design or the dye table.
+- `POST /join` reaches sign-up only once the code that it was sent has been admitted. While a code is set, just that text is admitted.
 
-**Checked, but not proved.** The compiler checks that a preview saves nothing. A change to the data is
+**Checked, but not proved.** The compiler checks that a preview saves nothing, and that only `POST /join`
+calls the library to sign someone up or add an account. A change to the data is
 refused unless each file is stored under its own hash, and is stored for just as long as a cloth, a
 design or a workshop holds it. That a hash always stands for the same text rests on that, and on SHA-256.
 The quotas, and that a workshop has an owner, are checked in the same way.
@@ -138,6 +146,7 @@ The quotas, and that a workshop has an owner, are checked in the same way.
 - A report's tally, the areas and maps of reports and previews, versions, JSON and ZIPs.
 - That an upload is stored byte for byte, and that a preview matches the real replacement, and is refused for lack of room just when its upload is.
 - That a valid request gets through its route, who sees the list of people, and that an outsider can't tell what dye table, designs or cloths a workshop has.
+- Reading the join code from the setting and from a request, its least length, and that it isn't shown or logged.
 - Crashes, retries and simultaneous requests.
 
 src/model.tests is a plain model of a small design. Generated designs are compared with it as reports,

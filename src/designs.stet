@@ -147,7 +147,14 @@ fn put_file(
 }
 
 // All that an upload does to the data. A preview tries it on a copy.
-pub fn store_file(edit state: State, viewer: Viewer, id: Str, take design: Design, name: Str, text: Str) {
+pub fn store_file(
+  edit state: State,
+  viewer: Viewer,
+  id: Str,
+  take design: Design,
+  name: Str,
+  text: Str,
+) {
   replaced = design.files.swap_remove(name)
   if design.files.size >= max_files {
     fail error.conflict("A design may have {max_files} files.", code: "too_many_files")

@@ -4,6 +4,7 @@
 import cores
 import settings
 import system
+import server/account
 import server/auth
 import server/config
 import server/http
@@ -16,6 +17,7 @@ import ./checks
 import ./cloths
 import ./designs
 import ./dye_tables
+import ./join_code
 import ./state { database }
 import ./workshops
 
@@ -26,6 +28,14 @@ claim never uses private_rows.read_as except [
   access.writer_for,
   state.State.rules,
 ]
+
+// Only the route that asks for the join code makes an account.
+claim never uses account.sign_up_with_rules except [accounts.join]
+claim never uses members.add_account
+claim never uses members.add_admin_from_env
+claim never uses members.add_admin_from_env_with
+claim never uses members.sign_up_as_guest
+claim never uses members.sign_up_with_identity
 
 fn add_routes(edit router: http.Router<Text>) {
   accounts.add_routes(edit router)
@@ -41,7 +51,8 @@ fn sign_in(request: http.SignInRequest) -> auth.SignIn<Text> {
   members.identify_caller(request, database.members())
 }
 
-// HOSTS lists the names that the server answers to, and DATA is the folder for its data.
+// HOSTS lists the names that the server answers to, DATA is the folder for its data, and JOIN_CODE
+// closes sign-up.
 fn main() {
   system.private_file_modes()  // so that this machine's other users can't read what it saves
   host = settings.host("HOST") else "127.0.0.1"
@@ -50,7 +61,8 @@ fn main() {
 
   // Check the settings first, since opening the data may upgrade it, and that can't be undone.
   http_config.validate(host)
-  with saved_state.Store = database.open() {
+  code = join_code.read()
+  with saved_state.Store = database.open(), settings.Given = settings.give(code) {
     cores.each(config.core_count(port), _ => {
       http.serve(
         host,

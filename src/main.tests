@@ -38,6 +38,107 @@ fn hire(owner: TestClient, workshop: Str, name: Str, role: Str) -> (TestClient, 
   (as_user(name).with_login(joined), path)
 }
 
+const soga = "canting-and-soga-77"
+
+fn log_in(name: Str) -> Reply {
+  anonymous().post("/login", "name={name}&password={name}+password", :form)
+}
+
+// `more` is any other fields of the request, each after a comma.
+fn join_with(name: Str, more: Str) -> Reply {
+  anonymous().post("/join", "\{\"name\":\"{name}\",\"password\":\"{name} password\"{more}}")
+}
+
+fn code_field(code: Str) -> Text { ",\"code\":{json.quote(code)}" }
+
+test "a join code closes sign-up, and leaves the accounts that there are" with scenarios {
+  with_server(() => {
+    ann = sign_up("ann")
+    since = scenarios.checkpoint()
+    start(["JOIN_CODE={soga}"])
+    expect ann.get("/workshops").status() == 200 and log_in("ann").status() == 200
+
+    refused = join("bo")
+    expect refused.status() == 403 and refused.text_at("error") == "bad_code"
+    for name in ["bo", "ann"] {
+      for more in ["", code_field("canting-and-soga-7")] {
+        expect refusal(join_with(name, more)) == refusal(refused)
+      }
+    }
+
+    expect log_in("bo").status() == 401
+    (taken, joined) = (join_with("ann", code_field(soga)), join_with("bo", code_field(soga)))
+    expect taken.status() == 409 and joined.status() == 200
+
+    start(["JOIN_CODE=another-code-of-ours"])
+    stale = join_with("cy", code_field(soga))
+    expect refusal(stale) == refusal(refused)
+    expect as_user("bo").with_login(joined).get("/workshops").status() == 200
+    expect log_in("bo").status() == 200
+
+    for reply in [refused, taken, joined, stale] { expect not reply.contains(soga) }
+    expect since.places_reached(soga).is_empty() and scenarios.count_writes_containing(soga) == 0
+  })
+}
+
+test "only the very code will do, and only in the body" with scenarios {
+  scenarios.run(main, settings: ["JOIN_CODE={soga}"], () => {
+    since = scenarios.checkpoint()
+    var replies = List<Reply>()
+    for code in [
+      "",
+      " {soga}",
+      "{soga} ",
+      "{soga}\n",
+      "{soga}\u{0}",
+      "{soga}7",
+      soga.upper_ascii(),
+    ] {
+      replies.push(join_with("bo", code_field(code)))
+    }
+
+    for value in ["null", "true", "77", "[\"{soga}\"]", "\{\}"] {
+      replies.push(join_with("bo", ",\"code\":{value}"))
+    }
+
+    for body in ["", "\{\}", "[]", "\{{soga}"] { replies.push(anonymous().post("/join", body)) }
+    form = "name=bo&password=bo+password"
+    replies.push(anonymous().post("/join?code={soga}", form, :form))
+    for reply in replies {
+      expect reply.status() == 403 and reply.text_at("error") == "bad_code"
+      expect not reply.contains(soga)
+    }
+
+    expect log_in("bo").status() == 401
+
+    // Nor does repeating someone else's request get a stranger its reply.
+    repeating = anonymous().with_header("idempotency-key", "k")
+    expect repeating.post("/join", "{form}&code={soga}", :form).status() == 200
+    expect repeating.post("/join", form, :form).status() == 403
+    expect not since.was_logged(soga)
+  })
+}
+
+test "without a join code, whatever is sent as one is ignored" with scenarios {
+  with_server(() => {
+    expect join_with("bo", ",\"code\":{each(`"soga"`, `"\u0000"`, "null", "77")}").status() == 200
+  })
+}
+
+test "a join code needs 16 bytes" with scenarios {
+  scenarios.run(main, autostart: false, () => {
+    for code in ["soga", "canting-and-sog"] {
+      ended = scenarios.run_command("JOIN_CODE={code}")
+      expect ended.exit_code == 2
+        and ended.stderr.contains("JOIN_CODE: has to be at least 16 bytes")
+      expect not ended.stderr.contains(code)
+    }
+
+    start(["JOIN_CODE={"é".repeat(8)}"])
+    expect join("bo").status() == 403 and join_with("bo", code_field("é".repeat(8))).status() == 200
+  })
+}
+
 test "a workshop is founded once for each idempotency key, even across a crash" with scenarios {
   with_server(() => {
     ann = sign_up("ann").with_header("idempotency-key", "k")
