@@ -57,9 +57,9 @@ Use three that aren't in a line, and a layer that's flipped or turned will be ca
 
 ## Routes
 `POST /join` and `/login` take `{name, password}`, and return an account's `id` and a bearer `token`.
-`/join` also takes the `code`, if one is set. `POST /logout` ends the session. `POST /workshops` founds one from `{name}`, and `GET /workshops` lists
-yours. The rest are under `/workshops/:workshop`. An artisan may use every GET, a designer may do all
-that an artisan may, and an owner may do everything.
+`/join` also takes the `code`, if one is set. `POST /logout` ends the session. `POST /workshops` founds
+a workshop from `{name}`, and `GET /workshops` lists yours. The rest are under `/workshops/:workshop`. An
+artisan may use every GET, a designer may do all that an artisan may, and an owner may do everything.
 
 | Route | Who may write | What it does |
 |-|-|-|
@@ -101,7 +101,7 @@ areas and map show the cells that are `fixed` (`+`), `spoiled` (`!`), otherwise 
 
 The files can't always settle what moved. If you move most of the marks that count, or the lowest of
 those that tie, the preview takes it that the cloth moved and they stayed. Its `changes` may then list
-cells that come out as before. The checks `before` and `after` don't depend on this.
+cells that come out as before, and miss some that don't. The checks `before` and `after` don't depend on this.
 
 **Limits.** A file may take 128 KiB, a grid 300 by 300 cells, a bath order 100 steps, and a design 120
 files. A workshop may have 500 people, 1,000 designs, 10,000 cloths and 5,000 different files, and an
@@ -135,14 +135,15 @@ before a reply is written as JSON or as a ZIP. They trust sign-in, the store and
 - `POST /join` reaches sign-up only once the code that it was sent has been admitted. While a code is set, just that text is admitted.
 
 **Checked, but not proved.** The compiler checks that a preview saves nothing, and that only `POST /join`
-calls the library to sign someone up or add an account. A change to the data is
-refused unless each file is stored under its own hash, and is stored for just as long as a cloth, a
-design or a workshop holds it. That a hash always stands for the same text rests on that, and on SHA-256.
+calls the library to sign someone up or add an account. A change to the data is refused unless each file
+is stored under its own hash, and is stored for just as long as a cloth, a design or a workshop holds it.
+That a hash always stands for the same text rests on that, and on SHA-256.
 The quotas, and that a workshop has an owner, are checked in the same way.
 
 **Only tested**
 - The rest of reading the files: their lines, color names, legends, steps and dye tables.
 - Warnings, which files are called unreadable, and that every problem is listed.
+- That a preview hands the comparison the designs from before and after its replacement.
 - A report's tally, the areas and maps of reports and previews, versions, JSON and ZIPs.
 - That an upload is stored byte for byte, and that a preview matches the real replacement, and is refused for lack of room just when its upload is.
 - That a valid request gets through its route, who sees the list of people, and that an outsider can't tell what dye table, designs or cloths a workshop has.

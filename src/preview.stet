@@ -163,6 +163,8 @@ fn offset_between(from: Marks, to: Marks) -> Offset {
   best = shared.min_by(digit => (-votes_for(from[digit].offset_to(to[digit]), from, to), digit))
     else return Offset { down: 0, right: 0 }
   found = from[best].offset_to(to[best])
+
+  // It's the best of the slides that some shared mark asks for.
   prove is_matched(best, from, to, found)
   prove every digit, _ in from {
     if to.has(digit) { shared.has(digit) }
@@ -175,6 +177,7 @@ fn offset_between(from: Marks, to: Marks) -> Offset {
         and digit >= best)
   }
 
+  // Any other slide is one of those, or else matches no mark.
   prove count_matched(from, to, found) > 0
   prove every other: Offset, digit: u8 {
     if is_matched(digit, from, to, other) {
