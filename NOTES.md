@@ -16,6 +16,10 @@ None.
 10. If the bath order names layers, then moving a mark that none of them has, within the chart's margin,
     is never previewed as a change.
 11. A preview is refused for lack of room just when its upload would be.
+12. A cloth's recorded steps are always its first ones, with none skipped, repeated or past its last.
+    Once it's finished, they never change.
+13. Sheets and a cell's history agree with each other, and end in just the colors and unknowns that the
+    check finds.
 
 ## Other rules that a user would notice
 - A cloth starts from a design that would come out wrong or unknown only if the artisan says
@@ -42,6 +46,11 @@ None.
 - The room that a preview checks is a design's 120 files and a workshop's 5,000. It doesn't foresee a
   507 from a server whose memory or disk is full.
 - In a preview of a new chart, positions are the new chart's, and cells that it drops are only counted.
+- An inconsistent design's sheets get 409 `inconsistent` even for a step or a cell that it doesn't have.
+- A step with nothing to do is still listed, and has to be recorded like any other.
+- A step that's taken back leaves no trace. Recording it again gives it a new `by` and `at`.
+- Only `"abandon": true` in a JSON object abandons a cloth. Any other body counts as none, even one
+  that can't be read, and so never gets 400.
 - Anyone with an account may found a workshop, and its owners add the others by their account ids.
   People needn't accept being added, so someone who knows their id can make them its last owner.
 - There's no quota in bytes. One account can store over 12 GB, and once memory is full every
@@ -53,6 +62,6 @@ None.
   in any workshop. A retry under an old `idempotency-key` gets 409 `already_done`, and isn't done twice.
 - An outsider gets 404 for a workshop, and someone whose role is too low gets 403. A request that's
   malformed may get 400 first, whether or not there's such a workshop.
-- Eight checks, previews, ZIPs or starts of a cloth are worked on at once, and four for one account.
-  The others wait up to 20 s, and then get 429. On an overloaded server they may also get 503 or 504,
-  or 507 if memory is short. They can be sent again.
+- Eight checks, sheets, previews, ZIPs or starts of a cloth are worked on at once, and four for one
+  account. The others wait up to 20 s, and then get 429. On an overloaded server they may also get 503
+  or 504, or 507 if memory is short. They can be sent again.
