@@ -134,7 +134,7 @@ fn require_room(state: State, viewer: Viewer, id: Str, name: Str, text: Str) {
   if not rules.has_room_for_files(state, after) { fail error.conflict("{rules.no_room_for_files}") }
 }
 
-fn read_design(caller: SignedIn<Text>, request: Request, workshop: Str, id: Str) -> Snapshot {
+pub fn read_design(caller: SignedIn<Text>, request: Request, workshop: Str, id: Str) -> Snapshot {
   claim if succeeds {
     any designs.snapshot(viewer: who, id: found) returned loaded {
       who.workshop() == workshop and found == id and identical(loaded, result)
@@ -146,7 +146,7 @@ fn read_design(caller: SignedIn<Text>, request: Request, workshop: Str, id: Str)
   })
 }
 
-fn read_cloth(caller: SignedIn<Text>, request: Request, workshop: Str, id: Str) -> Snapshot {
+pub fn read_cloth(caller: SignedIn<Text>, request: Request, workshop: Str, id: Str) -> Snapshot {
   claim if succeeds {
     any cloths.snapshot(viewer: who, id: found) returned loaded {
       who.workshop() == workshop and found == id and identical(loaded, result)

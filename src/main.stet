@@ -19,6 +19,7 @@ import ./designs
 import ./dye_tables
 import ./join_code
 import ./state { database }
+import ./steps
 import ./workshops
 
 // A workshop's rows can only be read for one of its people, or by the rules on each change. That
@@ -43,6 +44,7 @@ fn add_routes(edit router: http.Router<Text>) {
   dye_tables.add_routes(edit router)
   designs.add_routes(edit router)
   checks.add_routes(edit router)
+  steps.add_routes(edit router)
   cloths.add_routes(edit router)
   router.health("/healthz", () => true)
 }

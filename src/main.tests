@@ -816,6 +816,57 @@ test "however someone goes, no write that they repeat shows them the workshop" w
   })
 }
 
+// Runs a scene with Ann, her workshop's path, and the path of README.md's flower in it.
+fn with_flower(scene: fn(TestClient, Str, Str)) {
+  with_server(() => {
+    ann = sign_up("ann")
+    workshop = found_workshop(ann)
+    scene(ann, workshop, add_design(ann, workshop, sample.flower()))
+  })
+}
+
+// Starts a cloth, even from a flawed design, and returns its path.
+fn add_cloth(artisan: TestClient, design: Str) -> Text {
+  id = start_cloth(artisan, design, `,"accept_flaws":true`).text_at("id")
+  "{design.cut_text("/designs/").0}/cloths/{id}"
+}
+
+test "a design and its cloth list the bath order's steps" with scenarios {
+  with_flower((ann, workshop, design) => {
+    (adi, _) = hire(ann, workshop, "adi", "artisan")
+    for path in [copy design, add_cloth(adi, design)] {
+      listed = adi.get("{path}/steps")
+      expect listed.text_at("version") == adi.get(design).text_at("version")
+      expect listed.json_at("steps")
+        == `[{"step":1,"action":"wax","layer":"petals.txt"},`
+          + `{"step":2,"action":"dye","dye":"yellow"},`
+          + `{"step":3,"action":"wax","layer":"heart.txt"},`
+          + `{"step":4,"action":"remove","layer":"tips.txt"},`
+          + `{"step":5,"action":"dye","dye":"indigo"}]`
+    }
+
+    expect upload(ann, design, "baths.txt", "# Nothing yet\ncloth white") == 200
+    expect adi.get("{design}/steps").json_at("steps") == "[]"
+  })
+}
+
+test "an inconsistent design has no sheets, and a cloth keeps its own" with scenarios {
+  with_flower((ann, _, design) => {
+    cloth = add_cloth(ann, design)
+    routes = ["steps"]
+    first = routes.map(route => ann.get("{design}/{route}").body)
+    expect ann.delete("{design}/files/tips.txt").status() == 204
+    for at, route in routes {
+      refused = ann.get("{design}/{route}")
+      expect refused.status() == 409 and refused.text_at("error") == "inconsistent"
+      expect ann.get("{cloth}/{route}").body == first[at]
+    }
+
+    expect ann.delete(design).status() == 204
+    expect routes.map(route => ann.get("{cloth}/{route}").body) == first
+  })
+}
+
 // Creates one workshop, for the tests below, which find each route by themselves.
 fn set_up_customer(name: Str) -> Customer {
   owner = sign_up(name)

@@ -1,6 +1,6 @@
 // Puts a design's separate files together, or says why they don't fit.
 import json { Json }
-import ./baths { BathOrder }
+import ./baths { BathOrder, Instruction }
 import ./chart { Chart }
 import ./dyeing { Recipe, Step }
 import ./dyes
@@ -22,8 +22,15 @@ pub data Problem is Json { kind: ProblemKind, file: Text }
 pub type WarningKind = unused | off_the_cloth
 pub data Warning is Json { kind: WarningKind, file: Text }
 
-// `file_names` are the files that it takes to make the cloth, which leaves out unused layers.
-pub data Plan { chart: Chart, recipe: Recipe, file_names: List<Text>, warnings: List<Warning> }
+// `instructions` are the recipe's steps as the bath order words them. `file_names` are the files
+// that it takes to make the cloth, which leaves out unused layers.
+pub data Plan {
+  chart: Chart,
+  recipe: Recipe,
+  instructions: List<Instruction>,
+  file_names: List<Text>,
+  warnings: List<Warning>,
+}
 
 pub type Assembly = consistent(Plan) | inconsistent(List<Problem>)
 
@@ -98,6 +105,7 @@ pub fn assemble(files: Files) -> Assembly {
     warnings: warnings(files, stencils, intended),
     chart: intended,
     recipe: Recipe { cloth: order.cloth, steps: steps(order, stencils), dye_table },
+    instructions: order.steps,
     file_names: [file_names.baths, file_names.chart, file_names.dyes].map(name => copy name)
       + names,
   })

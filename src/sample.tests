@@ -37,3 +37,10 @@ pub fn files_with(name: Str, text: Str) -> Map<Text, Text> {
   changed[name] = text
   changed
 }
+
+// README.md's example.
+pub fn flower() -> Map<Text, Text> {
+  Map.of(example, ((name, bytes)) => (copy name, bytes.utf8_lossy()))
+}
+
+const example = embed "../example/"

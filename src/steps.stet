@@ -1,0 +1,37 @@
+// The routes that show a design or a cloth step by step. None saves anything.
+import json { Json }
+import server/http { Request, SignedIn }
+import server/verbs { Verbs }
+import ./checks
+import ./heavy
+import ./originals { Snapshot }
+import ./plan { Plan }
+import ./sheet { Heading }
+import ./transfers
+
+pub fn add_routes(edit router: http.Router<Text>) {
+  router.with(heavy.limits, slow => {
+    slow.read("GET /workshops/:workshop/designs/:id/steps", design_steps)
+    slow.read("GET /workshops/:workshop/cloths/:id/steps", cloth_steps)
+  })
+}
+
+data StepList is Json { version: Text, steps: List<Heading> }
+
+fn design_steps(caller: SignedIn<Text>, request: Request, workshop: Str, id: Str) -> StepList {
+  list_steps(request, checks.read_design(caller, request, workshop, id))
+}
+
+fn cloth_steps(caller: SignedIn<Text>, request: Request, workshop: Str, id: Str) -> StepList {
+  list_steps(request, checks.read_cloth(caller, request, workshop, id))
+}
+
+fn list_steps(request: Request, snapshot: Snapshot) -> StepList {
+  steps = heavy.compute(request, () => sheet.headings(plan_of(snapshot)))
+  StepList { version: snapshot.version, steps }
+}
+
+fn plan_of(snapshot: Snapshot) -> Plan {
+  :consistent(found) = plan.assemble(snapshot.files) else fail transfers.inconsistent()
+  found
+}
