@@ -12,31 +12,51 @@ pub type Step = wax(Stencil) | remove(Stencil) | dye(Color)
 // All that decides how a cloth comes out. `cloth` is its color before the first step.
 pub data Recipe { cloth: Color, steps: List<Step>, dye_table: DyeTable }
 
+// One cell of the cloth, between two steps.
+pub data Cell { shade: Shade, is_waxed: Bool }
+
+pub fn Recipe.bare_cell(self) -> Cell { Cell { shade: :known(@cloth), is_waxed: false } }
+
+// Does `step` to the cell at `point`. Checks, sheets and histories all dye by this.
+pub fn Recipe.apply(self, step: Step, point: Point, edit cell: Cell) {
+  match step {
+    :wax(stencil) => if stencil.covers(point) { cell.is_waxed = true }
+    :remove(stencil) => if stencil.covers(point) { cell.is_waxed = false }
+    :dye(dye) => if not cell.is_waxed and cell.shade is :known(cloth) {
+      combination = Combination { cloth, dye }
+      cell.shade = if @dye_table.get(combination) is some(color) {
+        :known(color)
+      } else {
+        :unknown(combination)
+      }
+    }
+  }
+}
+
 // The shade that the cell at `point` has after the last step.
 pub fn Recipe.shade_at(self, point: Point) -> Shade {
   claim result == shade_after(self, point, @steps.size)
 
-  var shade = Shade.known(@cloth), is_waxed = false
+  var cell = @bare_cell()
   for done, step in @steps {
-    // The loop keeps in step with the two definitions below, which the lemmas are about.
-    invariant shade == shade_after(self, point, done)
-    invariant is_waxed == is_waxed_after(self, point, done)
+    // The loop keeps in step with the definitions below, which the lemmas are about.
+    invariant cell.is_after(self, point, done)
 
-    match step {
-      :wax(stencil) => if stencil.covers(point) { is_waxed = true }
-      :remove(stencil) => if stencil.covers(point) { is_waxed = false }
-      :dye(dye) => if not is_waxed and shade is :known(cloth) {
-        combination = Combination { cloth, dye }
-        shade = if @dye_table.get(combination) is some(color) {
-          :known(color)
-        } else {
-          :unknown(combination)
-        }
-      }
-    }
+    @apply(step, point, edit cell)
   }
 
-  shade
+  cell.shade
+}
+
+// The cell at `point` after each step.
+pub fn Recipe.history(self, point: Point) -> List<Cell> {
+  var cell = @bare_cell(), cells = List<Cell>()
+  for step in @steps {
+    @apply(step, point, edit cell)
+    cells.push(cell)
+  }
+
+  cells
 }
 
 // The digits of the alignment marks on its layers.
@@ -53,6 +73,11 @@ pub fn Recipe.marks(self) -> Set<u8> {
   }
 
   digits
+}
+
+// This is the cell at `point` once `count` steps are done.
+pub spec fn Cell.is_after(self, recipe: Recipe, point: Point, count: Int) -> Bool {
+  @shade == shade_after(recipe, point, count) and @is_waxed == is_waxed_after(recipe, point, count)
 }
 
 // Whether the cell has wax on it once `count` steps are done.

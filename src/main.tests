@@ -853,7 +853,7 @@ test "a design and its cloth list the bath order's steps" with scenarios {
 test "an inconsistent design has no sheets, and a cloth keeps its own" with scenarios {
   with_flower((ann, _, design) => {
     cloth = add_cloth(ann, design)
-    routes = ["steps"]
+    routes = ["steps", "cells/2/5"]
     first = routes.map(route => ann.get("{design}/{route}").body)
     expect ann.delete("{design}/files/tips.txt").status() == 204
     for at, route in routes {
@@ -864,6 +864,47 @@ test "an inconsistent design has no sheets, and a cloth keeps its own" with scen
 
     expect ann.delete(design).status() == 204
     expect routes.map(route => ann.get("{cloth}/{route}").body) == first
+  })
+}
+
+test "a cell's history has its wax and its color after each step" with scenarios {
+  with_flower((ann, _, design) => {
+    for path in [copy design, add_cloth(ann, design)] {
+      cell = ann.get("{path}/cells/2/5")
+      expect cell.text_at("version") == ann.get(design).text_at("version")
+      expect cell.text_at("intended") == "blue"
+      expect cell.json_at("steps")
+        == `[{"step":1,"action":"wax","layer":"petals.txt","waxed":true,"color":"white"},`
+          + `{"step":2,"action":"dye","dye":"yellow","waxed":true,"color":"white"},`
+          + `{"step":3,"action":"wax","layer":"heart.txt","waxed":true,"color":"white"},`
+          + `{"step":4,"action":"remove","layer":"tips.txt","waxed":false,"color":"white"},`
+          + `{"step":5,"action":"dye","dye":"indigo","waxed":false,"color":"blue"}]`
+      for place in ["1/1", "2/1", "9/2", "0/5", "-2/5", "2/301", "2/x", "{"9".repeat(30)}/5"] {
+        expect ann.get("{path}/cells/{place}").status() == 404
+      }
+    }
+  })
+}
+
+// Takes `white + yellow = yellow` out of the flower's dye table.
+fn forget_yellow(designer: TestClient, workshop: Str) {
+  dyes = sample.flower()["dyes.txt"].replace("white + yellow = yellow\n", "")
+  expect designer.put("{workshop}/dyes", dyes, :text).status() == 200
+}
+
+test "a cell's history shows from which step it's unknown" with scenarios {
+  with_flower((ann, workshop, design) => {
+    cloth = add_cloth(ann, design)
+    before = ann.get("{cloth}/cells/2/2").body
+    forget_yellow(ann, workshop)
+    cell = ann.get("{design}/cells/2/2")
+    expect cell.json_at("steps.0").ends_with(`"waxed":false,"color":"white"}`)
+    for at in 1..5 {
+      expect cell.json_at("steps.{at}")
+        .ends_with(`"waxed":false,"missing":{"cloth":"white","dye":"yellow"}}`)
+    }
+
+    expect ann.get("{cloth}/cells/2/2").body == before
   })
 }
 

@@ -1,6 +1,10 @@
 // A design's steps, as an artisan reads them. They're numbered from 1.
+import format { Flat }
 import json { Json }
 import ./baths { Instruction }
+import ./dyeing { Cell }
+import ./dyes { Combination }
+import ./grid { Point, Position }
 import ./plan { Plan }
 
 pub type Action = wax | remove | dye
@@ -17,5 +21,32 @@ fn heading(step: Int, instruction: Instruction) -> Heading {
     :wax(layer) => Heading { step, action: :wax, layer }
     :remove(layer) => Heading { step, action: :remove, layer }
     :dye(dye) => Heading { step, action: :dye, dye }
+  }
+}
+
+pub data History is Json { intended: Text, steps: List<CellStep> }
+
+// A cell after one step. It has either a `color` or a `missing` combination.
+pub data CellStep is Json {
+  heading: Flat<Heading>,
+  waxed: Bool,
+  color: Text?,
+  missing: Combination?,
+}
+
+// Returns none unless there's a cell of the cloth at that place in the chart's grid.
+pub fn history(found: Plan, row: Int, column: Int) -> History? {
+  point = Point { row: try Position.of(row), column: try Position.of(column) }
+  intended = try found.chart.cloth.get(point)
+  (titles, cells) = (headings(found), found.recipe.history(point))
+  History { intended, steps: List.filled_by(cells.size, at => cell_step(titles[at], cells[at])) }
+}
+
+fn cell_step(take title: Heading, cell: Cell) -> CellStep {
+  CellStep {
+    heading: Flat(title),
+    waxed: cell.is_waxed,
+    color: if cell.shade is :known(color) { color } else { none },
+    missing: if cell.shade is :unknown(gap) { gap } else { none },
   }
 }

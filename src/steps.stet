@@ -1,4 +1,6 @@
 // The routes that show a design or a cloth step by step. None saves anything.
+import error
+import format { Flat }
 import json { Json }
 import server/http { Request, SignedIn }
 import server/verbs { Verbs }
@@ -6,13 +8,15 @@ import ./checks
 import ./heavy
 import ./originals { Snapshot }
 import ./plan { Plan }
-import ./sheet { Heading }
+import ./sheet { Heading, History }
 import ./transfers
 
 pub fn add_routes(edit router: http.Router<Text>) {
   router.with(heavy.limits, slow => {
     slow.read("GET /workshops/:workshop/designs/:id/steps", design_steps)
+    slow.read("GET /workshops/:workshop/designs/:id/cells/:row/:column", design_cell)
     slow.read("GET /workshops/:workshop/cloths/:id/steps", cloth_steps)
+    slow.read("GET /workshops/:workshop/cloths/:id/cells/:row/:column", cloth_cell)
   })
 }
 
@@ -29,6 +33,35 @@ fn cloth_steps(caller: SignedIn<Text>, request: Request, workshop: Str, id: Str)
 fn list_steps(request: Request, snapshot: Snapshot) -> StepList {
   steps = heavy.compute(request, () => sheet.headings(plan_of(snapshot)))
   StepList { version: snapshot.version, steps }
+}
+
+data Followed is Json { version: Text, history: Flat<History> }
+
+fn design_cell(
+  caller: SignedIn<Text>,
+  request: Request,
+  workshop: Str,
+  id: Str,
+  row: Int,
+  column: Int,
+) -> Followed {
+  follow_cell(request, checks.read_design(caller, request, workshop, id), row, column)
+}
+
+fn cloth_cell(
+  caller: SignedIn<Text>,
+  request: Request,
+  workshop: Str,
+  id: Str,
+  row: Int,
+  column: Int,
+) -> Followed {
+  follow_cell(request, checks.read_cloth(caller, request, workshop, id), row, column)
+}
+
+fn follow_cell(request: Request, snapshot: Snapshot, row: Int, column: Int) -> Followed {
+  found = heavy.compute(request, () => sheet.history(plan_of(snapshot), row, column))
+  Followed { version: snapshot.version, history: Flat(error.found(found)) }
 }
 
 fn plan_of(snapshot: Snapshot) -> Plan {
