@@ -33,6 +33,15 @@ pub fn Recipe.apply(self, step: Step, point: Point, edit cell: Cell) {
   }
 }
 
+// Whether an artisan has something to do to this cell, which is as the step finds it.
+pub fn Step.is_work_on(self, point: Point, cell: Cell) -> Bool {
+  match self {
+    :wax(stencil) => not cell.is_waxed and stencil.covers(point)
+    :remove(stencil) => cell.is_waxed and stencil.covers(point)
+    :dye(_) => not cell.is_waxed
+  }
+}
+
 // The shade that the cell at `point` has after the last step.
 pub fn Recipe.shade_at(self, point: Point) -> Shade {
   claim result == shade_after(self, point, @steps.size)

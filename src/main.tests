@@ -853,7 +853,7 @@ test "a design and its cloth list the bath order's steps" with scenarios {
 test "an inconsistent design has no sheets, and a cloth keeps its own" with scenarios {
   with_flower((ann, _, design) => {
     cloth = add_cloth(ann, design)
-    routes = ["steps", "cells/2/5"]
+    routes = ["steps", "steps/4", "steps/5", "cells/2/5"]
     first = routes.map(route => ann.get("{design}/{route}").body)
     expect ann.delete("{design}/files/tips.txt").status() == 204
     for at, route in routes {
@@ -905,6 +905,32 @@ test "a cell's history shows from which step it's unknown" with scenarios {
     }
 
     expect ann.get("{cloth}/cells/2/2").body == before
+  })
+}
+
+// A map in a reply, with " / " between its rows.
+fn map_at(reply: Reply, field: Str) -> Text {
+  json.decode<List<Text>>(reply.json_at(field)).join(" / ")
+}
+
+test "a step's sheet shows its work, and the cloth that it leaves" with scenarios {
+  with_flower((ann, _, design) => {
+    for path in [copy design, add_cloth(ann, design)] {
+      fourth = ann.get("{path}/steps/4")
+      expect fourth.text_at("version") == ann.get(design).text_at("version")
+      expect fourth.int_at("step") == 4 and fourth.int_at("cells") == 4
+      expect fourth.text_at("action") == "remove" and fourth.text_at("layer") == "tips.txt"
+      expect map_at(fourth, "work")
+        == "1.......2 / .---#---. / .-------. / .#-----#. / .-------. / .---#---. / 3........"
+      expect map_at(fourth, "wax")
+        == "1.......2 / .-------. / .--###--. / .-#####-. / .--###--. / .-------. / 3........"
+
+      expect map_at(ann.get("{path}/steps/3"), "work")
+        == "1.......2 / .-------. / .-------. / .---#---. / .-------. / .-------. / 3........"
+      last = ann.get("{path}/steps/5")
+      expect last.int_at("cells") == 24 and last.text_at("dye") == "indigo"
+      for step in ["0", "6", "-1", "last"] { expect ann.get("{path}/steps/{step}").status() == 404 }
+    }
   })
 }
 

@@ -6,6 +6,7 @@ import ./dyeing { Cell }
 import ./dyes { Combination }
 import ./grid { Point, Position }
 import ./plan { Plan }
+import ./stage
 
 pub type Action = wax | remove | dye
 
@@ -22,6 +23,25 @@ fn heading(step: Int, instruction: Instruction) -> Heading {
     :remove(layer) => Heading { step, action: :remove, layer }
     :dye(dye) => Heading { step, action: :dye, dye }
   }
+}
+
+// `cells` counts the `work`, and the other maps show the cloth after the step.
+pub data Sheet is Json { heading: Flat<Heading>, cells: Int, work: List<Text>, wax: List<Text> }
+
+// Returns none if there's no such step.
+pub fn of(found: Plan, step: Int) -> Sheet? {
+  if step < 1 or step > found.instructions.size { return none }
+  cloth = stage.after(found, step)
+  Sheet {
+    heading: Flat(heading(step, found.instructions[step - 1])),
+    cells: cloth.work.size,
+    work: found.chart.draw(point => hash_if(cloth.work.has(point))),
+    wax: found.chart.draw(point => hash_if(cloth.cells[point].is_waxed)),
+  }
+}
+
+fn hash_if(is_marked: Bool) -> Char {
+  if is_marked { '#' } else { '-' }
 }
 
 pub data History is Json { intended: Text, steps: List<CellStep> }

@@ -8,14 +8,16 @@ import ./checks
 import ./heavy
 import ./originals { Snapshot }
 import ./plan { Plan }
-import ./sheet { Heading, History }
+import ./sheet { Heading, History, Sheet }
 import ./transfers
 
 pub fn add_routes(edit router: http.Router<Text>) {
   router.with(heavy.limits, slow => {
     slow.read("GET /workshops/:workshop/designs/:id/steps", design_steps)
+    slow.read("GET /workshops/:workshop/designs/:id/steps/:n", design_sheet)
     slow.read("GET /workshops/:workshop/designs/:id/cells/:row/:column", design_cell)
     slow.read("GET /workshops/:workshop/cloths/:id/steps", cloth_steps)
+    slow.read("GET /workshops/:workshop/cloths/:id/steps/:n", cloth_sheet)
     slow.read("GET /workshops/:workshop/cloths/:id/cells/:row/:column", cloth_cell)
   })
 }
@@ -33,6 +35,21 @@ fn cloth_steps(caller: SignedIn<Text>, request: Request, workshop: Str, id: Str)
 fn list_steps(request: Request, snapshot: Snapshot) -> StepList {
   steps = heavy.compute(request, () => sheet.headings(plan_of(snapshot)))
   StepList { version: snapshot.version, steps }
+}
+
+data Drawn is Json { version: Text, sheet: Flat<Sheet> }
+
+fn design_sheet(caller: SignedIn<Text>, request: Request, workshop: Str, id: Str, n: Int) -> Drawn {
+  draw_sheet(request, checks.read_design(caller, request, workshop, id), n)
+}
+
+fn cloth_sheet(caller: SignedIn<Text>, request: Request, workshop: Str, id: Str, n: Int) -> Drawn {
+  draw_sheet(request, checks.read_cloth(caller, request, workshop, id), n)
+}
+
+fn draw_sheet(request: Request, snapshot: Snapshot, step: Int) -> Drawn {
+  found = heavy.compute(request, () => sheet.of(plan_of(snapshot), step))
+  Drawn { version: snapshot.version, sheet: Flat(error.found(found)) }
 }
 
 data Followed is Json { version: Text, history: Flat<History> }
