@@ -11,8 +11,9 @@ import unicode
 import ./grid { Grid, Point }
 import ./syntax { Color, Line, Malformed }
 
-// `cloth` has the intended color of each cell of the cloth, in reading order.
-pub data Chart { grid: Grid, cloth: Map<Point, Color> }
+// `legend` is in the order that it's written. `cloth` has the intended color of each cell of the
+// cloth, in reading order.
+pub data Chart { legend: Map<u8, Color>, grid: Grid, cloth: Map<Point, Color> }
 
 pub fn parse(file: Str) -> Chart {
   lines = syntax.lines(file)
@@ -29,7 +30,7 @@ pub fn parse(file: Str) -> Chart {
     fail Malformed { line: none, reason: "a chart needs a colored cell" }
   }
 
-  Chart { grid: drawing, cloth }
+  Chart { legend, grid: drawing, cloth }
 }
 
 fn colored_cells(drawing: Grid, legend: Map<u8, Color>) -> Map<Point, Color> {

@@ -924,13 +924,33 @@ test "a step's sheet shows its work, and the cloth that it leaves" with scenario
         == "1.......2 / .---#---. / .-------. / .#-----#. / .-------. / .---#---. / 3........"
       expect map_at(fourth, "wax")
         == "1.......2 / .-------. / .--###--. / .-#####-. / .--###--. / .-------. / 3........"
+      expect map_at(fourth, "colors")
+        == "1.......2 / .yyywyyy. / .yywwwyy. / .wwwywww. / .yywwwyy. / .yyywyyy. / 3........"
+      expect fourth.json_at("legend")
+        == `[{"letter":"y","color":"yellow"},{"letter":"w","color":"white"}]`
 
       expect map_at(ann.get("{path}/steps/3"), "work")
         == "1.......2 / .-------. / .-------. / .---#---. / .-------. / .-------. / 3........"
       last = ann.get("{path}/steps/5")
       expect last.int_at("cells") == 24 and last.text_at("dye") == "indigo"
+      expect map_at(last, "colors") == sample.flower()["chart.txt"].lines()[5..].join(" / ")
       for step in ["0", "6", "-1", "last"] { expect ann.get("{path}/steps/{step}").status() == 404 }
     }
+  })
+}
+
+test "a sheet shows an unknown cell as ?, and still counts it as work" with scenarios {
+  with_flower((ann, workshop, design) => {
+    cloth = add_cloth(ann, design)
+    before = ann.get("{cloth}/steps/5").body
+    forget_yellow(ann, workshop)
+    last = ann.get("{design}/steps/5")
+    expect last.int_at("cells") == 24
+    expect map_at(last, "colors")
+      == "1.......2 / .???b???. / .??www??. / .bww?wwb. / .??www??. / .???b???. / 3........"
+    expect last.json_at("legend")
+      == `[{"letter":"b","color":"blue"},{"letter":"w","color":"white"}]`
+    expect ann.get("{cloth}/steps/5").body == before
   })
 }
 

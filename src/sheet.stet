@@ -6,7 +6,7 @@ import ./dyeing { Cell }
 import ./dyes { Combination }
 import ./grid { Point, Position }
 import ./plan { Plan }
-import ./stage
+import ./stage { Stage }
 
 pub type Action = wax | remove | dye
 
@@ -26,7 +26,16 @@ fn heading(step: Int, instruction: Instruction) -> Heading {
 }
 
 // `cells` counts the `work`, and the other maps show the cloth after the step.
-pub data Sheet is Json { heading: Flat<Heading>, cells: Int, work: List<Text>, wax: List<Text> }
+pub data Sheet is Json {
+  heading: Flat<Heading>,
+  cells: Int,
+  work: List<Text>,
+  wax: List<Text>,
+  colors: List<Text>,
+  legend: List<Swatch>,
+}
+
+pub data Swatch is Json { letter: Text, color: Text }
 
 // Returns none if there's no such step.
 pub fn of(found: Plan, step: Int) -> Sheet? {
@@ -37,11 +46,25 @@ pub fn of(found: Plan, step: Int) -> Sheet? {
     cells: cloth.work.size,
     work: found.chart.draw(point => hash_if(cloth.work.has(point))),
     wax: found.chart.draw(point => hash_if(cloth.cells[point].is_waxed)),
+    colors: found.chart.draw(point => match cloth.cells[point].shade {
+      :known(color) => Char(cloth.palette.letters[color])
+      :unknown(_) => '?'
+    }),
+    legend: legend(cloth),
   }
 }
 
 fn hash_if(is_marked: Bool) -> Char {
   if is_marked { '#' } else { '-' }
+}
+
+fn legend(cloth: Stage) -> List<Swatch> {
+  var shown = Set<Text>()
+  for _, cell in cloth.cells {
+    if cell.shade is :known(color) { _ = shown.add(color) }
+  }
+
+  shown.keys().map(color => Swatch { letter: "{Char(cloth.palette.letters[color])}", color })
 }
 
 pub data History is Json { intended: Text, steps: List<CellStep> }

@@ -32,3 +32,34 @@ test "there's no work off the cloth, or where the wax is already as the step wou
 test "there's no sheet for a step that the bath order doesn't have" {
   expect of(plan_of(overlapping), each(Int.min_value(), -1, 0, 7, Int.max_value())) is none
 }
+
+fn legend_of(sheet: Sheet) -> Text {
+  sheet.legend.map(swatch => "{swatch.letter} {swatch.color}").join(", ")
+}
+
+test "a color has its first letter in the legend, or else one that the legend leaves free" {
+  sheets = sheets_of(overlapping)
+  expect sheets[0].colors == ["1...", ".bbb", ".bbb"]
+  expect sheets[2].colors == ["1...", ".cbc", ".bcc"] and legend_of(sheets[2]) == "c blue, b white"
+  expect sheets[5].colors == ["1...", ".kak", ".akk"] and legend_of(sheets[5]) == "k black, a brown"
+}
+
+// Each bath gives the last cell a new color. Wax stops the first at color 1, and the second at 55.
+test "once the letters run out, colors get * and are still listed one by one" {
+  sheets = sheets_of(Map.of_pairs([
+    ("dyes.txt", List.filled_by(60, i => "{i} + d = {i + 1}\n").join("")),
+    ("chart.txt", "c = unused\nZ = 59\n1ZZZ"),
+    ("a.txt", "1#"),
+    ("b.txt", "1.#"),
+    (
+      "baths.txt",
+      "cloth 0\ndye d\nwax a.txt\n{"dye d\n".repeat(54)}wax b.txt\n{"dye d\n".repeat(4)}",
+    ),
+  ]))
+
+  // The bare cloth has taken "a", though no sheet shows it.
+  baths = sheets.filter(sheet => sheet.heading.value.action is :dye)
+  expect baths.map(sheet => sheet.colors[0][3..]).join("")
+    == "bdefghijklmnopqrstuvwxyzABCDEFGHIJKLMNOPQRSTUVWXY*********Z"
+  expect baths[57].colors == ["1b**"] and legend_of(baths[57]) == "b 1, * 55, * 58"
+}
