@@ -179,6 +179,47 @@ pub fn Sketch.verdict(self) -> Verdict {
   if statuses.has(:wrong) { :wrong } else if statuses.has(:unknown) { :unknown } else { :right }
 }
 
+// The same design, with only its first `count` steps.
+pub fn Sketch.up_to(self, count: Int) -> Sketch {
+  Sketch { ..self, moves: @moves.first_items(count) }
+}
+
+// A spot has wax if the last layer that was over it put wax on.
+pub fn Sketch.has_wax(self, spot: Int) -> Bool {
+  @moves.last_where(move => {
+    move is :wax(layer) | :remove(layer) and @spots_under(layer) is some(spots) and spots.has(spot)
+  }) is some(:wax(_))
+}
+
+// Whether there's something to do at a spot in step `number`.
+pub fn Sketch.has_work(self, number: Int, spot: Int) -> Bool {
+  (before, after) = (@up_to(number - 1).has_wax(spot), @up_to(number).has_wax(spot))
+  if @moves[number - 1] is :dye(_) { not before } else { before != after }
+}
+
+// The colors that the cloth shows, in reading order.
+pub fn Sketch.colors(self) -> List<Text> {
+  var colors = List<Text>()
+  for _, outcome in @outcomes() else panic("the design is inconsistent") {
+    if outcome.color is some(color) { colors.push_unique(color) }
+  }
+
+  colors
+}
+
+// A color's letter on every sheet, if the chart had this legend. Three colors can't run past z.
+pub fn Sketch.letter(self, legend: [(Char, Text)], color: Str) -> Char {
+  if legend.first_where(((_, named)) => named == color) is some((letter, _)) { return letter }
+  var others: List<Text> = ["red"]
+  for count in 1..=@moves.size {
+    for shown in @up_to(count).colors() { others.push_unique(shown) }
+  }
+
+  others.retain(other => legend.all(((_, named)) => named != other))
+  free = "abcdefghijklmnopqrstuvwxyz".char_list().filter(c => legend.all(((used, _)) => used != c))
+  free[others.find_where(other => other == color) else panic("the cloth never has that color")]
+}
+
 // The chart, with a symbol in place of each of its colored cells.
 pub fn Sketch.map(self, symbol_at: fn(Int) -> Char) -> List<Text> {
   @chart.marking.rows(spot => if @chart.hue_at(spot) is none { '.' } else { symbol_at(spot) })

@@ -1,4 +1,6 @@
+import ./model { Hue, Sketch, spot_of }
 import ./plan { Files }
+import ./report
 
 fn plan_of(files: Files) -> Plan {
   :consistent(found) = plan.assemble(files) else panic("the files don't fit")
@@ -62,4 +64,62 @@ test "once the letters run out, colors get * and are still listed one by one" {
   expect baths.map(sheet => sheet.colors[0][3..]).join("")
     == "bdefghijklmnopqrstuvwxyzABCDEFGHIJKLMNOPQRSTUVWXY*********Z"
   expect baths[57].colors == ["1b**"] and legend_of(baths[57]) == "b 1, * 55, * 58"
+}
+
+// The legend is drawn too, so that a color may have no letter there, or several.
+test "sheets agree with a plain model" (sketch: Sketch, named: [Hue?; 4]) {
+  if sketch.verdict() is :inconsistent { return }
+  key = List.filled_by(4, at => ("rgba".char_list()[at], "{named[at]?.name else "pink"}"))
+  var files = sketch.files()
+  files["chart.txt"] = key.map(((letter, color)) => "{letter} = {color}\n").join("")
+    + files["chart.txt"].lines()[3..].join("\n")
+
+  sheets = sheets_of(files)
+  expect sheets.size == sketch.moves.size
+  for at, sheet in sheets {
+    so_far = sketch.up_to(at + 1)
+    outcomes = so_far.outcomes() else panic("the design is consistent")
+    expect sheet.work == sketch.map(spot => if sketch.has_work(at + 1, spot) { '#' } else { '-' })
+    expect sheet.cells == sheet.work.join("").count("#")
+    expect sheet.wax == sketch.map(spot => if so_far.has_wax(spot) { '#' } else { '-' })
+    expect sheet.colors == sketch.map(spot => if outcomes[spot].color is some(color) {
+      sketch.letter(key, color)
+    } else {
+      '?'
+    })
+
+    expect sheet.legend
+      == so_far.colors().map(color => Swatch { letter: "{sketch.letter(key, color)}", color })
+  }
+}
+
+test "a cell's history agrees with each sheet, and ends as the check does" (sketch: Sketch) {
+  files = sketch.files()
+  :dyed(dyed) = report.check(files) else return
+  (found, sheets) = (plan_of(files), sheets_of(files))
+  for row in 0..=4 {
+    for column in 0..=5 {
+      is_cloth = dyed.forecast.cells.any((point, _) => point.row == row and point.column == column)
+      expect (history(found, row, column) is not none) == is_cloth
+    }
+  }
+
+  for point, outcome in dyed.forecast.cells {
+    followed = history(found, point.row, point.column) else panic("that's a cell of the cloth")
+    expect followed.intended == outcome.intended
+    expect followed.steps.map(cell => cell.heading.value) == headings(found)
+    for at, cell in followed.steps {
+      sheet = sheets[at]
+      expect cell.heading == sheet.heading
+      expect cell.waxed == (sheet.wax[point.row - 1][point.column - 1] == '#')
+      letter = sheet.colors[point.row - 1][point.column - 1]
+      expect cell.color == sheet.legend.first_where(swatch => swatch.letter[0] == letter)?.color
+      expect cell.missing == sketch.up_to(at + 1).outcomes()?.get(spot_of(point))?.missing
+    }
+
+    if followed.steps.last() is some(last) {
+      expect (last.color, last.missing)
+        == (report.view(outcome).color, report.view(outcome).missing)
+    }
+  }
 }
