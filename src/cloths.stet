@@ -7,20 +7,24 @@ import server/private_rows { Private }
 import server/verbs { Verbs }
 import ./access { Viewer }
 import ./assessment { Assessment, Terms }
+import ./baths
 import ./designs
+import ./file_names
 import ./fitting { fits_together }
 import ./heavy
 import ./manifest { Entry }
 import ./originals { Snapshot }
 import ./paging { Listing, Wanted }
+import ./record
 import ./report { is_verdict_for }
-import ./state { database, Cloth, State, Title }
+import ./state { database, Cloth, Done, State, Title }
 import ./transfers { Precondition }
 
 pub fn add_routes(edit router: http.Router<Text>) {
   router.with(heavy.limits, group => group.write("POST /workshops/:workshop/cloths", start))
   router.read("GET /workshops/:workshop/cloths", list)
   router.read("GET /workshops/:workshop/cloths/:id", show)
+  router.write("POST /workshops/:workshop/cloths/:id/steps/:n/done", record_step)
   router.write("POST /workshops/:workshop/cloths/:id/finish", finish)
   router.write("DELETE /workshops/:workshop/cloths/:id", delete)
 }
@@ -44,12 +48,13 @@ data ClothView is Json {
   version: Text,
   started_at: Moment,
   finished_at: Moment?,
+  steps_done: Int,
   files: List<Entry>? = none,
 }
 
 fn summary(id: Str, cloth: Cloth) -> ClothView {
-  Cloth { name, design, version, started_at, finished_at, .. } = cloth
-  ClothView { id, name, design, version, started_at, finished_at }
+  Cloth { name, design, version, started_at, finished_at, done, .. } = cloth
+  ClothView { id, name, design, version, started_at, finished_at, steps_done: done.size }
 }
 
 fn view(id: Str, cloth: Cloth) -> ClothView {
@@ -168,6 +173,29 @@ fn show(caller: SignedIn<Text>, request: Request, workshop: Str, id: Str) -> Clo
     request,
     state => view(id, access.viewer_for(state, caller, workshop, :see).cloth(state, id)),
   )
+}
+
+fn record_step(
+  caller: SignedIn<Text>,
+  request: Request,
+  workshop: Str,
+  id: Str,
+  n: Int,
+) -> Response {
+  database.write(request, caller, (state, tx) => {
+    viewer = access.writer_for(state, tx, workshop, :make_cloth)
+    var cloth = viewer.cloth(state, id)
+    record.add(edit cloth, step_count(state, viewer, cloth), n, Done { by: tx.user_id, at: tx.now })
+    state.cloths.put(viewer.key(id), Private(workshop, cloth))
+    http.json_of(200, view(id, cloth))
+  })
+}
+
+// This reads only the bath order, so it's quick enough for a change.
+fn step_count(state: State, viewer: Viewer, cloth: Cloth) -> Int {
+  text = originals.text_of(state, viewer, cloth.files[file_names.baths])
+  order = baths.parse(text) catch _ { panic("a parser goes on reading what it once accepted") }
+  order.steps.size
 }
 
 // Finishing a cloth again changes nothing.

@@ -797,6 +797,7 @@ test "however someone goes, no write that they repeat shows them the workshop" w
       ("POST", "{workshop}/designs", named("Parang")),
       ("PUT", "{design}/files/spare.txt", "1#"),
       ("POST", "{workshop}/cloths", wanted.finish()),
+      ("POST", "{cloth}/steps/1/done", ""),
       ("POST", "{cloth}/finish", ""),
     ]
     for at, (method, path, body) in writes {
@@ -954,6 +955,87 @@ test "a sheet shows an unknown cell as ?, and still counts it as work" with scen
   })
 }
 
+fn record(artisan: TestClient, cloth: Str, step: Int) -> Reply {
+  artisan.post("{cloth}/steps/{step}/done", "")
+}
+
+// A reply's status, and then its error or its count of recorded steps.
+fn answer(reply: Reply) -> Text {
+  "{reply.status()} {reply.text_at(if reply.status() == 200 { "steps_done" } else { "error" })}"
+}
+
+// Who recorded each step of a cloth, or "" for one that isn't recorded.
+fn recorders(client: TestClient, cloth: Str) -> List<Text> {
+  listed = client.get("{cloth}/steps")
+  List.filled_by(listed.int_at("steps.size"), at => {
+    if listed.json_at("steps.{at}").contains(`"done":`) {
+      listed.text_at("steps.{at}.done.by")
+    } else {
+      ""
+    }
+  })
+}
+
+fn account_id(person: Str) -> Text {
+  person.cut_last('/').1 else panic("that isn't a person's path")
+}
+
+test "only the next step can be recorded, by just one of two people, and it's kept" with scenarios {
+  with_flower((ann, workshop, design) => {
+    (adi, adi_path) = hire(ann, workshop, "adi", "artisan")
+    (sri, sri_path) = hire(ann, workshop, "sri", "artisan")
+    started = start_cloth(adi, design)
+    cloth = "{workshop}/cloths/{started.text_at("id")}"
+    expect started.int_at("steps_done") == 0
+    expect answer(record(adi, cloth, 2)) == "409 out_of_order"
+    for step in [6, 0, -1] { expect answer(record(adi, cloth, step)) == "404 not_found" }
+
+    first = record(adi, cloth, 1)
+    expect answer(first) == "200 1" and first.body == sri.get(cloth).body
+    expect sri.get("{workshop}/cloths").int_at("items.0.steps_done") == 1
+    expect answer(record(sri, cloth, 1)) == "409 out_of_order"
+
+    answers = simulate(
+      only: [],
+      () => tasks.map([copy adi, copy sri], artisan => answer(record(artisan, cloth, 2))),
+    )
+    expect answers.sorted() == ["200 2", "409 out_of_order"]
+
+    kill()
+    start([])
+    second = if answers[0] == "200 2" { adi_path } else { sri_path }
+    expect recorders(sri, cloth) == [account_id(adi_path), account_id(second), "", "", ""]
+  })
+}
+
+test "a cloth's sheets say who recorded a step and when, even once they've left" with scenarios {
+  with_flower((ann, workshop, design) => {
+    (adi, adi_path) = hire(ann, workshop, "adi", "artisan")
+    (cloth, other) = (add_cloth(adi, design), add_cloth(adi, design))
+    scenarios.wait(3h)
+    expect answer(record(adi, cloth, 1)) == "200 1" and adi.delete(adi_path).status() == 204
+    scenarios.wait(1h)
+
+    sheet = ann.get("{cloth}/steps/1")
+    expect sheet.text_at("done.by") == account_id(adi_path)
+    expect sheet.text_at("done.at").starts_with("2027-03-01T12:00")
+    expect ann.get("{cloth}/steps").json_at("steps.0.done") == sheet.json_at("done")
+    for path in ["{cloth}/steps/2", "{other}/steps", "{design}/steps", "{design}/steps/1"] {
+      expect not ann.get(path).body.contains(`"done"`)
+    }
+  })
+}
+
+test "a cloth has the steps that it started with, whatever its design has now" with scenarios {
+  with_flower((ann, _, design) => {
+    cloth = add_cloth(ann, design)
+    baths = each("cloth white", "cloth white\n{"dye yellow\n".repeat(9)}")
+    expect upload(ann, design, "baths.txt", baths) == 200
+    for step in 1..=5 { expect answer(record(ann, cloth, step)) == "200 {step}" }
+    expect answer(record(ann, cloth, 6)) == "404 not_found"
+  })
+}
+
 // Creates one workshop, for the tests below, which find each route by themselves.
 fn set_up_customer(name: Str) -> Customer {
   owner = sign_up(name)
@@ -962,7 +1044,7 @@ fn set_up_customer(name: Str) -> Customer {
   (artisan, _) = hire(owner, workshop, "{name}artisan", "artisan")
   (spare, spare_path) = hire(owner, workshop, "{name}spare", "owner")
   design = add_sample(designer, workshop)
-  expect start_cloth(artisan, design).status() == 201
+  expect record(artisan, add_cloth(artisan, design), 1).status() == 200
   for is_kept in [true, false] {
     cloth = "{workshop}/cloths/{start_cloth(artisan, design).text_at("id")}"
     expect artisan.post("{cloth}/finish", "").status() == 200
@@ -1011,6 +1093,7 @@ test "nobody outside a workshop can tell what it stores" with scenarios {
     for outsider in [bo, anonymous()] {
       _ = upload(outsider, "{hers}/designs/x", "first.txt", sample.first)
       _ = start_cloth(outsider, "{hers}/designs/x")
+      _ = record(outsider, "{hers}/cloths/x", 1)
       _ = outsider.post("{hers}/cloths/x/finish", "")
       for path in ["people/x", "cloths/x"] { _ = outsider.delete("{hers}/{path}") }
     }
@@ -1033,6 +1116,7 @@ test "nobody outside a workshop can tell that it has a design" with scenarios {
     for outsider in [bo, anonymous()] {
       _ = upload(outsider, "{hers}/designs/{id}", "first.txt", sample.first)
       _ = start_cloth(outsider, "{hers}/designs/{id}")
+      _ = record(outsider, "{hers}/cloths/{id}", 1)
       _ = outsider.post("{hers}/cloths/{id}/finish", "")
       for path in ["people/{id}", "cloths/{id}", "designs/{id}/files/first.txt"] {
         _ = outsider.delete("{hers}/{path}")

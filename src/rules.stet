@@ -2,10 +2,11 @@
 // with a message are ones that a request may break, and it then gets 409.
 import server/private_rows { Private }
 import server/saved_state { Tx }
+import ./baths
 import ./file_names
 import ./originals { digest_of }
 import ./roles
-import ./state { Cloth, Digest, Key, State }
+import ./state { Cloth, Digest, Done, Key, State }
 
 pub fn guard(before: State, after: State, edit tx: Tx) {
   // A new table won't compile until it's listed here.
@@ -80,6 +81,27 @@ pub fn keeps_cloths(before: State, after: State) -> Bool {
     later = contents(now else return earlier.finished_at is not none)
     later.files == earlier.files and later.version == earlier.version
   })
+}
+
+pub fn keeps_records(before: State, after: State, tx: Tx) -> Bool {
+  after.cloths.all_changes(before.cloths, ((id, _), was, now) => {
+    later = contents(now else return true)
+    earlier = contents(was else return later.done.is_empty())
+    if earlier.finished_at is not none {
+      return later.finished_at == earlier.finished_at and later.done == earlier.done
+    }
+
+    later.done == earlier.done
+      or (later.done == earlier.done + [Done { by: tx.user_id, at: tx.now }]
+        and has_step(after, id, later, later.done.size))
+  })
+}
+
+fn has_step(state: State, workshop: Str, cloth: Cloth, step: Int) -> Bool {
+  digest = cloth.files.get(file_names.baths) else return false
+  file = contents(state.originals.get((workshop, digest)) else return false)
+  order = baths.parse(file.text) catch _ { return false }
+  step <= order.steps.size
 }
 
 pub spec fn holds_file(stored: Private<Cloth>, digest: Digest) -> Bool {

@@ -71,7 +71,10 @@ fn point_at_dyes(edit state: State, text: Str) {
 }
 
 fn is_allowed(user_id: Str, make_edit: fn(edit State)) -> Bool {
-  before = sample_state()
+  is_allowed_in(sample_state(), user_id, make_edit)
+}
+
+fn is_allowed_in(before: State, user_id: Str, make_edit: fn(edit State)) -> Bool {
   var after = copy before, tx = saved_state.fake_tx(user_id, Moment.epoch())
   make_edit(edit after)
   saved_state.run_rules(before, after, edit tx)
@@ -188,4 +191,43 @@ test "a cloth can't start without a design" {
 test "a workshop has at most 10,000 cloths" {
   expect is_allowed("adi", state => for i in 2..10_000 { start_cloth(edit state, "{i}") })
   expect not is_allowed("adi", state => for i in 2..10_001 { start_cloth(edit state, "{i}") })
+}
+
+// Saves a cloth of three steps, whose first ones were recorded by `people`.
+fn put_record(edit state: State, people: [Str], finished_at: Moment? = none) {
+  order = add_original(edit state, "w", "cloth red\ndye a\ndye b\ndye c")
+  done = people.map(by => Done { by, at: Moment.epoch() })
+  cloth = cloth_with(Map.of_pairs([("baths.txt", order)]))
+  state.cloths.put(("w", "recorded"), Private("w", Cloth { ..cloth, done, finished_at }))
+}
+
+fn who_may_record(from: [Str], to: [Str], finished_at: Moment? = none) -> List<Str> {
+  var before = sample_state()
+  put_record(edit before, from, finished_at)
+  ["ann", "dewi", "adi", "bo", ""].filter(user_id => {
+    is_allowed_in(before, user_id, state => put_record(edit state, to, finished_at))
+  })
+}
+
+test "a workshop's people record one step at a time, in their own name, up to the last" {
+  expect who_may_record([], ["adi"]) == ["adi"]
+  expect who_may_record(["adi", "adi"], ["adi", "adi", "dewi"]) == ["dewi"]
+  expect who_may_record([], ["bo"]).is_empty()
+  expect who_may_record([], ["adi", "adi"]).is_empty()
+  expect who_may_record(["adi", "adi", "adi"], ["adi", "adi", "adi", "adi"]).is_empty()
+}
+
+test "a recorded step is never rewritten" {
+  expect who_may_record(["adi"], ["dewi"]).is_empty()
+  expect who_may_record(["adi"], ["dewi", "dewi"]).is_empty()
+}
+
+test "a cloth starts with no step recorded" {
+  cloth = Cloth { ..fit_cloth, done: [Done { by: "adi", at: Moment.epoch() }] }
+  expect who_may(state => start_cloth(edit state, "new", cloth)).is_empty()
+}
+
+test "a finished cloth keeps its record, and stays finished" {
+  expect who_may_record(["adi"], each(["adi", "adi"][..], [], ["ann"]), Moment.epoch()).is_empty()
+  expect who_may(state => put_cloth(edit state, "finished", "2#")).is_empty()
 }

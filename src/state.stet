@@ -1,4 +1,5 @@
 // The stored data. rules.stet has the rules that every change to it has to pass.
+import json { Json }
 import server/private_rows { Private }
 import server/saved_state
 import server/store { InMemory, Table }
@@ -45,7 +46,11 @@ pub DesignIndexes is store.Indexes<Key, Private<Design>> {
   }
 }
 
+// Which account recorded a step, and when.
+pub data Done is Json { by: Text, at: Moment }
+
 // `version` is the one that its design had when it started, and `files` includes the dye table.
+// `done` has step 1 first, and no gaps, so a step's number isn't stored.
 pub data Cloth {
   name: Title,
   design: Text,
@@ -53,6 +58,7 @@ pub data Cloth {
   files: Manifest,
   started_at: Moment,
   finished_at: Moment? = none,
+  done: List<Done> = [],
 }
 
 pub data ClothIndexes { holds: store.Index<Key> }
@@ -103,6 +109,12 @@ pub State is saved_state.Stored {
       rules.starts_from_design(before, after),
     )
     proved require starts_from_design
+
+    keeps_records = tx.keeps_rule(
+      "a cloth's steps are recorded one at a time, up to its last, until it's finished",
+      rules.keeps_records(before, after, tx),
+    )
+    proved require keeps_records
 
     // This one is only proved, since the guards on originals cover it as the server runs. Only a
     // test that breaks a rule on purpose skips the proof.

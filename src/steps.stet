@@ -4,11 +4,14 @@ import format { Flat }
 import json { Json }
 import server/http { Request, SignedIn }
 import server/verbs { Verbs }
+import ./access
 import ./checks
+import ./cloths
 import ./heavy
 import ./originals { Snapshot }
 import ./plan { Plan }
 import ./sheet { Heading, History, Sheet }
+import ./state { database, Done }
 import ./transfers
 
 pub fn add_routes(edit router: http.Router<Text>) {
@@ -22,34 +25,39 @@ pub fn add_routes(edit router: http.Router<Text>) {
   })
 }
 
-data StepList is Json { version: Text, steps: List<Heading> }
+data StepList is Json { version: Text, steps: List<ListedStep> }
+data ListedStep is Json { heading: Flat<Heading>, done: Done? }
 
 fn design_steps(caller: SignedIn<Text>, request: Request, workshop: Str, id: Str) -> StepList {
-  list_steps(request, checks.read_design(caller, request, workshop, id))
+  list_steps(request, checks.read_design(caller, request, workshop, id), [])
 }
 
 fn cloth_steps(caller: SignedIn<Text>, request: Request, workshop: Str, id: Str) -> StepList {
-  list_steps(request, checks.read_cloth(caller, request, workshop, id))
+  (snapshot, done) = read_with_record(caller, request, workshop, id)
+  list_steps(request, snapshot, done)
 }
 
-fn list_steps(request: Request, snapshot: Snapshot) -> StepList {
-  steps = heavy.compute(request, () => sheet.headings(plan_of(snapshot)))
+fn list_steps(request: Request, snapshot: Snapshot, done: [Done]) -> StepList {
+  headings = heavy.compute(request, () => sheet.headings(plan_of(snapshot)))
+  steps =
+    headings.map(heading => ListedStep { heading: Flat(heading), done: done.get(heading.step - 1) })
   StepList { version: snapshot.version, steps }
 }
 
-data Drawn is Json { version: Text, sheet: Flat<Sheet> }
+data Drawn is Json { version: Text, sheet: Flat<Sheet>, done: Done? }
 
 fn design_sheet(caller: SignedIn<Text>, request: Request, workshop: Str, id: Str, n: Int) -> Drawn {
-  draw_sheet(request, checks.read_design(caller, request, workshop, id), n)
+  draw_sheet(request, checks.read_design(caller, request, workshop, id), [], n)
 }
 
 fn cloth_sheet(caller: SignedIn<Text>, request: Request, workshop: Str, id: Str, n: Int) -> Drawn {
-  draw_sheet(request, checks.read_cloth(caller, request, workshop, id), n)
+  (snapshot, done) = read_with_record(caller, request, workshop, id)
+  draw_sheet(request, snapshot, done, n)
 }
 
-fn draw_sheet(request: Request, snapshot: Snapshot, step: Int) -> Drawn {
-  found = heavy.compute(request, () => sheet.of(plan_of(snapshot), step))
-  Drawn { version: snapshot.version, sheet: Flat(error.found(found)) }
+fn draw_sheet(request: Request, snapshot: Snapshot, done: [Done], step: Int) -> Drawn {
+  found = error.found(heavy.compute(request, () => sheet.of(plan_of(snapshot), step)))
+  Drawn { version: snapshot.version, sheet: Flat(found), done: done.get(step - 1) }
 }
 
 data Followed is Json { version: Text, history: Flat<History> }
@@ -79,6 +87,18 @@ fn cloth_cell(
 fn follow_cell(request: Request, snapshot: Snapshot, row: Int, column: Int) -> Followed {
   found = heavy.compute(request, () => sheet.history(plan_of(snapshot), row, column))
   Followed { version: snapshot.version, history: Flat(error.found(found)) }
+}
+
+fn read_with_record(
+  caller: SignedIn<Text>,
+  request: Request,
+  workshop: Str,
+  id: Str,
+) -> (Snapshot, List<Done>) {
+  database.read(request, state => {
+    viewer = access.viewer_for(state, caller, workshop, :see)
+    (cloths.snapshot(state, viewer, id), viewer.cloth(state, id).done)
+  })
 }
 
 fn plan_of(snapshot: Snapshot) -> Plan {

@@ -1,0 +1,24 @@
+// A cloth's record of the steps that have been done to it. `step_count` is how many its bath order
+// has, and they're numbered from 1.
+import error
+import ./state { Cloth, Done }
+
+pub fn add(edit cloth: Cloth, step_count: Int, step: Int, take done: Done) {
+  require_turn(cloth, step_count, step, expected: cloth.done.size + 1)
+  cloth.done.push(done)
+}
+
+// The order of these refusals is part of the API.
+fn require_turn(cloth: Cloth, step_count: Int, step: Int, expected: Int) {
+  if step < 1 or step > step_count { fail error.not_found() }
+  if cloth.finished_at is not none {
+    fail error.conflict("the cloth is finished", code: "finished")
+  }
+
+  if step != expected {
+    fail error.conflict(
+      "the cloth has {cloth.done.size} of its {step_count} steps recorded",
+      code: "out_of_order",
+    )
+  }
+}
