@@ -4,7 +4,7 @@ import server/http { SignedIn }
 import server/private_rows { Private, Reader }
 import server/saved_state { Tx }
 import ./roles { Action, may }
-import ./state { Cloth, Design, State, Workshop }
+import ./state { Cloth, Design, Done, State, Workshop }
 
 // Someone who has been let into one workshop.
 pub check Viewer { reader: Reader }
@@ -24,6 +24,11 @@ pub fn writer_for(state: State, tx: Tx, workshop: Str, action: Action) -> Viewer
 
   permit(state, tx.user_id, workshop, action)
   Viewer { reader: private_rows.read_as(workshop) }
+}
+
+// An artisan may take back only the steps that they recorded themselves.
+pub fn permit_taking_back(state: State, tx: Tx, workshop: Str, done: Done) {
+  permit(state, tx.user_id, workshop, if done.by == tx.user_id { :make_cloth } else { :design })
 }
 
 // An outsider gets 404, as if there were no such workshop.

@@ -25,6 +25,7 @@ pub fn add_routes(edit router: http.Router<Text>) {
   router.read("GET /workshops/:workshop/cloths", list)
   router.read("GET /workshops/:workshop/cloths/:id", show)
   router.write("POST /workshops/:workshop/cloths/:id/steps/:n/done", record_step)
+  router.write("DELETE /workshops/:workshop/cloths/:id/steps/:n/done", take_back_step)
   router.write("POST /workshops/:workshop/cloths/:id/finish", finish)
   router.write("DELETE /workshops/:workshop/cloths/:id", delete)
 }
@@ -186,6 +187,23 @@ fn record_step(
     viewer = access.writer_for(state, tx, workshop, :make_cloth)
     var cloth = viewer.cloth(state, id)
     record.add(edit cloth, step_count(state, viewer, cloth), n, Done { by: tx.user_id, at: tx.now })
+    state.cloths.put(viewer.key(id), Private(workshop, cloth))
+    http.json_of(200, view(id, cloth))
+  })
+}
+
+fn take_back_step(
+  caller: SignedIn<Text>,
+  request: Request,
+  workshop: Str,
+  id: Str,
+  n: Int,
+) -> Response {
+  database.write(request, caller, (state, tx) => {
+    viewer = access.writer_for(state, tx, workshop, :make_cloth)
+    var cloth = viewer.cloth(state, id)
+    undone = record.take_back(edit cloth, step_count(state, viewer, cloth), n)
+    access.permit_taking_back(state, tx, workshop, undone)
     state.cloths.put(viewer.key(id), Private(workshop, cloth))
     http.json_of(200, view(id, cloth))
   })

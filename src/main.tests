@@ -798,6 +798,7 @@ test "however someone goes, no write that they repeat shows them the workshop" w
       ("PUT", "{design}/files/spare.txt", "1#"),
       ("POST", "{workshop}/cloths", wanted.finish()),
       ("POST", "{cloth}/steps/1/done", ""),
+      ("DELETE", "{cloth}/steps/1/done", ""),
       ("POST", "{cloth}/finish", ""),
     ]
     for at, (method, path, body) in writes {
@@ -959,6 +960,10 @@ fn record(artisan: TestClient, cloth: Str, step: Int) -> Reply {
   artisan.post("{cloth}/steps/{step}/done", "")
 }
 
+fn take_back(artisan: TestClient, cloth: Str, step: Int) -> Reply {
+  artisan.delete("{cloth}/steps/{step}/done")
+}
+
 // A reply's status, and then its error or its count of recorded steps.
 fn answer(reply: Reply) -> Text {
   "{reply.status()} {reply.text_at(if reply.status() == 200 { "steps_done" } else { "error" })}"
@@ -1036,6 +1041,68 @@ test "a cloth has the steps that it started with, whatever its design has now" w
   })
 }
 
+test "the last step can be taken back by whoever recorded it, or by a designer" with scenarios {
+  with_flower((ann, workshop, design) => {
+    (adi, _) = hire(ann, workshop, "adi", "artisan")
+    (sri, _) = hire(ann, workshop, "sri", "artisan")
+    (dewi, _) = hire(ann, workshop, "dewi", "designer")
+    cloth = add_cloth(adi, design)
+    expect answer(take_back(adi, cloth, 1)) == "409 out_of_order"
+    expect answer(record(adi, cloth, 1)) == "200 1"
+    repeating = adi.with_header("idempotency-key", "k")
+    first = record(repeating, cloth, 2)
+    expect answer(first) == "200 2"
+
+    expect answer(take_back(sri, cloth, 2)) == "403 not_allowed"
+    for step in [1, 3] {
+      expect answer(take_back(sri, cloth, step)) == "409 out_of_order"
+    }
+
+    for step in [0, 6] {
+      expect answer(take_back(sri, cloth, step)) == "404 not_found"
+    }
+
+    undone = take_back(each(copy ann, copy dewi), cloth, 2)
+    expect answer(undone) == "200 1" and undone.body == adi.get(cloth).body
+
+    retried = record(repeating, cloth, 2)
+    expect retried.status() == 200 and retried.body == first.body
+    expect adi.get(cloth).int_at("steps_done") == 1
+    expect answer(take_back(adi, cloth, 1)) == "200 0"
+    expect recorders(adi, cloth) == ["", "", "", "", ""]
+  })
+}
+
+test "a step is never recorded after one that's taken back at the same time" with scenarios {
+  with_flower((ann, workshop, design) => {
+    (adi, _) = hire(ann, workshop, "adi", "artisan")
+    cloth = add_cloth(adi, design)
+    for step in 1..=2 { expect record(adi, cloth, step).status() == 200 }
+    answers = simulate(only: [], () => tasks.map_index(3, task => answer(match task {
+      0 => take_back(ann, cloth, 2)
+      1 => take_back(adi, cloth, 2)
+      else => record(adi, cloth, 3)
+    })))
+
+    steps_done = if answers[2] == "200 3" { 3 } else { 1 }
+    expect answers.sorted() == ["200 {steps_done}", "409 out_of_order", "409 out_of_order"]
+    expect adi.get(cloth).int_at("steps_done") == steps_done
+  })
+}
+
+// This runs many times, with a crash, a power loss, a full disk or a failed sync at each write.
+test "whatever fails, an acknowledged step is kept and its retry gets the same answer"
+    with scenarios {
+  with_flower((ann, _, design) => {
+    cloth = add_cloth(ann, design)
+    repeating = ann.with_header("idempotency-key", "k")
+    reply = simulate(() => record(repeating, cloth, 1))
+    if reply.end is :status(200) { expect ann.get(cloth).int_at("steps_done") == 1 }
+    expect answer(record(repeating, cloth, 1)) == "200 1"
+    expect ann.get(cloth).int_at("steps_done") == 1
+  })
+}
+
 // Creates one workshop, for the tests below, which find each route by themselves.
 fn set_up_customer(name: Str) -> Customer {
   owner = sign_up(name)
@@ -1044,7 +1111,9 @@ fn set_up_customer(name: Str) -> Customer {
   (artisan, _) = hire(owner, workshop, "{name}artisan", "artisan")
   (spare, spare_path) = hire(owner, workshop, "{name}spare", "owner")
   design = add_sample(designer, workshop)
-  expect record(artisan, add_cloth(artisan, design), 1).status() == 200
+  in_progress = add_cloth(artisan, design)
+  for step in 1..=2 { expect record(artisan, in_progress, step).status() == 200 }
+  expect take_back(artisan, in_progress, 2).status() == 200
   for is_kept in [true, false] {
     cloth = "{workshop}/cloths/{start_cloth(artisan, design).text_at("id")}"
     expect artisan.post("{cloth}/finish", "").status() == 200
@@ -1094,6 +1163,7 @@ test "nobody outside a workshop can tell what it stores" with scenarios {
       _ = upload(outsider, "{hers}/designs/x", "first.txt", sample.first)
       _ = start_cloth(outsider, "{hers}/designs/x")
       _ = record(outsider, "{hers}/cloths/x", 1)
+      _ = take_back(outsider, "{hers}/cloths/x", 1)
       _ = outsider.post("{hers}/cloths/x/finish", "")
       for path in ["people/x", "cloths/x"] { _ = outsider.delete("{hers}/{path}") }
     }
@@ -1117,6 +1187,7 @@ test "nobody outside a workshop can tell that it has a design" with scenarios {
       _ = upload(outsider, "{hers}/designs/{id}", "first.txt", sample.first)
       _ = start_cloth(outsider, "{hers}/designs/{id}")
       _ = record(outsider, "{hers}/cloths/{id}", 1)
+      _ = take_back(outsider, "{hers}/cloths/{id}", 1)
       _ = outsider.post("{hers}/cloths/{id}/finish", "")
       for path in ["people/{id}", "cloths/{id}", "designs/{id}/files/first.txt"] {
         _ = outsider.delete("{hers}/{path}")

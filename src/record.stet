@@ -8,6 +8,12 @@ pub fn add(edit cloth: Cloth, step_count: Int, step: Int, take done: Done) {
   cloth.done.push(done)
 }
 
+// Returns what had been recorded of the step.
+pub fn take_back(edit cloth: Cloth, step_count: Int, step: Int) -> Done {
+  require_turn(cloth, step_count, step, expected: cloth.done.size)
+  cloth.done.remove(step - 1)
+}
+
 // The order of these refusals is part of the API.
 fn require_turn(cloth: Cloth, step_count: Int, step: Int, expected: Int) {
   if step < 1 or step > step_count { fail error.not_found() }

@@ -91,9 +91,16 @@ pub fn keeps_records(before: State, after: State, tx: Tx) -> Bool {
       return later.finished_at == earlier.finished_at and later.done == earlier.done
     }
 
-    later.done == earlier.done
-      or (later.done == earlier.done + [Done { by: tx.user_id, at: tx.now }]
-        and has_step(after, id, later, later.done.size))
+    if later.done.size > earlier.done.size {
+      later.done == earlier.done + [Done { by: tx.user_id, at: tx.now }]
+        and has_step(after, id, later, later.done.size)
+    } else if later.done.size < earlier.done.size {
+      last = earlier.done[later.done.size]
+      earlier.done == later.done + [last]
+        and (last.by == tx.user_id or may(before, tx, id, :design))
+    } else {
+      later.done == earlier.done
+    }
   })
 }
 

@@ -217,6 +217,14 @@ test "a workshop's people record one step at a time, in their own name, up to th
   expect who_may_record(["adi", "adi", "adi"], ["adi", "adi", "adi", "adi"]).is_empty()
 }
 
+test "only the last step is taken back, and by an artisan only if it's their own" {
+  expect who_may_record(["dewi", "adi"], ["dewi"]) == ["ann", "dewi", "adi"]
+  expect who_may_record(["adi", "sri"], ["adi"]) == ["ann", "dewi"]
+  expect who_may_record(["bo"], []) == ["ann", "dewi"]
+  expect who_may_record(["dewi", "adi"], ["adi"]).is_empty()
+  expect who_may_record(["adi", "adi"], []).is_empty()
+}
+
 test "a recorded step is never rewritten" {
   expect who_may_record(["adi"], ["dewi"]).is_empty()
   expect who_may_record(["adi"], ["dewi", "dewi"]).is_empty()

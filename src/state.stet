@@ -111,7 +111,7 @@ pub State is saved_state.Stored {
     proved require starts_from_design
 
     keeps_records = tx.keeps_rule(
-      "a cloth's steps are recorded one at a time, up to its last, until it's finished",
+      "a cloth's steps are recorded and taken back in order, until it's finished",
       rules.keeps_records(before, after, tx),
     )
     proved require keeps_records
