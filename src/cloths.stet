@@ -216,13 +216,27 @@ fn step_count(state: State, viewer: Viewer, cloth: Cloth) -> Int {
   order.steps.size
 }
 
+data Finishing is Json { abandon: Bool = false }
+
+// Only a cloth with steps left needs a body, so one that can't be read is as good as none.
+fn asks_to_abandon(body: http.Body) -> Bool {
+  json.try_decode<Finishing>(body.bytes.utf8() else return false)?.abandon == true
+}
+
 // Finishing a cloth again changes nothing.
-fn finish(caller: SignedIn<Text>, request: Request, workshop: Str, id: Str) -> Response {
+fn finish(
+  caller: SignedIn<Text>,
+  request: Request,
+  workshop: Str,
+  id: Str,
+  body: http.Body,
+) -> Response {
+  abandons = asks_to_abandon(body)
   database.write(request, caller, (state, tx) => {
     viewer = access.writer_for(state, tx, workshop, :make_cloth)
     var cloth = viewer.cloth(state, id)
     if cloth.finished_at is none {
-      cloth.finished_at = tx.now
+      record.finish(edit cloth, step_count(state, viewer, cloth), abandons, tx.now)
       state.cloths.put(viewer.key(id), Private(workshop, cloth))
     }
 

@@ -1103,6 +1103,70 @@ test "whatever fails, an acknowledged step is kept and its retry gets the same a
   })
 }
 
+const abandon = `{"abandon": true}`
+
+test "a cloth with steps left is finished only if it's abandoned, and then stays as it is"
+    with scenarios {
+  with_flower((ann, workshop, design) => {
+    (adi, _) = hire(ann, workshop, "adi", "artisan")
+    (sri, _) = hire(ann, workshop, "sri", "artisan")
+    cloth = add_cloth(adi, design)
+    for step in 1..=2 { expect record(adi, cloth, step).status() == 200 }
+    for body in [
+      "",
+      `{}`,
+      `{"abandon": false}`,
+      `{"abandon": "true"}`,
+      `{"abandon": 1}`,
+      "true",
+      `{"abandon": true`,
+      `{"abandon": true, "abandon": false}`,
+    ] {
+      expect answer(adi.post("{cloth}/finish", body)) == "409 steps_left"
+    }
+
+    expect not adi.get(cloth).contains("finished_at")
+    finished = sri.post("{cloth}/finish", each(abandon, `{"why": "torn", "abandon": true}`))
+    expect answer(finished) == "200 2" and finished.contains("finished_at")
+    expect adi.post("{cloth}/finish", "").body == finished.body
+
+    for artisan in [adi, sri] {
+      for step in 0..=6 {
+        expected = if 1 <= step <= 5 { "409 finished" } else { "404 not_found" }
+        expect answer(record(artisan, cloth, step)) == expected
+        expect answer(take_back(artisan, cloth, step)) == expected
+      }
+    }
+
+    expect adi.get(cloth).body == finished.body
+  })
+}
+
+test "a cloth with none or all of its steps recorded is finished whatever the body" with scenarios {
+  with_flower((ann, _, design) => {
+    for count in [0, 5] {
+      for body in ["", abandon, `{"abandon": false}`, `{"other": 1}`, "nonsense"] {
+        cloth = add_cloth(ann, design)
+        for step in 1..=count { expect record(ann, cloth, step).status() == 200 }
+        expect not ann.get(cloth).contains("finished_at")
+        finished = ann.post("{cloth}/finish", body)
+        expect answer(finished) == "200 {count}" and finished.contains("finished_at")
+      }
+    }
+  })
+}
+
+test "of finishing a cloth and recording its first step at once, just one succeeds" with scenarios {
+  with_flower((ann, _, design) => {
+    cloth = add_cloth(ann, design)
+    answers = simulate(only: [], () => tasks.map_index(2, task => {
+      answer(if task == 0 { record(ann, cloth, 1) } else { ann.post("{cloth}/finish", "") })
+    }))
+
+    expect answers == ["200 1", "409 steps_left"] or answers == ["409 finished", "200 0"]
+  })
+}
+
 // Creates one workshop, for the tests below, which find each route by themselves.
 fn set_up_customer(name: Str) -> Customer {
   owner = sign_up(name)
@@ -1116,7 +1180,8 @@ fn set_up_customer(name: Str) -> Customer {
   expect take_back(artisan, in_progress, 2).status() == 200
   for is_kept in [true, false] {
     cloth = "{workshop}/cloths/{start_cloth(artisan, design).text_at("id")}"
-    expect artisan.post("{cloth}/finish", "").status() == 200
+    if is_kept { expect record(artisan, cloth, 1).status() == 200 }
+    expect artisan.post("{cloth}/finish", if is_kept { abandon } else { "" }).status() == 200
     if not is_kept { expect designer.delete(cloth).status() == 204 }
   }
 

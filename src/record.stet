@@ -14,6 +14,18 @@ pub fn take_back(edit cloth: Cloth, step_count: Int, step: Int) -> Done {
   cloth.done.remove(step - 1)
 }
 
+// A cloth with none recorded may have been made without the record, so it isn't held back.
+pub fn finish(edit cloth: Cloth, step_count: Int, abandons: Bool, now: Moment) {
+  if 0 < cloth.done.size < step_count and not abandons {
+    fail error.conflict(
+      "the cloth has {cloth.done.size} of its {step_count} steps recorded, so finishing it takes abandon",
+      code: "steps_left",
+    )
+  }
+
+  cloth.finished_at = now
+}
+
 // The order of these refusals is part of the API.
 fn require_turn(cloth: Cloth, step_count: Int, step: Int, expected: Int) {
   if step < 1 or step > step_count { fail error.not_found() }
