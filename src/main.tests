@@ -1167,6 +1167,87 @@ test "of finishing a cloth and recording its first step at once, just one succee
   })
 }
 
+type Worker = ann | adi | sri
+
+// A step is drawn as its distance from the last recorded one, so that many are in order.
+type Distance = Int where -1 <= it <= 2
+
+type Deed =
+  | record(Distance)
+  | record_next
+  | take_back(Distance)
+  | take_back_last
+  | finish(abandons: Bool)
+
+type Deeds = List<(Worker, Deed)> where it.size <= 30
+type StepCount = Int where 0 <= it <= 3
+
+// A plain model of a cloth's record, from the ticket's words. Ann owns the workshop.
+data Ledger { step_count: Int, done_by: List<Worker> = [], is_finished: Bool = false }
+
+fn Ledger.refusal(self, step: Int, in_order: Int) -> Text? {
+  if not (1 <= step <= @step_count) { return "404 not_found" }
+  if @is_finished { return "409 finished" }
+  if step != in_order { return "409 out_of_order" }
+  none
+}
+
+fn Ledger.record(edit self, worker: Worker, step: Int) -> Text {
+  if @refusal(step, @done_by.size + 1) is some(refused) { return refused }
+  @done_by.push(worker)
+  "200 {step}"
+}
+
+fn Ledger.take_back(edit self, worker: Worker, step: Int) -> Text {
+  if @refusal(step, @done_by.size) is some(refused) { return refused }
+  if worker is not :ann and @done_by.last() != worker { return "403 not_allowed" }
+  _ = @done_by.pop()
+  "200 {step - 1}"
+}
+
+fn Ledger.finish(edit self, abandons: Bool) -> Text {
+  is_whole = @done_by.is_empty() or @done_by.size == @step_count
+  if not (@is_finished or is_whole or abandons) { return "409 steps_left" }
+  @is_finished = true
+  "200 {@done_by.size}"
+}
+
+test "a cloth's record agrees with a plain model, whatever its people do" (
+  step_count: StepCount,
+  deeds: Deeds,
+) with scenarios {
+  set_time_limit(120s)
+  with_flower((ann, workshop, design) => {
+    ann_path = "{workshop}/people/{ann.get("{workshop}/people").text_at("items.0.id")}"
+    people = [
+      (copy ann, ann_path),
+      hire(ann, workshop, "adi", "artisan"),
+      hire(ann, workshop, "sri", "artisan"),
+    ]
+    expect upload(ann, design, "baths.txt", "cloth white\n{"dye yellow\n".repeat(step_count)}")
+      == 200
+    cloth = add_cloth(ann, design)
+
+    var ledger = Ledger { step_count }
+    for (worker, deed) in deeds {
+      (client, last) = (people[Int(worker)].0, ledger.done_by.size)
+      (reply, expected) = match deed {
+        :record(by) => (record(client, cloth, last + by), ledger.record(worker, last + by))
+        :record_next => (record(client, cloth, last + 1), ledger.record(worker, last + 1))
+        :take_back(by) => (take_back(client, cloth, last + by), ledger.take_back(worker, last + by))
+        :take_back_last => (take_back(client, cloth, last), ledger.take_back(worker, last))
+        :finish(abandons) =>
+          (client.post("{cloth}/finish", "\{\"abandon\":{abandons}}"), ledger.finish(abandons))
+      }
+
+      expect answer(reply) == expected
+      expect recorders(ann, cloth)
+        == ledger.done_by.map(by => account_id(people[Int(by)].1))
+          + List.filled(step_count - ledger.done_by.size, "")
+    }
+  })
+}
+
 // Creates one workshop, for the tests below, which find each route by themselves.
 fn set_up_customer(name: Str) -> Customer {
   owner = sign_up(name)
@@ -1261,30 +1342,41 @@ test "nobody outside a workshop can tell that it has a design" with scenarios {
   })
 }
 
+// Fills in a route's step or cell, with one that the sample has.
+fn with_place(pattern: Str) -> Text {
+  pattern.replace("/steps/:n", "/steps/1").replace(":row/:column", "2/2")
+}
+
 // A design that can be started has too many words for two worlds, so this compares the replies with
-// those for a made-up workshop and cloth. It finds a cloth's routes by itself.
-test "no route tells an outsider whether there's such a cloth" with scenarios {
+// those for a made-up workshop and id. It finds a cloth's routes by itself.
+test "no route tells an outsider whether there's such a cloth, and no sheet such a design"
+    with scenarios {
   with_sample((ann, hers, design) => {
     bo = sign_up("bo")
     his = found_workshop(bo)
     (adi, adi_path) = hire(ann, hers, "adi", "artisan")
     (in_progress, finished) =
       (start_cloth(adi, design).text_at("id"), start_cloth(adi, design).text_at("id"))
+    expect record(adi, "{hers}/cloths/{in_progress}", 1).status() == 200
     expect adi.post("{hers}/cloths/{finished}/finish", "").status() == 200
     expect ann.delete(adi_path).status() == 204
 
     made_up = "0".repeat(finished.size)
-    wanted =
-      json.object().put("name", "Sarong").put("design", ann.get(design).text_at("id")).finish()
-    routes = scenarios.served_routes().filter(((_, pattern)) => pattern.contains("/cloths"))
-    expect routes.size >= 7
-    for (method, pattern) in routes {
+    (consistent, empty) =
+      (ann.get(design).text_at("id"), ann.post("{hers}/designs", named("Parang")).text_at("id"))
+    wanted = json.object().put("name", "Sarong").put("design", consistent).finish()
+    routes = scenarios.served_routes()
+      .filter(((_, pattern)) => ["/cloths", "/steps", "/cells"].any(part => pattern.contains(part)))
+    expect routes.size >= 15
+    for (method, route) in routes {
+      pattern = with_place(route)
+      expect not pattern.replace(":workshop", "").replace(":id", "").has(':')
       body = if method == "POST" { copy wanted } else { "" }
       for (outsider, status) in [(copy bo, 404), (copy adi, 404), (anonymous(), 401)] {
         usual =
           outsider.call(method, pattern.replace(":workshop", made_up).replace(":id", made_up), body)
         expect usual.status() == status
-        for id in [made_up, in_progress, finished] {
+        for id in [made_up, in_progress, finished, consistent, empty] {
           for workshop in [hers, his] {
             if workshop == his and not pattern.contains(":id") { continue }
             path = pattern.replace("/workshops/:workshop", workshop).replace(":id", id)
