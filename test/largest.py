@@ -76,6 +76,13 @@ def try_most_baths(workshop):
     assert checked["area_count"] == checked["cells"]["unknown"] == CLOTH_CELLS
     assert checked["missing_combinations"] == [{"cloth": color(99), "dye": color(1)}]
 
+    # Each bath's color is new, so the letters have run out long before the last.
+    sheet = call("GET", f"{design}/steps/99")
+    assert sheet["cells"] == CLOTH_CELLS and sheet["legend"] == [{"letter": "*", "color": color(99)}]
+    assert "".join(call("GET", f"{design}/steps/100")["colors"]) == "1" + "?" * CLOTH_CELLS
+    history = call("GET", f"{design}/cells/{SIDE}/{SIDE}")["steps"]
+    assert [step.get("color") for step in history] == [color(n) for n in range(1, 100)] + [None]
+
     def preview_and_start(_):
         previewed = call("POST", f"{design}/preview/chart.txt", checkerboard("ca"))
         assert previewed["changes"]["area_count"] == CLOTH_CELLS
@@ -91,6 +98,7 @@ def try_around_the_cpu_limit(workshop):
     design = add_design(workshop, {"chart.txt": checkerboard("ab")})
     for request in (
         lambda: call("GET", f"{design}/check"),
+        lambda: call("GET", f"{design}/steps/{count}"),
         lambda: call("POST", f"{design}/preview/spare.txt", "1#"),
         lambda: start_cloth(workshop, design),
     ):
@@ -100,7 +108,7 @@ def try_around_the_cpu_limit(workshop):
             call("PUT", f"{design}/files/baths.txt", baths)
             began = time.monotonic()
             request()
-            count = min(count + 3, 100) if time.monotonic() - began < 0.28 else max(count - 3, 0)
+            count = min(count + 3, 100) if time.monotonic() - began < 0.28 else max(count - 3, 1)
 
 
 def start_cloth_of_most_layers(workshop):
@@ -110,6 +118,7 @@ def start_cloth_of_most_layers(workshop):
         for n in range(100)
     }
     files["baths.txt"] = f"cloth {color(0)}\n" + "".join(f"wax {name}\n" for name in files)
+    files["baths.txt"] += "#\n" * (((128 << 10) - len(files["baths.txt"])) // 2)
     files["chart.txt"] = checkerboard("ab")
     design = add_design(workshop, files)
     assert call("POST", f"{design}/preview/{0:060}.txt", "1#")["changes"]["changed_cells"] == 0
@@ -118,6 +127,18 @@ def start_cloth_of_most_layers(workshop):
     cloth = start_cloth(workshop, design)
     call("DELETE", design)
     return cloth, files
+
+
+def take_through_steps(cloth):
+    """Each change to the record reads the bath order, which has as many lines as a file can."""
+    for step in range(1, 101):
+        assert call("POST", f"{cloth}/steps/{step}/done")["steps_done"] == step
+    assert all("done" in step for step in call("GET", f"{cloth}/steps")["steps"])
+    sheet = call("GET", f"{cloth}/steps/100")
+    assert sheet["cells"] == SIDE // 2 and sheet["work"][99] == "#-" * (SIDE // 2)
+    history = call("GET", f"{cloth}/cells/100/1")["steps"]
+    assert [step["waxed"] for step in history] == [False] * 99 + [True]
+    assert call("DELETE", f"{cloth}/steps/100/done")["steps_done"] == 99
 
 
 server = start()
@@ -140,7 +161,8 @@ try:
     server = start()
     assert unzip(f"{cloth}/originals") == files | {"dyes.txt": dyes}
     assert call("GET", f"{cloth}/check")["cells"]["wrong"] == CLOTH_CELLS
-    call("POST", f"{cloth}/finish")
+    take_through_steps(cloth)
+    call("POST", f"{cloth}/finish", {"abandon": True})
     call("DELETE", cloth)
 
     server.terminate()
