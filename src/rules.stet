@@ -105,6 +105,12 @@ pub fn keeps_records(before: State, after: State, tx: Tx) -> Bool {
 }
 
 fn has_step(state: State, workshop: Str, cloth: Cloth, step: Int) -> Bool {
+  claim result
+    == (cloth.files.get("baths.txt") is some(listed)
+      and state.originals.row((workshop, listed)) is some(stored)
+      and baths.parse(contents(stored).text) returns found
+      and step <= found.steps.size)
+
   digest = cloth.files.get(file_names.baths) else return false
   file = contents(state.originals.get((workshop, digest)) else return false)
   order = baths.parse(file.text) catch _ { return false }
