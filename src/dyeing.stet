@@ -59,8 +59,13 @@ pub fn Recipe.shade_at(self, point: Point) -> Shade {
 
 // The cell at `point` after each step.
 pub fn Recipe.history(self, point: Point) -> List<Cell> {
+  claim result.size == @steps.size
+    and every at, found in result { found.is_after(self, point, at + 1) }
+
   var cell = @bare_cell(), cells = List<Cell>()
-  for step in @steps {
+  for done, step in @steps {
+    invariant cell.is_after(self, point, done)
+
     @apply(step, point, edit cell)
     cells.push(cell)
   }
@@ -110,6 +115,16 @@ pub spec fn shade_after(recipe: Recipe, point: Point, count: Int) -> Shade {
   match recipe.dye_table.get(Combination { cloth, dye }) {
     some(color) => :known(color)
     none => :unknown(Combination { cloth, dye })
+  }
+}
+
+// Step `number` dips this cell while it's bare, or else puts its wax on or takes it off.
+pub spec fn has_work(recipe: Recipe, point: Point, number: Int) -> Bool {
+  was_waxed = is_waxed_after(recipe, point, number - 1)
+  if recipe.steps.get(number - 1) is some(:dye(_)) {
+    not was_waxed
+  } else {
+    was_waxed != is_waxed_after(recipe, point, number)
   }
 }
 

@@ -30,7 +30,7 @@ pub data Plan {
   instructions: List<Instruction>,
   file_names: List<Text>,
   warnings: List<Warning>,
-}
+} where instructions.size == recipe.steps.size
 
 pub type Assembly = consistent(Plan) | inconsistent(List<Problem>)
 

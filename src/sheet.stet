@@ -2,10 +2,11 @@
 import format { Flat }
 import json { Json }
 import ./baths { Instruction }
-import ./dyeing { Cell }
+import ./dyeing { Cell, Shade, is_waxed_after, shade_after }
 import ./dyes { Combination }
 import ./grid { Point, Position }
-import ./plan { Plan }
+import ./plan { Files, Plan }
+import ./report
 import ./stage { Stage }
 
 pub type Action = wax | remove | dye
@@ -77,8 +78,28 @@ pub data CellStep is Json {
   missing: Combination?,
 }
 
+// A color is never shown for a cell that's unknown.
+spec fn CellStep.shows(self, shade: Shade) -> Bool {
+  match shade {
+    :known(color) => @color == color and @missing is none
+    :unknown(gap) => @color is none and @missing == gap
+  }
+}
+
 // Returns none unless there's a cell of the cloth at that place in the chart's grid.
 pub fn history(found: Plan, row: Int, column: Int) -> History? {
+  claim every point: Point {
+    if point.row == row and point.column == column {
+      result?.intended == found.chart.cloth.get(point)
+        and if result is some(followed) {
+          followed.steps.size == found.recipe.steps.size and every at, entry in followed.steps {
+            entry.waxed == is_waxed_after(found.recipe, point, at + 1)
+              and entry.shows(shade_after(found.recipe, point, at + 1))
+          }
+        }
+    }
+  }
+
   point = Point { row: try Position.of(row), column: try Position.of(column) }
   intended = try found.chart.cloth.get(point)
   (titles, cells) = (headings(found), found.recipe.history(point))
@@ -91,5 +112,29 @@ fn cell_step(take title: Heading, cell: Cell) -> CellStep {
     waxed: cell.is_waxed,
     color: if cell.shade is :known(color) { color } else { none },
     missing: if cell.shade is :unknown(gap) { gap } else { none },
+  }
+}
+
+// The cloth that a sheet is drawn from has each cell as that cell's history has it.
+pub proof fn sheets_and_histories_agree(found: Plan, point: Point, step: Int) {
+  require found.chart.cloth.has(point) and 1 <= step <= found.recipe.steps.size
+
+  claim if history(found, point.row, point.column) returns answer
+      and stage.after(found, step) returns cloth {
+    answer is some(followed)
+      and cloth.cells.get(point) is some(cell)
+      and followed.steps[step - 1].waxed == cell.is_waxed
+      and followed.steps[step - 1].shows(cell.shade)
+  }
+}
+
+// After the last step, it has just the check's cells, in the check's colors and unknowns.
+pub proof fn the_last_sheet_is_the_check(files: Files, point: Point) {
+  claim if report.check(files) returns checked
+      and plan.assemble(files) is :consistent(found)
+      and not found.recipe.steps.is_empty()
+      and stage.after(found, found.recipe.steps.size) returns cloth {
+    checked is :dyed(dyed)
+      and cloth.cells.get(point)?.shade == dyed.forecast.cells.get(point)?.shade
   }
 }
