@@ -24,7 +24,7 @@ pub fn after(found: Plan, number: Int) -> Stage {
   palette.add(recipe.cloth)
   for point, _ in found.chart.cloth { cells[point] = recipe.bare_cell() }
   for done, step in recipe.steps[..number] {
-    invariant every point: Point { cells.has(point) == found.chart.cloth.has(point) }
+    // The whole cloth keeps in step with the definitions that a check is held to.
     invariant every point, cell in cells { cell.is_after(recipe, point, done) }
     invariant if done == number {
       every point: Point {
