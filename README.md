@@ -2,7 +2,8 @@
 
 An HTTP store for a batik workshop's designs. It aligns a design's wax layers, dyes the cloth by the
 workshop's own table, and reports the areas that would come out wrong or unknown. Designers preview a
-replacement before they upload it, and a cloth keeps the files that it started with.
+replacement before they upload it, and a cloth keeps the files that it started with. Artisans get a sheet
+for each step, and record the steps as they do them.
 
     stet build && tmp/main    # serves http://127.0.0.1:8080, and keeps its data in data/
 
@@ -36,6 +37,25 @@ sed 's/\.#/#./' example/heart.txt | call --data-binary @- $workshop/designs/$id/
 
 cloth=$(call $workshop/cloths --json '{"name": "Sarong", "design": "'$id'"}' | field id)
 call -o tmp/sarong.zip $workshop/cloths/$cloth/originals
+
+# An artisan's round. Ann adds Adi, and from then on the calls are his.
+adi=$(curl -s $api/join --json '{"name": "adi", "password": "another long password"}')
+call -X PUT $workshop/people/$(echo "$adi" | field id) --json '{"role": "artisan"}'
+token=$(echo "$adi" | field token)
+sarong=$workshop/cloths/$cloth
+
+call $sarong/steps
+next=$(($(call $sarong | field steps_done) + 1))
+call $sarong/steps/$next | python3 -m json.tool    # where the wax goes
+call -X POST $sarong/steps/$next/done | field steps_done
+
+call -X POST $sarong/steps/3/done                  # refused, since it would skip a bath
+call -X POST $sarong/steps/2/done | field steps_done
+call -X DELETE $sarong/steps/2/done | field steps_done    # it wasn't dyed after all
+call $sarong/cells/2/5                             # how one tip comes to be blue
+
+for step in 2 3 4 5; do call -X POST $sarong/steps/$step/done | field steps_done; done
+call -X POST $sarong/finish | field finished_at
 ```
 
 ## The files
@@ -71,14 +91,18 @@ artisan may use every GET, a designer may do all that an artisan may, and an own
 | `GET`, `PUT`, `DELETE /designs/:id/files/:name` | designer | One file, as the body |
 | `POST /designs/:id/preview/:name` | designer | What the body would change as that file, which may be `dyes.txt`. It saves nothing, and gets its upload's 409 if the design or the workshop has no room for the file |
 | `GET`, `POST /cloths` | artisan | Lists cloths, or starts one from `{name, design}`. A wrong or unknown design also needs `"accept_flaws": true` |
-| `GET`, `DELETE /cloths/:id` | designer | A cloth and its files. It can be deleted once it's finished |
-| `POST /cloths/:id/finish` | artisan | Marks it finished |
+| `GET`, `DELETE /cloths/:id` | designer | A cloth, its files and `steps_done`. It can be deleted once it's finished |
+| `POST`, `DELETE /cloths/:id/steps/:n/done` | artisan | Records the next step, or takes back the last. Only a designer may take back someone else's |
+| `POST /cloths/:id/finish` | artisan | Marks it finished. With some steps recorded but not all, it gets 409 `steps_left` unless the body has `"abandon": true` |
 | `GET /designs/:id/check`, `/cloths/:id/check` | | The check |
 | `GET /designs/:id/originals`, `/cloths/:id/originals` | | A ZIP of the chart, the bath order, its layers and the dye table. An inconsistent design gets 409 |
+| `GET /designs/:id/steps`, `/cloths/:id/steps` | | The bath order's steps |
+| `GET /designs/:id/steps/:n`, `/cloths/:id/steps/:n` | | One step's sheet |
+| `GET /designs/:id/cells/:row/:column`, `/cloths/:id/cells/:row/:column` | | One cell's history |
 
 A list returns `items`, and `next` to send as `?from=`. An error is `{error, message}`.
 
-A design's `version` changes with any of its files, or the dye table. Checks and previews return it,
+A design's `version` changes with any of its files, or the dye table. Checks, sheets and previews return it,
 and so does a ZIP's `x-design-version` header. Send it as `?if_version=` when you change the design or
 start a cloth, and you get 409 if it's out of date. A new cloth may also have `if_version` in its body.
 For `PUT /dyes`, send the table's own SHA-256.
@@ -102,6 +126,32 @@ areas and map show the cells that are `fixed` (`+`), `spoiled` (`!`), otherwise 
 The files can't always settle what moved. If you move most of the marks that count, or the lowest of
 those that tie, the preview takes it that the cloth moved and they stayed. Its `changes` may then list
 cells that come out as before, and miss some that don't. The checks `before` and `after` don't depend on this.
+
+**Steps** are numbered from 1, without the `cloth` line. Each has its `step`, an `action` of `wax`, `remove`
+or `dye`, and its `layer` or `dye`. A cloth's come from its own files. An inconsistent design gets 409
+`inconsistent`, and a step or a cell of cloth that doesn't exist gets 404.
+
+**A sheet** has its step's fields, and three maps on the chart's grid.
+- `work` has `#` on the bare cells to wax, the waxed cells to clear, or all bare cells in a bath, and `-` elsewhere. `cells` counts them.
+- `wax` has `#` for waxed and `-` for bare, after the step.
+- `colors` has each cell's letter after the step, even under wax, or `?` if it's unknown. `legend` lists that map's colors as `{letter, color}`, in reading order.
+
+A color keeps one letter on every sheet, which is its first in the chart's legend. Others take the letters
+that the legend leaves free, a-z and then A-Z, as they first appear: the bare cloth's, and then step by
+step in reading order. Once those run out, they get `*`.
+
+**A cell's history** has its `intended` color, and all the `steps`. Each also has `waxed`, and the `color`
+or the `missing` combination, after that step. Rows and columns are counted as in a check's areas.
+
+**A cloth's record** is counted by `steps_done`. In its steps and sheets, a recorded step has `done`, with
+the account that recorded it as `by`, and the time as `at`. Recording a step or taking one back returns the
+cloth, or else the first of these that applies:
+1. 404, if there's no such step.
+2. 409 `finished`, if the cloth is.
+3. 409 `out_of_order`, unless it's the next step to record, or the last to take back.
+4. 403, if an artisan takes back someone else's.
+
+Recording the last step doesn't finish the cloth. A retry under its `idempotency-key` gets its first answer.
 
 **Limits.** A file may take 128 KiB, a grid 300 by 300 cells, a bath order 100 steps, and a design 120
 files. A workshop may have 500 people, 1,000 designs, 10,000 cloths and 5,000 different files, and an
@@ -127,10 +177,17 @@ before a reply is written as JSON or as a ZIP. They trust sign-in, the store and
 - Given the designs before and after, no slide matches more of those marks than the one that's used, and none that ties with it matches a lower one. If the charts share none of them, they meet at the top left. The comparison picks out just the cells that differ, and its counts of changed and removed cells are exact. So is its choice of `fixed`, `spoiled`, `altered` or `added`.
 - If a design has layers, their marks stay where they were on the chart, and every cell comes out as it did, then the comparison finds no change, wherever the other marks go. That moving those leaves the cells as they were is only tested.
 
+**Proved of sheets and histories**
+- Given a consistent design, a cell's history has its intended color, and its wax and its color or missing combination after each step, by the same rules as a check.
+- The cloth that a sheet is drawn from has each cell as its history does. After the last step, it has just the check's cells, colors and unknowns. Its work is just the cells whose wax the step changes, or the bare ones in a bath. Drawing that as maps is only tested.
+- No sheet gives two colors the same letter, other than `*`. Which letter each gets, and that it's the same on every sheet, is only tested.
+
 **Proved of cloths and access**
 - `cloths.add`, by which `POST /cloths` saves a cloth, starts one only if its design still has the files that were checked, and they're right, or they're consistent and its flaws are accepted. The cloth gets just the checked files that it needs, dye table included. An `if_version` that differs always stops it. Otherwise the check never holds back a right design that hasn't changed.
 - On any route, a new cloth has its design's chart and bath order, its workshop's dye table, and no file that isn't the design's.
 - No route changes a cloth's list of files and hashes, edits or removes a stored file that a cloth holds, or deletes a cloth that's in progress.
+- On any route, a cloth starts with no step recorded. Its record changes only by gaining the next step of its own bath order, in the caller's name and at that time, or by losing its last. An artisan can't take back someone else's. A finished cloth stays finished, and its record never changes.
+- Given a cloth and its count of steps, `record.add` takes just the next step, and `record.take_back` just the last, unless it's finished. `record.finish` refuses just a cloth that has some steps recorded but not all, and isn't abandoned.
 - A workshop's rows are changed only as the caller's role allows, and its names, files, designs and cloths are opened only for its people. Only an owner adds people, sets their roles or removes others, and an artisan can't change a design or the dye table.
 - `POST /join` reaches sign-up only once the code that it was sent has been admitted. While a code is set, just that text is admitted.
 
@@ -145,12 +202,16 @@ The quotas, and that a workshop has an owner, are checked in the same way.
 - Warnings, which files are called unreadable, and that every problem is listed.
 - That a preview hands the comparison the designs from before and after its replacement.
 - A report's tally, the areas and maps of reports and previews, versions, JSON and ZIPs.
+- That the routes for steps, sheets and histories use the right files, step and cell, and each step's action, layer, dye and `done`.
+- Which refusal a change to the record gets, that its route passes on the step that was asked for, and reading `abandon`.
+- That a cloth which an older release stored still opens, by test/older_cloth.py.
 - That an upload is stored byte for byte, and that a preview matches the real replacement, and is refused for lack of room just when its upload is.
 - That a valid request gets through its route, who sees the list of people, and that an outsider can't tell what dye table, designs or cloths a workshop has.
 - Reading the join code from the setting and from a request, its least length, and that it isn't shown or logged.
 - Crashes, retries and simultaneous requests.
 
 src/model.tests is a plain model of a small design. Generated designs are compared with it as reports,
-as previews, and through the server as they're edited and started. test/largest.py runs the largest
-designs through the built server, where a preview takes about 2 s and 160 MB, and then designs whose
-checks take about as long as the server's usual CPU limit. slow/near_cpu_limit.sh sends many more of those.
+as previews, as sheets, and through the server as they're edited and started. A cloth's record has a
+model too, in src/main.tests. test/largest.py runs the largest designs through the built server, where a
+preview takes about 2 s and 160 MB and a sheet under 1 s, and then designs whose checks take about as
+long as the server's usual CPU limit. slow/near_cpu_limit.sh sends many more of those.
