@@ -46,6 +46,17 @@ test "a color has its first letter in the legend, or else one that the legend le
   expect sheets[5].colors == ["1...", ".kak", ".akk"] and legend_of(sheets[5]) == "k black, a brown"
 }
 
+test "colors that appear in one bath take their letters in reading order" {
+  sheets = sheets_of(Map.of_pairs([
+    ("dyes.txt", "white + soga = brown\nwhite + indigo = blue\nbrown + indigo = black"),
+    ("chart.txt", "w = white\n1w\nww"),
+    ("a.txt", "1#\n.."),
+    ("baths.txt", "cloth white\nwax a.txt\ndye soga\nremove a.txt\ndye indigo"),
+  ]))
+  expect sheets[1].colors == ["1w", "aa"]
+  expect sheets[3].colors == ["1b", "cc"] and legend_of(sheets[3]) == "b blue, c black"
+}
+
 // Each bath gives the last cell a new color. Wax stops the first at color 1, and the second at 55.
 test "once the letters run out, colors get * and are still listed one by one" {
   sheets = sheets_of(Map.of_pairs([
