@@ -1013,6 +1013,15 @@ test "only the next step can be recorded, by just one of two people, and it's ke
   })
 }
 
+// This is shorter than the scene above, so it's run in more orders.
+test "a step that's sent twice at once is recorded once" with scenarios {
+  with_sample((ann, _, design) => {
+    cloth = add_cloth(ann, design)
+    answers = simulate(only: [], () => tasks.map_index(2, _ => answer(record(ann, cloth, 1))))
+    expect answers.sorted() == ["200 1", "409 out_of_order"]
+  })
+}
+
 test "a cloth's sheets say who recorded a step and when, even once they've left" with scenarios {
   with_flower((ann, workshop, design) => {
     (adi, adi_path) = hire(ann, workshop, "adi", "artisan")
