@@ -1,7 +1,10 @@
 # Notes
 
 ## Open questions about the spec
-None.
+- Should a cloth in progress be able to take a new dye table? The ticket for `POST /cloths/:id/dyes` says
+  "a cloth", and its cases are all finished ones. But SPEC.md and rule 4 say that one in progress keeps its
+  exact files, and the table is one of them. So until it's finished it gets 409 `in_progress`, even with no
+  step recorded, unless it already has that very table. Allowing it would take an exception to rule 4.
 
 ## Rules that must always hold
 1. A waxed cell never changes color until its wax is removed.
@@ -20,12 +23,19 @@ None.
     Once it's finished, they never change.
 13. Sheets and a cell's history agree with each other, and end in just the colors and unknowns that the
     check finds.
+14. A cloth's check, sheets and ZIP always go by one and the same dye table.
+15. Bringing a cloth's table up to date leaves its chart, bath order, layers and record as they were, and
+    changes no other cloth, no design and not the workshop's table.
 
 ## Other rules that a user would notice
 - A cloth starts from a design that would come out wrong or unknown only if the artisan says
   `accept_flaws`, since a trial cloth is how a workshop learns a combination that it lacks.
-- The dye table is one of the files that a cloth starts with. A cloth is always checked against the
-  table of that day, and a design against today's.
+- The dye table is one of the files that a cloth starts with. A cloth is checked against that table
+  until it's finished and brought up to date, and a design against today's.
+- A cloth that takes a new table gets the version of the files that it then has. That differs from its
+  design's if the design has an unused layer, and going back to an earlier table may bring back an earlier
+  version, whose download is the same byte for byte.
+- An abandoned cloth is finished, so it can be brought up to date too.
 - A layer is only slid, and never turned or flipped. One whose marks don't then fit is reported.
 - A design has one bath order, which names its layers, so one grid can both put wax on and take it off.
 - A cell that's unknown stays unknown, and is reported with the first combination that it lacked. So
@@ -41,7 +51,7 @@ None.
 - A layer may be named `aux.txt`, `con.txt` or `nul.txt`, though Windows may not unpack those.
 - A dye table may repeat a combination, but not with another result. If a stored one does, that
   combination is unknown. A new workshop's table is empty.
-- A replaced file is gone, unless a cloth holds it. Designs have no history.
+- A replaced file is gone, unless a cloth holds it. Designs have no history, and nor has a cloth's table.
 - Deleting a design leaves its cloths and their files.
 - The room that a preview checks is a design's 120 files and a workshop's 5,000. It doesn't foresee a
   507 from a server whose memory or disk is full.
