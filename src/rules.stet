@@ -4,6 +4,7 @@ import server/private_rows { Private }
 import server/saved_state { Tx }
 import ./baths
 import ./file_names
+import ./manifest
 import ./originals { digest_of }
 import ./roles
 import ./state { Cloth, Digest, Done, Key, State }
@@ -76,10 +77,15 @@ fn is_kept_if_held(state: State, original: Key) -> Bool {
 }
 
 pub fn keeps_cloths(before: State, after: State) -> Bool {
-  after.cloths.all_changes(before.cloths, (_, was, now) => {
+  after.cloths.all_changes(before.cloths, ((id, _), was, now) => {
     earlier = contents(was else return true)
     later = contents(now else return earlier.finished_at is not none)
-    later.files == earlier.files and later.version == earlier.version
+    if later.files == earlier.files { return later.version == earlier.version }
+
+    var files = copy earlier.files
+    files[file_names.dyes] = contents(before.workshops.get(id) else return false).dyes
+    earlier.finished_at is not none
+      and later == Cloth { ..earlier, files, version: manifest.version(later.files) }
   })
 }
 
@@ -155,13 +161,19 @@ pub fn follows_roles(before: State, after: State, tx: Tx) -> Bool {
       before.originals,
       ((id, _), _, _) => may(before, tx, id, :design),
     )
-    and after.cloths.all_changes(before.cloths, ((id, _), _, row) => {
-      may(before, tx, id, if row is none { :design } else { :make_cloth })
+    and after.cloths.all_changes(before.cloths, ((id, _), was, now) => {
+      may(before, tx, id, action_on_cloth(was, now))
     })
     and after.people.all_changes(before.people, ((workshop, member), _, role) => {
       is_leaving = member == tx.user_id and role is none
       is_leaving or may(before, tx, workshop, :manage_people)
     })
+}
+
+fn action_on_cloth(was: Private<Cloth>?, now: Private<Cloth>?) -> roles.Action {
+  later = contents(now else return :design)
+  earlier = contents(was else return :make_cloth)
+  if later.files == earlier.files { :make_cloth } else { :design }
 }
 
 // Whoever founds a workshop has no role in it yet.

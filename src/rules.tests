@@ -239,3 +239,55 @@ test "a finished cloth keeps its record, and stays finished" {
   expect who_may_record(["adi"], each(["adi", "adi"][..], [], ["ann"]), Moment.epoch()).is_empty()
   expect who_may(state => put_cloth(edit state, "finished", "2#")).is_empty()
 }
+
+const finished_cloth = Cloth { ..fit_cloth, finished_at: Moment.epoch() }
+
+// A cloth with one file replaced, and the version that goes with that.
+fn with_file(take cloth: Cloth, name: Str, text: Str) -> Cloth {
+  cloth.files[name] = digest_of(text)
+  Cloth { ..cloth, version: manifest.version(cloth.files) }
+}
+
+// The workshop's table has become "# new" since the cloth started. Another cloth holds the old one.
+fn who_may_update(from: Cloth, to: Cloth) -> List<Str> {
+  var before = sample_state()
+  start_cloth(edit before, "other")
+  start_cloth(edit before, "trial", from)
+  _ = add_original(edit before, "w", "# new")
+  point_at_dyes(edit before, "# new")
+  ["ann", "dewi", "adi", "bo", ""].filter(user_id => {
+    is_allowed_in(before, user_id, state => start_cloth(edit state, "trial", to))
+  })
+}
+
+test "a designer or an owner may give a finished cloth the workshop's table, and no other" {
+  expect who_may_update(finished_cloth, with_file(finished_cloth, "dyes.txt", "# new"))
+    == ["ann", "dewi"]
+  expect who_may_update(finished_cloth, with_file(finished_cloth, "dyes.txt", "2#")).is_empty()
+}
+
+test "a cloth in progress keeps its table, even in the change that finishes it" {
+  updated = with_file(each(fit_cloth, finished_cloth), "dyes.txt", "# new")
+  expect who_may_update(fit_cloth, updated).is_empty()
+}
+
+test "a finished cloth keeps its other files, whether or not it takes a new table" {
+  var cloth = with_file(finished_cloth, "dyes.txt", each("# dyes", "# new"))
+  name = each("chart.txt", "baths.txt", "dots.txt", "other.txt")
+  expect who_may_update(finished_cloth, with_file(cloth, name, "# new")).is_empty()
+
+  _ = cloth.files.swap_remove(each("dots.txt", "dyes.txt"))
+  cloth.version = manifest.version(cloth.files)
+  expect who_may_update(finished_cloth, cloth).is_empty()
+}
+
+test "a cloth's version changes just with its table, and nothing else does" {
+  updated = with_file(finished_cloth, "dyes.txt", "# new")
+  changed = each(
+    Cloth { ..finished_cloth, version: "other" },
+    Cloth { ..updated, version: finished_cloth.version },
+    Cloth { ..updated, name: "Other" },
+    Cloth { ..updated, started_at: Moment.epoch() + 1h },
+  )
+  expect who_may_update(finished_cloth, changed).is_empty()
+}

@@ -49,8 +49,9 @@ pub DesignIndexes is store.Indexes<Key, Private<Design>> {
 // Which account recorded a step, and when.
 pub data Done is Json { by: Text, at: Moment }
 
-// `version` is the one that its design had when it started, and `files` includes the dye table.
-// `done` has step 1 first, and no gaps, so a step's number isn't stored.
+// `files` includes the dye table. `version` is the one that its design had when it started, or that
+// of its own files once it has taken another table. `done` has step 1 first, and no gaps, so a
+// step's number isn't stored.
 pub data Cloth {
   name: Title,
   design: Text,
@@ -99,7 +100,7 @@ pub State is saved_state.Stored {
     proved require follows_roles
 
     keeps_cloths = tx.keeps_rule(
-      "a cloth keeps its files, and stays until it's finished",
+      "a cloth stays until it's finished, and only then may take its workshop's dye table",
       rules.keeps_cloths(before, after),
     )
     proved require keeps_cloths
