@@ -94,6 +94,7 @@ artisan may use every GET, a designer may do all that an artisan may, and an own
 | `GET`, `DELETE /cloths/:id` | designer | A cloth, its files and `steps_done`. It can be deleted once it's finished |
 | `POST`, `DELETE /cloths/:id/steps/:n/done` | artisan | Records the next step, or takes back the last. Only a designer may take back someone else's |
 | `POST /cloths/:id/finish` | artisan | Marks it finished. With some steps recorded but not all, it gets 409 `steps_left` unless the body has `"abandon": true` |
+| `POST /cloths/:id/dyes` | designer | Gives a finished cloth the workshop's dye table as it is now |
 | `GET /designs/:id/check`, `/cloths/:id/check` | | The check |
 | `GET /designs/:id/originals`, `/cloths/:id/originals` | | A ZIP of the chart, the bath order, its layers and the dye table. An inconsistent design gets 409 |
 | `GET /designs/:id/steps`, `/cloths/:id/steps` | | The bath order's steps |

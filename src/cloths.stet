@@ -1,5 +1,5 @@
 // The routes for cloths. A cloth holds the files that it started with, whatever becomes of its
-// design.
+// design. Once it's finished, it may be given its workshop's dye table in place of its own.
 import error
 import json { Json }
 import server/http { Created, Reply, Request, Response, SignedIn }
@@ -27,6 +27,7 @@ pub fn add_routes(edit router: http.Router<Text>) {
   router.write("POST /workshops/:workshop/cloths/:id/steps/:n/done", record_step)
   router.write("DELETE /workshops/:workshop/cloths/:id/steps/:n/done", take_back_step)
   router.write("POST /workshops/:workshop/cloths/:id/finish", finish)
+  router.write("POST /workshops/:workshop/cloths/:id/dyes", update_dyes)
   router.write("DELETE /workshops/:workshop/cloths/:id", delete)
 }
 
@@ -251,14 +252,46 @@ fn finish(
   })
 }
 
+fn update_dyes(
+  caller: SignedIn<Text>,
+  request: Request,
+  workshop: Str,
+  id: Str,
+  seen: Precondition,
+) -> Response {
+  database.write(request, caller, (state, tx) => {
+    viewer = access.writer_for(state, tx, workshop, :design)
+    http.json_of(200, view(id, give_table(edit state, viewer, id, seen)))
+  })
+}
+
+// The table is one of the files that a cloth in progress has to keep.
+fn give_table(edit state: State, viewer: Viewer, id: Str, seen: Precondition) -> Cloth {
+  var cloth = viewer.cloth(state, id)
+  dyes = viewer.details(state).dyes
+  transfers.require_version(seen.if_version, dyes)
+  replaced = copy cloth.files[file_names.dyes]
+  if replaced == dyes { return cloth }
+  require_finished(cloth)
+
+  cloth.files[file_names.dyes] = dyes
+  cloth.version = manifest.version(cloth.files)
+  state.cloths.put(viewer.key(id), Private(viewer.workshop(), cloth))
+  originals.release(edit state, viewer, replaced)
+  cloth
+}
+
+fn require_finished(cloth: Cloth) {
+  if cloth.finished_at is none {
+    fail error.conflict("finish the cloth first", code: "in_progress")
+  }
+}
+
 fn delete(caller: SignedIn<Text>, request: Request, workshop: Str, id: Str) -> Response {
   database.write(request, caller, (state, tx) => {
     viewer = access.writer_for(state, tx, workshop, :design)
     cloth = viewer.cloth(state, id)
-    if cloth.finished_at is none {
-      fail error.conflict("finish the cloth first", code: "in_progress")
-    }
-
+    require_finished(cloth)
     state.cloths.remove(viewer.key(id))
     for _, digest in cloth.files { originals.release(edit state, viewer, digest) }
     http.empty(204)

@@ -800,6 +800,7 @@ test "however someone goes, no write that they repeat shows them the workshop" w
       ("POST", "{cloth}/steps/1/done", ""),
       ("DELETE", "{cloth}/steps/1/done", ""),
       ("POST", "{cloth}/finish", ""),
+      ("POST", "{cloth}/dyes", ""),
     ]
     for at, (method, path, body) in writes {
       expect bo.with_header("idempotency-key", "{at}").call(method, path, body).status() is 200
@@ -1257,6 +1258,213 @@ test "a cloth's record agrees with a plain model, whatever its people do" (
   })
 }
 
+const short_table = "white + yellow = yellow\nwhite + indigo = blue"
+
+fn full_table() -> Text { sample.flower()["dyes.txt"] }
+
+fn set_table(designer: TestClient, workshop: Str, table: Str) {
+  expect designer.put("{workshop}/dyes", table, :text).status() == 200
+}
+
+// Takes a cloth of the flower through its steps under the short table, and returns its path.
+fn make_trial(designer: TestClient, workshop: Str, design: Str) -> Text {
+  set_table(designer, workshop, short_table)
+  trial = add_cloth(designer, design)
+  for step in 1..=5 { expect record(designer, trial, step).status() == 200 }
+  expect designer.post("{trial}/finish", "").status() == 200
+  trial
+}
+
+fn update(designer: TestClient, cloth: Str) -> Reply { designer.post("{cloth}/dyes", "") }
+
+// A check's verdict, and its counts of right, wrong and unknown cells.
+fn tally(client: TestClient, cloth: Str) -> Text {
+  checked = client.get("{cloth}/check")
+  counts = ["right", "wrong", "unknown"].map(kind => checked.text_at("cells.{kind}"))
+  "{checked.text_at("verdict")} {counts.join("/")}"
+}
+
+fn unpacked(client: TestClient, cloth: Str) -> Map<Text, Text> {
+  unzip.unpack(client.get("{cloth}/originals").bytes())
+}
+
+fn flower_with(table: Str) -> Map<Text, Text> {
+  var files = sample.flower()
+  files["dyes.txt"] = table
+  files
+}
+
+test "a trial shows its colors once it's updated, and keeps its other files and its record"
+    with scenarios {
+  with_flower((ann, workshop, design) => {
+    trial = make_trial(ann, workshop, design)
+    (before, steps) = (ann.get(trial), ann.get("{trial}/steps"))
+    scenarios.wait(1h)
+    set_table(ann, workshop, full_table())
+    expect tally(ann, trial) == "unknown 15/0/20"
+
+    updated = update(ann, trial)
+    expect answer(updated) == "200 5" and updated.body == ann.get(trial).body
+    expect tally(ann, trial) == "right 35/0/0"
+    expect ann.get("{trial}/check").json_at("missing_combinations") == "[]"
+    expect ann.get("{trial}/cells/2/2").text_at("steps.4.color") == "green"
+    expect unpacked(ann, trial) == sample.flower()
+    expect updated.json_at("files") == ann.get(design).json_at("files")
+
+    version = updated.text_at("version")
+    expect version != before.text_at("version")
+    expect ann.get("{trial}/originals").header("x-design-version") == version
+    for route in ["check", "steps", "steps/5", "cells/2/2"] {
+      expect ann.get("{trial}/{route}").text_at("version") == version
+    }
+
+    for field in ["name", "design", "started_at", "finished_at", "steps_done"] {
+      expect updated.json_at(field) == before.json_at(field)
+    }
+
+    expect ann.get("{trial}/steps").json_at("steps") == steps.json_at("steps")
+    again = update(ann, trial)
+    expect again.status() == 200 and again.body == updated.body
+  })
+}
+
+test "a trial takes a table that makes it wrong, and keeps it until it's updated again"
+    with scenarios {
+  with_flower((ann, workshop, design) => {
+    trial = make_trial(ann, workshop, design)
+    set_table(ann, workshop, "{short_table}\nyellow + indigo = olive")
+    expect update(ann, trial).status() == 200 and tally(ann, trial) == "wrong 15/20/0"
+    last = ann.get("{trial}/steps/5")
+    expect map_at(last, "colors")
+      == "1.......2 / .aaabaaa. / .aawwwaa. / .bwwywwb. / .aawwwaa. / .aaabaaa. / 3........"
+    expect last.json_at("legend")
+      == `[{"letter":"a","color":"olive"},{"letter":"b","color":"blue"},`
+        + `{"letter":"w","color":"white"},{"letter":"y","color":"yellow"}]`
+
+    set_table(ann, workshop, full_table())
+    expect tally(ann, trial) == "wrong 15/20/0"
+    expect update(ann, trial).status() == 200 and tally(ann, trial) == "right 35/0/0"
+  })
+}
+
+test "a trial takes the whole table, even without a line that it had" with scenarios {
+  with_flower((ann, workshop, design) => {
+    trial = make_trial(ann, workshop, design)
+    set_table(ann, workshop, "white + yellow = yellow\nyellow + indigo = green")
+    expect update(ann, trial).status() == 200 and tally(ann, trial) == "unknown 31/0/4"
+    expect ann.get("{trial}/check").json_at("missing_combinations")
+      == `[{"cloth":"white","dye":"indigo"}]`
+  })
+}
+
+test "an update outlasts a restart, and a table is kept just while a trial holds it"
+    with scenarios {
+  with_flower((ann, workshop, design) => {
+    (first, second) = (make_trial(ann, workshop, design), make_trial(ann, workshop, design))
+    before = ann.get(second).body
+    set_table(ann, workshop, full_table())
+    expect update(ann, first).status() == 200
+    kill()
+    start([])
+
+    expect tally(ann, first) == "right 35/0/0" and tally(ann, second) == "unknown 15/0/20"
+    expect ann.get(second).body == before and unpacked(ann, second) == flower_with(short_table)
+    expect ann.delete(second).status() == 204 and unpacked(ann, first) == sample.flower()
+    expect scenarios.stored_rows("originals").size == 6
+
+    set_table(ann, workshop, "")
+    expect scenarios.stored_rows("originals").size == 7
+    expect update(ann, first).status() == 200 and unpacked(ann, first) == flower_with("")
+    expect scenarios.stored_rows("originals").size == 6
+  })
+}
+
+test "a trial is updated whatever has become of its design" with scenarios {
+  with_flower((ann, workshop, design) => {
+    (first, second) = (make_trial(ann, workshop, design), make_trial(ann, workshop, design))
+    set_table(ann, workshop, full_table())
+    expect upload(ann, design, "heart.txt", sample.flower()["tips.txt"]) == 200
+    before = ann.get(design).body
+    expect update(ann, first).status() == 200 and tally(ann, first) == "right 35/0/0"
+    expect unpacked(ann, first) == sample.flower() and ann.get(design).body == before
+
+    expect ann.delete(design).status() == 204
+    expect update(ann, second).status() == 200 and tally(ann, second) == "right 35/0/0"
+  })
+}
+
+test "an update's if_version is the SHA-256 of the workshop's table" with scenarios {
+  with_flower((ann, workshop, design) => {
+    trial = make_trial(ann, workshop, design)
+    set_table(ann, workshop, full_table())
+    stale = [originals.digest_of(short_table), "", ann.get(design).text_at("version")]
+
+    // The second time, the trial already has the table.
+    for expected in ["unknown 15/0/20", "right 35/0/0"] {
+      for version in stale {
+        expect answer(ann.post("{trial}/dyes?if_version={version}", "")) == "409 changed"
+      }
+
+      expect tally(ann, trial) == expected
+      expect ann.post("{trial}/dyes?if_version={originals.digest_of(full_table())}", "").status()
+        == 200
+    }
+  })
+}
+
+test "only a designer or an owner updates a trial" with scenarios {
+  with_flower((ann, workshop, design) => {
+    (adi, _) = hire(ann, workshop, "adi", "artisan")
+    (dewi, _) = hire(ann, workshop, "dewi", "designer")
+    (trial, made_up) = (make_trial(ann, workshop, design), "{workshop}/cloths/none")
+    before = ann.get(trial).body
+    set_table(ann, workshop, full_table())
+
+    bo = sign_up("bo")
+    expect answer(update(adi, trial)) == "403 not_allowed"
+    expect answer(update(bo, trial)) == "404 not_found"
+    expect refusal(update(bo, trial)) == refusal(update(bo, made_up))
+    expect ann.get(trial).body == before
+    expect update(dewi, trial).status() == 200 and update(dewi, made_up).status() == 404
+  })
+}
+
+test "a cloth in progress keeps its table, until it's finished or abandoned" with scenarios {
+  with_flower((ann, workshop, design) => {
+    set_table(ann, workshop, short_table)
+    cloth = add_cloth(ann, design)
+    for step in 1..=each(0, 2, 5) { expect record(ann, cloth, step).status() == 200 }
+    before = ann.get(cloth).body
+    unchanged = update(ann, cloth)
+    expect unchanged.status() == 200 and unchanged.body == before
+
+    set_table(ann, workshop, full_table())
+    expect answer(update(ann, cloth)) == "409 in_progress"
+    expect answer(ann.post("{cloth}/dyes?if_version=stale", "")) == "409 changed"
+    expect ann.get(cloth).body == before and unpacked(ann, cloth) == flower_with(short_table)
+
+    expect ann.post("{cloth}/finish", abandon).status() == 200
+    expect update(ann, cloth).status() == 200 and unpacked(ann, cloth) == sample.flower()
+  })
+}
+
+// With an unused layer, a cloth starts with a version that isn't that of its own files.
+test "a trial's version changes just when its table's bytes do" with scenarios {
+  with_flower((ann, workshop, design) => {
+    expect upload(ann, design, "spare.txt", "1#") == 200
+    trial = make_trial(ann, workshop, design)
+    var version = ann.get(trial).text_at("version")
+    expect update(ann, trial).text_at("version") == version
+
+    for table in ["\u{feff}{short_table} \r\n", copy short_table] {
+      set_table(ann, workshop, table)
+      updated = ann.post("{trial}/dyes", "a body is ignored")
+      expect updated.text_at("version") != version and unpacked(ann, trial) == flower_with(table)
+      version = updated.text_at("version")
+    }
+  })
+}
+
 // Creates one workshop, for the tests below, which find each route by themselves.
 fn set_up_customer(name: Str) -> Customer {
   owner = sign_up(name)
@@ -1275,17 +1483,21 @@ fn set_up_customer(name: Str) -> Customer {
     if not is_kept { expect designer.delete(cloth).status() == 204 }
   }
 
+  trial = add_cloth(artisan, design)
+  expect artisan.post("{trial}/finish", "").status() == 200
   expect upload(designer, design, "spare.txt", "1#") == 200
   expect designer.delete("{design}/files/spare.txt").status() == 204
   expect designer.post("{design}/preview/second.txt", sample.leaky_second, :text).status() == 200
   dyes = "{workshop}/dyes?if_version={originals.digest_of(sample.dyes)}"
-  expect designer.put(dyes, "# {name}'s dyes\n{sample.dyes}", :text).status() == 200
+  version = designer.put(dyes, "# {name}'s dyes\n{sample.dyes}", :text).text_at("version")
+  expect designer.post("{trial}/dyes?if_version={version}", "").status() == 200
   Customer {
     people: [owner, designer, artisan],
     refused: [
       (designer, "PUT /workshops/:workshop/people/:id"),
       (artisan, "PUT /workshops/:workshop/*"),
       (artisan, "DELETE /workshops/:workshop/cloths/:id"),
+      (artisan, "POST /workshops/:workshop/cloths/:id/dyes"),
       (artisan, "POST DELETE /workshops/:workshop/designs/*"),
     ],
     leavers: [(spare, owner.new_request("DELETE", spare_path, ""))],
@@ -1320,6 +1532,7 @@ test "nobody outside a workshop can tell what it stores" with scenarios {
       _ = record(outsider, "{hers}/cloths/x", 1)
       _ = take_back(outsider, "{hers}/cloths/x", 1)
       _ = outsider.post("{hers}/cloths/x/finish", "")
+      _ = update(outsider, "{hers}/cloths/x")
       for path in ["people/x", "cloths/x"] { _ = outsider.delete("{hers}/{path}") }
     }
   })
@@ -1344,6 +1557,7 @@ test "nobody outside a workshop can tell that it has a design" with scenarios {
       _ = record(outsider, "{hers}/cloths/{id}", 1)
       _ = take_back(outsider, "{hers}/cloths/{id}", 1)
       _ = outsider.post("{hers}/cloths/{id}/finish", "")
+      _ = update(outsider, "{hers}/cloths/{id}")
       for path in ["people/{id}", "cloths/{id}", "designs/{id}/files/first.txt"] {
         _ = outsider.delete("{hers}/{path}")
       }
@@ -1376,7 +1590,7 @@ test "no route tells an outsider whether there's such a cloth, and no sheet such
     wanted = json.object().put("name", "Sarong").put("design", consistent).finish()
     routes = scenarios.served_routes()
       .filter(((_, pattern)) => ["/cloths", "/steps", "/cells"].any(part => pattern.contains(part)))
-    expect routes.size >= 15
+    expect routes.size >= 16
     for (method, route) in routes {
       pattern = with_place(route)
       expect not pattern.replace(":workshop", "").replace(":id", "").has(':')
