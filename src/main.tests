@@ -1421,9 +1421,16 @@ test "only a designer or an owner updates a trial" with scenarios {
     set_table(ann, workshop, full_table())
 
     bo = sign_up("bo")
-    expect answer(update(adi, trial)) == "403 not_allowed"
-    expect answer(update(bo, trial)) == "404 not_found"
-    expect refusal(update(bo, trial)) == refusal(update(bo, made_up))
+    elsewhere = trial.replace(workshop, found_workshop(bo))
+    queries = [short_table, full_table()].map(table => "?if_version={originals.digest_of(table)}")
+    for query in queries + [""] {
+      expect answer(adi.post("{trial}/dyes{query}", "")) == "403 not_allowed"
+      for path in [trial, elsewhere] {
+        refused = bo.post("{path}/dyes{query}", "")
+        expect refused.status() == 404 and refusal(refused) == refusal(update(bo, made_up))
+      }
+    }
+
     expect ann.get(trial).body == before
     expect update(dewi, trial).status() == 200 and update(dewi, made_up).status() == 404
   })
@@ -1489,8 +1496,11 @@ fn set_up_customer(name: Str) -> Customer {
   expect designer.delete("{design}/files/spare.txt").status() == 204
   expect designer.post("{design}/preview/second.txt", sample.leaky_second, :text).status() == 200
   dyes = "{workshop}/dyes?if_version={originals.digest_of(sample.dyes)}"
-  version = designer.put(dyes, "# {name}'s dyes\n{sample.dyes}", :text).text_at("version")
-  expect designer.post("{trial}/dyes?if_version={version}", "").status() == 200
+  expect designer.put(dyes, "# {name}'s dyes\n{sample.dyes}", :text).status() == 200
+
+  // With an if_version here, the access test stops finding one that works for the uploads. So
+  // "only a designer or an owner updates a trial" tries that.
+  expect update(designer, trial).status() == 200
   Customer {
     people: [owner, designer, artisan],
     refused: [
