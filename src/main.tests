@@ -6,7 +6,7 @@ import server/access_test { Customer }
 import server/request_search
 import server/scenarios { Reply, TestClient, anonymous, as_user, kill, start }
 import server/two_worlds
-import ./model { Replacement, Sketch }
+import ./model { Replacement, Results, Sketch }
 import ./originals
 import ./sample
 import ./unzip
@@ -501,7 +501,7 @@ test "a preview of a workshop's 5,001st file is refused, unless it frees another
       ("a.txt", a),
       ("spare.txt", "1#"),
     ]))
-    expect start_cloth(ann, design).status() == 201
+    cloth = "{workshop}/cloths/{start_cloth(ann, design).text_at("id")}"
     fill_workshop(ann, workshop)
 
     for (name, text) in [("more.txt", "2#"), ("a.txt", "2#"), ("dyes.txt", "a + b = c")] {
@@ -511,6 +511,17 @@ test "a preview of a workshop's 5,001st file is refused, unless it frees another
 
     expect preview(ann, design, "spare.txt", "2#").status() == 200
     expect preview(ann, design, "more.txt", a).status() == 200
+
+    // The workshop takes a table that's already stored, as a layer. Only the cloth then holds the
+    // first one, which stops counting once the cloth is updated.
+    expect upload(ann, design, "spare.txt", "#1") == 200
+    set_table(ann, workshop, "#1")
+    expect ann.post("{cloth}/finish", "").status() == 200
+    expect upload(ann, design, "more.txt", "2#") == 409
+    expect update(ann, cloth).status() == 200
+    expect preview(ann, design, "more.txt", "2#").status() == 200
+    expect upload(ann, design, "more.txt", "2#") == 200
+    expect upload(ann, design, "last.txt", "3#") == 409
   })
 }
 
@@ -699,6 +710,7 @@ type Event =
   | delete_b
   | start(accept_flaws: Bool)
   | delete_oldest_cloth
+  | update_newest_cloth(new_table: Results?, finishes: Bool)
   | power_loss
 
 type Events = List<Event> where it.size <= 10
@@ -723,7 +735,7 @@ test "a design and its cloths agree with a plain model, whatever is done to them
     ann = sign_up("ann")
     workshop = found_workshop(ann)
     design = add_design(ann, workshop, first.files())
-    var sketch = first, started = List<(Text, Sketch)>()
+    var sketch = first, started = List<(Text, Sketch)>(), finished = Set<Text>()
     for event in [Event.start(true)] + events {
       match event {
         :replace(replacement) => {
@@ -754,6 +766,19 @@ test "a design and its cloths agree with a plain model, whatever is done to them
           expect ann.post("{cloth}/finish", "").status() == 200
             and ann.delete(cloth).status() == 204
         }
+        :update_newest_cloth(new_table, finishes) => if started.pop() is some((cloth, had)) {
+          sketch.results = new_table else sketch.results
+          set_table(ann, workshop, sketch.files()["dyes.txt"])
+          if finishes {
+            expect ann.post("{cloth}/finish", "").status() == 200
+            _ = finished.add(cloth)
+          }
+
+          wanted = Sketch { ..had, results: sketch.results }
+          is_allowed = finished.has(cloth) or wanted == had
+          expect answer(update(ann, cloth)) == if is_allowed { "200 0" } else { "409 in_progress" }
+          started.push((cloth, if is_allowed { wanted } else { had }))
+        }
         :power_loss => {
           scenarios.power_loss()
           start([])
@@ -761,7 +786,7 @@ test "a design and its cloths agree with a plain model, whatever is done to them
       }
 
       expect_like(ann, design, sketch)
-      for (cloth, as_started) in started { expect_like(ann, cloth, as_started) }
+      for (cloth, its_own) in started { expect_like(ann, cloth, its_own) }
     }
 
     expect ann.get("{workshop}/cloths").int_at("items.size") == started.size
@@ -1469,6 +1494,79 @@ test "a trial's version changes just when its table's bytes do" with scenarios {
       expect updated.text_at("version") != version and unpacked(ann, trial) == flower_with(table)
       version = updated.text_at("version")
     }
+  })
+}
+
+// Runs a scene with Ann, her workshop's path, and that of a finished cloth of the sample. The
+// workshop's table has been emptied since, so only the cloth holds its own.
+fn with_outdated_cloth(scene: fn(TestClient, Str, Str)) {
+  with_sample((ann, workshop, design) => {
+    cloth = add_cloth(ann, design)
+    expect ann.post("{cloth}/finish", "").status() == 200
+    set_table(ann, workshop, "")
+    scene(ann, workshop, cloth)
+  })
+}
+
+test "what's read during an update is all from before it, or all from after" with scenarios {
+  with_outdated_cloth((ann, _, cloth) => {
+    path = "{cloth}/{each("check", "steps/5", "cells/2/4", "originals")}"
+    before = ann.get(path)
+    replies = simulate(only: [], () => tasks.map_index(2, task => {
+      if task == 0 { update(ann, cloth) } else { ann.get(path) }
+    }))
+
+    after = ann.get(path)
+    expect replies[0].status() == 200 and after.bytes() != before.bytes()
+    like = if replies[1].contains(replies[0].text_at("version")) { after } else { before }
+    expect replies[1].bytes() == like.bytes()
+  })
+}
+
+test "an update never takes a table that replaced the one it asked for" with scenarios {
+  with_outdated_cloth((ann, workshop, cloth) => {
+    replies = simulate(only: [], () => tasks.map_index(2, task => {
+      if task == 0 {
+        ann.post("{cloth}/dyes?if_version={originals.digest_of("")}", "")
+      } else {
+        ann.put("{workshop}/dyes", short_table, :text)
+      }
+    }))
+
+    expect replies[1].status() == 200 and ann.get("{workshop}/dyes").body == short_table
+    expect [("200 0", ""), ("409 changed", sample.dyes)].has(
+      (answer(replies[0]), unpacked(ann, cloth)["dyes.txt"])
+    )
+  })
+}
+
+test "a cloth that's deleted as it's updated leaves no table behind" with scenarios {
+  with_outdated_cloth((ann, _, cloth) => {
+    statuses = simulate(only: [], () => tasks.map_index(2, task => {
+      if task == 0 { update(ann, cloth).status() } else { ann.delete(cloth).status() }
+    }))
+
+    expect statuses == [200, 204] or statuses == [404, 204]
+    expect ann.get(cloth).status() == 404 and scenarios.stored_rows("originals").size == 6
+  })
+}
+
+// This runs many times, with a crash, a power loss, a full disk or a failed sync at each write.
+test "whatever fails, a cloth has one whole table, and a retried update takes no later one"
+    with scenarios {
+  with_outdated_cloth((ann, workshop, cloth) => {
+    before = ann.get(cloth).text_at("version")
+    repeating = ann.with_header("idempotency-key", "k")
+    reply = simulate(() => update(repeating, cloth))
+    is_updated = ann.get(cloth).text_at("version") != before
+    if reply.end is :status(200) { expect is_updated }
+    expect unpacked(ann, cloth)
+      == sample.files_with("dyes.txt", if is_updated { "" } else { sample.dyes })
+
+    first = update(repeating, cloth)
+    set_table(ann, workshop, short_table)
+    expect first.status() == 200 and update(repeating, cloth).body == first.body
+    expect unpacked(ann, cloth) == sample.files_with("dyes.txt", "")
   })
 }
 
