@@ -141,6 +141,15 @@ def take_through_steps(cloth):
     assert call("DELETE", f"{cloth}/steps/100/done")["steps_done"] == 99
 
 
+def bring_up_to_date(workshop, cloth, files, dyes):
+    before = call("GET", cloth)
+    table = call("PUT", f"{workshop}/dyes", dyes)["version"]
+    after = call("POST", f"{cloth}/dyes?if_version={table}")
+    assert after["version"] != before["version"] and after["steps_done"] == before["steps_done"]
+    assert unzip(f"{cloth}/originals") == files | {"dyes.txt": dyes}
+    assert call("GET", f"{cloth}/check")["version"] == after["version"]
+
+
 server = start()
 try:
     token = call("POST", "/join", {"name": "ann", "password": "a long password"})["token"]
@@ -163,6 +172,7 @@ try:
     assert call("GET", f"{cloth}/check")["cells"]["wrong"] == CLOTH_CELLS
     take_through_steps(cloth)
     call("POST", f"{cloth}/finish", {"abandon": True})
+    bring_up_to_date(workshop, cloth, files, dyes.replace(color(700), color(701)))
     call("DELETE", cloth)
 
     server.terminate()

@@ -1,5 +1,5 @@
 #!/usr/bin/env python3
-"""A cloth that an older release stored has no step recorded, and can have.
+"""A cloth that an older release stored has no step recorded, and can have. It can take a new table too.
 
 The last release without a record of steps wrote stored/before_steps.journal, as Ann started a cloth of
 README.md's flower. A scene can't log in to it, since it has a real password hash."""
@@ -21,7 +21,10 @@ def start():
 
 def call(method, path, body=None):
     request = urllib.request.Request(os.environ["URL"] + path, method=method)
-    if body is not None:
+    if isinstance(body, str):
+        request.data = body.encode()
+        request.add_header("content-type", "text/plain")
+    elif body is not None:
         request.data = json.dumps(body).encode()
         request.add_header("content-type", "application/json")
     with opener.open(request, timeout=60) as reply:
@@ -34,7 +37,8 @@ server = start()
 try:
     ann = call("POST", "/login", {"name": "ann", "password": "ann password"})
     opener.addheaders = [("authorization", f"Bearer {ann['token']}")]
-    cloths = f"/workshops/{call('GET', '/workshops')['items'][0]['id']}/cloths"
+    workshop = f"/workshops/{call('GET', '/workshops')['items'][0]['id']}"
+    cloths = f"{workshop}/cloths"
     [listed] = call("GET", cloths)["items"]
     cloth = f"{cloths}/{listed['id']}"
     before = call("GET", cloth)
@@ -47,5 +51,10 @@ try:
     recorders = [step.get("done", {}).get("by") for step in call("GET", f"{cloth}/steps")["steps"]]
     assert recorders == [ann["id"], None, None, None, None]
     assert call("GET", f"{cloth}/check")["verdict"] == "right"
+
+    call("POST", f"{cloth}/finish", {"abandon": True})
+    call("PUT", f"{workshop}/dyes", "white + yellow = yellow")
+    assert call("POST", f"{cloth}/dyes")["version"] != before["version"]
+    assert call("GET", f"{cloth}/check")["verdict"] == "unknown"
 finally:
     server.kill()
