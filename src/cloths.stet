@@ -259,6 +259,10 @@ fn update_dyes(
   id: Str,
   seen: Precondition,
 ) -> Response {
+  claim before give_table(_, viewer, cloth, asked) {
+    viewer.workshop() == workshop and cloth == id and asked == seen
+  }
+
   database.write(request, caller, (state, tx) => {
     viewer = access.writer_for(state, tx, workshop, :design)
     http.json_of(200, view(id, give_table(edit state, viewer, id, seen)))
@@ -267,6 +271,36 @@ fn update_dyes(
 
 // The table is one of the files that a cloth in progress has to keep.
 fn give_table(edit state: State, viewer: Viewer, id: Str, seen: Precondition) -> Cloth {
+  spec key = (viewer.workshop(), id)
+  spec was = viewer.sees((old state).cloths.row(key))
+  spec table = viewer.sees((old state).workshops.row(viewer.workshop()))?.dyes
+
+  // Neither the verdict nor the design holds a cloth back.
+  claim succeeds
+    == (was is some(earlier)
+      and table is some(current)
+      and (seen.if_version is none or seen.if_version == current)
+      and (earlier.finished_at is not none or earlier.files.get("dyes.txt") == current))
+
+  // The cloth that's saved has the workshop's table, and is otherwise as it was but for its
+  // version.
+  claim if succeeds {
+    was is some(earlier)
+      and viewer.sees(state.cloths.row(key)) is some(saved)
+      and identical(saved, result)
+      and saved.files.get("dyes.txt") == table
+      and identical(saved, Cloth { ..earlier, files: saved.files, version: saved.version })
+      and every name: Text {
+        name == "dyes.txt" or saved.files.get(name) == earlier.files.get(name)
+      }
+  }
+
+  claim if fails or was?.files.get("dyes.txt") == table { identical(state, old state) }
+
+  // No other cloth changes, and no design or workshop does.
+  claim identical(state, State { ..old state, cloths: state.cloths, originals: state.originals })
+  claim state.cloths.differs_only_at(old state.cloths, key)
+
   var cloth = viewer.cloth(state, id)
   dyes = viewer.details(state).dyes
   transfers.require_version(seen.if_version, dyes)
