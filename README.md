@@ -2,8 +2,8 @@
 
 An HTTP store for a batik workshop's designs. It aligns a design's wax layers, dyes the cloth by the
 workshop's own table, and reports the areas that would come out wrong or unknown. Designers preview a
-replacement before they upload it, and a cloth keeps the files that it started with. Artisans get a sheet
-for each step, and record the steps as they do them.
+replacement before they upload it, and a cloth in progress keeps the files that it started with. Artisans
+get a sheet for each step, and record the steps as they do them. A finished cloth can take a newer dye table.
 
     stet build && tmp/main    # serves http://127.0.0.1:8080, and keeps its data in data/
 
@@ -106,7 +106,7 @@ A list returns `items`, and `next` to send as `?from=`. An error is `{error, mes
 A design's `version` changes with any of its files, or the dye table. Checks, sheets and previews return it,
 and so does a ZIP's `x-design-version` header. Send it as `?if_version=` when you change the design or
 start a cloth, and you get 409 if it's out of date. A new cloth may also have `if_version` in its body.
-For `PUT /dyes`, send the table's own SHA-256.
+For `PUT /dyes` and `POST /cloths/:id/dyes`, send the SHA-256 of the workshop's table.
 
 **A check** has a `verdict` of `right`, `wrong`, `unknown` or `inconsistent`.
 - `problems` are the files that are `missing` or `misaligned`. They make it inconsistent, and then no color is given.
@@ -154,6 +154,15 @@ cloth, or else the first of these that applies:
 
 Recording the last step doesn't finish the cloth. A retry under its `idempotency-key` gets its first answer.
 
+**Bringing a cloth's table up to date** lets a trial show its colors once the line that it lacked is added.
+`POST /cloths/:id/dyes` needs no body, and returns the cloth. It takes the workshop's whole table, whatever
+the verdict is then and whatever has become of its design, and gets a new `version`. Its check, sheets,
+histories, files and ZIP go by that table until you ask again. The one that it had is dropped, unless
+something else holds it. The first of these that applies changes nothing:
+1. 409 `changed`, if `?if_version=` is out of date.
+2. 200, if the cloth already has that very table.
+3. 409 `in_progress`, if it isn't finished, since it has to keep the files that it started with.
+
 **Limits.** A file may take 128 KiB, a grid 300 by 300 cells, a bath order 100 steps, and a design 120
 files. A workshop may have 500 people, 1,000 designs, 10,000 cloths and 5,000 different files, and an
 account may found 20 workshops. All stored data has to fit in memory.
@@ -186,7 +195,9 @@ before a reply is written as JSON or as a ZIP. They trust sign-in, the store and
 **Proved of cloths and access**
 - `cloths.add`, by which `POST /cloths` saves a cloth, starts one only if its design still has the files that were checked, and they're right, or they're consistent and its flaws are accepted. The cloth gets just the checked files that it needs, dye table included. An `if_version` that differs always stops it. Otherwise the check never holds back a right design that hasn't changed.
 - On any route, a new cloth has its design's chart and bath order, its workshop's dye table, and no file that isn't the design's.
-- No route changes a cloth's list of files and hashes, edits or removes a stored file that a cloth holds, or deletes a cloth that's in progress.
+- No route deletes a cloth that's in progress, changes its version or its list of files and hashes, or edits or removes a stored file that any cloth holds.
+- On any route, a finished cloth's list changes only by taking its workshop's dye table, for a designer or an owner. Its version changes at no other time, and nothing else about the cloth changes with them.
+- `cloths.give_table`, by which `POST /cloths/:id/dyes` does that, saves the cloth with the workshop's table and its other files as they were. It refuses a cloth of the workshop just if `if_version` differs, or the cloth is in progress and has another table. It changes no other cloth's row, and no design's or workshop's. If it refuses, or the cloth already has the table, it changes nothing.
 - On any route, a cloth starts with no step recorded. Its record changes only by gaining the next step of its own bath order, in the caller's name and at that time, or by losing its last. An artisan can't take back someone else's. A finished cloth stays finished, and its record never changes.
 - Given a cloth and its count of steps, `record.add` takes just the next step, and `record.take_back` just the last, unless it's finished. `record.finish` refuses just a cloth that has some steps recorded but not all, and isn't abandoned.
 - A workshop's rows are changed only as the caller's role allows, and its names, files, designs and cloths are opened only for its people. Only an owner adds people, sets their roles or removes others, and an artisan can't change a design or the dye table.
@@ -205,6 +216,7 @@ The quotas, and that a workshop has an owner, are checked in the same way.
 - A report's tally, the areas and maps of reports and previews, versions, JSON and ZIPs.
 - That the routes for steps, sheets and histories use the right files, step and cell, and each step's action, layer, dye and `done`.
 - Which refusal a change to the record gets, that its route passes on the step that was asked for, and reading `abandon`.
+- That a cloth's version differs once it has a new table, that its sheets and histories go by the same table as its check and ZIP, and which refusal an update gets.
 - That a cloth which an older release stored still opens, by test/older_cloth.py.
 - That an upload is stored byte for byte, and that a preview matches the real replacement, and is refused for lack of room just when its upload is.
 - That a valid request gets through its route, who sees the list of people, and that an outsider can't tell what dye table, designs or cloths a workshop has.
@@ -212,7 +224,7 @@ The quotas, and that a workshop has an owner, are checked in the same way.
 - Crashes, retries and simultaneous requests.
 
 src/model.tests is a plain model of a small design. Generated designs are compared with it as reports,
-as previews, as sheets, and through the server as they're edited and started. A cloth's record has a
+as previews, as sheets, and through the server as they're edited, started and given new tables. A cloth's record has a
 model too, in src/main.tests. test/largest.py runs the largest designs through the built server, where a
 preview takes about 2 s and 160 MB and a sheet under 1 s, and then designs whose checks take about as
 long as the server's usual CPU limit. slow/near_cpu_limit.sh sends many more of those.
