@@ -168,8 +168,11 @@ files. A workshop may have 500 people, 1,000 designs, 10,000 cloths and 5,000 di
 account may found 20 workshops. All stored data has to fit in memory.
 
 ## What's proved, and what's tested
-The proofs hold for all inputs. They begin with what the parsers make of each file's text, and end
-before a reply is written as JSON or as a ZIP. They trust sign-in, the store and the server library.
+The proofs hold for all inputs, with these gaps:
+- They take each file as the server reads it, so they wouldn't catch a line or a color's name that it misreads.
+- They end before a reply is written as JSON or as a ZIP.
+- Unless a rule speaks of a route, it's proved of the code that does the job. That the route hands that code the right things, and passes on its answer, is mostly only tested.
+- They trust sign-in, the store and the server library.
 
 **Proved of layers and dyes**
 - A grid's marks are just the digits that are written in it. Given a chart's grid and legend, its cloth is just the cells that have a legend's letter, in that letter's color.
@@ -177,31 +180,36 @@ before a reply is written as JSON or as a ZIP. They trust sign-in, the store and
 - A design is consistent just if its chart, dye table and bath order can be read, and every layer that the bath order names is there, can be read and lines up. Otherwise a problem is given. A file that's called missing or misaligned really is.
 - A consistent design is dyed by its own table, and by just the steps of its bath order, in their order.
 - A waxed cell keeps its color until a step removes its wax.
-- A bare cell that meets a combination missing from the table ends as unknown, and only a missing combination is reported so. `missing_combinations` has just those.
+- A bare cell that meets a combination missing from the table ends as unknown, and no other cell does. `missing_combinations` has just the first one that each such cell met.
 
 **Proved of checks, downloads and previews**
 - The verdict that a check's route returns is for the stored files of that design or cloth, read at one moment. It's `inconsistent` just if they don't fit. Otherwise it's `right` just if every cell comes out as intended, and `wrong` just if some cell is known not to.
-- What's packed for a design's download is just the files that its cloth needs, as they were stored at one moment. They fit together, and make the same cloth as the whole design. What's packed for a cloth is just its own files.
-- Given a design's files, a preview's verdicts are those before and after that one replacement, and it has `changes` just if both are consistent.
-- The marks that count for a new chart are just those of the layers that the bath order names, or all of its marks if it names none.
-- Given the designs before and after, no slide matches more of those marks than the one that's used, and none that ties with it matches a lower one. If the charts share none of them, they meet at the top left. The comparison picks out just the cells that differ, and its counts of changed and removed cells are exact. So is its choice of `fixed`, `spoiled`, `altered` or `added`.
-- If a design has layers, their marks stay where they were on the chart, and every cell comes out as it did, then the comparison finds no change, wherever the other marks go. That moving those leaves the cells as they were is only tested.
+- A design's download route packs just the files that its cloth needs, as they were stored at one moment. They fit together, and make the same cloth as the whole design. A cloth's download route packs just its own files.
+- A preview's verdicts are those before and after that one replacement, and it has `changes` just if both are consistent.
+- A preview lays one chart over the other by the rules under "A new chart".
+- With the charts laid that way, it finds just the cells that differ, counts the changed and removed ones exactly, and rightly calls each `fixed`, `spoiled`, `altered` or `added`. If marks have moved, that way may not be how the cloth really lies.
+- In a design with layers, a preview finds no change if the layers' marks stay put and every cell comes out as it did. That moving the chart's other marks leaves the cells as they were is only tested.
 
 **Proved of sheets and histories**
-- Given a consistent design, a cell's history has its intended color, and its wax and its color or missing combination after each step, by the same rules as a check.
-- The cloth that a sheet is drawn from has each cell as its history does. After the last step, it has just the check's cells, colors and unknowns. Its work is just the cells whose wax the step changes, or the bare ones in a bath. Drawing that as maps is only tested.
-- No sheet gives two colors the same letter, other than `*`. Which letter each gets, and that it's the same on every sheet, is only tested.
+- A cell's history has its intended color. After each step, it has the cell's wax and its color or missing combination, by the same rules as a check.
+- The cloth that a sheet is drawn from has each cell as its history does. After the last step, it has just the check's cells, colors and unknowns. Its work is just the cells whose wax the step changes, or the bare ones in a bath.
+- No two colors are given the same letter, other than `*`. Drawing a sheet's maps and legend with those letters is only tested. So is which letter a color gets, and that it's the same on every sheet.
 
-**Proved of cloths and access**
-- `cloths.add`, by which `POST /cloths` saves a cloth, starts one only if its design still has the files that were checked, and they're right, or they're consistent and its flaws are accepted. The cloth gets just the checked files that it needs, dye table included. An `if_version` that differs always stops it. Otherwise the check never holds back a right design that hasn't changed.
-- On any route, a new cloth has its design's chart and bath order, its workshop's dye table, and no file that isn't the design's.
-- No route deletes a cloth that's in progress, changes its version or its list of files and hashes, or edits or removes a stored file that any cloth holds.
-- On any route, a finished cloth's list changes only by taking its workshop's dye table, for a designer or an owner. Its version changes at no other time, and nothing else about the cloth changes with them.
-- `cloths.give_table`, by which `POST /cloths/:id/dyes` does that, saves the cloth with the workshop's table and its other files as they were. It refuses a cloth of the workshop just if `if_version` differs, or the cloth is in progress and has another table. It changes no other cloth's row, and no design's or workshop's. If it refuses, or the cloth already has the table, it changes nothing.
-- On any route, a cloth starts with no step recorded. Its record changes only by gaining the next step of its own bath order, in the caller's name and at that time, or by losing its last. An artisan can't take back someone else's. A finished cloth stays finished, and its record never changes.
-- Given a cloth and its count of steps, `record.add` takes just the next step, and `record.take_back` just the last, unless it's finished. `record.finish` refuses just a cloth that has some steps recorded but not all, and isn't abandoned.
-- A workshop's rows are changed only as the caller's role allows, and its names, files, designs and cloths are opened only for its people. Only an owner adds people, sets their roles or removes others, and an artisan can't change a design or the dye table.
-- `POST /join` reaches sign-up only once the code that it was sent has been admitted. While a code is set, just that text is admitted.
+**Proved of cloths**
+- A cloth starts only if its design still has the files that were checked, and any `if_version` matches. The design has to be right, or else consistent with its flaws accepted. Nothing else in the check holds back a right design.
+- It starts with just the checked files that it needs, dye table included.
+- On any route, a new cloth has its design's chart and bath order, its workshop's dye table, no other file that isn't the design's, and no step recorded.
+- No route deletes a cloth that's in progress, or changes its version or which files it has. No route edits or removes a stored file that any cloth holds.
+- On any route, a finished cloth's files change only when a designer or an owner gives it the workshop's dye table. Its version changes at no other time, and nothing else about it changes with them.
+- Bringing a cloth's table up to date gives it the workshop's table, and keeps its other files. It changes no other cloth, design or workshop. That it drops no file that a design or a workshop still holds is checked on every call.
+- That update is refused just if `if_version` is out of date, or the cloth is in progress and has another table. If it's refused, or the cloth already has the table, nothing changes.
+- On any route, a cloth's record changes only by gaining the next step of its own bath order, in the caller's name and at that time, or by losing its last. An artisan can't take back someone else's. A finished cloth stays finished, and its record never changes.
+- Until a cloth is finished, its next step can always be recorded, and its last taken back by someone who's allowed to. Finishing is refused just if some of its steps are recorded but not all, and it isn't abandoned.
+
+**Proved of access**
+- On any route, a workshop is changed only as the caller's role allows. Only an owner adds people, sets their roles or removes others, and an artisan can't change a design or the dye table.
+- On any route, a workshop's name, files, designs and cloths are opened only for its people. That someone who has left can't get an old reply again by a retry is only tested.
+- While a join code is set, `POST /join` signs up only someone who sends that very text.
 
 **Checked, but not proved.** The compiler checks that a preview saves nothing, and that only `POST /join`
 calls the library to sign someone up or add an account. A change to the data is refused unless each file
