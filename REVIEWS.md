@@ -54,3 +54,40 @@ All of it was through the built server.
   One that's cut short, damaged or already in use is refused. Cloths stored by 14e4708 still open and update.
 - The limits: 5,000 files, 10,000 cloths, and 120 files of 300 by 300 with 100 steps, whose preview took
   0.7 s. 150 of those previews at once all got 200 within 22 s, and the server's memory peaked at 2.2 GB.
+
+## 2027-01-09, at 0196e32
+This looked where the review above didn't, and found no new bug. The bug above is still there.
+
+### For the owner to decide
+Each of these was seen, and could hurt someone. README.md and NOTES.md warn of none of them.
+1. **A preview of `dyes.txt` covers one design, but its upload changes them all.** With `yellow + indigo = olive`,
+   an all-blue design's preview had no changed cell. That upload then turned the flower from `right` to `wrong`.
+2. **A version that's sent in the wrong way is ignored, and the change goes ahead.** A stale one as
+   `?if-version=`, `?ifVersion=` or an `If-Match` header replaced a file, with 200. So did `{"if_version": "stale"}`
+   as a body, which is how a new cloth may send it: `DELETE /designs/:id` deleted the design, and
+   `POST /cloths/:id/dyes` replaced the cloth's table. None of those can be undone.
+3. **No route changes or resets a password.** Whoever learns one can keep logging in, and if it's an owner's,
+   can remove the other owners. A sole owner who forgets theirs can never add or remove anyone again once
+   their token ends. The server's log says that's after 30 days, and 20 later logins ended one too.
+4. **Marks for the direction of text are refused in a color's name, and not ignored.** `yellow + indigo = green`
+   followed by U+200E or U+200F, as Arabic or Hebrew text may have, gets 400 about "a control character" that
+   can't be seen. That's deliberate and gives no wrong color, but README.md says invisible characters are ignored.
+5. **Two ZIPs of one version of a design may differ.** After the flower's chart.txt was uploaded again unchanged,
+   its ZIP had the same name and version, but other bytes, so comparing ZIPs by hash would show a change.
+
+### What was tried
+All of it was through the built server.
+- Memory filled under `STET_MEMORY=300M`, with a restart while full, and a full disk imitated by a limit on file
+  size. Writes got 507 or 503, reads went on, nothing was lost, and writes worked again once there was room.
+- Six workshops making about 470,000 random requests against a model, with every cut-off write retried under its
+  key, through 30 kills and stops and several rewrites of the store's log. Files, records and ZIPs all matched.
+- 23,000 characters in a color's name against Python's case folding and normal forms, odd characters around the
+  lines of each kind of file, and names of 128 KiB. One quibble: 60 bytes of Bengali U+09DF count as too long.
+- 10,000 cloths of 103 files each, where every write still took under 5 ms. Races at the limits on people, designs
+  and workshops, paging while rows are deleted, and chunked uploads at 128 KiB and one byte more.
+- 100 of the largest previews at once with 256 MB to 2 GB of memory, which the server outlived, though at 256 MB
+  even one gets 507. Callers who hang up mid-preview. Under two accounts' flood, a third's sheets took under 1 s.
+- Logging out across a restart, one key used by two callers or for two requests, passwords and tokens in the log
+  or the data, a copy of a running server's idle data folder, `unzip` and `jar`, and README.md's "Try it".
+
+Not tried: anything that takes moving the clock, such as a retry after its key has expired.
