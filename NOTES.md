@@ -1,10 +1,7 @@
 # Notes
 
 ## Open questions about the spec
-- Should a cloth in progress be able to take a new dye table? The ticket for `POST /cloths/:id/dyes` says
-  "a cloth", and its cases are all finished ones. But SPEC.md and rule 4 say that one in progress keeps its
-  exact files, and the table is one of them. So until it's finished it gets 409 `in_progress`, even with no
-  step recorded, unless it already has that very table. Allowing it would take an exception to rule 4.
+None.
 
 ## Rules that must always hold
 1. A waxed cell never changes color until its wax is removed.
@@ -35,6 +32,8 @@
 - A cloth that takes a new table gets the version of the files that it then has. That differs from its
   design's if the design has an unused layer, and going back to an earlier table may bring back an earlier
   version, whose download is the same byte for byte.
+- A cloth in progress may not take a new table. It gets 409 `in_progress`, even with no step recorded,
+  unless it already has that very table.
 - An abandoned cloth is finished, so it can be brought up to date too.
 - A layer is only slid, and never turned or flipped. One whose marks don't then fit is reported.
 - A design has one bath order, which names its layers, so one grid can both put wax on and take it off.
