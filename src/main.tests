@@ -1570,6 +1570,37 @@ test "whatever fails, a cloth has one whole table, and a retried update takes no
   })
 }
 
+test "a table with no combination is refused, as an upload or a preview" with scenarios {
+  with_flower((ann, workshop, design) => {
+    for table in ["", "\n\n", "# notes", full_table().replace("\n", "")] {
+      saved = ann.put("{workshop}/dyes", table, :text)
+      for reply in [saved, preview(ann, design, "dyes.txt", table)] {
+        expect reply.status() == 400 and reply.text_at("error") == "bad_file"
+      }
+    }
+
+    expect ann.get("{workshop}/dyes").body == full_table()
+    expect ann.get("{design}/check").text_at("verdict") == "right"
+    set_table(ann, workshop, "# notes\nwhite + yellow = yellow")
+  })
+}
+
+test "a new workshop's empty table can be checked against, and kept by a cloth" with scenarios {
+  with_server(() => {
+    ann = sign_up("ann")
+    workshop = found_workshop(ann)
+    empty = ann.get("{workshop}/dyes").body
+    design = add_design(ann, workshop, sample.flower().filter((name, _) => name != "dyes.txt"))
+    cloth = add_cloth(ann, design)
+    expect tally(ann, design) == "unknown 10/0/25"
+    expect ann.post("{cloth}/finish", "").status() == 200 and update(ann, cloth).status() == 200
+    expect preview(ann, design, "dyes.txt", full_table()).text_at("after.verdict") == "right"
+
+    set_table(ann, workshop, full_table())
+    expect tally(ann, cloth) == "unknown 10/0/25" and unpacked(ann, cloth) == flower_with(empty)
+  })
+}
+
 // Creates one workshop, for the tests below, which find each route by themselves.
 fn set_up_customer(name: Str) -> Customer {
   owner = sign_up(name)
