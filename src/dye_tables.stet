@@ -4,6 +4,7 @@ import server/http { Request, Response, SignedIn }
 import server/private_rows { Private }
 import server/verbs { Verbs }
 import ./access { Viewer }
+import ./dyes { has_combination }
 import ./file_names
 import ./originals
 import ./state { database, Digest, State, Workshop }
@@ -46,6 +47,9 @@ fn replace(
 
 // All that an upload does to the data. A preview tries it on a copy.
 pub fn store(edit state: State, viewer: Viewer, text: Str) -> Digest {
+  // No upload leaves a workshop without a combination.
+  proved require has_combination(text)
+
   before = viewer.details(state)
   dyes = originals.keep(edit state, viewer, text)
   state.workshops.put(viewer.workshop(), Private(viewer.workshop(), Workshop { ..before, dyes }))

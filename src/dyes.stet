@@ -22,6 +22,10 @@ pub fn parse(file: Str) -> DyeTable {
   results.filter((combination, _) => not disputed.has(combination))
 }
 
+pub spec fn has_combination(file: Str) -> Bool {
+  parse(file) returns found and not found.is_empty()
+}
+
 pub fn refuse_contradictions(file: Str) {
   var results = Map<Combination, Color>()
   for line in syntax.statements(file) {

@@ -1,6 +1,7 @@
 // What the routes that take or send a file have in common.
 import error
 import server/http { Response }
+import ./dyes
 import ./file_names
 import ./heavy
 import ./plan { Files }
@@ -11,6 +12,8 @@ pub const upload_limits = http.Options { max_body: 128 << 10 }
 
 // Returns the body's text, if it's a good file of the kind that `name` stands for.
 pub fn accept(name: Str, body: http.Body) -> Text {
+  claim if succeeds and name == file_names.dyes { dyes.has_combination(result) }
+
   if not file_names.is_valid(name) {
     fail error.bad_request(
       "a file's name is up to 60 of a-z, 0-9, - and _, and then .txt",

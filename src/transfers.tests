@@ -40,3 +40,17 @@ test "however its lines end, a file that's accepted means what its author sees" 
     expect report.check(files).report() == report.check(sketch.files()).report()
   }
 }
+
+table TableLine    | text: Str {
+  blank            | ""
+  spaces           | " \t "
+  comment          | "# A note"
+  indented_comment | "\u{a0}# A note"
+  struck_out       | "#white + yellow = yellow"
+  combination      | "white + indigo = blue"
+}
+
+test "a table is accepted just if one of its lines is a combination" (lines: List<TableLine>) {
+  text = each("", "\u{feff}") + lines.map(line => line.text).join(each("\n", "\r\n"))
+  expect is_accepted("dyes.txt", text) == lines.has(:combination)
+}
