@@ -49,7 +49,8 @@ None.
   it again finds that out.
 - A layer may be named `aux.txt`, `con.txt` or `nul.txt`, though Windows may not unpack those.
 - A dye table may repeat a combination, but not with another result. If a stored one does, that
-  combination is unknown. A new workshop's table is empty.
+  combination is unknown.
+- A new workshop's empty table can be downloaded, and kept by a cloth, but not uploaded again.
 - A replaced file is gone, unless a cloth holds it. Designs have no history, and nor has a cloth's table.
 - Deleting a design leaves its cloths and their files.
 - The room that a preview checks is a design's 120 files and a workshop's 5,000. It doesn't foresee a

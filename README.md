@@ -64,7 +64,7 @@ and invisible characters, and may take 60 bytes in lower case.
 
 | File | What it holds |
 |-|-|
-| `dyes.txt` | The workshop's table, with lines such as `yellow + indigo = green`: the cloth's color, the dye and the result. Nothing is inferred, not even the reverse order or `blue + blue`. |
+| `dyes.txt` | The workshop's table, with lines such as `yellow + indigo = green`: the cloth's color, the dye and the result. Nothing is inferred, not even the reverse order or `blue + blue`. A new workshop's is empty, but an upload or a preview with no combination gets 400 `bad_file`. |
 | `baths.txt` | The bath order: `cloth COLOR`, and then one `wax LAYER`, `remove LAYER` or `dye COLOR` on each line. |
 | `chart.txt` | A legend with lines such as `g = green`, and then a grid of those letters. Its dots and marks aren't cloth. |
 | Any other `NAME.txt` | A layer, which is a grid with `#` where wax goes on or comes off, and `.` elsewhere. NAME is up to 60 of a-z, 0-9, `-` and `_`. |

@@ -9,7 +9,6 @@ import ./access { Viewer }
 import ./cloths
 import ./designs
 import ./dye_tables
-import ./dyes
 import ./file_names
 import ./fitting { fits_together, is_needed_part }
 import ./heavy
@@ -124,8 +123,6 @@ fn preview_file(
 // Fails as the file's upload would if the design or its workshop is full. It makes that upload in a
 // copy of the data, since a replacement may need no room, or free as much as it takes.
 fn require_room(state: State, viewer: Viewer, id: Str, name: Str, text: Str) {
-  proved require name != file_names.dyes or dyes.has_combination(text)
-
   var after = copy state
   if name == file_names.dyes {
     // allow(lost-edit): a preview saves nothing

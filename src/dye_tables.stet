@@ -4,7 +4,6 @@ import server/http { Request, Response, SignedIn }
 import server/private_rows { Private }
 import server/verbs { Verbs }
 import ./access { Viewer }
-import ./dyes { has_combination }
 import ./file_names
 import ./originals
 import ./state { database, Digest, State, Workshop }
@@ -37,6 +36,13 @@ fn replace(
   seen: Precondition,
   body: http.Body,
 ) -> Response {
+  // What's accepted as a table has a combination, so no upload leaves a workshop without one.
+  claim before store(_, _, stored) {
+    any transfers.accept(name, _) returned accepted {
+      name == file_names.dyes and accepted == stored
+    }
+  }
+
   text = transfers.accept(file_names.dyes, body)
   database.write(request, caller, (state, tx) => {
     viewer = access.writer_for(state, tx, workshop, :design)
@@ -47,9 +53,6 @@ fn replace(
 
 // All that an upload does to the data. A preview tries it on a copy.
 pub fn store(edit state: State, viewer: Viewer, text: Str) -> Digest {
-  // No upload leaves a workshop without a combination.
-  proved require has_combination(text)
-
   before = viewer.details(state)
   dyes = originals.keep(edit state, viewer, text)
   state.workshops.put(viewer.workshop(), Private(viewer.workshop(), Workshop { ..before, dyes }))

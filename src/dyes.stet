@@ -2,7 +2,7 @@
 //
 //     yellow + indigo = green
 import json { Json }
-import ./syntax { Color, Line }
+import ./syntax { Color, Line, Malformed }
 
 pub data Combination is Json { cloth: Color, dye: Color }
 
@@ -26,7 +26,15 @@ pub spec fn has_combination(file: Str) -> Bool {
   parse(file) returns found and not found.is_empty()
 }
 
-pub fn refuse_contradictions(file: Str) {
+// A new workshop's table is empty, but an uploaded one that's empty is a slip.
+pub fn validate_upload(file: Str) {
+  refuse_contradictions(file)
+  if parse(file).is_empty() {
+    fail Malformed { line: none, reason: "a table needs a combination, on a line of its own" }
+  }
+}
+
+fn refuse_contradictions(file: Str) {
   var results = Map<Combination, Color>()
   for line in syntax.statements(file) {
     (combination, color) = parse_line(line)

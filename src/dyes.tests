@@ -1,5 +1,3 @@
-import ./syntax { Malformed }
-
 test "a table has just the combinations that are written" {
   results = parse("# Cold dyes\nwhite + yellow = yellow\n\nyellow + indigo = green\n")
   expect results == Map.of_pairs([

@@ -38,6 +38,9 @@ claim never uses members.add_admin_from_env_with
 claim never uses members.sign_up_as_guest
 claim never uses members.sign_up_with_identity
 
+// Only the route that refuses an empty table replaces one. A preview just does so in a copy.
+claim never uses dye_tables.store except [dye_tables.replace, checks.require_room]
+
 fn add_routes(edit router: http.Router<Text>) {
   accounts.add_routes(edit router)
   workshops.add_routes(edit router)

@@ -322,15 +322,17 @@ fn refusal(reply: Reply) -> (Int, Text, Text) {
   (reply.status(), reply.text_at("error"), reply.text_at("message"))
 }
 
+// A table that says nothing about any design here.
+const useless_table = "a + b = c"
+
 test "a preview of a 121st file is refused, as its upload is" with scenarios {
   with_sample((ann, _, design) => {
     for i in 5..120 { expect upload(ann, design, "{i}.txt", "1#") == 200 }
     previewed = preview(ann, design, "more.txt", "1#")
     expect previewed.status() == 409 and previewed.text_at("error") == "too_many_files"
     expect refusal(previewed) == refusal(ann.put("{design}/files/more.txt", "1#", :text))
-    for name in ["5.txt", "dyes.txt"] {
-      expect preview(ann, design, name, if name == "dyes.txt" { "" } else { "1#" }).status() == 200
-    }
+    expect preview(ann, design, "5.txt", "1#").status() == 200
+    expect preview(ann, design, "dyes.txt", useless_table).status() == 200
   })
 }
 
@@ -381,7 +383,7 @@ test "a preview changes nothing, and foretells the check after the real replacem
       ("second.txt", sample.flipped_second, "inconsistent"),
       ("chart.txt", "w = white\n1....2\n.w....\n......\n3.....", "right"),
       ("baths.txt", "cloth white\ndye red", "unknown"),
-      ("dyes.txt", "", "unknown"),
+      ("dyes.txt", useless_table, "unknown"),
       ("new.txt", "1#", "right"),
     )
     before = ann.get("{design}/check")
@@ -495,12 +497,14 @@ test "a preview of a workshop's 5,001st file is refused, unless it frees another
     workshop = found_workshop(ann)
     a = ".....2\n.#....\n..#...\n3....."
     design = add_design(ann, workshop, Map.of_pairs([
-      ("dyes.txt", "white + indigo = blue"),
+      ("dyes.txt", short_table),
       ("chart.txt", "w = white\nb = blue\n1....2\n.wbbb.\n.bwbb.\n3....."),
       ("baths.txt", "cloth white\nwax a.txt\ndye indigo"),
       ("a.txt", a),
       ("spare.txt", "1#"),
     ]))
+    expect start_cloth(ann, design).status() == 201
+    set_table(ann, workshop, "white + indigo = blue")
     cloth = "{workshop}/cloths/{start_cloth(ann, design).text_at("id")}"
     fill_workshop(ann, workshop)
 
@@ -512,10 +516,10 @@ test "a preview of a workshop's 5,001st file is refused, unless it frees another
     expect preview(ann, design, "spare.txt", "2#").status() == 200
     expect preview(ann, design, "more.txt", a).status() == 200
 
-    // The workshop takes a table that's already stored, as a layer. Only the cloth then holds the
-    // first one, which stops counting once the cloth is updated.
+    // The workshop goes back to the table that the first cloth holds. Only the second cloth then
+    // holds its own, which stops counting once it's updated.
     expect upload(ann, design, "spare.txt", "#1") == 200
-    set_table(ann, workshop, "#1")
+    set_table(ann, workshop, short_table)
     expect ann.post("{cloth}/finish", "").status() == 200
     expect upload(ann, design, "more.txt", "2#") == 409
     expect update(ann, cloth).status() == 200
@@ -526,7 +530,7 @@ test "a preview of a workshop's 5,001st file is refused, unless it frees another
 }
 
 // Filling a workshop is slow, so this draws one long run. A few texts come and go at both limits,
-// held by several names, designs and cloths. All but the last will do as a layer or as a dye table.
+// held by several names, designs and cloths. All but the last will do as a layer or as a comment.
 test "at either limit, a preview is refused just as its upload is" with scenarios {
   set_time_limit(5m)
   texts = ["#1", "#1.", "#1..", "#1#", "#1##", "#1.#", "#1#.", "?"]
@@ -534,7 +538,7 @@ test "at either limit, a preview is refused just as its upload is" with scenario
     ann = sign_up("ann")
     workshop = found_workshop(ann)
     files: Map<Text, Text> = Map.of_pairs([
-      ("dyes.txt", texts[0]),
+      ("dyes.txt", "{texts[0]}\n{useless_table}"),
       ("chart.txt", "r = red\nr1"),
       ("baths.txt", "cloth red\nwax a.txt"),
       ("a.txt", texts[1]),
@@ -559,7 +563,8 @@ test "at either limit, a preview is refused just as its upload is" with scenario
             and ann.delete(cloth).status() == 204
         }
         else => {
-          text = texts[rng.below(texts.size)]
+          drawn = texts[rng.below(texts.size)]
+          text = if name == "dyes.txt" { "{drawn}\n{useless_table}" } else { copy drawn }
           before = ann.get(design).body
           previewed = preview(ann, design, name, text)
           expect ann.get(design).body == before
@@ -693,7 +698,11 @@ test "a cloth never starts with a dye table that was replaced while it was being
     with scenarios {
   with_sample((ann, workshop, design) => {
     replies = simulate(only: [], () => tasks.map_index(3, task => {
-      if task == 1 { ann.put("{workshop}/dyes", "", :text) } else { start_cloth(ann, design) }
+      if task == 1 {
+        ann.put("{workshop}/dyes", useless_table, :text)
+      } else {
+        start_cloth(ann, design)
+      }
     }))
 
     expect replies[1].status() == 200
@@ -734,19 +743,23 @@ test "a design and its cloths agree with a plain model, whatever is done to them
   with_server(() => {
     ann = sign_up("ann")
     workshop = found_workshop(ann)
-    design = add_design(ann, workshop, first.files())
+    design = add_design(ann, workshop, first.files().filter((name, _) => first.can_upload(name)))
     var sketch = first, started = List<(Text, Sketch)>(), finished = Set<Text>()
     for event in [Event.start(true)] + events {
       match event {
         :replace(replacement) => {
-          sketch = sketch.after(replacement)
-          name = replacement.file_name()
+          (wanted, name) = (sketch.after(replacement), replacement.file_name())
           before = ann.get("{design}/check").body
-          previewed = ann.post("{design}/preview/{name}", sketch.files()[name], :text)
+          previewed = ann.post("{design}/preview/{name}", wanted.files()[name], :text)
           expect ann.get("{design}/check").body == before
-            and before.ends_with(previewed.json_at("before")[1..])
-          save(ann, workshop, design, name, sketch.files()[name])
-          expect ann.get("{design}/check").body.ends_with(previewed.json_at("after")[1..])
+          saved = try_save(ann, workshop, design, name, wanted.files()[name])
+          if wanted.can_upload(name) {
+            expect saved.status() == 200 and before.ends_with(previewed.json_at("before")[1..])
+            expect ann.get("{design}/check").body.ends_with(previewed.json_at("after")[1..])
+            sketch = wanted
+          } else {
+            expect saved.text_at("error") == "bad_file" and previewed.body == saved.body
+          }
         }
         :delete_b => {
           expect ann.delete("{design}/files/b.txt").status()
@@ -767,8 +780,10 @@ test "a design and its cloths agree with a plain model, whatever is done to them
             and ann.delete(cloth).status() == 204
         }
         :update_newest_cloth(new_table, finishes) => if started.pop() is some((cloth, had)) {
-          sketch.results = new_table else sketch.results
-          set_table(ann, workshop, sketch.files()["dyes.txt"])
+          next = sketch.after(:dyes(new_table else sketch.results))
+          saved = try_save(ann, workshop, design, "dyes.txt", next.files()["dyes.txt"])
+          expect saved.status() == if next.can_upload("dyes.txt") { 200 } else { 400 }
+          if next.can_upload("dyes.txt") { sketch = next }
           if finishes {
             expect ann.post("{cloth}/finish", "").status() == 200
             _ = finished.add(cloth)
@@ -1397,9 +1412,9 @@ test "an update outlasts a restart, and a table is kept just while a trial holds
     expect ann.delete(second).status() == 204 and unpacked(ann, first) == sample.flower()
     expect scenarios.stored_rows("originals").size == 6
 
-    set_table(ann, workshop, "")
+    set_table(ann, workshop, useless_table)
     expect scenarios.stored_rows("originals").size == 7
-    expect update(ann, first).status() == 200 and unpacked(ann, first) == flower_with("")
+    expect update(ann, first).status() == 200 and unpacked(ann, first) == flower_with(useless_table)
     expect scenarios.stored_rows("originals").size == 6
   })
 }
@@ -1498,12 +1513,12 @@ test "a trial's version changes just when its table's bytes do" with scenarios {
 }
 
 // Runs a scene with Ann, her workshop's path, and that of a finished cloth of the sample. The
-// workshop's table has been emptied since, so only the cloth holds its own.
+// workshop's table has been replaced since, so only the cloth holds its own.
 fn with_outdated_cloth(scene: fn(TestClient, Str, Str)) {
   with_sample((ann, workshop, design) => {
     cloth = add_cloth(ann, design)
     expect ann.post("{cloth}/finish", "").status() == 200
-    set_table(ann, workshop, "")
+    set_table(ann, workshop, useless_table)
     scene(ann, workshop, cloth)
   })
 }
@@ -1527,14 +1542,14 @@ test "an update never takes a table that replaced the one it asked for" with sce
   with_outdated_cloth((ann, workshop, cloth) => {
     replies = simulate(only: [], () => tasks.map_index(2, task => {
       if task == 0 {
-        ann.post("{cloth}/dyes?if_version={originals.digest_of("")}", "")
+        ann.post("{cloth}/dyes?if_version={originals.digest_of(useless_table)}", "")
       } else {
         ann.put("{workshop}/dyes", short_table, :text)
       }
     }))
 
     expect replies[1].status() == 200 and ann.get("{workshop}/dyes").body == short_table
-    expect [("200 0", ""), ("409 changed", sample.dyes)].has(
+    expect [("200 0", useless_table), ("409 changed", sample.dyes)].has(
       (answer(replies[0]), unpacked(ann, cloth)["dyes.txt"])
     )
   })
@@ -1561,12 +1576,12 @@ test "whatever fails, a cloth has one whole table, and a retried update takes no
     is_updated = ann.get(cloth).text_at("version") != before
     if reply.end is :status(200) { expect is_updated }
     expect unpacked(ann, cloth)
-      == sample.files_with("dyes.txt", if is_updated { "" } else { sample.dyes })
+      == sample.files_with("dyes.txt", if is_updated { useless_table } else { sample.dyes })
 
     first = update(repeating, cloth)
     set_table(ann, workshop, short_table)
     expect first.status() == 200 and update(repeating, cloth).body == first.body
-    expect unpacked(ann, cloth) == sample.files_with("dyes.txt", "")
+    expect unpacked(ann, cloth) == sample.files_with("dyes.txt", useless_table)
   })
 }
 
@@ -1691,6 +1706,7 @@ test "nobody outside a workshop can tell that it has a design" with scenarios {
       )
       .text_at("id")
     for outsider in [bo, anonymous()] {
+      _ = outsider.put("{hers}/dyes", useless_table, :text)
       _ = upload(outsider, "{hers}/designs/{id}", "first.txt", sample.first)
       _ = start_cloth(outsider, "{hers}/designs/{id}")
       _ = record(outsider, "{hers}/cloths/{id}", 1)

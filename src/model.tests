@@ -74,6 +74,8 @@ fn Drawing.file(self) -> Text {
   @marking.rows(spot => if @has_wax[spot] { '#' } else { '.' }).join("\n")
 }
 
+const new_workshops_table = "# One combination on each line, as in: yellow + indigo = green\n"
+
 pub fn Sketch.files(self) -> Map<Text, Text> {
   letters = @chart.marking.rows(spot => if @chart.hue_at(spot) is some(hue) {
     Char(hue.name[0])
@@ -99,10 +101,15 @@ pub fn Sketch.files(self) -> Map<Text, Text> {
   var files = Map<Text, Text>()
   files["chart.txt"] = "r = red\ng = green\nb = blue\n{letters.join("\n")}"
   files["baths.txt"] = baths
-  files["dyes.txt"] = dyes
+  files["dyes.txt"] = if dyes.is_empty() { new_workshops_table } else { dyes }
   files["a.txt"] = @a.file()
   if @b is some(drawing) { files["b.txt"] = drawing.file() }
   files
+}
+
+// Only a new workshop has a table with no combination.
+pub fn Sketch.can_upload(self, name: Str) -> Bool {
+  name != "dyes.txt" or @results.any(row => row.any(hue => hue is not none))
 }
 
 fn Sketch.has_step_with(self, layer: Layer) -> Bool {

@@ -51,8 +51,7 @@ pub fn validate(name: Str, text: Str) {
 // older release may have taken it, and a cloth can't have it replaced.
 pub fn validate_upload(name: Str, text: Str) {
   syntax.refuse_odd_breaks(text)
-  if name == file_names.dyes { dyes.refuse_contradictions(text) }
-  validate(name, text)
+  if name == file_names.dyes { dyes.validate_upload(text) } else { validate(name, text) }
 }
 
 pub fn assemble(files: Files) -> Assembly {

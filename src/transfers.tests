@@ -34,7 +34,7 @@ test "however its lines end, a file that's accepted means what its author sees" 
     text += line + if is_odd[at % 4] { ending.text } else { "\n" }
   }
 
-  if ending is :lf | :cr_lf { expect is_accepted(name, text) }
+  if ending is :lf | :cr_lf { expect is_accepted(name, text) == sketch.can_upload(name) }
   if is_accepted(name, text) {
     files[name] = text
     expect report.check(files).report() == report.check(sketch.files()).report()

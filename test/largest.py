@@ -163,7 +163,7 @@ try:
     try_most_baths(workshop)
     try_around_the_cpu_limit(workshop)
     cloth, files = start_cloth_of_most_layers(workshop)
-    call("PUT", f"{workshop}/dyes", "")
+    call("PUT", f"{workshop}/dyes", "a + b = c")
 
     server.kill()
     server.wait()
