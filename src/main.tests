@@ -1616,6 +1616,55 @@ test "a new workshop's empty table can be checked against, and kept by a cloth" 
   })
 }
 
+fn olive_table() -> Text { full_table().replace("green", "olive") }
+
+// Expects a 400 whose message names what wasn't taken.
+fn expect_not_taken(reply: Reply, what: Str) {
+  expect reply.status() == 400 and reply.text_at("error") == "bad_request"
+  expect reply.text_at("message").contains(what)
+}
+
+test "a version that's misspelled, or sent as If-Match, is refused" with scenarios {
+  with_flower((ann, workshop, design) => {
+    (heart, tips) = ("{design}/files/heart.txt", sample.flower()["tips.txt"])
+    before = ann.get(design)
+    version = before.text_at("version")
+    expect_not_taken(ann.put("{heart}?if-version=stale", tips, :text), "if-version")
+    expect_not_taken(ann.put("{heart}?ifVersion=stale", tips, :text), "ifVersion")
+    expect_not_taken(ann.with_header("If-Match", `"stale"`).put(heart, tips, :text), "If-Match")
+    expect_not_taken(ann.put("{heart}?if_version={version}&force=1", tips, :text), "force")
+    expect_not_taken(ann.put("{workshop}/dyes?version=stale", olive_table(), :text), "version")
+
+    wanted = json.object().put("name", "Sarong").put("design", before.text_at("id")).finish()
+    expect_not_taken(ann.post("{workshop}/cloths?ifVersion=stale", wanted), "ifVersion")
+    expect ann.get("{workshop}/cloths").int_at("items.size") == 0
+    expect ann.get(design).body == before.body
+
+    expect answer(ann.put("{heart}?if_version=stale", tips, :text)) == "409 changed"
+    expect ann.put("{heart}?if_version={version}", tips, :text).status() == 200
+    expect ann.get("{workshop}/designs?x=1").status() == 200
+  })
+}
+
+test "a version that's sent in a body, or to delete a cloth, is refused" with scenarios {
+  with_flower((ann, workshop, design) => {
+    cloth = add_cloth(ann, design)
+    expect ann.post("{cloth}/finish", "not json").status() == 200
+    set_table(ann, workshop, olive_table())
+    stale = `{"if_version": "stale"}`
+    expect_not_taken(ann.post("{cloth}/dyes", stale), "body")
+    for path in [cloth, design, "{design}/files/heart.txt"] {
+      expect_not_taken(ann.call("DELETE", path, stale), "body")
+    }
+
+    expect_not_taken(ann.delete("{cloth}?if_version=stale"), "if_version")
+    expect tally(ann, cloth) == "right 35/0/0" and ann.get(design).int_at("files.size") == 6
+
+    expect ann.post("{cloth}/dyes", `{}`).status() == 200 and tally(ann, cloth) == "wrong 15/20/0"
+    expect ann.delete(design).status() == 204
+  })
+}
+
 // Creates one workshop, for the tests below, which find each route by themselves.
 fn set_up_customer(name: Str) -> Customer {
   owner = sign_up(name)
