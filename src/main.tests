@@ -1665,6 +1665,18 @@ test "a version that's sent in a body, or to delete a cloth, is refused" with sc
   })
 }
 
+test "a read or a preview still ignores what it doesn't take, and a stranger still gets 401"
+    with scenarios {
+  with_sample((ann, workshop, design) => {
+    matching = ann.with_header("if-match", `"stale"`)
+    expect matching.call("GET", "{design}?x=1", "a body").body == ann.get(design).body
+    expect preview(matching, design, "first.txt?if_version=stale&x=1", "1#").status() == 200
+    expect matching.post("/workshops?x=1", named("Solo")).status() == 201
+    expect anonymous().call("DELETE", "{design}?x=1", "a body").status() == 401
+    expect ann.delete("{workshop}/dyes?x=1").status() == 405
+  })
+}
+
 // Creates one workshop, for the tests below, which find each route by themselves.
 fn set_up_customer(name: Str) -> Customer {
   owner = sign_up(name)
@@ -1812,6 +1824,84 @@ test "no route tells an outsider whether there's such a cloth, and no sheet such
           }
         }
       }
+    }
+  })
+}
+
+// A request that works, and the route that takes it.
+data Write { route: Text, path: Text, body: Text = "" }
+
+// One of each write under a workshop, in an order in which they all work.
+fn every_write(owner: TestClient, workshop: Str, design: Str) -> List<Write> {
+  (_, person) = hire(owner, workshop, "adi", "artisan")
+  cloth = add_cloth(owner, design)
+  wanted = json.object().put("name", "Sarong").put("design", owner.get(design).text_at("id"))
+  [
+    Write { route: "PUT /people/:id", path: person, body: `{"role":"designer"}` },
+    Write { route: "DELETE /people/:id", path: person },
+    Write { route: "POST /designs", path: "{workshop}/designs", body: named("Parang") },
+    Write { route: "POST /cloths", path: "{workshop}/cloths", body: wanted.finish() },
+    Write { route: "PUT /dyes", path: "{workshop}/dyes", body: useless_table },
+    Write { route: "POST /cloths/:id/steps/:n/done", path: "{cloth}/steps/1/done" },
+    Write { route: "DELETE /cloths/:id/steps/:n/done", path: "{cloth}/steps/1/done" },
+    Write { route: "POST /cloths/:id/finish", path: "{cloth}/finish" },
+    Write { route: "POST /cloths/:id/dyes", path: "{cloth}/dyes" },
+    Write { route: "DELETE /cloths/:id", path: cloth },
+    Write { route: "PUT /designs/:id/files/:name", path: "{design}/files/first.txt", body: "1#" },
+    Write { route: "DELETE /designs/:id/files/:name", path: "{design}/files/first.txt" },
+    Write { route: "DELETE /designs/:id", path: design },
+  ]
+}
+
+fn Write.method(self) -> Str { @route.cut(' ').0 }
+
+fn stored_work() -> List<scenarios.StoredRow> {
+  tables = ["workshops", "people", "designs", "cloths", "originals"]
+  tables.flat_map(name => scenarios.stored_rows(name))
+}
+
+// This fails until a new write is added to `every_write`.
+test "no write goes ahead with a parameter, an If-Match or a body that it ignores" with scenarios {
+  with_sample((ann, workshop, design) => {
+    writes = every_write(ann, workshop, design)
+    routes = scenarios.served_routes().filter_map(((method, pattern)) => {
+      rest = try pattern.strip_prefix("/workshops/:workshop")
+      if method == "GET" or rest.contains("/preview/") { none } else { "{method} {rest}" }
+    })
+
+    expect writes.map(write => write.route).sorted() == routes.sorted()
+
+    for write in writes {
+      (method, path, body, before) = (write.method(), write.path, write.body, stored_work())
+      for name in ["if-version", "IF_VERSION", "if_version%20", "if_version[]", "from", "%ff", ""] {
+        for query in ["{name}=stale", "{name}=", "&{name}=stale&", "if_version=stale&{name}=1"] {
+          expect ann.call(method, "{path}?{query}", body).status() == 400
+        }
+      }
+
+      for tag in [`"stale"`, "*", ""] {
+        expect_not_taken(ann.with_header("if-match", tag).call(method, path, body), "If-Match")
+      }
+
+      // A route either obeys a version or refuses it, however its name is escaped.
+      obeys = write.route is "PUT /dyes" | "POST /cloths" | "POST /cloths/:id/dyes"
+        or write.route.contains("/designs/:id")
+      for query in ["if_version=stale", "if%5fversion=stale", "if_version", "&if_version=a;b=c"] {
+        expect answer(ann.call(method, "{path}?{query}", body))
+          == if obeys { "409 changed" } else { "400 bad_request" }
+      }
+
+      takes_no_body = method == "DELETE" or write.route == "POST /cloths/:id/dyes"
+      if takes_no_body {
+        for other in [`{"if_version":"stale"}`, "if_version=stale", "null", "[]", " ", `{}{}`] {
+          expect_not_taken(ann.call(method, path, other), "body")
+        }
+      }
+
+      expect stored_work() == before
+      expect ann.call(method, "{path}?", if takes_no_body { `{}` } else { body }).status() is 200
+        | 201 | 204
+      expect stored_work() != before
     }
   })
 }
