@@ -23,6 +23,8 @@ None.
 14. A cloth's check, sheets and ZIP always go by one and the same dye table.
 15. Bringing a cloth's table up to date leaves its chart, bath order, layers and record as they were, and
     changes no other cloth, no design and not the workshop's table.
+16. Nothing of ours is replaced or deleted by a request with a query parameter, an `If-Match` or a body
+    that was ignored.
 
 ## Other rules that a user would notice
 - A cloth starts from a design that would come out wrong or unknown only if the artisan says
@@ -61,6 +63,9 @@ None.
 - A step that's taken back leaves no trace. Recording it again gives it a new `by` and `at`.
 - Only `"abandon": true` in a JSON object abandons a cloth. Any other body counts as none, even one
   that can't be read, and so never gets 400.
+- The 400 for what a write doesn't take comes after 401, and before its role, its version or its
+  `idempotency-key` is looked at. A body of `{}` may have spaces and line breaks, and one over 64 KiB
+  gets 413. Recording a step ignores its body, since it replaces nothing.
 - Anyone with an account may found a workshop, and its owners add the others by their account ids.
   People needn't accept being added, so someone who knows their id can make them its last owner.
 - There's no quota in bytes. One account can store over 12 GB, and once memory is full every

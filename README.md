@@ -106,7 +106,13 @@ A list returns `items`, and `next` to send as `?from=`. An error is `{error, mes
 A design's `version` changes with any of its files, or the dye table. Checks, sheets and previews return it,
 and so does a ZIP's `x-design-version` header. Send it as `?if_version=` when you change the design or
 start a cloth, and you get 409 if it's out of date. A new cloth may also have `if_version` in its body.
-For `PUT /dyes` and `POST /cloths/:id/dyes`, send the SHA-256 of the workshop's table.
+For `PUT /dyes` and `POST /cloths/:id/dyes`, send the SHA-256 of the workshop's table. Deleting a cloth
+takes no version.
+
+So that a version is never lost on the way, a write under `/workshops/:workshop` gets 400 if it has an
+`If-Match` header, or a query parameter that its route doesn't take. So does a DELETE, or
+`POST /cloths/:id/dyes`, whose body is neither empty nor `{}`. The message says what wasn't taken. A GET or
+a preview ignores those.
 
 **A check** has a `verdict` of `right`, `wrong`, `unknown` or `inconsistent`.
 - `problems` are the files that are `missing` or `misaligned`. They make it inconsistent, and then no color is given.

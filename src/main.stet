@@ -20,6 +20,7 @@ import ./dye_tables
 import ./join_code
 import ./state { database }
 import ./steps
+import ./unread
 import ./workshops
 
 // A workshop's rows can only be read for one of its people, or by the rules on each change. That
@@ -77,6 +78,7 @@ fn main() {
         http.coded_errors,
         add_routes,
         store: database.upkeep(),
+        order: unread.Refusing { max_body: http_config.max_body },
       )
     })
   }

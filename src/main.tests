@@ -1505,7 +1505,7 @@ test "a trial's version changes just when its table's bytes do" with scenarios {
 
     for table in ["\u{feff}{short_table} \r\n", copy short_table] {
       set_table(ann, workshop, table)
-      updated = ann.post("{trial}/dyes", "a body is ignored")
+      updated = ann.post("{trial}/dyes", `{}`)
       expect updated.text_at("version") != version and unpacked(ann, trial) == flower_with(table)
       version = updated.text_at("version")
     }
@@ -1810,7 +1810,7 @@ test "no route tells an outsider whether there's such a cloth, and no sheet such
     for (method, route) in routes {
       pattern = with_place(route)
       expect not pattern.replace(":workshop", "").replace(":id", "").has(':')
-      body = if method == "POST" { copy wanted } else { "" }
+      body = if method == "POST" and not route.ends_with("/dyes") { copy wanted } else { "" }
       for (outsider, status) in [(copy bo, 404), (copy adi, 404), (anonymous(), 401)] {
         usual =
           outsider.call(method, pattern.replace(":workshop", made_up).replace(":id", made_up), body)
@@ -1879,7 +1879,8 @@ test "no write goes ahead with a parameter, an If-Match or a body that it ignore
         }
       }
 
-      for tag in [`"stale"`, "*", ""] {
+      // The space arrives as an empty value, which a scene's client wouldn't send.
+      for tag in [`"stale"`, "*", " "] {
         expect_not_taken(ann.with_header("if-match", tag).call(method, path, body), "If-Match")
       }
 
