@@ -1677,6 +1677,72 @@ test "a read or a preview still ignores what it doesn't take, and a stranger sti
   })
 }
 
+const blue_chart = "b = blue\n1.\nbb"
+
+// Makes a design with just these files, and returns its path.
+fn add_named(designer: TestClient, workshop: Str, name: Str, files: [(Text, Text)]) -> Text {
+  design = "{workshop}/designs/{designer.post("{workshop}/designs", named(name)).text_at("id")}"
+  for (file, text) in files { expect upload(designer, design, file, text) == 200 }
+  design
+}
+
+fn add_blue(designer: TestClient, workshop: Str) -> Text {
+  files: List<(Text, Text)> = [("chart.txt", blue_chart), ("baths.txt", "cloth white\ndye indigo")]
+  add_named(designer, workshop, "Blue", files)
+}
+
+// Expects a preview of `table` on `design` to list just the designs at these paths.
+fn expect_listed(designer: TestClient, design: Str, table: Str, others: [Text]) {
+  entries = others.map(path => {
+    other = designer.get(path)
+    json.object().put("id", other.text_at("id")).put("name", other.text_at("name")).finish()
+  })
+
+  expect preview(designer, design, "dyes.txt", table).json_at("other_designs")
+    == "[{entries.join(",")}]"
+}
+
+test "a table's preview lists the other designs that could meet a changed combination"
+    with scenarios {
+  with_flower((ann, workshop, flower) => {
+    blue = add_blue(ann, workshop)
+    sun = add_named(ann, workshop, "Sun", [("baths.txt", "cloth white\ndye yellow")])
+    _ = add_named(ann, workshop, "Blank", [])
+    _ = add_cloth(ann, flower)
+
+    expect_listed(ann, blue, olive_table(), [flower])
+    expect preview(ann, blue, "dyes.txt", olive_table()).int_at("changes.changed_cells") == 0
+    expect_listed(ann, flower, olive_table(), [])
+    expect_listed(ann, sun, full_table().replace("blue", "navy"), [flower, blue])
+    expect_listed(ann, blue, full_table().replace("white + yellow = yellow\n", ""), [flower, sun])
+
+    reworded = full_table().upper_ascii().lines().reversed().join("\n")
+    expect_listed(ann, blue, "{reworded}\nblue + yellow = green", [])
+
+    heart = preview(ann, flower, "heart.txt", sample.flower()["heart.txt"])
+    expect heart.status() == 200 and not heart.contains("other_designs")
+  })
+}
+
+test "what a design could meet goes by today's table, whatever its wax does" with scenarios {
+  with_flower((ann, workshop, flower) => {
+    blue = add_blue(ann, workshop)
+    masked = add_named(ann, workshop, "Masked", [
+      ("chart.txt", blue_chart),
+      ("all.txt", "1.\n##"),
+      ("baths.txt", "cloth white\nwax all.txt\ndye yellow\nremove all.txt\ndye indigo"),
+    ])
+    _ = add_design(ann, found_workshop(ann), sample.flower())
+
+    expect_listed(ann, blue, olive_table(), [flower, masked])
+    expect preview(ann, masked, "dyes.txt", olive_table()).int_at("changes.changed_cells") == 0
+
+    set_table(ann, workshop, short_table)
+    expect_listed(ann, blue, full_table(), [flower, masked])
+    expect_listed(ann, blue, "{short_table}\ngreen + indigo = black", [])
+  })
+}
+
 // Creates one workshop, for the tests below, which find each route by themselves.
 fn set_up_customer(name: Str) -> Customer {
   owner = sign_up(name)
