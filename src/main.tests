@@ -6,7 +6,7 @@ import server/access_test { Customer }
 import server/request_search
 import server/scenarios { Reply, TestClient, anonymous, as_user, kill, start }
 import server/two_worlds
-import ./model { Replacement, Results, Sketch }
+import ./model { Hue, Replacement, Results, Sketch }
 import ./originals
 import ./sample
 import ./unzip
@@ -1740,6 +1740,42 @@ test "what a design could meet goes by today's table, whatever its wax does" wit
     set_table(ann, workshop, short_table)
     expect_listed(ann, blue, full_table(), [flower, masked])
     expect_listed(ann, blue, "{short_table}\ngreen + indigo = black", [])
+  })
+}
+
+// A combination and its new result. Tables that were drawn apart would differ in nearly every line.
+type Edits = List<(Hue, Hue, Hue?)> where it.size <= 2
+
+test "an upload changes only designs that its preview listed, which are just the model's" (
+  results: Results,
+  edits: Edits,
+  drawn: [Sketch; 3],
+) with scenarios {
+  set_time_limit(120s)
+  var edited = results
+  for (cloth, dye, hue) in edits { edited[Int(cloth)][Int(dye)] = hue }
+  sketches = drawn.map(sketch => sketch.after(:dyes(results)))
+  wanted = sketches[0].after(:dyes(edited))
+  if not wanted.can_upload("dyes.txt") { return }
+
+  with_server(() => {
+    ann = sign_up("ann")
+    workshop = found_workshop(ann)
+    designs = sketches.map(sketch => {
+      add_design(ann, workshop, sketch.files().filter((name, _) => sketch.can_upload(name)))
+    })
+
+    listed = [1, 2].filter(at => sketches[at].could_meet_change(edited)).map(at => designs[at])
+    expect_listed(ann, designs[0], wanted.files()["dyes.txt"], listed)
+
+    unlisted = designs[1..].filter(design => not listed.has(design))
+    before = unlisted.map(design => ann.get("{design}/check"))
+    set_table(ann, workshop, wanted.files()["dyes.txt"])
+    for at, design in unlisted {
+      after = ann.get("{design}/check")
+      expect after.body
+        == before[at].body.replace(before[at].text_at("version"), after.text_at("version"))
+    }
   })
 }
 

@@ -186,6 +186,21 @@ pub fn Sketch.verdict(self) -> Verdict {
   if statuses.has(:wrong) { :wrong } else if statuses.has(:unknown) { :unknown } else { :right }
 }
 
+// Whether the bath order could meet a combination that `other` changes, whatever its wax does.
+pub fn Sketch.could_meet_change(self, other: Results) -> Bool {
+  var hues: List<Hue> = [:red]
+  for move in @moves {
+    :dye(dye) = move else continue
+    for hue in copy hues {
+      today = @results[Int(hue)][Int(dye)]
+      if today != other[Int(hue)][Int(dye)] { return true }
+      if today is some(made) { hues.push_unique(made) }
+    }
+  }
+
+  false
+}
+
 // The same design, with only its first `count` steps.
 pub fn Sketch.up_to(self, count: Int) -> Sketch {
   Sketch { ..self, moves: @moves.first_items(count) }
