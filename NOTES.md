@@ -25,6 +25,8 @@ None.
     changes no other cloth, no design and not the workshop's table.
 16. Nothing of ours is replaced or deleted by a request with a query parameter, an `If-Match` or a body
     that was ignored.
+17. Uploading a table changes no cell of any design but the one that it was just previewed on and those
+    that the preview listed.
 
 ## Other rules that a user would notice
 - A cloth starts from a design that would come out wrong or unknown only if the artisan says
@@ -57,6 +59,10 @@ None.
 - Deleting a design leaves its cloths and their files.
 - The room that a preview checks is a design's 120 files and a workshop's 5,000. It doesn't foresee a
   507 from a server whose memory or disk is full.
+- A preview's `other_designs` are those of that moment. A table's `if_version` doesn't notice a design
+  that's added or edited between the preview and the upload.
+- If an older release took a table that can't be read, a preview of its replacement lists every other design
+  that has a readable bath order, since each may gain its colors.
 - In a preview of a new chart, positions are the new chart's, and cells that it drops are only counted.
 - An inconsistent design's sheets get 409 `inconsistent` even for a step or a cell that it doesn't have.
 - A step with nothing to do is still listed, and has to be recorded like any other.
@@ -79,4 +85,5 @@ None.
   malformed may get 400 first, whether or not there's such a workshop.
 - Eight checks, sheets, previews, ZIPs or starts of a cloth are worked on at once, and four for one
   account. The others wait up to 20 s, and then get 429. On an overloaded server they may also get 503
-  or 504, or 507 if memory is short. They can be sent again.
+  or 504, or 507 if memory is short. They can be sent again. A preview of `dyes.txt` waits for its turn
+  even if it's then refused.

@@ -125,6 +125,14 @@ a preview ignores those.
 areas and map show the cells that are `fixed` (`+`), `spoiled` (`!`), otherwise `altered` (`~`) or
 `added` by a new chart (`*`).
 
+**A preview of `dyes.txt`** also has `other_designs`, since its upload changes the table for them all.
+That's the `id` and `name` of each other design that could meet a changed combination, in the order of
+`GET /designs`. Preview those in turn, as a listed design may turn out unchanged.
+- A combination is changed if the two tables give it different results, or only one has it.
+- What a design could meet goes by its bath order and today's table alone, whatever its wax does. It begins with the cloth's color. In each bath, every color so far meets the dye, and the table's results are added to those colors.
+- A design with no readable bath order isn't listed, and nor is any cloth.
+- The list is there even if it's empty, or the previewed design is inconsistent.
+
 **A new chart** is laid over the old one by its marks.
 - Only the marks on layers that the bath order names count, each digit once. If it names no layer, all the marks that the charts share count.
 - The new chart is slid so that as many of those as possible lie on the old chart's. Of slides that tie, the one that matches the lowest mark is taken.

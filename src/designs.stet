@@ -5,11 +5,13 @@ import server/http { Created, Reply, Request, Response, SignedIn }
 import server/private_rows { Private }
 import server/verbs { Verbs }
 import ./access { Viewer }
+import ./baths
 import ./file_names
 import ./manifest { Entry }
 import ./originals { Snapshot }
 import ./paging { Listing, Wanted }
 import ./state { database, Design, Manifest, State, Title }
+import ./table_change { TableChange }
 import ./transfers { Precondition }
 
 const max_files = 120
@@ -74,7 +76,8 @@ fn create(caller: SignedIn<Text>, request: Request, workshop: Str, new: NewDesig
   })
 }
 
-data ListedDesign is Json { id: Text, name: Text }
+pub data ListedDesign { id: Text, name: Text }
+pub ListedDesign is Json
 
 fn list(
   caller: SignedIn<Text>,
@@ -89,6 +92,27 @@ fn list(
       ListedDesign { id, name: viewer.open(some(stored)).name }
     }))
   })
+}
+
+// The designs that a new dye table could change, other than `previewed`, in the order of `list`.
+pub fn others_affected(
+  state: State,
+  viewer: Viewer,
+  previewed: Str,
+  change: TableChange,
+) -> List<ListedDesign> {
+  var found = List<ListedDesign>()
+  for row in state.designs.all().under(viewer.workshop()) {
+    (_, id) = row.key()
+    if id == previewed { continue }
+    design = viewer.open(some(row.value()))
+    digest = design.files.get(file_names.baths) else continue
+    text = originals.text_of(state, viewer, digest)
+    order = baths.parse(text) catch _ { continue }
+    if change.could_affect(order) { found.push(ListedDesign { id, name: design.name }) }
+  }
+
+  found
 }
 
 fn show(caller: SignedIn<Text>, request: Request, workshop: Str, id: Str) -> DesignView {

@@ -1707,7 +1707,7 @@ test "a table's preview lists the other designs that could meet a changed combin
   with_flower((ann, workshop, flower) => {
     blue = add_blue(ann, workshop)
     sun = add_named(ann, workshop, "Sun", [("baths.txt", "cloth white\ndye yellow")])
-    _ = add_named(ann, workshop, "Blank", [])
+    blank = add_named(ann, workshop, "Blank", [])
     _ = add_cloth(ann, flower)
 
     expect_listed(ann, blue, olive_table(), [flower])
@@ -1715,6 +1715,7 @@ test "a table's preview lists the other designs that could meet a changed combin
     expect_listed(ann, flower, olive_table(), [])
     expect_listed(ann, sun, full_table().replace("blue", "navy"), [flower, blue])
     expect_listed(ann, blue, full_table().replace("white + yellow = yellow\n", ""), [flower, sun])
+    expect_listed(ann, blank, olive_table(), [flower])
 
     reworded = full_table().upper_ascii().lines().reversed().join("\n")
     expect_listed(ann, blue, "{reworded}\nblue + yellow = green", [])
@@ -1740,6 +1741,25 @@ test "what a design could meet goes by today's table, whatever its wax does" wit
     set_table(ann, workshop, short_table)
     expect_listed(ann, blue, full_table(), [flower, masked])
     expect_listed(ann, blue, "{short_table}\ngreen + indigo = black", [])
+  })
+}
+
+test "a table's preview and its list are both from before an upload, or both from after"
+    with scenarios {
+  with_flower((ann, workshop, _) => {
+    blue = add_blue(ann, workshop)
+    before = preview(ann, blue, "dyes.txt", olive_table())
+    replies = simulate(only: [], () => tasks.map_index(2, task => {
+      if task == 0 {
+        ann.put("{workshop}/dyes", olive_table(), :text)
+      } else {
+        preview(ann, blue, "dyes.txt", olive_table())
+      }
+    }))
+
+    after = preview(ann, blue, "dyes.txt", olive_table())
+    expect before.int_at("other_designs.size") == 1 and after.int_at("other_designs.size") == 0
+    expect replies[0].status() == 200 and [before.body, after.body].has(replies[1].body)
   })
 }
 

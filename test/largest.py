@@ -83,6 +83,9 @@ def try_most_baths(workshop):
     history = call("GET", f"{design}/cells/{SIDE}/{SIDE}")["steps"]
     assert [step.get("color") for step in history] == [color(n) for n in range(1, 100)] + [None]
 
+    previewed = call("POST", f"{design}/preview/dyes.txt", f"{color(0)} + {color(0)} = {color(0)}")
+    assert previewed["changes"]["area_count"] == CLOTH_CELLS and previewed["other_designs"] == []
+
     def preview_and_start(_):
         previewed = call("POST", f"{design}/preview/chart.txt", checkerboard("ca"))
         assert previewed["changes"]["area_count"] == CLOTH_CELLS
@@ -150,32 +153,33 @@ def bring_up_to_date(workshop, cloth, files, dyes):
     assert call("GET", f"{cloth}/check")["version"] == after["version"]
 
 
-server = start()
-try:
-    token = call("POST", "/join", {"name": "ann", "password": "a long password"})["token"]
-    opener.addheaders = [("authorization", f"Bearer {token}")]
-    workshop = "/workshops/" + call("POST", "/workshops", {"name": "Solo"})["id"]
-    dyes = "".join(f"{color(n)} + {color(0)} = {color(n + 1)}\n" for n in range(700))
-    dyes = dyes.ljust(128 << 10, "#")
-    saved = call("PUT", f"{workshop}/dyes", dyes)
-    assert saved["version"] == hashlib.sha256(dyes.encode()).hexdigest()
-
-    try_most_baths(workshop)
-    try_around_the_cpu_limit(workshop)
-    cloth, files = start_cloth_of_most_layers(workshop)
-    call("PUT", f"{workshop}/dyes", "a + b = c")
-
-    server.kill()
-    server.wait()
+if __name__ == "__main__":
     server = start()
-    assert unzip(f"{cloth}/originals") == files | {"dyes.txt": dyes}
-    assert call("GET", f"{cloth}/check")["cells"]["wrong"] == CLOTH_CELLS
-    take_through_steps(cloth)
-    call("POST", f"{cloth}/finish", {"abandon": True})
-    bring_up_to_date(workshop, cloth, files, dyes.replace(color(700), color(701)))
-    call("DELETE", cloth)
+    try:
+        token = call("POST", "/join", {"name": "ann", "password": "a long password"})["token"]
+        opener.addheaders = [("authorization", f"Bearer {token}")]
+        workshop = "/workshops/" + call("POST", "/workshops", {"name": "Solo"})["id"]
+        dyes = "".join(f"{color(n)} + {color(0)} = {color(n + 1)}\n" for n in range(700))
+        dyes = dyes.ljust(128 << 10, "#")
+        saved = call("PUT", f"{workshop}/dyes", dyes)
+        assert saved["version"] == hashlib.sha256(dyes.encode()).hexdigest()
 
-    server.terminate()
-    assert server.wait(10) == 0, "the server didn't stop cleanly"
-finally:
-    server.kill()
+        try_most_baths(workshop)
+        try_around_the_cpu_limit(workshop)
+        cloth, files = start_cloth_of_most_layers(workshop)
+        call("PUT", f"{workshop}/dyes", "a + b = c")
+
+        server.kill()
+        server.wait()
+        server = start()
+        assert unzip(f"{cloth}/originals") == files | {"dyes.txt": dyes}
+        assert call("GET", f"{cloth}/check")["cells"]["wrong"] == CLOTH_CELLS
+        take_through_steps(cloth)
+        call("POST", f"{cloth}/finish", {"abandon": True})
+        bring_up_to_date(workshop, cloth, files, dyes.replace(color(700), color(701)))
+        call("DELETE", cloth)
+
+        server.terminate()
+        assert server.wait(10) == 0, "the server didn't stop cleanly"
+    finally:
+        server.kill()
