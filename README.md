@@ -195,6 +195,7 @@ The proofs hold for all inputs, with these gaps:
 - A consistent design is dyed by its own table, and by just the steps of its bath order, in their order.
 - A waxed cell keeps its color until a step removes its wax.
 - A bare cell that meets a combination missing from the table ends as unknown, and no other cell does. `missing_combinations` has just the first one that each such cell met.
+- `PUT /dyes` never stores a table that has no combination. That it takes every other good table is only tested.
 
 **Proved of checks, downloads and previews**
 - The verdict that a check's route returns is for the stored files of that design or cloth, read at one moment. It's `inconsistent` just if they don't fit. Otherwise it's `right` just if every cell comes out as intended, and `wrong` just if some cell is known not to.
@@ -203,6 +204,7 @@ The proofs hold for all inputs, with these gaps:
 - A preview lays one chart over the other by the rules under "A new chart".
 - With the charts laid that way, it finds just the cells that differ, counts the changed and removed ones exactly, and rightly calls each `fixed`, `spoiled`, `altered` or `added`. If marks have moved, that way may not be how the cloth really lies.
 - In a design with layers, a preview finds no change if the layers' marks stay put and every cell comes out as it did. That moving the chart's other marks leaves the cells as they were is only tested.
+- If a bath order isn't picked for `other_designs`, the new table changes no cell that's dyed by it, whatever its wax does. Going through the workshop's designs, and that none is listed needlessly, are only tested.
 
 **Proved of sheets and histories**
 - A cell's history has its intended color. After each step, it has the cell's wax and its color or missing combination, by the same rules as a check.
@@ -242,6 +244,7 @@ The quotas, and that a workshop has an owner, are checked in the same way.
 - That a cloth which an older release stored still opens, by test/older_cloth.py.
 - That an upload is stored byte for byte, and that a preview matches the real replacement, and is refused for lack of room just when its upload is.
 - That a valid request gets through its route, who sees the list of people, and that an outsider can't tell what dye table, designs or cloths a workshop has.
+- That a write is refused for a query parameter, an `If-Match` or a body that it doesn't take. That's tried on every write under a workshop.
 - Reading the join code from the setting and from a request, its least length, and that it isn't shown or logged.
 - Crashes, retries and simultaneous requests.
 
@@ -249,4 +252,5 @@ src/model.tests is a plain model of a small design. Generated designs are compar
 as previews, as sheets, and through the server as they're edited, started and given new tables. A cloth's record has a
 model too, in src/main.tests. test/largest.py runs the largest designs through the built server, where a
 preview takes about 2 s and 160 MB and a sheet under 1 s, and then designs whose checks take about as
-long as the server's usual CPU limit. slow/near_cpu_limit.sh sends many more of those.
+long as the server's usual CPU limit. slow/near_cpu_limit.sh sends many more of those. test/most_designs.py
+previews a table for 1,000 designs with the largest bath orders, which takes about 3 s.
