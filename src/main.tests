@@ -1799,6 +1799,26 @@ test "an upload changes only designs that its preview listed, which are just the
   })
 }
 
+test "a name that can't be seen is refused as a missing one" with scenarios {
+  with_flower((ann, workshop, design) => {
+    (chart, baths) = (sample.flower()["chart.txt"], sample.flower()["baths.txt"])
+    for (name, text, line) in [
+      ("dyes.txt", "{short_table}\nyellow + indigo = \u{200b}", 3),
+      ("chart.txt", chart.replace("green", "\u{ad}"), 3),
+      ("baths.txt", baths.replace("white", "\u{2060}"), 1),
+      ("baths.txt", baths.replace("indigo", "\u{200b} \u{3164}"), 6),
+    ] {
+      for reply in [try_save(ann, workshop, design, name, text), preview(ann, design, name, text)] {
+        expect reply.status() == 400
+        expect refusal(reply) == (400, "bad_file", "line {line}: a color's name is missing")
+      }
+    }
+
+    set_table(ann, workshop, full_table().replace("green", "green\u{200b}"))
+    expect tally(ann, design) == "right 35/0/0"
+  })
+}
+
 // Creates one workshop, for the tests below, which find each route by themselves.
 fn set_up_customer(name: Str) -> Customer {
   owner = sign_up(name)

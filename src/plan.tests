@@ -51,6 +51,14 @@ test "a stored file with an odd line break is still read, though it can't be upl
   expect problems_of(sample.files_with("baths.txt", text)).is_empty()
 }
 
+test "a stored name that can't be seen is still read, as an empty one" {
+  var files = sample.files()
+  for _, edit text in files { text = text.replace("blue", "\u{200b}") }
+  plan = plan_of(files)
+  expect plan.chart.legend['b'] == "" and plan.instructions[4] == :dye("")
+  expect plan.recipe.dye_table[dyes.Combination { cloth: "white", dye: "" }] == ""
+}
+
 test "a file of any text is read or reported" (text: Text, which: u8) {
   file = sample.files().keys()[which % 6]
   is_readable = {
