@@ -1,6 +1,7 @@
 import ./baths
 import ./chart
 import ./dyes
+import ./plan
 
 // Every character that has this Unicode property, apart from control characters.
 fn printable_with(property: Str) -> List<Char> {
@@ -39,5 +40,32 @@ test "no invisible character, wherever it's put, makes another color" {
       written.insert(at, unseen)
       expect color(line, written.map(c => "{c}").join("")) == "écru two"
     }
+  }
+}
+
+fn refusal(name: Str, text: Str) -> Malformed? {
+  plan.validate_upload(name, text) catch e { return e }
+  none
+}
+
+test "wherever a name goes, one of only spaces and invisible characters is a missing one" {
+  (name, text) = each(
+    ("dyes.txt", "a + b = c\nNAME + d = e"),
+    ("dyes.txt", "a + b = c\nd + NAME = e"),
+    ("dyes.txt", "a + b = c\nd + e = NAME"),
+    ("dyes.txt", "a + b = c\na + b = NAME\nnonsense"),
+    ("baths.txt", "# A note\ncloth NAME"),
+    ("baths.txt", "cloth a\ndye NAME\nnonsense"),
+    ("chart.txt", "a = b\nc = NAME\n1ac"),
+    ("chart.txt", "a = b\nc = NAME\n1a"),
+  )
+  missing = refusal(name, text.replace("NAME", ""))
+  expect missing == Malformed { line: 2, reason: "a color's name is missing" }
+  for unseen in printable_with("White_Space") + printable_with("Default_Ignorable_Code_Point") {
+    for written in ["{unseen}", "\u{200b}{unseen}", "{unseen} \t{unseen}"] {
+      expect refusal(name, text.replace("NAME", written)) == missing
+    }
+
+    expect refusal(name, text.replace("NAME", "{unseen}c")) != missing
   }
 }
