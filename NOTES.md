@@ -51,6 +51,8 @@ None.
 - A stored file with a lone CR or the like inside a line isn't flagged. It's refused as an upload, but
   if an older release took it, that's still read as one line, so a comment can hide a step. Uploading
   it again finds that out.
+- If an older release took a color's name that has only invisible characters, it's still read as the
+  color `""`. Uploading that file again finds it out.
 - A layer may be named `aux.txt`, `con.txt` or `nul.txt`, though Windows may not unpack those.
 - A dye table may repeat a combination, but not with another result. If a stored one does, that
   combination is unknown.

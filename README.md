@@ -60,7 +60,8 @@ call -X POST $sarong/finish | field finished_at
 
 ## The files
 All are UTF-8 text, with lines that end in LF or CR LF. Color names ignore case, extra spaces of any kind
-and invisible characters, and may take 60 bytes in lower case.
+and invisible characters, and may take 60 bytes in lower case. A name that has nothing else is refused as a
+missing one.
 
 | File | What it holds |
 |-|-|

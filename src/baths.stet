@@ -6,7 +6,7 @@
 //     remove dots.txt
 import unicode
 import ./file_names
-import ./syntax { Color, Line, Malformed }
+import ./syntax { Color, Line, Malformed, Origin }
 
 pub const max_steps = 100
 
@@ -17,21 +17,24 @@ pub data BathOrder { cloth: Color, steps: List<Instruction> }
 
 const how_to_begin: Literal = "begin with the bare cloth's color, as in: cloth white"
 
-pub fn parse(file: Str) -> BathOrder {
+pub fn parse(file: Str, origin: Origin = :stored) -> BathOrder {
   lines = syntax.statements(file)
   first = lines.first() else fail Malformed { line: none, reason: how_to_begin }
   (verb, color) = split_verb(first)
   if verb != "cloth" { fail first.malformed(how_to_begin) }
   if lines.get(max_steps + 1) is some(extra) { fail extra.malformed("there may be 100 steps") }
-  BathOrder { cloth: syntax.color(first, color), steps: lines[1..].map(parse_step) }
+  BathOrder {
+    cloth: syntax.color(first, color, origin),
+    steps: lines[1..].map(line => parse_step(line, origin)),
+  }
 }
 
-fn parse_step(line: Line) -> Instruction {
+fn parse_step(line: Line, origin: Origin) -> Instruction {
   (verb, rest) = split_verb(line)
   match verb {
     "wax" => :wax(layer_name(line, rest))
     "remove" => :remove(layer_name(line, rest))
-    "dye" => :dye(syntax.color(line, rest))
+    "dye" => :dye(syntax.color(line, rest, origin))
     else => fail line.malformed("a step is wax LAYER, remove LAYER or dye COLOR")
   }
 }

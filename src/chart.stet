@@ -9,16 +9,16 @@
 //     3.....
 import unicode
 import ./grid { Grid, Point }
-import ./syntax { Color, Line, Malformed }
+import ./syntax { Color, Line, Malformed, Origin }
 
 // `legend` is in the order that it's written. `cloth` has the intended color of each cell of the
 // cloth, in reading order.
 pub data Chart { legend: Map<u8, Color>, grid: Grid, cloth: Map<Point, Color> }
 
-pub fn parse(file: Str) -> Chart {
+pub fn parse(file: Str, origin: Origin = :stored) -> Chart {
   lines = syntax.lines(file)
   legend_size = lines.find_where(line => not line.text.has('=')) else lines.size
-  legend = parse_legend(lines[..legend_size])
+  legend = parse_legend(lines[..legend_size], origin)
   drawing = grid.parse(
     lines[legend_size..],
     symbol => legend.has(symbol),
@@ -57,7 +57,7 @@ fn colored_cells(drawing: Grid, legend: Map<u8, Color>) -> Map<Point, Color> {
   cloth
 }
 
-fn parse_legend(lines: [Line]) -> Map<u8, Color> {
+fn parse_legend(lines: [Line], origin: Origin) -> Map<u8, Color> {
   var legend = Map<u8, Color>()
   for line in lines {
     (key, name) = line.text.cut('=')
@@ -65,7 +65,7 @@ fn parse_legend(lines: [Line]) -> Map<u8, Color> {
       unicode.trim(key).bytes else fail line.malformed("write a legend's line as LETTER = COLOR")
     if not letter.is_letter() { fail line.malformed("a legend's symbol must be a letter") }
     if legend.has(letter) { fail line.malformed("the legend has this letter already") }
-    legend[letter] = syntax.color(line, name else panic("each line of a legend has an ="))
+    legend[letter] = syntax.color(line, name else panic("each line of a legend has an ="), origin)
   }
 
   legend

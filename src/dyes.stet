@@ -2,7 +2,7 @@
 //
 //     yellow + indigo = green
 import json { Json }
-import ./syntax { Color, Line, Malformed }
+import ./syntax { Color, Line, Malformed, Origin }
 
 pub data Combination is Json { cloth: Color, dye: Color }
 
@@ -15,7 +15,7 @@ pub type DyeTable = Map<Combination, Color>
 pub fn parse(file: Str) -> DyeTable {
   var results = Map<Combination, Color>(), disputed = Set<Combination>()
   for line in syntax.statements(file) {
-    (combination, color) = parse_line(line)
+    (combination, color) = parse_line(line, :stored)
     if results.get_or_insert(combination, color) != color { _ = disputed.add(combination) }
   }
 
@@ -37,18 +37,22 @@ pub fn validate_upload(file: Str) {
 fn refuse_contradictions(file: Str) {
   var results = Map<Combination, Color>()
   for line in syntax.statements(file) {
-    (combination, color) = parse_line(line)
+    (combination, color) = parse_line(line, :uploaded)
     if results.get_or_insert(combination, color) != color {
       fail line.malformed("an earlier line gives this combination another color")
     }
   }
 }
 
-fn parse_line(line: Line) -> (Combination, Color) {
+fn parse_line(line: Line, origin: Origin) -> (Combination, Color) {
   (inputs, output) = line.text.cut('=')
   (cloth, dye) = inputs.cut('+')
   (some(dye_name), some(result_name)) =
     (dye, output) else fail line.malformed("write a combination as COLOR + DYE = COLOR")
-  combination = Combination { cloth: syntax.color(line, cloth), dye: syntax.color(line, dye_name) }
-  (combination, syntax.color(line, result_name))
+  combination = Combination {
+    cloth: syntax.color(line, cloth, origin),
+    dye: syntax.color(line, dye_name, origin),
+  }
+
+  (combination, syntax.color(line, result_name, origin))
 }

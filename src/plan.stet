@@ -34,24 +34,20 @@ pub data Plan {
 
 pub type Assembly = consistent(Plan) | inconsistent(List<Problem>)
 
-// Fails with syntax.Malformed unless `text` is a good file of the kind that `name` stands for.
-pub fn validate(name: Str, text: Str) {
+// Fails with syntax.Malformed unless `text` is a good new file of the kind that `name` stands for.
+// A check asks less of a stored file, since an older release may have taken it, and a cloth can't
+// have it replaced.
+pub fn validate_upload(name: Str, text: Str) {
+  syntax.refuse_odd_breaks(text)
   if name == file_names.chart {
-    _ = chart.parse(text)
+    _ = chart.parse(text, :uploaded)
   } else if name == file_names.baths {
-    _ = baths.parse(text)
+    _ = baths.parse(text, :uploaded)
   } else if name == file_names.dyes {
-    _ = dyes.parse(text)
+    dyes.validate_upload(text)
   } else {
     _ = layer.parse(text)
   }
-}
-
-// A new file also has to have just one meaning. A check can't ask that of a stored file, since an
-// older release may have taken it, and a cloth can't have it replaced.
-pub fn validate_upload(name: Str, text: Str) {
-  syntax.refuse_odd_breaks(text)
-  if name == file_names.dyes { dyes.validate_upload(text) } else { validate(name, text) }
 }
 
 pub fn assemble(files: Files) -> Assembly {

@@ -18,8 +18,8 @@ test "files that fit make a plan" {
 test "any one file that's missing or unreadable is named" {
   file = each(sample.files().keys())
   var files = sample.files_with(file, "?")
-  expect validate(file, sample.files()[file]) == ()
-  expect validate(file, "?") fails syntax.Malformed { .. }
+  expect validate_upload(file, sample.files()[file]) == ()
+  expect validate_upload(file, "?") fails syntax.Malformed { .. }
   expect problems_of(files) == [Problem { kind: :unreadable, file }]
   _ = files.swap_remove(file)
   expect problems_of(files) == [Problem { kind: :missing, file }]
@@ -59,10 +59,19 @@ test "a stored name that can't be seen is still read, as an empty one" {
   expect plan.recipe.dye_table[dyes.Combination { cloth: "white", dye: "" }] == ""
 }
 
+fn read_stored(name: Str, text: Str) {
+  match name {
+    "chart.txt" => _ = chart.parse(text)
+    "baths.txt" => _ = baths.parse(text)
+    "dyes.txt" => _ = dyes.parse(text)
+    else => _ = layer.parse(text)
+  }
+}
+
 test "a file of any text is read or reported" (text: Text, which: u8) {
   file = sample.files().keys()[which % 6]
   is_readable = {
-    validate(file, text)
+    read_stored(file, text)
     true
   } catch _ {
     false

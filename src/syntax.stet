@@ -52,12 +52,18 @@ pub fn statements(file: Str) -> List<Line> {
 // The name of a color or a dye, in the one spelling that `color` gives it.
 pub type Color = Text
 
+// An older release took a name that can't be seen, so a stored file may have one, which is "".
+pub type Origin = stored | uploaded
+
 // Reads a name in `line`. Case, spacing and invisible characters don't count, so "Soga  Brown" is
 // "soga brown".
-pub fn color(line: Line, written: Str) -> Color {
-  if unicode.trim(written).is_empty() { fail line.malformed("a color's name is missing") }
+pub fn color(line: Line, written: Str, origin: Origin) -> Color {
+  claim if succeeds and origin is :uploaded { not result.is_empty() }
+
   visible = unicode.split_where(written, is_invisible).join("")
   name = unicode.name_key(unicode.words(visible).join(" "))
+  is_missing = if origin is :uploaded { name.is_empty() } else { unicode.trim(written).is_empty() }
+  if is_missing { fail line.malformed("a color's name is missing") }
   if name.size > max_color_bytes { fail line.malformed("a color's name may take 60 bytes") }
   if name.char_list().any(c => c is '+' | '=' | '#' or c.is_unsafe_to_print()) {
     fail line.malformed("a color's name can't have +, =, # or a control character")

@@ -31,6 +31,7 @@ test "every kind of space means what a plain one does" {
 }
 
 test "no invisible character, wherever it's put, makes another color" {
+  origin = each(Origin.all)
   (line, name) = (Line { number: 1, text: "" }, " e\u{301}cru  two ".char_list())
   invisible = printable_with("Default_Ignorable_Code_Point")
   expect invisible.has('\u{ad}') and invisible.has('\u{feff}')
@@ -38,7 +39,7 @@ test "no invisible character, wherever it's put, makes another color" {
     for at in 0..=name.size {
       var written = copy name
       written.insert(at, unseen)
-      expect color(line, written.map(c => "{c}").join("")) == "écru two"
+      expect color(line, written.map(c => "{c}").join(""), origin) == "écru two"
     }
   }
 }
