@@ -1819,6 +1819,25 @@ test "a name that can't be seen is refused as a missing one" with scenarios {
   })
 }
 
+test "every ZIP of one version has the same bytes, with its files in the order of their names"
+    with scenarios {
+  with_flower((ann, workshop, design) => {
+    first = ann.get("{design}/originals").bytes()
+    expect unzip.unpack(first).keys()
+      == ["baths.txt", "chart.txt", "dyes.txt", "heart.txt", "petals.txt", "tips.txt"]
+
+    files = sample.flower()
+    expect upload(ann, design, "chart.txt", files["chart.txt"]) == 200
+    second = add_design(ann, workshop, Map.of(files.keys().reversed(), name => (name, files[name])))
+    paths = [design, second, add_cloth(ann, design), add_cloth(ann, second)]
+    for path in paths { expect ann.get("{path}/originals").bytes() == first }
+
+    kill()
+    start([])
+    for path in paths { expect ann.get("{path}/originals").bytes() == first }
+  })
+}
+
 // Creates one workshop, for the tests below, which find each route by themselves.
 fn set_up_customer(name: Str) -> Customer {
   owner = sign_up(name)
