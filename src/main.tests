@@ -725,13 +725,16 @@ type Event =
 type Events = List<Event> where it.size <= 10
 
 // Expects a design or a cloth to have the model's verdict, and to download as its needed files.
-fn expect_like(client: TestClient, path: Str, sketch: Sketch) {
+// `zips` has the first download of each version.
+fn expect_like(client: TestClient, path: Str, sketch: Sketch, edit zips: Map<Text, List<u8>>) {
   expect client.get("{path}/check").text_at("verdict") == sketch.verdict().name
   download = client.get("{path}/originals")
   if sketch.verdict() is :inconsistent {
     expect download.text_at("error") == "inconsistent"
   } else {
     expect unzip.unpack(download.bytes()) == sketch.needed_files()
+    expect zips.get_or_insert(download.header("x-design-version"), download.bytes())
+      == download.bytes()
   }
 }
 
@@ -745,6 +748,7 @@ test "a design and its cloths agree with a plain model, whatever is done to them
     workshop = found_workshop(ann)
     design = add_design(ann, workshop, first.files().filter((name, _) => first.can_upload(name)))
     var sketch = first, started = List<(Text, Sketch)>(), finished = Set<Text>()
+    var zips = Map<Text, List<u8>>()
     for event in [Event.start(true)] + events {
       match event {
         :replace(replacement) => {
@@ -800,8 +804,8 @@ test "a design and its cloths agree with a plain model, whatever is done to them
         }
       }
 
-      expect_like(ann, design, sketch)
-      for (cloth, its_own) in started { expect_like(ann, cloth, its_own) }
+      expect_like(ann, design, sketch, edit zips)
+      for (cloth, its_own) in started { expect_like(ann, cloth, its_own, edit zips) }
     }
 
     expect ann.get("{workshop}/cloths").int_at("items.size") == started.size
