@@ -27,6 +27,7 @@ None.
     that was ignored.
 17. Uploading a table changes no cell of any design but the one that it was just previewed on and those
     that the preview listed.
+18. Two ZIPs with the same version are the same, byte for byte.
 
 ## Other rules that a user would notice
 - A cloth starts from a design that would come out wrong or unknown only if the artisan says
@@ -35,7 +36,7 @@ None.
   until it's finished and brought up to date, and a design against today's.
 - A cloth that takes a new table gets the version of the files that it then has. That differs from its
   design's if the design has an unused layer, and going back to an earlier table may bring back an earlier
-  version, whose download is the same byte for byte.
+  version.
 - A cloth in progress may not take a new table. It gets 409 `in_progress`, even with no step recorded,
   unless it already has that very table.
 - An abandoned cloth is finished, so it can be brought up to date too.

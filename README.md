@@ -97,7 +97,7 @@ artisan may use every GET, a designer may do all that an artisan may, and an own
 | `POST /cloths/:id/finish` | artisan | Marks it finished. With some steps recorded but not all, it gets 409 `steps_left` unless the body has `"abandon": true` |
 | `POST /cloths/:id/dyes` | designer | Gives a finished cloth the workshop's dye table as it is now |
 | `GET /designs/:id/check`, `/cloths/:id/check` | | The check |
-| `GET /designs/:id/originals`, `/cloths/:id/originals` | | A ZIP of the chart, the bath order, its layers and the dye table. An inconsistent design gets 409 |
+| `GET /designs/:id/originals`, `/cloths/:id/originals` | | A ZIP of the chart, the bath order, its layers and the dye table, in the order of their names. Two with the same version are the same, byte for byte. An inconsistent design gets 409 |
 | `GET /designs/:id/steps`, `/cloths/:id/steps` | | The bath order's steps |
 | `GET /designs/:id/steps/:n`, `/cloths/:id/steps/:n` | | One step's sheet |
 | `GET /designs/:id/cells/:row/:column`, `/cloths/:id/cells/:row/:column` | | One cell's history |
@@ -238,7 +238,7 @@ The quotas, and that a workshop has an owner, are checked in the same way.
 - The rest of reading the files: their lines, color names, legends, steps and dye tables.
 - Warnings, which files are called unreadable, and that every problem is listed.
 - That a preview hands the comparison the designs from before and after its replacement.
-- A report's tally, the areas and maps of reports and previews, versions, JSON and ZIPs.
+- A report's tally, the areas and maps of reports and previews, versions, JSON and ZIPs, and that two ZIPs of one version are the same.
 - That the routes for steps, sheets and histories use the right files, step and cell, and each step's action, layer, dye and `done`.
 - Which refusal a change to the record gets, that its route passes on the step that was asked for, and reading `abandon`.
 - That a cloth's version differs once it has a new table, that its sheets and histories go by the same table as its check and ZIP, and which refusal an update gets.

@@ -3,13 +3,15 @@ import crc
 
 const format_version: u16 = 10
 
-// Every file is dated 1980-01-01, so that the same files always make the same bytes.
+// Files go in the order of their names, and each is dated 1980-01-01, so that the same files always
+// make the same bytes.
 const dos_date: u16 = 0x21
 
 // A design's limits keep it far below the format's, which are 65,535 files and 4 GiB.
 pub fn pack(files: Map<Text, Text>) -> List<u8> {
   var archive = List<u8>(), directory = List<u8>()
-  for name, text in files {
+  for name in files.keys().sorted() {
+    text = files[name]
     description = describe(name, text)
 
     directory.put_le32(0x02014b50)
