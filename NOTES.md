@@ -73,8 +73,8 @@ None.
 - Only `"abandon": true` in a JSON object abandons a cloth. Any other body counts as none, even one
   that can't be read, and so never gets 400.
 - The 400 for what a write doesn't take comes after 401, and before its role, its version or its
-  `idempotency-key` is looked at. A body of `{}` may have spaces and line breaks, and one over 64 KiB
-  gets 413. Recording a step ignores its body, since it replaces nothing.
+  `idempotency-key` is looked at. A body counts as `{}` even with spaces and line breaks. Any body over
+  64 KiB gets 413 there. Recording a step ignores its body, since it replaces nothing.
 - Anyone with an account may found a workshop, and its owners add the others by their account ids.
   People needn't accept being added, so someone who knows their id can make them its last owner.
 - There's no quota in bytes. One account can store over 12 GB, and once memory is full every

@@ -205,7 +205,7 @@ The proofs hold for all inputs, with these gaps:
 - A preview lays one chart over the other by the rules under "A new chart".
 - With the charts laid that way, it finds just the cells that differ, counts the changed and removed ones exactly, and rightly calls each `fixed`, `spoiled`, `altered` or `added`. If marks have moved, that way may not be how the cloth really lies.
 - In a design with layers, a preview finds no change if the layers' marks stay put and every cell comes out as it did. That moving the chart's other marks leaves the cells as they were is only tested.
-- If a bath order isn't picked for `other_designs`, the new table changes no cell that's dyed by it, whatever its wax does. Going through the workshop's designs, and that none is listed needlessly, are only tested.
+- If a design's bath order is judged safe from a new table, that table changes none of its cells, whatever its wax does. That `other_designs` has all the rest, and none that it needn't, is only tested.
 
 **Proved of sheets and histories**
 - A cell's history has its intended color. After each step, it has the cell's wax and its color or missing combination, by the same rules as a check.

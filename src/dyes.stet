@@ -34,6 +34,7 @@ pub fn validate_upload(file: Str) {
   }
 }
 
+// It reads each line as an upload's, so it also refuses a name that can't be seen.
 fn refuse_contradictions(file: Str) {
   var results = Map<Combination, Color>()
   for line in syntax.statements(file) {
