@@ -10,39 +10,16 @@ import ./model { Hue, Replacement, Results, Sketch }
 import ./originals
 import ./sample
 import ./unzip
-
-fn with_server(scenario: fn()) { scenarios.run(main, scenario) }
-
-fn join(name: Str) -> Reply {
-  anonymous().post("/join", "name={name}&password={name}+password", :form)
+import ./scenes/helpers {
+  abandon, account_id, add_cloth, add_design, add_named, add_sample, answer, flower_with,
+  found_workshop, full_table, hire, join, log_in, map_at, named, olive_table, preview, record,
+  refusal, save, set_role, set_table, short_table, sign_up, start_cloth, take_back, tally, try_save,
+  unpacked, update, upload, useless_table, with_flower, with_sample,
 }
 
-fn sign_up(name: Str) -> TestClient { as_user(name).with_login(join(name)) }
-
-fn named(name: Str) -> Text { json.object().put("name", name).finish() }
-
-// Founds a workshop, and returns its path.
-fn found_workshop(owner: TestClient) -> Text {
-  "/workshops/{owner.post("/workshops", named("{owner.name}'s workshop")).text_at("id")}"
-}
-
-fn set_role(owner: TestClient, person: Str, role: Str) -> Int {
-  owner.put(person, json.object().put("role", role).finish()).status()
-}
-
-// Signs someone up and adds them to a workshop. Returns them, and their path among its people.
-fn hire(owner: TestClient, workshop: Str, name: Str, role: Str) -> (TestClient, Text) {
-  joined = join(name)
-  path = "{workshop}/people/{joined.text_at("id")}"
-  expect set_role(owner, path, role) == 200
-  (as_user(name).with_login(joined), path)
-}
+pub fn with_server(scenario: fn()) { scenarios.run(main, scenario) }
 
 const soga = "canting-and-soga-77"
-
-fn log_in(name: Str) -> Reply {
-  anonymous().post("/login", "name={name}&password={name}+password", :form)
-}
 
 // `more` is any other fields of the request, each after a comma.
 fn join_with(name: Str, more: Str) -> Reply {
@@ -211,41 +188,6 @@ test "a dye table comes back as it was uploaded, unless it's refused" with scena
   })
 }
 
-fn upload(designer: TestClient, design: Str, name: Str, text: Str) -> Int {
-  designer.put("{design}/files/{name}", text, :text).status()
-}
-
-// Uploads one of a design's files, or its workshop's dye table.
-fn try_save(designer: TestClient, workshop: Str, design: Str, name: Str, text: Str) -> Reply {
-  path = if name == "dyes.txt" { "{workshop}/dyes" } else { "{design}/files/{name}" }
-  designer.put(path, text, :text)
-}
-
-fn save(designer: TestClient, workshop: Str, design: Str, name: Str, text: Str) {
-  expect try_save(designer, workshop, design, name, text).status() == 200
-}
-
-// Uploads a dye table and a design, and returns the design's path.
-fn add_design(designer: TestClient, workshop: Str, files: Map<Text, Text>) -> Text {
-  id = designer.post("{workshop}/designs", named("{designer.name}'s kawung")).text_at("id")
-  design = "{workshop}/designs/{id}"
-  for name, text in files { save(designer, workshop, design, name, text) }
-  design
-}
-
-fn add_sample(designer: TestClient, workshop: Str) -> Text {
-  add_design(designer, workshop, sample.files())
-}
-
-// Runs a scene with Ann, her workshop's path, and the path of the sample design in it.
-fn with_sample(scene: fn(TestClient, Str, Str)) {
-  with_server(() => {
-    ann = sign_up("ann")
-    workshop = found_workshop(ann)
-    scene(ann, workshop, add_sample(ann, workshop))
-  })
-}
-
 test "a design's files survive a crash, and a bad upload changes nothing" with scenarios {
   with_sample((ann, workshop, design) => {
     for name in ["chart.txt", "baths.txt", "first.txt"] {
@@ -313,17 +255,6 @@ test "a design with 120 files can have one replaced, but not added" with scenari
       and upload(ann, design, "5.txt", "2#") == 200
   })
 }
-
-fn preview(designer: TestClient, design: Str, name: Str, text: Str) -> Reply {
-  designer.post("{design}/preview/{name}", text, :text)
-}
-
-fn refusal(reply: Reply) -> (Int, Text, Text) {
-  (reply.status(), reply.text_at("error"), reply.text_at("message"))
-}
-
-// A table that says nothing about any design here.
-const useless_table = "a + b = c"
 
 test "a preview of a 121st file is refused, as its upload is" with scenarios {
   with_sample((ann, _, design) => {
@@ -467,15 +398,6 @@ test "a download never mixes versions, even while files are being replaced" with
       })
     })
   })
-}
-
-// `more` is any other fields of the request, each after a comma.
-fn start_cloth(artisan: TestClient, design: Str, more: Str = "") -> Reply {
-  (workshop, some(id)) = design.cut_text("/designs/") else panic("that isn't a design's path")
-  artisan.post(
-    "{workshop}/cloths",
-    "\{\"name\":\"{artisan.name}'s sarong\",\"design\":\"{id}\"{more}}",
-  )
 }
 
 // Adds designs whose layers are all different, until the server's one workshop has 5,000 files.
@@ -863,21 +785,6 @@ test "however someone goes, no write that they repeat shows them the workshop" w
   })
 }
 
-// Runs a scene with Ann, her workshop's path, and the path of README.md's flower in it.
-fn with_flower(scene: fn(TestClient, Str, Str)) {
-  with_server(() => {
-    ann = sign_up("ann")
-    workshop = found_workshop(ann)
-    scene(ann, workshop, add_design(ann, workshop, sample.flower()))
-  })
-}
-
-// Starts a cloth, even from a flawed design, and returns its path.
-fn add_cloth(artisan: TestClient, design: Str) -> Text {
-  id = start_cloth(artisan, design, `,"accept_flaws":true`).text_at("id")
-  "{design.cut_text("/designs/").0}/cloths/{id}"
-}
-
 test "a design and its cloth list the bath order's steps" with scenarios {
   with_flower((ann, workshop, design) => {
     (adi, _) = hire(ann, workshop, "adi", "artisan")
@@ -955,11 +862,6 @@ test "a cell's history shows from which step it's unknown" with scenarios {
   })
 }
 
-// A map in a reply, with " / " between its rows.
-fn map_at(reply: Reply, field: Str) -> Text {
-  json.decode<List<Text>>(reply.json_at(field)).join(" / ")
-}
-
 test "a step's sheet shows its work, and the cloth that it leaves" with scenarios {
   with_flower((ann, _, design) => {
     for path in [copy design, add_cloth(ann, design)] {
@@ -1001,19 +903,6 @@ test "a sheet shows an unknown cell as ?, and still counts it as work" with scen
   })
 }
 
-fn record(artisan: TestClient, cloth: Str, step: Int) -> Reply {
-  artisan.post("{cloth}/steps/{step}/done", "")
-}
-
-fn take_back(artisan: TestClient, cloth: Str, step: Int) -> Reply {
-  artisan.delete("{cloth}/steps/{step}/done")
-}
-
-// A reply's status, and then its error or its count of recorded steps.
-fn answer(reply: Reply) -> Text {
-  "{reply.status()} {reply.text_at(if reply.status() == 200 { "steps_done" } else { "error" })}"
-}
-
 // Who recorded each step of a cloth, or "" for one that isn't recorded.
 fn recorders(client: TestClient, cloth: Str) -> List<Text> {
   listed = client.get("{cloth}/steps")
@@ -1024,10 +913,6 @@ fn recorders(client: TestClient, cloth: Str) -> List<Text> {
       ""
     }
   })
-}
-
-fn account_id(person: Str) -> Text {
-  person.cut_last('/').1 else panic("that isn't a person's path")
 }
 
 test "only the next step can be recorded, by just one of two people, and it's kept" with scenarios {
@@ -1156,8 +1041,6 @@ test "whatever fails, an acknowledged step is kept and its retry gets the same a
     expect ann.get(cloth).int_at("steps_done") == 1
   })
 }
-
-const abandon = `{"abandon": true}`
 
 test "a cloth with steps left is finished only if it's abandoned, and then stays as it is"
     with scenarios {
@@ -1302,14 +1185,6 @@ test "a cloth's record agrees with a plain model, whatever its people do" (
   })
 }
 
-const short_table = "white + yellow = yellow\nwhite + indigo = blue"
-
-fn full_table() -> Text { sample.flower()["dyes.txt"] }
-
-fn set_table(designer: TestClient, workshop: Str, table: Str) {
-  expect designer.put("{workshop}/dyes", table, :text).status() == 200
-}
-
 // Takes a cloth of the flower through its steps under the short table, and returns its path.
 fn make_trial(designer: TestClient, workshop: Str, design: Str) -> Text {
   set_table(designer, workshop, short_table)
@@ -1317,25 +1192,6 @@ fn make_trial(designer: TestClient, workshop: Str, design: Str) -> Text {
   for step in 1..=5 { expect record(designer, trial, step).status() == 200 }
   expect designer.post("{trial}/finish", "").status() == 200
   trial
-}
-
-fn update(designer: TestClient, cloth: Str) -> Reply { designer.post("{cloth}/dyes", "") }
-
-// A check's verdict, and its counts of right, wrong and unknown cells.
-fn tally(client: TestClient, cloth: Str) -> Text {
-  checked = client.get("{cloth}/check")
-  counts = ["right", "wrong", "unknown"].map(kind => checked.text_at("cells.{kind}"))
-  "{checked.text_at("verdict")} {counts.join("/")}"
-}
-
-fn unpacked(client: TestClient, cloth: Str) -> Map<Text, Text> {
-  unzip.unpack(client.get("{cloth}/originals").bytes())
-}
-
-fn flower_with(table: Str) -> Map<Text, Text> {
-  var files = sample.flower()
-  files["dyes.txt"] = table
-  files
 }
 
 test "a trial shows its colors once it's updated, and keeps its other files and its record"
@@ -1620,8 +1476,6 @@ test "a new workshop's empty table can be checked against, and kept by a cloth" 
   })
 }
 
-fn olive_table() -> Text { full_table().replace("green", "olive") }
-
 // Expects a 400 whose message names what wasn't taken.
 fn expect_not_taken(reply: Reply, what: Str) {
   expect reply.status() == 400 and reply.text_at("error") == "bad_request"
@@ -1682,13 +1536,6 @@ test "a read or a preview still ignores what it doesn't take, and a stranger sti
 }
 
 const blue_chart = "b = blue\n1.\nbb"
-
-// Makes a design with just these files, and returns its path.
-fn add_named(designer: TestClient, workshop: Str, name: Str, files: [(Text, Text)]) -> Text {
-  design = "{workshop}/designs/{designer.post("{workshop}/designs", named(name)).text_at("id")}"
-  for (file, text) in files { expect upload(designer, design, file, text) == 200 }
-  design
-}
 
 fn add_blue(designer: TestClient, workshop: Str) -> Text {
   files: List<(Text, Text)> = [("chart.txt", blue_chart), ("baths.txt", "cloth white\ndye indigo")]

@@ -1,0 +1,166 @@
+// What the scenes in this folder share. A scene runs the real server on a simulated network, disk
+// and clock. A `workshop`, a `design`, a `cloth` or a `person` is its path on the server.
+import json
+import server/scenarios { Reply, TestClient, anonymous, as_user }
+import ../main { with_server }
+import ../sample
+import ../unzip
+
+pub fn join(name: Str) -> Reply {
+  anonymous().post("/join", "name={name}&password={name}+password", :form)
+}
+
+pub fn log_in(name: Str) -> Reply {
+  anonymous().post("/login", "name={name}&password={name}+password", :form)
+}
+
+pub fn sign_up(name: Str) -> TestClient { as_user(name).with_login(join(name)) }
+
+pub fn named(name: Str) -> Text { json.object().put("name", name).finish() }
+
+// Founds a workshop, and returns its path.
+pub fn found_workshop(owner: TestClient) -> Text {
+  "/workshops/{owner.post("/workshops", named("{owner.name}'s workshop")).text_at("id")}"
+}
+
+pub fn set_role(owner: TestClient, person: Str, role: Str) -> Int {
+  owner.put(person, json.object().put("role", role).finish()).status()
+}
+
+// Signs someone up and adds them to a workshop. Returns them, and their path among its people.
+pub fn hire(owner: TestClient, workshop: Str, name: Str, role: Str) -> (TestClient, Text) {
+  joined = join(name)
+  path = "{workshop}/people/{joined.text_at("id")}"
+  expect set_role(owner, path, role) == 200
+  (as_user(name).with_login(joined), path)
+}
+
+pub fn account_id(person: Str) -> Text {
+  person.cut_last('/').1 else panic("that isn't a person's path")
+}
+
+// A table that says nothing about any design here.
+pub const useless_table = "a + b = c"
+
+pub const short_table = "white + yellow = yellow\nwhite + indigo = blue"
+
+pub fn full_table() -> Text { sample.flower()["dyes.txt"] }
+
+pub fn olive_table() -> Text { full_table().replace("green", "olive") }
+
+pub fn flower_with(table: Str) -> Map<Text, Text> {
+  var files = sample.flower()
+  files["dyes.txt"] = table
+  files
+}
+
+pub fn upload(designer: TestClient, design: Str, name: Str, text: Str) -> Int {
+  designer.put("{design}/files/{name}", text, :text).status()
+}
+
+// Uploads one of a design's files, or its workshop's dye table.
+pub fn try_save(designer: TestClient, workshop: Str, design: Str, name: Str, text: Str) -> Reply {
+  path = if name == "dyes.txt" { "{workshop}/dyes" } else { "{design}/files/{name}" }
+  designer.put(path, text, :text)
+}
+
+pub fn save(designer: TestClient, workshop: Str, design: Str, name: Str, text: Str) {
+  expect try_save(designer, workshop, design, name, text).status() == 200
+}
+
+pub fn set_table(designer: TestClient, workshop: Str, table: Str) {
+  expect designer.put("{workshop}/dyes", table, :text).status() == 200
+}
+
+pub fn preview(designer: TestClient, design: Str, name: Str, text: Str) -> Reply {
+  designer.post("{design}/preview/{name}", text, :text)
+}
+
+// Uploads a dye table and a design, and returns the design's path.
+pub fn add_design(designer: TestClient, workshop: Str, files: Map<Text, Text>) -> Text {
+  id = designer.post("{workshop}/designs", named("{designer.name}'s kawung")).text_at("id")
+  design = "{workshop}/designs/{id}"
+  for name, text in files { save(designer, workshop, design, name, text) }
+  design
+}
+
+// Makes a design with just these files, and returns its path.
+pub fn add_named(designer: TestClient, workshop: Str, name: Str, files: [(Text, Text)]) -> Text {
+  design = "{workshop}/designs/{designer.post("{workshop}/designs", named(name)).text_at("id")}"
+  for (file, text) in files { expect upload(designer, design, file, text) == 200 }
+  design
+}
+
+pub fn add_sample(designer: TestClient, workshop: Str) -> Text {
+  add_design(designer, workshop, sample.files())
+}
+
+// `more` is any other fields of the request, each after a comma.
+pub fn start_cloth(artisan: TestClient, design: Str, more: Str = "") -> Reply {
+  (workshop, some(id)) = design.cut_text("/designs/") else panic("that isn't a design's path")
+  artisan.post(
+    "{workshop}/cloths",
+    "\{\"name\":\"{artisan.name}'s sarong\",\"design\":\"{id}\"{more}}",
+  )
+}
+
+// Starts a cloth, even from a flawed design, and returns its path.
+pub fn add_cloth(artisan: TestClient, design: Str) -> Text {
+  id = start_cloth(artisan, design, `,"accept_flaws":true`).text_at("id")
+  "{design.cut_text("/designs/").0}/cloths/{id}"
+}
+
+pub fn record(artisan: TestClient, cloth: Str, step: Int) -> Reply {
+  artisan.post("{cloth}/steps/{step}/done", "")
+}
+
+pub fn take_back(artisan: TestClient, cloth: Str, step: Int) -> Reply {
+  artisan.delete("{cloth}/steps/{step}/done")
+}
+
+pub const abandon = `{"abandon": true}`
+
+pub fn update(designer: TestClient, cloth: Str) -> Reply { designer.post("{cloth}/dyes", "") }
+
+pub fn refusal(reply: Reply) -> (Int, Text, Text) {
+  (reply.status(), reply.text_at("error"), reply.text_at("message"))
+}
+
+// A reply's status, and then its error or its count of recorded steps.
+pub fn answer(reply: Reply) -> Text {
+  "{reply.status()} {reply.text_at(if reply.status() == 200 { "steps_done" } else { "error" })}"
+}
+
+// A map in a reply, with " / " between its rows.
+pub fn map_at(reply: Reply, field: Str) -> Text {
+  json.decode<List<Text>>(reply.json_at(field)).join(" / ")
+}
+
+// A check's verdict, and its counts of right, wrong and unknown cells.
+pub fn tally(client: TestClient, cloth: Str) -> Text {
+  checked = client.get("{cloth}/check")
+  counts = ["right", "wrong", "unknown"].map(kind => checked.text_at("cells.{kind}"))
+  "{checked.text_at("verdict")} {counts.join("/")}"
+}
+
+pub fn unpacked(client: TestClient, cloth: Str) -> Map<Text, Text> {
+  unzip.unpack(client.get("{cloth}/originals").bytes())
+}
+
+// Runs a scene with Ann, her workshop's path, and the path of the sample design in it.
+pub fn with_sample(scene: fn(TestClient, Str, Str)) {
+  with_server(() => {
+    ann = sign_up("ann")
+    workshop = found_workshop(ann)
+    scene(ann, workshop, add_sample(ann, workshop))
+  })
+}
+
+// Runs a scene with Ann, her workshop's path, and the path of README.md's flower in it.
+pub fn with_flower(scene: fn(TestClient, Str, Str)) {
+  with_server(() => {
+    ann = sign_up("ann")
+    workshop = found_workshop(ann)
+    scene(ann, workshop, add_design(ann, workshop, sample.flower()))
+  })
+}
