@@ -11,10 +11,10 @@ import ./originals
 import ./sample
 import ./unzip
 import ./scenes/helpers {
-  abandon, account_id, add_cloth, add_design, add_named, add_sample, answer, flower_with,
-  found_workshop, full_table, hire, join, log_in, map_at, named, olive_table, preview, record,
-  refusal, save, set_role, set_table, short_table, sign_up, start_cloth, take_back, tally, try_save,
-  unpacked, update, upload, useless_table, with_flower, with_sample,
+  abandon, account_id, add_cloth, add_design, add_sample, answer, flower_with, found_workshop,
+  full_table, hire, join, log_in, map_at, named, olive_table, preview, record, refusal, save,
+  set_role, short_table, sign_up, start_cloth, take_back, tally, unpacked, update, upload,
+  useless_table, with_flower, with_sample,
 }
 
 pub fn with_server(scenario: fn()) { scenarios.run(main, scenario) }
@@ -191,11 +191,11 @@ test "a dye table comes back as it was uploaded, unless it's refused" with scena
 test "a design's files survive a crash, and a bad upload changes nothing" with scenarios {
   with_sample((ann, workshop, design) => {
     for name in ["chart.txt", "baths.txt", "first.txt"] {
-      expect upload(ann, design, name, "?") == 400
+      expect upload(ann, design, name, "?").status() == 400
     }
 
-    for name in ["Dots.txt", "dots"] { expect upload(ann, design, name, "1#") == 400 }
-    expect upload(ann, design, "dyes.txt", sample.dyes) == 400
+    for name in ["Dots.txt", "dots"] { expect upload(ann, design, name, "1#").status() == 400 }
+    expect ann.put("{design}/files/dyes.txt", sample.dyes, :text).status() == 400
     expect ann.delete("{design}/files/dyes.txt").status() == 400
     kill()
     start([])
@@ -208,8 +208,8 @@ test "a design's files survive a crash, and a bad upload changes nothing" with s
 test "a bath can't hide behind a carriage return" with scenarios {
   with_sample((ann, _, design) => {
     text = "{sample.baths}\n# Once more\rdye blue\n"
-    previewed = ann.post("{design}/preview/baths.txt", text, :text)
-    for refused in [previewed, ann.put("{design}/files/baths.txt", text, :text)] {
+    previewed = preview(ann, design, "baths.txt", text)
+    for refused in [previewed, upload(ann, design, "baths.txt", text)] {
       expect refused.status() == 400
       expect refused.text_at("message") == "line 7: end each line with LF or CR LF"
     }
@@ -220,29 +220,30 @@ test "someone who has left can't get a design again by repeating an upload" with
   with_sample((ann, workshop, design) => {
     (dewi, dewi_path) = hire(ann, workshop, "dewi", "designer")
     repeating = dewi.with_header("idempotency-key", "k")
-    expect upload(repeating, design, "spare.txt", "1#") == 200
+    save(repeating, design, "spare.txt", "1#")
     expect dewi.delete(dewi_path).status() == 204
-    expect upload(repeating, design, "spare.txt", "1#") == 409
+    expect upload(repeating, design, "spare.txt", "1#").status() == 409
   })
 }
 
 test "the same text may be shared by files and designs, which come and go alone" with scenarios {
   with_sample((ann, workshop, design) => {
     other = add_sample(ann, workshop)
-    for _ in 0..2 { expect upload(ann, other, "twin.txt", sample.first) == 200 }
+    for _ in 0..2 { save(ann, other, "twin.txt", sample.first) }
     expect ann.delete(design).status() == 204 and ann.get(design).status() == 404
     expect ann.delete("{other}/files/first.txt").status() == 204
     expect ann.get("{other}/files/first.txt").status() == 404
     expect ann.get("{other}/files/twin.txt").body == sample.first
-    expect upload(ann, other, "first.txt", sample.first) == 200
-      and ann.delete(other).status() == 204
+    save(ann, other, "first.txt", sample.first)
+    expect ann.delete(other).status() == 204
   })
 }
 
 test "of two designers who saw the same version, only one replaces a file" with scenarios {
   with_sample((ann, _, design) => {
     path = "first.txt?if_version={ann.get(design).text_at("version")}"
-    statuses = simulate(only: [], () => tasks.map_index(2, i => upload(ann, design, path, "{i}#")))
+    statuses =
+      simulate(only: [], () => tasks.map_index(2, i => upload(ann, design, path, "{i}#").status()))
     expect statuses.sorted() == [200, 409]
     expect ann.get("{design}/files/first.txt").body == if statuses[0] == 200 { "0#" } else { "1#" }
   })
@@ -250,18 +251,18 @@ test "of two designers who saw the same version, only one replaces a file" with 
 
 test "a design with 120 files can have one replaced, but not added" with scenarios {
   with_sample((ann, _, design) => {
-    for i in 5..120 { expect upload(ann, design, "{i}.txt", "1#") == 200 }
-    expect upload(ann, design, "more.txt", "1#") == 409
-      and upload(ann, design, "5.txt", "2#") == 200
+    for i in 5..120 { save(ann, design, "{i}.txt", "1#") }
+    expect upload(ann, design, "more.txt", "1#").status() == 409
+    save(ann, design, "5.txt", "2#")
   })
 }
 
 test "a preview of a 121st file is refused, as its upload is" with scenarios {
   with_sample((ann, _, design) => {
-    for i in 5..120 { expect upload(ann, design, "{i}.txt", "1#") == 200 }
+    for i in 5..120 { save(ann, design, "{i}.txt", "1#") }
     previewed = preview(ann, design, "more.txt", "1#")
     expect previewed.status() == 409 and previewed.text_at("error") == "too_many_files"
-    expect refusal(previewed) == refusal(ann.put("{design}/files/more.txt", "1#", :text))
+    expect refusal(previewed) == refusal(upload(ann, design, "more.txt", "1#"))
     expect preview(ann, design, "5.txt", "1#").status() == 200
     expect preview(ann, design, "dyes.txt", useless_table).status() == 200
   })
@@ -273,9 +274,7 @@ test "a design's check follows its files, and its workshop's dye table" with sce
     expect checked.text_at("verdict") == "right"
     expect checked.text_at("version") == ann.get(design).text_at("version")
 
-    expect ann.put("{workshop}/dyes", sample.dyes.replace("yellow + blue", "blue + yellow"), :text)
-        .status()
-      == 200
+    save(ann, workshop, "dyes.txt", sample.dyes.replace("yellow + blue", "blue + yellow"))
     unknown = ann.get("{design}/check")
     expect unknown.text_at("verdict") == "unknown"
       and unknown.text_at("version") != checked.text_at("version")
@@ -289,18 +288,17 @@ test "a design's check follows its files, and its workshop's dye table" with sce
 
 test "what can't be seen in a color's name doesn't change a check" with scenarios {
   with_sample((ann, workshop, design) => {
-    expect upload(ann, design, "baths.txt", sample.baths.replace("dye blue", "dye deep blue"))
-      == 200
+    save(ann, design, "baths.txt", sample.baths.replace("dye blue", "dye deep blue"))
     dyes = sample.dyes.replace("+ blue", "+ deep blue")
     pasted = each(
       dyes.replace("deep blue", "deep\u{a0}blue"),
       dyes.replace("\nyellow", "\n\u{feff}yellow"),  // as when two files are joined
       dyes.replace("green", "green\u{200b}"),
     )
-    save(ann, workshop, design, "dyes.txt", pasted)
+    save(ann, design, "dyes.txt", pasted)
     expect ann.get("{design}/check").text_at("verdict") == "right"
 
-    contradicted = ann.put("{workshop}/dyes", "{pasted}yellow + deep blue = black", :text)
+    contradicted = upload(ann, workshop, "dyes.txt", "{pasted}yellow + deep blue = black")
     expect contradicted.text_at("message")
       == "line 4: an earlier line gives this combination another color"
   })
@@ -318,7 +316,7 @@ test "a preview changes nothing, and foretells the check after the real replacem
       ("new.txt", "1#", "right"),
     )
     before = ann.get("{design}/check")
-    previewed = ann.post("{design}/preview/{name}", text, :text)
+    previewed = preview(ann, design, name, text)
     expect ann.get("{design}/check").body == before.body
     expect previewed.text_at("after.verdict") == verdict
     expect before.body.ends_with(previewed.json_at("before")[1..])
@@ -338,7 +336,7 @@ test "previews that run beside an upload leave only the upload's file" with scen
   with_sample((ann, _, design) => {
     statuses = simulate(only: [], () => tasks.map_index(3, task => {
       if task == 1 {
-        upload(ann, design, "second.txt", sample.leaky_second)
+        upload(ann, design, "second.txt", sample.leaky_second).status()
       } else {
         preview(ann, design, "second.txt", "1#").status()
       }
@@ -359,19 +357,19 @@ test "more checks at once than there are slots wait their turn" with scenarios {
 
 test "a preview refuses a file that an upload would" with scenarios {
   with_sample((ann, _, design) => {
-    expect ann.post("{design}/preview/first.txt", "1x", :text).text_at("error") == "bad_file"
-    expect ann.post("{design}/preview/First", "1#", :text).text_at("error") == "bad_name"
+    expect preview(ann, design, "first.txt", "1x").text_at("error") == "bad_file"
+    expect preview(ann, design, "First", "1#").text_at("error") == "bad_name"
   })
 }
 
 test "a download is the whole set as it was uploaded, and only if it fits together" with scenarios {
   with_sample((ann, _, design) => {
-    expect upload(ann, design, "spare.txt", "9#") == 200
+    save(ann, design, "spare.txt", "9#")
     download = ann.get("{design}/originals")
     expect unzip.unpack(download.bytes()) == sample.files()
     expect download.header("x-design-version") == ann.get(design).text_at("version")
 
-    expect upload(ann, design, "second.txt", sample.flipped_second) == 200
+    save(ann, design, "second.txt", sample.flipped_second)
     expect ann.get("{design}/originals").text_at("error") == "inconsistent"
     expect ann.delete("{design}/files/second.txt").status() == 204
     expect ann.get("{design}/originals").status() == 409
@@ -385,9 +383,7 @@ test "a download never mixes versions, even while files are being replaced" with
     simulate(only: [], () => {
       _ = tasks.map_index(3, task => {
         if task == 0 {
-          for name in ["second.txt", "first.txt"] {
-            expect upload(ann, design, name, last[name]) == 200
-          }
+          for name in ["second.txt", "first.txt"] { save(ann, design, name, last[name]) }
         } else {
           for _ in 0..2 {
             expect [sample.files(), middle, last].has(
@@ -408,7 +404,7 @@ fn fill_workshop(designer: TestClient, workshop: Str) {
 
   for texts in layers.chunks(20) {
     design = add_design(designer, workshop, Map())
-    for at, text in texts { expect upload(designer, design, "{at}.txt", text) == 200 }
+    for at, text in texts { save(designer, design, "{at}.txt", text) }
   }
 }
 
@@ -426,7 +422,7 @@ test "a preview of a workshop's 5,001st file is refused, unless it frees another
       ("spare.txt", "1#"),
     ]))
     expect start_cloth(ann, design).status() == 201
-    set_table(ann, workshop, "white + indigo = blue")
+    save(ann, workshop, "dyes.txt", "white + indigo = blue")
     cloth = "{workshop}/cloths/{start_cloth(ann, design).text_at("id")}"
     fill_workshop(ann, workshop)
 
@@ -440,14 +436,14 @@ test "a preview of a workshop's 5,001st file is refused, unless it frees another
 
     // The workshop goes back to the table that the first cloth holds. Only the second cloth then
     // holds its own, which stops counting once it's updated.
-    expect upload(ann, design, "spare.txt", "#1") == 200
-    set_table(ann, workshop, short_table)
+    save(ann, design, "spare.txt", "#1")
+    save(ann, workshop, "dyes.txt", short_table)
     expect ann.post("{cloth}/finish", "").status() == 200
-    expect upload(ann, design, "more.txt", "2#") == 409
+    expect upload(ann, design, "more.txt", "2#").status() == 409
     expect update(ann, cloth).status() == 200
     expect preview(ann, design, "more.txt", "2#").status() == 200
-    expect upload(ann, design, "more.txt", "2#") == 200
-    expect upload(ann, design, "last.txt", "3#") == 409
+    save(ann, design, "more.txt", "2#")
+    expect upload(ann, design, "last.txt", "3#").status() == 409
   })
 }
 
@@ -467,7 +463,7 @@ test "at either limit, a preview is refused just as its upload is" with scenario
       ("b.txt", texts[2]),
     ])
     designs = List.filled_by(2, _ => add_design(ann, workshop, files))
-    for i in 4..120 { expect upload(ann, designs[0], "{i}.txt", "1#") == 200 }
+    for i in 4..120 { save(ann, designs[0], "{i}.txt", "1#") }
     fill_workshop(ann, workshop)
 
     var rng = random.new(1), cloths = List<Text>(), answers = Set<Text>()
@@ -491,7 +487,7 @@ test "at either limit, a preview is refused just as its upload is" with scenario
           previewed = preview(ann, design, name, text)
           expect ann.get(design).body == before
 
-          saved = try_save(ann, workshop, design, name, text)
+          saved = upload(ann, design, name, text)
           expect previewed.status() == saved.status()
           if saved.status() != 200 { expect previewed.body == saved.body }
           _ = answers.add(if saved.status() == 200 { "saved" } else { saved.text_at("error") })
@@ -510,7 +506,7 @@ test "a flawed design starts only if that's accepted, and an inconsistent one ne
     expect start_cloth(ann, design, seen).status() == 201
 
     (name, text) = each(("second.txt", sample.leaky_second), ("baths.txt", "cloth white\ndye red"))
-    expect upload(ann, design, name, text) == 200
+    save(ann, design, name, text)
     expect start_cloth(ann, design, seen).text_at("error") == "changed"
     expect start_cloth(ann, design).text_at("error") == "flawed"
     expect start_cloth(ann, design, `,"accept_flaws":true`).status() == 201
@@ -525,7 +521,7 @@ test "a flawed design starts only if that's accepted, and an inconsistent one ne
 test "a cloth doesn't start if the version in its address is out of date" with scenarios {
   with_sample((ann, workshop, design) => {
     seen = ann.get(design)
-    expect upload(ann, design, "spare.txt", "1#") == 200
+    save(ann, design, "spare.txt", "1#")
     wanted = json.object().put("name", "Sarong").put("design", seen.text_at("id")).finish()
     expect ann.post("{workshop}/cloths?if_version={seen.text_at("version")}", wanted).status()
       == 409
@@ -550,7 +546,7 @@ test "whatever acts on a design's files does so just for the version that it's g
       ann.get(design).text_at("version")
     }
 
-    dyes = ann.put("{workshop}/dyes", "# New\n{sample.dyes}", :text).text_at("version")
+    dyes = upload(ann, workshop, "dyes.txt", "# New\n{sample.dyes}").text_at("version")
     before = ann.get(design)
     for version in [earlier, ""] {
       expect ann.call(method, "{path}?if_version={version}", body).text_at("error") == "changed"
@@ -566,12 +562,12 @@ test "whatever acts on a design's files does so just for the version that it's g
 test "a cloth keeps its files and its check, whatever happens to its design" with scenarios {
   with_sample((ann, workshop, design) => {
     (adi, _) = hire(ann, workshop, "adi", "artisan")
-    expect upload(ann, design, "spare.txt", "9#") == 200
+    save(ann, design, "spare.txt", "9#")
     first_check = adi.get("{design}/check")
     cloth = "{workshop}/cloths/{start_cloth(adi, design).text_at("id")}"
 
-    expect upload(ann, design, "second.txt", sample.leaky_second) == 200
-    expect ann.put("{workshop}/dyes", "white + yellow = orange", :text).status() == 200
+    save(ann, design, "second.txt", sample.leaky_second)
+    save(ann, workshop, "dyes.txt", "white + yellow = orange")
     expect ann.delete("{design}/files/first.txt").status() == 204
     expect ann.delete(design).status() == 204
     scenarios.power_loss()
@@ -603,7 +599,7 @@ test "a cloth never starts with a file that was replaced while it was being chec
     good = ann.get(design)
     replies = simulate(only: [], () => tasks.map_index(3, task => {
       if task == 1 {
-        ann.put("{design}/files/second.txt", sample.leaky_second, :text)
+        upload(ann, design, "second.txt", sample.leaky_second)
       } else {
         start_cloth(ann, design)
       }
@@ -621,7 +617,7 @@ test "a cloth never starts with a dye table that was replaced while it was being
   with_sample((ann, workshop, design) => {
     replies = simulate(only: [], () => tasks.map_index(3, task => {
       if task == 1 {
-        ann.put("{workshop}/dyes", useless_table, :text)
+        upload(ann, workshop, "dyes.txt", useless_table)
       } else {
         start_cloth(ann, design)
       }
@@ -676,9 +672,9 @@ test "a design and its cloths agree with a plain model, whatever is done to them
         :replace(replacement) => {
           (wanted, name) = (sketch.after(replacement), replacement.file_name())
           before = ann.get("{design}/check").body
-          previewed = ann.post("{design}/preview/{name}", wanted.files()[name], :text)
+          previewed = preview(ann, design, name, wanted.files()[name])
           expect ann.get("{design}/check").body == before
-          saved = try_save(ann, workshop, design, name, wanted.files()[name])
+          saved = upload(ann, design, name, wanted.files()[name])
           if wanted.can_upload(name) {
             expect saved.status() == 200 and before.ends_with(previewed.json_at("before")[1..])
             expect ann.get("{design}/check").body.ends_with(previewed.json_at("after")[1..])
@@ -707,7 +703,7 @@ test "a design and its cloths agree with a plain model, whatever is done to them
         }
         :update_newest_cloth(new_table, finishes) => if started.pop() is some((cloth, had)) {
           next = sketch.after(:dyes(new_table else sketch.results))
-          saved = try_save(ann, workshop, design, "dyes.txt", next.files()["dyes.txt"])
+          saved = upload(ann, design, "dyes.txt", next.files()["dyes.txt"])
           expect saved.status() == if next.can_upload("dyes.txt") { 200 } else { 400 }
           if next.can_upload("dyes.txt") { sketch = next }
           if finishes {
@@ -799,7 +795,7 @@ test "a design and its cloth list the bath order's steps" with scenarios {
           + `{"step":5,"action":"dye","dye":"indigo"}]`
     }
 
-    expect upload(ann, design, "baths.txt", "# Nothing yet\ncloth white") == 200
+    save(ann, design, "baths.txt", "# Nothing yet\ncloth white")
     expect adi.get("{design}/steps").json_at("steps") == "[]"
   })
 }
@@ -843,7 +839,7 @@ test "a cell's history has its wax and its color after each step" with scenarios
 // Takes `white + yellow = yellow` out of the flower's dye table.
 fn forget_yellow(designer: TestClient, workshop: Str) {
   dyes = sample.flower()["dyes.txt"].replace("white + yellow = yellow\n", "")
-  expect designer.put("{workshop}/dyes", dyes, :text).status() == 200
+  save(designer, workshop, "dyes.txt", dyes)
 }
 
 test "a cell's history shows from which step it's unknown" with scenarios {
@@ -974,7 +970,7 @@ test "a cloth has the steps that it started with, whatever its design has now" w
   with_flower((ann, _, design) => {
     cloth = add_cloth(ann, design)
     baths = each("cloth white", "cloth white\n{"dye yellow\n".repeat(9)}")
-    expect upload(ann, design, "baths.txt", baths) == 200
+    save(ann, design, "baths.txt", baths)
     for step in 1..=5 { expect answer(record(ann, cloth, step)) == "200 {step}" }
     expect answer(record(ann, cloth, 6)) == "404 not_found"
   })
@@ -1161,8 +1157,7 @@ test "a cloth's record agrees with a plain model, whatever its people do" (
       hire(ann, workshop, "adi", "artisan"),
       hire(ann, workshop, "sri", "artisan"),
     ]
-    expect upload(ann, design, "baths.txt", "cloth white\n{"dye yellow\n".repeat(step_count)}")
-      == 200
+    save(ann, design, "baths.txt", "cloth white\n{"dye yellow\n".repeat(step_count)}")
     cloth = add_cloth(ann, design)
 
     var ledger = Ledger { step_count }
@@ -1187,7 +1182,7 @@ test "a cloth's record agrees with a plain model, whatever its people do" (
 
 // Takes a cloth of the flower through its steps under the short table, and returns its path.
 fn make_trial(designer: TestClient, workshop: Str, design: Str) -> Text {
-  set_table(designer, workshop, short_table)
+  save(designer, workshop, "dyes.txt", short_table)
   trial = add_cloth(designer, design)
   for step in 1..=5 { expect record(designer, trial, step).status() == 200 }
   expect designer.post("{trial}/finish", "").status() == 200
@@ -1200,7 +1195,7 @@ test "a trial shows its colors once it's updated, and keeps its other files and 
     trial = make_trial(ann, workshop, design)
     (before, steps) = (ann.get(trial), ann.get("{trial}/steps"))
     scenarios.wait(1h)
-    set_table(ann, workshop, full_table())
+    save(ann, workshop, "dyes.txt", full_table())
     expect tally(ann, trial) == "unknown 15/0/20"
 
     updated = update(ann, trial)
@@ -1232,7 +1227,7 @@ test "a trial takes a table that makes it wrong, and keeps it until it's updated
     with scenarios {
   with_flower((ann, workshop, design) => {
     trial = make_trial(ann, workshop, design)
-    set_table(ann, workshop, "{short_table}\nyellow + indigo = olive")
+    save(ann, workshop, "dyes.txt", "{short_table}\nyellow + indigo = olive")
     expect update(ann, trial).status() == 200 and tally(ann, trial) == "wrong 15/20/0"
     last = ann.get("{trial}/steps/5")
     expect map_at(last, "colors")
@@ -1241,7 +1236,7 @@ test "a trial takes a table that makes it wrong, and keeps it until it's updated
       == `[{"letter":"a","color":"olive"},{"letter":"b","color":"blue"},`
         + `{"letter":"w","color":"white"},{"letter":"y","color":"yellow"}]`
 
-    set_table(ann, workshop, full_table())
+    save(ann, workshop, "dyes.txt", full_table())
     expect tally(ann, trial) == "wrong 15/20/0"
     expect update(ann, trial).status() == 200 and tally(ann, trial) == "right 35/0/0"
   })
@@ -1250,7 +1245,7 @@ test "a trial takes a table that makes it wrong, and keeps it until it's updated
 test "a trial takes the whole table, even without a line that it had" with scenarios {
   with_flower((ann, workshop, design) => {
     trial = make_trial(ann, workshop, design)
-    set_table(ann, workshop, "white + yellow = yellow\nyellow + indigo = green")
+    save(ann, workshop, "dyes.txt", "white + yellow = yellow\nyellow + indigo = green")
     expect update(ann, trial).status() == 200 and tally(ann, trial) == "unknown 31/0/4"
     expect ann.get("{trial}/check").json_at("missing_combinations")
       == `[{"cloth":"white","dye":"indigo"}]`
@@ -1262,7 +1257,7 @@ test "an update outlasts a restart, and a table is kept just while a trial holds
   with_flower((ann, workshop, design) => {
     (first, second) = (make_trial(ann, workshop, design), make_trial(ann, workshop, design))
     before = ann.get(second).body
-    set_table(ann, workshop, full_table())
+    save(ann, workshop, "dyes.txt", full_table())
     expect update(ann, first).status() == 200
     kill()
     start([])
@@ -1272,7 +1267,7 @@ test "an update outlasts a restart, and a table is kept just while a trial holds
     expect ann.delete(second).status() == 204 and unpacked(ann, first) == sample.flower()
     expect scenarios.stored_rows("originals").size == 6
 
-    set_table(ann, workshop, useless_table)
+    save(ann, workshop, "dyes.txt", useless_table)
     expect scenarios.stored_rows("originals").size == 7
     expect update(ann, first).status() == 200 and unpacked(ann, first) == flower_with(useless_table)
     expect scenarios.stored_rows("originals").size == 6
@@ -1282,8 +1277,8 @@ test "an update outlasts a restart, and a table is kept just while a trial holds
 test "a trial is updated whatever has become of its design" with scenarios {
   with_flower((ann, workshop, design) => {
     (first, second) = (make_trial(ann, workshop, design), make_trial(ann, workshop, design))
-    set_table(ann, workshop, full_table())
-    expect upload(ann, design, "heart.txt", sample.flower()["tips.txt"]) == 200
+    save(ann, workshop, "dyes.txt", full_table())
+    save(ann, design, "heart.txt", sample.flower()["tips.txt"])
     before = ann.get(design).body
     expect update(ann, first).status() == 200 and tally(ann, first) == "right 35/0/0"
     expect unpacked(ann, first) == sample.flower() and ann.get(design).body == before
@@ -1296,7 +1291,7 @@ test "a trial is updated whatever has become of its design" with scenarios {
 test "an update's if_version is the SHA-256 of the workshop's table" with scenarios {
   with_flower((ann, workshop, design) => {
     trial = make_trial(ann, workshop, design)
-    set_table(ann, workshop, full_table())
+    save(ann, workshop, "dyes.txt", full_table())
     stale = [originals.digest_of(short_table), "", ann.get(design).text_at("version")]
 
     // The second time, the trial already has the table.
@@ -1318,7 +1313,7 @@ test "only a designer or an owner updates a trial" with scenarios {
     (dewi, _) = hire(ann, workshop, "dewi", "designer")
     (trial, made_up) = (make_trial(ann, workshop, design), "{workshop}/cloths/none")
     before = ann.get(trial).body
-    set_table(ann, workshop, full_table())
+    save(ann, workshop, "dyes.txt", full_table())
 
     bo = sign_up("bo")
     elsewhere = trial.replace(workshop, found_workshop(bo))
@@ -1338,14 +1333,14 @@ test "only a designer or an owner updates a trial" with scenarios {
 
 test "a cloth in progress keeps its table, until it's finished or abandoned" with scenarios {
   with_flower((ann, workshop, design) => {
-    set_table(ann, workshop, short_table)
+    save(ann, workshop, "dyes.txt", short_table)
     cloth = add_cloth(ann, design)
     for step in 1..=each(0, 2, 5) { expect record(ann, cloth, step).status() == 200 }
     before = ann.get(cloth).body
     unchanged = update(ann, cloth)
     expect unchanged.status() == 200 and unchanged.body == before
 
-    set_table(ann, workshop, full_table())
+    save(ann, workshop, "dyes.txt", full_table())
     expect answer(update(ann, cloth)) == "409 in_progress"
     expect answer(ann.post("{cloth}/dyes?if_version=stale", "")) == "409 changed"
     expect ann.get(cloth).body == before and unpacked(ann, cloth) == flower_with(short_table)
@@ -1358,13 +1353,13 @@ test "a cloth in progress keeps its table, until it's finished or abandoned" wit
 // With an unused layer, a cloth starts with a version that isn't that of its own files.
 test "a trial's version changes just when its table's bytes do" with scenarios {
   with_flower((ann, workshop, design) => {
-    expect upload(ann, design, "spare.txt", "1#") == 200
+    save(ann, design, "spare.txt", "1#")
     trial = make_trial(ann, workshop, design)
     var version = ann.get(trial).text_at("version")
     expect update(ann, trial).text_at("version") == version
 
     for table in ["\u{feff}{short_table} \r\n", copy short_table] {
-      set_table(ann, workshop, table)
+      save(ann, workshop, "dyes.txt", table)
       updated = ann.post("{trial}/dyes", `{}`)
       expect updated.text_at("version") != version and unpacked(ann, trial) == flower_with(table)
       version = updated.text_at("version")
@@ -1378,7 +1373,7 @@ fn with_outdated_cloth(scene: fn(TestClient, Str, Str)) {
   with_sample((ann, workshop, design) => {
     cloth = add_cloth(ann, design)
     expect ann.post("{cloth}/finish", "").status() == 200
-    set_table(ann, workshop, useless_table)
+    save(ann, workshop, "dyes.txt", useless_table)
     scene(ann, workshop, cloth)
   })
 }
@@ -1404,7 +1399,7 @@ test "an update never takes a table that replaced the one it asked for" with sce
       if task == 0 {
         ann.post("{cloth}/dyes?if_version={originals.digest_of(useless_table)}", "")
       } else {
-        ann.put("{workshop}/dyes", short_table, :text)
+        upload(ann, workshop, "dyes.txt", short_table)
       }
     }))
 
@@ -1439,7 +1434,7 @@ test "whatever fails, a cloth has one whole table, and a retried update takes no
       == sample.files_with("dyes.txt", if is_updated { useless_table } else { sample.dyes })
 
     first = update(repeating, cloth)
-    set_table(ann, workshop, short_table)
+    save(ann, workshop, "dyes.txt", short_table)
     expect first.status() == 200 and update(repeating, cloth).body == first.body
     expect unpacked(ann, cloth) == sample.files_with("dyes.txt", useless_table)
   })
@@ -1448,7 +1443,7 @@ test "whatever fails, a cloth has one whole table, and a retried update takes no
 test "a table with no combination is refused, as an upload or a preview" with scenarios {
   with_flower((ann, workshop, design) => {
     for table in ["", "\n\n", "# notes", full_table().replace("\n", "")] {
-      saved = ann.put("{workshop}/dyes", table, :text)
+      saved = upload(ann, workshop, "dyes.txt", table)
       for reply in [saved, preview(ann, design, "dyes.txt", table)] {
         expect reply.status() == 400 and reply.text_at("error") == "bad_file"
       }
@@ -1456,7 +1451,7 @@ test "a table with no combination is refused, as an upload or a preview" with sc
 
     expect ann.get("{workshop}/dyes").body == full_table()
     expect ann.get("{design}/check").text_at("verdict") == "right"
-    set_table(ann, workshop, "# notes\nwhite + yellow = yellow")
+    save(ann, workshop, "dyes.txt", "# notes\nwhite + yellow = yellow")
   })
 }
 
@@ -1471,7 +1466,7 @@ test "a new workshop's empty table can be checked against, and kept by a cloth" 
     expect ann.post("{cloth}/finish", "").status() == 200 and update(ann, cloth).status() == 200
     expect preview(ann, design, "dyes.txt", full_table()).text_at("after.verdict") == "right"
 
-    set_table(ann, workshop, full_table())
+    save(ann, workshop, "dyes.txt", full_table())
     expect tally(ann, cloth) == "unknown 10/0/25" and unpacked(ann, cloth) == flower_with(empty)
   })
 }
@@ -1508,7 +1503,7 @@ test "a version that's sent in a body, or to delete a cloth, is refused" with sc
   with_flower((ann, workshop, design) => {
     cloth = add_cloth(ann, design)
     expect ann.post("{cloth}/finish", "not json").status() == 200
-    set_table(ann, workshop, olive_table())
+    save(ann, workshop, "dyes.txt", olive_table())
     stale = `{"if_version": "stale"}`
     expect_not_taken(ann.post("{cloth}/dyes", stale), "body")
     for path in [cloth, design, "{design}/files/heart.txt"] {
@@ -1538,8 +1533,9 @@ test "a read or a preview still ignores what it doesn't take, and a stranger sti
 const blue_chart = "b = blue\n1.\nbb"
 
 fn add_blue(designer: TestClient, workshop: Str) -> Text {
-  files: List<(Text, Text)> = [("chart.txt", blue_chart), ("baths.txt", "cloth white\ndye indigo")]
-  add_named(designer, workshop, "Blue", files)
+  files: Map<Text, Text> =
+    Map.of_pairs([("chart.txt", blue_chart), ("baths.txt", "cloth white\ndye indigo")])
+  add_design(designer, workshop, files, title: "Blue")
 }
 
 // Expects a preview of `table` on `design` to list just the designs at these paths.
@@ -1557,8 +1553,9 @@ test "a table's preview lists the other designs that could meet a changed combin
     with scenarios {
   with_flower((ann, workshop, flower) => {
     blue = add_blue(ann, workshop)
-    sun = add_named(ann, workshop, "Sun", [("baths.txt", "cloth white\ndye yellow")])
-    blank = add_named(ann, workshop, "Blank", [])
+    sun = add_design(ann, workshop, Map(), title: "Sun")
+    save(ann, sun, "baths.txt", "cloth white\ndye yellow")
+    blank = add_design(ann, workshop, Map(), title: "Blank")
     _ = add_cloth(ann, flower)
 
     expect_listed(ann, blue, olive_table(), [flower])
@@ -1579,17 +1576,17 @@ test "a table's preview lists the other designs that could meet a changed combin
 test "what a design could meet goes by today's table, whatever its wax does" with scenarios {
   with_flower((ann, workshop, flower) => {
     blue = add_blue(ann, workshop)
-    masked = add_named(ann, workshop, "Masked", [
+    masked = add_design(ann, workshop, Map.of_pairs([
       ("chart.txt", blue_chart),
       ("all.txt", "1.\n##"),
       ("baths.txt", "cloth white\nwax all.txt\ndye yellow\nremove all.txt\ndye indigo"),
-    ])
+    ]))
     _ = add_design(ann, found_workshop(ann), sample.flower())
 
     expect_listed(ann, blue, olive_table(), [flower, masked])
     expect preview(ann, masked, "dyes.txt", olive_table()).int_at("changes.changed_cells") == 0
 
-    set_table(ann, workshop, short_table)
+    save(ann, workshop, "dyes.txt", short_table)
     expect_listed(ann, blue, full_table(), [flower, masked])
     expect_listed(ann, blue, "{short_table}\ngreen + indigo = black", [])
   })
@@ -1602,7 +1599,7 @@ test "a table's preview and its list are both from before an upload, or both fro
     before = preview(ann, blue, "dyes.txt", olive_table())
     replies = simulate(only: [], () => tasks.map_index(2, task => {
       if task == 0 {
-        ann.put("{workshop}/dyes", olive_table(), :text)
+        upload(ann, workshop, "dyes.txt", olive_table())
       } else {
         preview(ann, blue, "dyes.txt", olive_table())
       }
@@ -1641,7 +1638,7 @@ test "an upload changes only designs that its preview listed, which are just the
 
     unlisted = designs[1..].filter(design => not listed.has(design))
     before = unlisted.map(design => ann.get("{design}/check"))
-    set_table(ann, workshop, wanted.files()["dyes.txt"])
+    save(ann, workshop, "dyes.txt", wanted.files()["dyes.txt"])
     for at, design in unlisted {
       after = ann.get("{design}/check")
       expect after.body
@@ -1659,13 +1656,13 @@ test "a name that can't be seen is refused as a missing one" with scenarios {
       ("baths.txt", baths.replace("white", "\u{2060}"), 1),
       ("baths.txt", baths.replace("indigo", "\u{200b} \u{3164}"), 6),
     ] {
-      for reply in [try_save(ann, workshop, design, name, text), preview(ann, design, name, text)] {
+      for reply in [upload(ann, design, name, text), preview(ann, design, name, text)] {
         expect reply.status() == 400
         expect refusal(reply) == (400, "bad_file", "line {line}: a color's name is missing")
       }
     }
 
-    set_table(ann, workshop, full_table().replace("green", "green\u{200b}"))
+    save(ann, workshop, "dyes.txt", full_table().replace("green", "green\u{200b}"))
     expect tally(ann, design) == "right 35/0/0"
   })
 }
@@ -1678,7 +1675,7 @@ test "every ZIP of one version has the same bytes, with its files in the order o
       == ["baths.txt", "chart.txt", "dyes.txt", "heart.txt", "petals.txt", "tips.txt"]
 
     files = sample.flower()
-    expect upload(ann, design, "chart.txt", files["chart.txt"]) == 200
+    save(ann, design, "chart.txt", files["chart.txt"])
     second = add_design(ann, workshop, Map.of(files.keys().reversed(), name => (name, files[name])))
     paths = [design, second, add_cloth(ann, design), add_cloth(ann, second)]
     for path in paths { expect ann.get("{path}/originals").bytes() == first }
@@ -1709,9 +1706,9 @@ fn set_up_customer(name: Str) -> Customer {
 
   trial = add_cloth(artisan, design)
   expect artisan.post("{trial}/finish", "").status() == 200
-  expect upload(designer, design, "spare.txt", "1#") == 200
+  save(designer, design, "spare.txt", "1#")
   expect designer.delete("{design}/files/spare.txt").status() == 204
-  expect designer.post("{design}/preview/second.txt", sample.leaky_second, :text).status() == 200
+  expect preview(designer, design, "second.txt", sample.leaky_second).status() == 200
   dyes = "{workshop}/dyes?if_version={originals.digest_of(sample.dyes)}"
   expect designer.put(dyes, "# {name}'s dyes\n{sample.dyes}", :text).status() == 200
 
@@ -1750,9 +1747,9 @@ test "nobody outside a workshop can tell what it stores" with scenarios {
     _ = worlds.secretly(
       owner: ann,
       outsiders: [bo, anonymous()],
-      () => ann.put("{hers}/dyes", sample.dyes, :text),
+      () => upload(ann, hers, "dyes.txt", sample.dyes),
     )
-    expect bo.put("{his}/dyes", sample.dyes, :text).status() == 200
+    save(bo, his, "dyes.txt", sample.dyes)
     for outsider in [bo, anonymous()] {
       _ = upload(outsider, "{hers}/designs/x", "first.txt", sample.first)
       _ = start_cloth(outsider, "{hers}/designs/x")
@@ -1779,7 +1776,7 @@ test "nobody outside a workshop can tell that it has a design" with scenarios {
       )
       .text_at("id")
     for outsider in [bo, anonymous()] {
-      _ = outsider.put("{hers}/dyes", useless_table, :text)
+      _ = upload(outsider, hers, "dyes.txt", useless_table)
       _ = upload(outsider, "{hers}/designs/{id}", "first.txt", sample.first)
       _ = start_cloth(outsider, "{hers}/designs/{id}")
       _ = record(outsider, "{hers}/cloths/{id}", 1)

@@ -54,40 +54,35 @@ pub fn flower_with(table: Str) -> Map<Text, Text> {
   files
 }
 
-pub fn upload(designer: TestClient, design: Str, name: Str, text: Str) -> Int {
-  designer.put("{design}/files/{name}", text, :text).status()
-}
+// The path of the workshop that has whatever is at `path`.
+pub fn workshop_of(path: Str) -> Text { path.split('/').list()[..3].join("/") }
 
-// Uploads one of a design's files, or its workshop's dye table.
-pub fn try_save(designer: TestClient, workshop: Str, design: Str, name: Str, text: Str) -> Reply {
-  path = if name == "dyes.txt" { "{workshop}/dyes" } else { "{design}/files/{name}" }
+// Sends one of a design's files. The dye table is its workshop's, so for dyes.txt the workshop's
+// own path will do.
+pub fn upload(designer: TestClient, design: Str, name: Str, text: Str) -> Reply {
+  path = if name == "dyes.txt" { "{workshop_of(design)}/dyes" } else { "{design}/files/{name}" }
   designer.put(path, text, :text)
 }
 
-pub fn save(designer: TestClient, workshop: Str, design: Str, name: Str, text: Str) {
-  expect try_save(designer, workshop, design, name, text).status() == 200
-}
-
-pub fn set_table(designer: TestClient, workshop: Str, table: Str) {
-  expect designer.put("{workshop}/dyes", table, :text).status() == 200
+// An upload that has to be taken.
+pub fn save(designer: TestClient, design: Str, name: Str, text: Str) {
+  expect upload(designer, design, name, text).status() == 200
 }
 
 pub fn preview(designer: TestClient, design: Str, name: Str, text: Str) -> Reply {
   designer.post("{design}/preview/{name}", text, :text)
 }
 
-// Uploads a dye table and a design, and returns the design's path.
-pub fn add_design(designer: TestClient, workshop: Str, files: Map<Text, Text>) -> Text {
-  id = designer.post("{workshop}/designs", named("{designer.name}'s kawung")).text_at("id")
-  design = "{workshop}/designs/{id}"
-  for name, text in files { save(designer, workshop, design, name, text) }
-  design
-}
-
-// Makes a design with just these files, and returns its path.
-pub fn add_named(designer: TestClient, workshop: Str, name: Str, files: [(Text, Text)]) -> Text {
-  design = "{workshop}/designs/{designer.post("{workshop}/designs", named(name)).text_at("id")}"
-  for (file, text) in files { expect upload(designer, design, file, text) == 200 }
+// Makes a design with these files, which may include the dye table, and returns its path.
+pub fn add_design(
+  designer: TestClient,
+  workshop: Str,
+  files: Map<Text, Text>,
+  title: Str? = none,
+) -> Text {
+  made = designer.post("{workshop}/designs", named(title else "{designer.name}'s kawung"))
+  design = "{workshop}/designs/{made.text_at("id")}"
+  for name, text in files { save(designer, design, name, text) }
   design
 }
 
