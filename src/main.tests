@@ -11,10 +11,10 @@ import ./originals
 import ./sample
 import ./unzip
 import ./scenes/helpers {
-  abandon, account_id, add_cloth, add_design, add_sample, answer, flower_with, found_workshop,
-  full_table, hire, join, log_in, map_at, named, olive_table, preview, record, refusal, save,
-  set_role, short_table, sign_up, start_cloth, take_back, tally, unpacked, update, upload,
-  useless_table, with_flower, with_sample,
+  abandon, add_cloth, add_design, add_sample, answer, cloth_path, finish, flower_with,
+  found_workshop, founder_path, full_table, hire, id_of, join, log_in, map_at, named, new_cloth,
+  olive_table, preview, record, refusal, save, set_role, short_table, sign_up, start_cloth,
+  take_back, tally, unpacked, update, upload, useless_table, with_flower, with_sample,
 }
 
 pub fn with_server(scenario: fn()) { scenarios.run(main, scenario) }
@@ -158,8 +158,7 @@ test "when both owners step down at once, one stays" with scenarios {
   with_server(() => {
     ann = sign_up("ann")
     workshop = found_workshop(ann)
-    ann_path = "{workshop}/people/{ann.get("{workshop}/people").text_at("items.0.id")}"
-    owners = [(copy ann, ann_path), hire(ann, workshop, "bo", "owner")]
+    owners = [(copy ann, founder_path(ann, workshop)), hire(ann, workshop, "bo", "owner")]
     statuses = simulate(
       only: [],
       () => tasks.map(owners, ((owner, path)) => set_role(owner, path, "artisan")),
@@ -423,7 +422,7 @@ test "a preview of a workshop's 5,001st file is refused, unless it frees another
     ]))
     expect start_cloth(ann, design).status() == 201
     save(ann, workshop, "dyes.txt", "white + indigo = blue")
-    cloth = "{workshop}/cloths/{start_cloth(ann, design).text_at("id")}"
+    cloth = add_cloth(ann, design)
     fill_workshop(ann, workshop)
 
     for (name, text) in [("more.txt", "2#"), ("a.txt", "2#"), ("dyes.txt", "a + b = c")] {
@@ -438,7 +437,7 @@ test "a preview of a workshop's 5,001st file is refused, unless it frees another
     // holds its own, which stops counting once it's updated.
     save(ann, design, "spare.txt", "#1")
     save(ann, workshop, "dyes.txt", short_table)
-    expect ann.post("{cloth}/finish", "").status() == 200
+    expect finish(ann, cloth).status() == 200
     expect upload(ann, design, "more.txt", "2#").status() == 409
     expect update(ann, cloth).status() == 200
     expect preview(ann, design, "more.txt", "2#").status() == 200
@@ -474,11 +473,10 @@ test "at either limit, a preview is refused just as its upload is" with scenario
         0 => _ = ann.delete("{design}/files/{name}")
         1 => {
           started = start_cloth(ann, design)
-          if started.status() == 201 { cloths.push("{workshop}/cloths/{started.text_at("id")}") }
+          if started.status() == 201 { cloths.push(cloth_path(design, started)) }
         }
         2 | 3 => if cloths.pop() is some(cloth) {
-          expect ann.post("{cloth}/finish", "").status() == 200
-            and ann.delete(cloth).status() == 204
+          expect finish(ann, cloth).status() == 200 and ann.delete(cloth).status() == 204
         }
         else => {
           drawn = texts[rng.below(texts.size)]
@@ -502,17 +500,17 @@ test "at either limit, a preview is refused just as its upload is" with scenario
 test "a flawed design starts only if that's accepted, and an inconsistent one never does"
     with scenarios {
   with_sample((ann, workshop, design) => {
-    seen = ",\"if_version\":\"{ann.get(design).text_at("version")}\""
-    expect start_cloth(ann, design, seen).status() == 201
+    seen = ann.get(design).text_at("version")
+    expect start_cloth(ann, design, if_version: seen).status() == 201
 
     (name, text) = each(("second.txt", sample.leaky_second), ("baths.txt", "cloth white\ndye red"))
     save(ann, design, name, text)
-    expect start_cloth(ann, design, seen).text_at("error") == "changed"
+    expect start_cloth(ann, design, if_version: seen).text_at("error") == "changed"
     expect start_cloth(ann, design).text_at("error") == "flawed"
-    expect start_cloth(ann, design, `,"accept_flaws":true`).status() == 201
+    expect start_cloth(ann, design, accept_flaws: true).status() == 201
 
     expect ann.delete("{design}/files/chart.txt").status() == 204
-    expect start_cloth(ann, design, `,"accept_flaws":true`).text_at("error") == "inconsistent"
+    expect start_cloth(ann, design, accept_flaws: true).text_at("error") == "inconsistent"
     expect start_cloth(ann, "{workshop}/designs/none").status() == 404
     expect ann.get("{workshop}/cloths").int_at("items.size") == 2
   })
@@ -520,24 +518,21 @@ test "a flawed design starts only if that's accepted, and an inconsistent one ne
 
 test "a cloth doesn't start if the version in its address is out of date" with scenarios {
   with_sample((ann, workshop, design) => {
-    seen = ann.get(design)
+    seen = ann.get(design).text_at("version")
     save(ann, design, "spare.txt", "1#")
-    wanted = json.object().put("name", "Sarong").put("design", seen.text_at("id")).finish()
-    expect ann.post("{workshop}/cloths?if_version={seen.text_at("version")}", wanted).status()
-      == 409
+    expect ann.post("{workshop}/cloths?if_version={seen}", new_cloth(ann, design)).status() == 409
   })
 }
 
 test "whatever acts on a design's files does so just for the version that it's given"
     with scenarios {
   with_sample((ann, workshop, design) => {
-    id = ann.get(design).text_at("id")
     (method, path, body) = each(
       ("PUT", "{workshop}/dyes", "a + b = c"),
       ("PUT", "{design}/files/first.txt", "1#"),
       ("DELETE", "{design}/files/first.txt", ""),
       ("DELETE", copy design, ""),
-      ("POST", "{workshop}/cloths", json.object().put("name", "Sarong").put("design", id).finish()),
+      ("POST", "{workshop}/cloths", new_cloth(ann, design)),
     )
     is_table = path.ends_with("/dyes")
     earlier = if is_table {
@@ -564,7 +559,7 @@ test "a cloth keeps its files and its check, whatever happens to its design" wit
     (adi, _) = hire(ann, workshop, "adi", "artisan")
     save(ann, design, "spare.txt", "9#")
     first_check = adi.get("{design}/check")
-    cloth = "{workshop}/cloths/{start_cloth(adi, design).text_at("id")}"
+    cloth = add_cloth(adi, design)
 
     save(ann, design, "second.txt", sample.leaky_second)
     save(ann, workshop, "dyes.txt", "white + yellow = orange")
@@ -583,11 +578,11 @@ test "a cloth keeps its files and its check, whatever happens to its design" wit
 
 test "a cloth can be deleted once it's finished" with scenarios {
   with_sample((ann, workshop, design) => {
-    cloth = "{workshop}/cloths/{start_cloth(ann, design).text_at("id")}"
+    cloth = add_cloth(ann, design)
     expect ann.delete(cloth).text_at("error") == "in_progress"
-    finished_at = ann.post("{cloth}/finish", "").text_at("finished_at")
+    finished_at = finish(ann, cloth).text_at("finished_at")
     scenarios.wait(1h)
-    expect ann.post("{cloth}/finish", "").text_at("finished_at") == finished_at
+    expect finish(ann, cloth).text_at("finished_at") == finished_at
     expect ann.delete(design).status() == 204
     expect ann.delete(cloth).status() == 204 and ann.get(cloth).status() == 404
   })
@@ -626,7 +621,7 @@ test "a cloth never starts with a dye table that was replaced while it was being
     expect replies[1].status() == 200
     for started in [replies[0], replies[2]] {
       if started.status() == 409 { continue }
-      download = ann.get("{workshop}/cloths/{started.text_at("id")}/originals")
+      download = ann.get("{cloth_path(design, started)}/originals")
       expect unzip.unpack(download.bytes()) == sample.files()
     }
   })
@@ -689,17 +684,16 @@ test "a design and its cloths agree with a plain model, whatever is done to them
           sketch.b = none
         }
         :start(accept_flaws) => {
-          reply = start_cloth(ann, design, ",\"accept_flaws\":{accept_flaws}")
+          reply = start_cloth(ann, design, accept_flaws)
           match (sketch.verdict(), accept_flaws) {
             (:inconsistent, _) => expect reply.text_at("error") == "inconsistent"
             (:wrong | :unknown, false) => expect reply.text_at("error") == "flawed"
-            else => started.push(("{workshop}/cloths/{reply.text_at("id")}", sketch))
+            else => started.push((cloth_path(design, reply), sketch))
           }
         }
         :delete_oldest_cloth => if not started.is_empty() {
           (cloth, _) = started.remove(0)
-          expect ann.post("{cloth}/finish", "").status() == 200
-            and ann.delete(cloth).status() == 204
+          expect finish(ann, cloth).status() == 200 and ann.delete(cloth).status() == 204
         }
         :update_newest_cloth(new_table, finishes) => if started.pop() is some((cloth, had)) {
           next = sketch.after(:dyes(new_table else sketch.results))
@@ -707,7 +701,7 @@ test "a design and its cloths agree with a plain model, whatever is done to them
           expect saved.status() == if next.can_upload("dyes.txt") { 200 } else { 400 }
           if next.can_upload("dyes.txt") { sketch = next }
           if finishes {
-            expect ann.post("{cloth}/finish", "").status() == 200
+            expect finish(ann, cloth).status() == 200
             _ = finished.add(cloth)
           }
 
@@ -751,14 +745,13 @@ test "whatever fails, an acknowledged cloth is kept and a retry doesn't start it
 test "however someone goes, no write that they repeat shows them the workshop" with scenarios {
   with_sample((ann, workshop, design) => {
     (bo, bo_path) = hire(ann, workshop, "bo", "owner")
-    cloth = "{workshop}/cloths/{start_cloth(ann, design).text_at("id")}"
-    wanted = json.object().put("name", "Sarong").put("design", ann.get(design).text_at("id"))
+    cloth = add_cloth(ann, design)
     writes = [
       ("PUT", copy bo_path, `{"role":"owner"}`),
       ("PUT", "{workshop}/dyes", sample.dyes),
       ("POST", "{workshop}/designs", named("Parang")),
       ("PUT", "{design}/files/spare.txt", "1#"),
-      ("POST", "{workshop}/cloths", wanted.finish()),
+      ("POST", "{workshop}/cloths", new_cloth(bo, design)),
       ("POST", "{cloth}/steps/1/done", ""),
       ("DELETE", "{cloth}/steps/1/done", ""),
       ("POST", "{cloth}/finish", ""),
@@ -916,7 +909,7 @@ test "only the next step can be recorded, by just one of two people, and it's ke
     (adi, adi_path) = hire(ann, workshop, "adi", "artisan")
     (sri, sri_path) = hire(ann, workshop, "sri", "artisan")
     started = start_cloth(adi, design)
-    cloth = "{workshop}/cloths/{started.text_at("id")}"
+    cloth = cloth_path(design, started)
     expect started.int_at("steps_done") == 0
     expect answer(record(adi, cloth, 2)) == "409 out_of_order"
     for step in [6, 0, -1] { expect answer(record(adi, cloth, step)) == "404 not_found" }
@@ -935,7 +928,7 @@ test "only the next step can be recorded, by just one of two people, and it's ke
     kill()
     start([])
     second = if answers[0] == "200 2" { adi_path } else { sri_path }
-    expect recorders(sri, cloth) == [account_id(adi_path), account_id(second), "", "", ""]
+    expect recorders(sri, cloth) == [id_of(adi_path), id_of(second), "", "", ""]
   })
 }
 
@@ -957,7 +950,7 @@ test "a cloth's sheets say who recorded a step and when, even once they've left"
     scenarios.wait(1h)
 
     sheet = ann.get("{cloth}/steps/1")
-    expect sheet.text_at("done.by") == account_id(adi_path)
+    expect sheet.text_at("done.by") == id_of(adi_path)
     expect sheet.text_at("done.at").starts_with("2027-03-01T12:00")
     expect ann.get("{cloth}/steps").json_at("steps.0.done") == sheet.json_at("done")
     for path in ["{cloth}/steps/2", "{other}/steps", "{design}/steps", "{design}/steps/1"] {
@@ -1055,13 +1048,13 @@ test "a cloth with steps left is finished only if it's abandoned, and then stays
       `{"abandon": true`,
       `{"abandon": true, "abandon": false}`,
     ] {
-      expect answer(adi.post("{cloth}/finish", body)) == "409 steps_left"
+      expect answer(finish(adi, cloth, body)) == "409 steps_left"
     }
 
     expect not adi.get(cloth).contains("finished_at")
-    finished = sri.post("{cloth}/finish", each(abandon, `{"why": "torn", "abandon": true}`))
+    finished = finish(sri, cloth, each(abandon, `{"why": "torn", "abandon": true}`))
     expect answer(finished) == "200 2" and finished.contains("finished_at")
-    expect adi.post("{cloth}/finish", "").body == finished.body
+    expect finish(adi, cloth).body == finished.body
 
     for artisan in [adi, sri] {
       for step in 0..=6 {
@@ -1082,7 +1075,7 @@ test "a cloth with none or all of its steps recorded is finished whatever the bo
         cloth = add_cloth(ann, design)
         for step in 1..=count { expect record(ann, cloth, step).status() == 200 }
         expect not ann.get(cloth).contains("finished_at")
-        finished = ann.post("{cloth}/finish", body)
+        finished = finish(ann, cloth, body)
         expect answer(finished) == "200 {count}" and finished.contains("finished_at")
       }
     }
@@ -1093,7 +1086,7 @@ test "of finishing a cloth and recording its first step at once, just one succee
   with_flower((ann, _, design) => {
     cloth = add_cloth(ann, design)
     answers = simulate(only: [], () => tasks.map_index(2, task => {
-      answer(if task == 0 { record(ann, cloth, 1) } else { ann.post("{cloth}/finish", "") })
+      answer(if task == 0 { record(ann, cloth, 1) } else { finish(ann, cloth) })
     }))
 
     expect answers == ["200 1", "409 steps_left"] or answers == ["409 finished", "200 0"]
@@ -1151,14 +1144,13 @@ test "a cloth's record agrees with a plain model, whatever its people do" (
 ) with scenarios {
   set_time_limit(120s)
   with_flower((ann, workshop, design) => {
-    ann_path = "{workshop}/people/{ann.get("{workshop}/people").text_at("items.0.id")}"
     people = [
-      (copy ann, ann_path),
+      (copy ann, founder_path(ann, workshop)),
       hire(ann, workshop, "adi", "artisan"),
       hire(ann, workshop, "sri", "artisan"),
     ]
     save(ann, design, "baths.txt", "cloth white\n{"dye yellow\n".repeat(step_count)}")
-    cloth = add_cloth(ann, design)
+    cloth = add_cloth(ann, design, accept_flaws: true)
 
     var ledger = Ledger { step_count }
     for (worker, deed) in deeds {
@@ -1169,12 +1161,12 @@ test "a cloth's record agrees with a plain model, whatever its people do" (
         :take_back(by) => (take_back(client, cloth, last + by), ledger.take_back(worker, last + by))
         :take_back_last => (take_back(client, cloth, last), ledger.take_back(worker, last))
         :finish(abandons) =>
-          (client.post("{cloth}/finish", "\{\"abandon\":{abandons}}"), ledger.finish(abandons))
+          (finish(client, cloth, "\{\"abandon\":{abandons}}"), ledger.finish(abandons))
       }
 
       expect answer(reply) == expected
       expect recorders(ann, cloth)
-        == ledger.done_by.map(by => account_id(people[Int(by)].1))
+        == ledger.done_by.map(by => id_of(people[Int(by)].1))
           + List.filled(step_count - ledger.done_by.size, "")
     }
   })
@@ -1183,9 +1175,9 @@ test "a cloth's record agrees with a plain model, whatever its people do" (
 // Takes a cloth of the flower through its steps under the short table, and returns its path.
 fn make_trial(designer: TestClient, workshop: Str, design: Str) -> Text {
   save(designer, workshop, "dyes.txt", short_table)
-  trial = add_cloth(designer, design)
+  trial = add_cloth(designer, design, accept_flaws: true)
   for step in 1..=5 { expect record(designer, trial, step).status() == 200 }
-  expect designer.post("{trial}/finish", "").status() == 200
+  expect finish(designer, trial).status() == 200
   trial
 }
 
@@ -1334,7 +1326,7 @@ test "only a designer or an owner updates a trial" with scenarios {
 test "a cloth in progress keeps its table, until it's finished or abandoned" with scenarios {
   with_flower((ann, workshop, design) => {
     save(ann, workshop, "dyes.txt", short_table)
-    cloth = add_cloth(ann, design)
+    cloth = add_cloth(ann, design, accept_flaws: true)
     for step in 1..=each(0, 2, 5) { expect record(ann, cloth, step).status() == 200 }
     before = ann.get(cloth).body
     unchanged = update(ann, cloth)
@@ -1345,7 +1337,7 @@ test "a cloth in progress keeps its table, until it's finished or abandoned" wit
     expect answer(ann.post("{cloth}/dyes?if_version=stale", "")) == "409 changed"
     expect ann.get(cloth).body == before and unpacked(ann, cloth) == flower_with(short_table)
 
-    expect ann.post("{cloth}/finish", abandon).status() == 200
+    expect finish(ann, cloth, abandon).status() == 200
     expect update(ann, cloth).status() == 200 and unpacked(ann, cloth) == sample.flower()
   })
 }
@@ -1372,7 +1364,7 @@ test "a trial's version changes just when its table's bytes do" with scenarios {
 fn with_outdated_cloth(scene: fn(TestClient, Str, Str)) {
   with_sample((ann, workshop, design) => {
     cloth = add_cloth(ann, design)
-    expect ann.post("{cloth}/finish", "").status() == 200
+    expect finish(ann, cloth).status() == 200
     save(ann, workshop, "dyes.txt", useless_table)
     scene(ann, workshop, cloth)
   })
@@ -1461,9 +1453,9 @@ test "a new workshop's empty table can be checked against, and kept by a cloth" 
     workshop = found_workshop(ann)
     empty = ann.get("{workshop}/dyes").body
     design = add_design(ann, workshop, sample.flower().filter((name, _) => name != "dyes.txt"))
-    cloth = add_cloth(ann, design)
+    cloth = add_cloth(ann, design, accept_flaws: true)
     expect tally(ann, design) == "unknown 10/0/25"
-    expect ann.post("{cloth}/finish", "").status() == 200 and update(ann, cloth).status() == 200
+    expect finish(ann, cloth).status() == 200 and update(ann, cloth).status() == 200
     expect preview(ann, design, "dyes.txt", full_table()).text_at("after.verdict") == "right"
 
     save(ann, workshop, "dyes.txt", full_table())
@@ -1488,7 +1480,7 @@ test "a version that's misspelled, or sent as If-Match, is refused" with scenari
     expect_not_taken(ann.put("{heart}?if_version={version}&force=1", tips, :text), "force")
     expect_not_taken(ann.put("{workshop}/dyes?version=stale", olive_table(), :text), "version")
 
-    wanted = json.object().put("name", "Sarong").put("design", before.text_at("id")).finish()
+    wanted = new_cloth(ann, design)
     expect_not_taken(ann.post("{workshop}/cloths?ifVersion=stale", wanted), "ifVersion")
     expect ann.get("{workshop}/cloths").int_at("items.size") == 0
     expect ann.get(design).body == before.body
@@ -1502,7 +1494,7 @@ test "a version that's misspelled, or sent as If-Match, is refused" with scenari
 test "a version that's sent in a body, or to delete a cloth, is refused" with scenarios {
   with_flower((ann, workshop, design) => {
     cloth = add_cloth(ann, design)
-    expect ann.post("{cloth}/finish", "not json").status() == 200
+    expect finish(ann, cloth, "not json").status() == 200
     save(ann, workshop, "dyes.txt", olive_table())
     stale = `{"if_version": "stale"}`
     expect_not_taken(ann.post("{cloth}/dyes", stale), "body")
@@ -1694,18 +1686,18 @@ fn set_up_customer(name: Str) -> Customer {
   (artisan, _) = hire(owner, workshop, "{name}artisan", "artisan")
   (spare, spare_path) = hire(owner, workshop, "{name}spare", "owner")
   design = add_sample(designer, workshop)
-  in_progress = add_cloth(artisan, design)
+  in_progress = add_cloth(artisan, design, accept_flaws: true)
   for step in 1..=2 { expect record(artisan, in_progress, step).status() == 200 }
   expect take_back(artisan, in_progress, 2).status() == 200
   for is_kept in [true, false] {
-    cloth = "{workshop}/cloths/{start_cloth(artisan, design).text_at("id")}"
+    cloth = add_cloth(artisan, design)
     if is_kept { expect record(artisan, cloth, 1).status() == 200 }
-    expect artisan.post("{cloth}/finish", if is_kept { abandon } else { "" }).status() == 200
+    expect finish(artisan, cloth, if is_kept { abandon } else { "" }).status() == 200
     if not is_kept { expect designer.delete(cloth).status() == 204 }
   }
 
-  trial = add_cloth(artisan, design)
-  expect artisan.post("{trial}/finish", "").status() == 200
+  trial = add_cloth(artisan, design, accept_flaws: true)
+  expect finish(artisan, trial).status() == 200
   save(designer, design, "spare.txt", "1#")
   expect designer.delete("{design}/files/spare.txt").status() == 204
   expect preview(designer, design, "second.txt", sample.leaky_second).status() == 200
@@ -1755,7 +1747,7 @@ test "nobody outside a workshop can tell what it stores" with scenarios {
       _ = start_cloth(outsider, "{hers}/designs/x")
       _ = record(outsider, "{hers}/cloths/x", 1)
       _ = take_back(outsider, "{hers}/cloths/x", 1)
-      _ = outsider.post("{hers}/cloths/x/finish", "")
+      _ = finish(outsider, "{hers}/cloths/x")
       _ = update(outsider, "{hers}/cloths/x")
       for path in ["people/x", "cloths/x"] { _ = outsider.delete("{hers}/{path}") }
     }
@@ -1781,7 +1773,7 @@ test "nobody outside a workshop can tell that it has a design" with scenarios {
       _ = start_cloth(outsider, "{hers}/designs/{id}")
       _ = record(outsider, "{hers}/cloths/{id}", 1)
       _ = take_back(outsider, "{hers}/cloths/{id}", 1)
-      _ = outsider.post("{hers}/cloths/{id}/finish", "")
+      _ = finish(outsider, "{hers}/cloths/{id}")
       _ = update(outsider, "{hers}/cloths/{id}")
       for path in ["people/{id}", "cloths/{id}", "designs/{id}/files/first.txt"] {
         _ = outsider.delete("{hers}/{path}")
@@ -1803,16 +1795,15 @@ test "no route tells an outsider whether there's such a cloth, and no sheet such
     bo = sign_up("bo")
     his = found_workshop(bo)
     (adi, adi_path) = hire(ann, hers, "adi", "artisan")
-    (in_progress, finished) =
-      (start_cloth(adi, design).text_at("id"), start_cloth(adi, design).text_at("id"))
-    expect record(adi, "{hers}/cloths/{in_progress}", 1).status() == 200
-    expect adi.post("{hers}/cloths/{finished}/finish", "").status() == 200
+    (in_progress, finished) = (add_cloth(adi, design), add_cloth(adi, design))
+    expect record(adi, in_progress, 1).status() == 200
+    expect finish(adi, finished).status() == 200
     expect ann.delete(adi_path).status() == 204
 
-    made_up = "0".repeat(finished.size)
-    (consistent, empty) =
-      (ann.get(design).text_at("id"), ann.post("{hers}/designs", named("Parang")).text_at("id"))
-    wanted = json.object().put("name", "Sarong").put("design", consistent).finish()
+    made_up = "0".repeat(id_of(finished).size)
+    empty = add_design(ann, hers, Map())
+    ids = [made_up] + [in_progress, finished, design, empty].map(path => id_of(path))
+    wanted = new_cloth(ann, design)
     routes = scenarios.served_routes()
       .filter(((_, pattern)) => ["/cloths", "/steps", "/cells"].any(part => pattern.contains(part)))
     expect routes.size >= 16
@@ -1824,7 +1815,7 @@ test "no route tells an outsider whether there's such a cloth, and no sheet such
         usual =
           outsider.call(method, pattern.replace(":workshop", made_up).replace(":id", made_up), body)
         expect usual.status() == status
-        for id in [made_up, in_progress, finished, consistent, empty] {
+        for id in ids {
           for workshop in [hers, his] {
             if workshop == his and not pattern.contains(":id") { continue }
             path = pattern.replace("/workshops/:workshop", workshop).replace(":id", id)
@@ -1844,12 +1835,11 @@ data Write { route: Text, path: Text, body: Text = "" }
 fn every_write(owner: TestClient, workshop: Str, design: Str) -> List<Write> {
   (_, person) = hire(owner, workshop, "adi", "artisan")
   cloth = add_cloth(owner, design)
-  wanted = json.object().put("name", "Sarong").put("design", owner.get(design).text_at("id"))
   [
     Write { route: "PUT /people/:id", path: person, body: `{"role":"designer"}` },
     Write { route: "DELETE /people/:id", path: person },
     Write { route: "POST /designs", path: "{workshop}/designs", body: named("Parang") },
-    Write { route: "POST /cloths", path: "{workshop}/cloths", body: wanted.finish() },
+    Write { route: "POST /cloths", path: "{workshop}/cloths", body: new_cloth(owner, design) },
     Write { route: "PUT /dyes", path: "{workshop}/dyes", body: useless_table },
     Write { route: "POST /cloths/:id/steps/:n/done", path: "{cloth}/steps/1/done" },
     Write { route: "DELETE /cloths/:id/steps/:n/done", path: "{cloth}/steps/1/done" },

@@ -1,10 +1,16 @@
 // What the scenes in this folder share. A scene runs the real server on a simulated network, disk
 // and clock. A `workshop`, a `design`, a `cloth` or a `person` is its path on the server.
-import json
+import json { Json }
 import server/scenarios { Reply, TestClient, anonymous, as_user }
 import ../main { with_server }
 import ../sample
 import ../unzip
+
+// The path of the workshop that has whatever is at `path`.
+pub fn workshop_of(path: Str) -> Text { path.split('/').list()[..3].join("/") }
+
+// The id of the workshop, the person, the design or the cloth at `path`.
+pub fn id_of(path: Str) -> Text { path.cut_last('/').1 else panic("that isn't a path") }
 
 pub fn join(name: Str) -> Reply {
   anonymous().post("/join", "name={name}&password={name}+password", :form)
@@ -23,6 +29,11 @@ pub fn found_workshop(owner: TestClient) -> Text {
   "/workshops/{owner.post("/workshops", named("{owner.name}'s workshop")).text_at("id")}"
 }
 
+// The founder's path among a workshop's people, while there's nobody else.
+pub fn founder_path(founder: TestClient, workshop: Str) -> Text {
+  "{workshop}/people/{founder.get("{workshop}/people").text_at("items.0.id")}"
+}
+
 pub fn set_role(owner: TestClient, person: Str, role: Str) -> Int {
   owner.put(person, json.object().put("role", role).finish()).status()
 }
@@ -33,10 +44,6 @@ pub fn hire(owner: TestClient, workshop: Str, name: Str, role: Str) -> (TestClie
   path = "{workshop}/people/{joined.text_at("id")}"
   expect set_role(owner, path, role) == 200
   (as_user(name).with_login(joined), path)
-}
-
-pub fn account_id(person: Str) -> Text {
-  person.cut_last('/').1 else panic("that isn't a person's path")
 }
 
 // A table that says nothing about any design here.
@@ -53,9 +60,6 @@ pub fn flower_with(table: Str) -> Map<Text, Text> {
   files["dyes.txt"] = table
   files
 }
-
-// The path of the workshop that has whatever is at `path`.
-pub fn workshop_of(path: Str) -> Text { path.split('/').list()[..3].join("/") }
 
 // Sends one of a design's files. The dye table is its workshop's, so for dyes.txt the workshop's
 // own path will do.
@@ -90,19 +94,37 @@ pub fn add_sample(designer: TestClient, workshop: Str) -> Text {
   add_design(designer, workshop, sample.files())
 }
 
-// `more` is any other fields of the request, each after a comma.
-pub fn start_cloth(artisan: TestClient, design: Str, more: Str = "") -> Reply {
-  (workshop, some(id)) = design.cut_text("/designs/") else panic("that isn't a design's path")
-  artisan.post(
-    "{workshop}/cloths",
-    "\{\"name\":\"{artisan.name}'s sarong\",\"design\":\"{id}\"{more}}",
-  )
+// A field that's none isn't sent.
+data ClothRequest is Json { name: Text, design: Text, accept_flaws: Bool?, if_version: Text? }
+
+// The body that asks for a cloth of this design.
+pub fn new_cloth(
+  artisan: TestClient,
+  design: Str,
+  accept_flaws: Bool? = none,
+  if_version: Text? = none,
+) -> Text {
+  name = "{artisan.name}'s sarong"
+  json.encode(ClothRequest { name, design: id_of(design), accept_flaws, if_version })
 }
 
-// Starts a cloth, even from a flawed design, and returns its path.
-pub fn add_cloth(artisan: TestClient, design: Str) -> Text {
-  id = start_cloth(artisan, design, `,"accept_flaws":true`).text_at("id")
-  "{design.cut_text("/designs/").0}/cloths/{id}"
+pub fn start_cloth(
+  artisan: TestClient,
+  design: Str,
+  accept_flaws: Bool? = none,
+  if_version: Text? = none,
+) -> Reply {
+  artisan.post("{workshop_of(design)}/cloths", new_cloth(artisan, design, accept_flaws, if_version))
+}
+
+// The path of the cloth that `start_cloth` started from this design.
+pub fn cloth_path(design: Str, started: Reply) -> Text {
+  "{workshop_of(design)}/cloths/{started.text_at("id")}"
+}
+
+// Starts a cloth, and returns its path.
+pub fn add_cloth(artisan: TestClient, design: Str, accept_flaws: Bool? = none) -> Text {
+  cloth_path(design, start_cloth(artisan, design, accept_flaws))
 }
 
 pub fn record(artisan: TestClient, cloth: Str, step: Int) -> Reply {
@@ -114,6 +136,10 @@ pub fn take_back(artisan: TestClient, cloth: Str, step: Int) -> Reply {
 }
 
 pub const abandon = `{"abandon": true}`
+
+pub fn finish(artisan: TestClient, cloth: Str, body: Str = "") -> Reply {
+  artisan.post("{cloth}/finish", body)
+}
 
 pub fn update(designer: TestClient, cloth: Str) -> Reply { designer.post("{cloth}/dyes", "") }
 
