@@ -11,15 +11,15 @@ import ./originals
 import ./sample
 import ./unzip
 import ./scenes/helpers {
-  abandon, add_cloth, add_design, add_sample, answer, cloth_path, finish, flower_with,
-  found_workshop, founder_path, full_table, hire, id_of, join, log_in, map_at, named, new_cloth,
-  olive_table, preview, record, refusal, save, set_role, short_table, sign_up, start_cloth,
-  take_back, tally, unpacked, update, upload, useless_table, with_flower, with_sample,
+  abandon, add_cloth, add_design, add_sample, cloth_path, finish, flower_with, found_workshop,
+  founder_path, full_table, hire, id_of, join, log_in, map_at, named, new_cloth, olive_table,
+  preview, record, refusal, save, set_role, short_table, sign_up, start_cloth, steps_or_error,
+  take_back, tally, unpacked, update_dyes, upload, useless_table, with_flower, with_sample,
 }
 
 pub fn with_server(scenario: fn()) { scenarios.run(main, scenario) }
 
-const soga = "canting-and-soga-77"
+const our_code = "canting-and-soga-77"
 
 // `more` is any other fields of the request, each after a comma.
 fn join_with(name: Str, more: Str) -> Reply {
@@ -32,7 +32,7 @@ test "a join code closes sign-up, and leaves the accounts that there are" with s
   with_server(() => {
     ann = sign_up("ann")
     since = scenarios.checkpoint()
-    start(["JOIN_CODE={soga}"])
+    start(["JOIN_CODE={our_code}"])
     expect ann.get("/workshops").status() == 200 and log_in("ann").status() == 200
 
     refused = join("bo")
@@ -44,55 +44,57 @@ test "a join code closes sign-up, and leaves the accounts that there are" with s
     }
 
     expect log_in("bo").status() == 401
-    (taken, joined) = (join_with("ann", code_field(soga)), join_with("bo", code_field(soga)))
+    (taken, joined) =
+      (join_with("ann", code_field(our_code)), join_with("bo", code_field(our_code)))
     expect taken.status() == 409 and joined.status() == 200
 
     start(["JOIN_CODE=another-code-of-ours"])
-    stale = join_with("cy", code_field(soga))
+    stale = join_with("cy", code_field(our_code))
     expect refusal(stale) == refusal(refused)
     expect as_user("bo").with_login(joined).get("/workshops").status() == 200
     expect log_in("bo").status() == 200
 
-    for reply in [refused, taken, joined, stale] { expect not reply.contains(soga) }
-    expect since.places_reached(soga).is_empty() and scenarios.count_writes_containing(soga) == 0
+    for reply in [refused, taken, joined, stale] { expect not reply.contains(our_code) }
+    expect since.places_reached(our_code).is_empty()
+      and scenarios.count_writes_containing(our_code) == 0
   })
 }
 
 test "only the very code will do, and only in the body" with scenarios {
-  scenarios.run(main, settings: ["JOIN_CODE={soga}"], () => {
+  scenarios.run(main, settings: ["JOIN_CODE={our_code}"], () => {
     since = scenarios.checkpoint()
     var replies = List<Reply>()
     for code in [
       "",
-      " {soga}",
-      "{soga} ",
-      "{soga}\n",
-      "{soga}\u{0}",
-      "{soga}7",
-      soga.upper_ascii(),
+      " {our_code}",
+      "{our_code} ",
+      "{our_code}\n",
+      "{our_code}\u{0}",
+      "{our_code}7",
+      our_code.upper_ascii(),
     ] {
       replies.push(join_with("bo", code_field(code)))
     }
 
-    for value in ["null", "true", "77", "[\"{soga}\"]", "\{\}"] {
+    for value in ["null", "true", "77", "[\"{our_code}\"]", "\{\}"] {
       replies.push(join_with("bo", ",\"code\":{value}"))
     }
 
-    for body in ["", "\{\}", "[]", "\{{soga}"] { replies.push(anonymous().post("/join", body)) }
+    for body in ["", "\{\}", "[]", "\{{our_code}"] { replies.push(anonymous().post("/join", body)) }
     form = "name=bo&password=bo+password"
-    replies.push(anonymous().post("/join?code={soga}", form, :form))
+    replies.push(anonymous().post("/join?code={our_code}", form, :form))
     for reply in replies {
       expect reply.status() == 403 and reply.text_at("error") == "bad_code"
-      expect not reply.contains(soga)
+      expect not reply.contains(our_code)
     }
 
     expect log_in("bo").status() == 401
 
     // Nor does repeating someone else's request get a stranger its reply.
     repeating = anonymous().with_header("idempotency-key", "k")
-    expect repeating.post("/join", "{form}&code={soga}", :form).status() == 200
+    expect repeating.post("/join", "{form}&code={our_code}", :form).status() == 200
     expect repeating.post("/join", form, :form).status() == 403
-    expect not since.was_logged(soga)
+    expect not since.was_logged(our_code)
   })
 }
 
@@ -439,7 +441,7 @@ test "a preview of a workshop's 5,001st file is refused, unless it frees another
     save(ann, workshop, "dyes.txt", short_table)
     expect finish(ann, cloth).status() == 200
     expect upload(ann, design, "more.txt", "2#").status() == 409
-    expect update(ann, cloth).status() == 200
+    expect update_dyes(ann, cloth).status() == 200
     expect preview(ann, design, "more.txt", "2#").status() == 200
     save(ann, design, "more.txt", "2#")
     expect upload(ann, design, "last.txt", "3#").status() == 409
@@ -707,7 +709,8 @@ test "a design and its cloths agree with a plain model, whatever is done to them
 
           wanted = Sketch { ..had, results: sketch.results }
           is_allowed = finished.has(cloth) or wanted == had
-          expect answer(update(ann, cloth)) == if is_allowed { "200 0" } else { "409 in_progress" }
+          expect steps_or_error(update_dyes(ann, cloth))
+            == if is_allowed { "200 0" } else { "409 in_progress" }
           started.push((cloth, if is_allowed { wanted } else { had }))
         }
         :power_loss => {
@@ -911,17 +914,19 @@ test "only the next step can be recorded, by just one of two people, and it's ke
     started = start_cloth(adi, design)
     cloth = cloth_path(design, started)
     expect started.int_at("steps_done") == 0
-    expect answer(record(adi, cloth, 2)) == "409 out_of_order"
-    for step in [6, 0, -1] { expect answer(record(adi, cloth, step)) == "404 not_found" }
+    expect steps_or_error(record(adi, cloth, 2)) == "409 out_of_order"
+    for step in [6, 0, -1] {
+      expect steps_or_error(record(adi, cloth, step)) == "404 not_found"
+    }
 
     first = record(adi, cloth, 1)
-    expect answer(first) == "200 1" and first.body == sri.get(cloth).body
+    expect steps_or_error(first) == "200 1" and first.body == sri.get(cloth).body
     expect sri.get("{workshop}/cloths").int_at("items.0.steps_done") == 1
-    expect answer(record(sri, cloth, 1)) == "409 out_of_order"
+    expect steps_or_error(record(sri, cloth, 1)) == "409 out_of_order"
 
     answers = simulate(
       only: [],
-      () => tasks.map([copy adi, copy sri], artisan => answer(record(artisan, cloth, 2))),
+      () => tasks.map([copy adi, copy sri], artisan => steps_or_error(record(artisan, cloth, 2))),
     )
     expect answers.sorted() == ["200 2", "409 out_of_order"]
 
@@ -936,7 +941,8 @@ test "only the next step can be recorded, by just one of two people, and it's ke
 test "a step that's sent twice at once is recorded once" with scenarios {
   with_sample((ann, _, design) => {
     cloth = add_cloth(ann, design)
-    answers = simulate(only: [], () => tasks.map_index(2, _ => answer(record(ann, cloth, 1))))
+    answers =
+      simulate(only: [], () => tasks.map_index(2, _ => steps_or_error(record(ann, cloth, 1))))
     expect answers.sorted() == ["200 1", "409 out_of_order"]
   })
 }
@@ -946,7 +952,7 @@ test "a cloth's sheets say who recorded a step and when, even once they've left"
     (adi, adi_path) = hire(ann, workshop, "adi", "artisan")
     (cloth, other) = (add_cloth(adi, design), add_cloth(adi, design))
     scenarios.wait(3h)
-    expect answer(record(adi, cloth, 1)) == "200 1" and adi.delete(adi_path).status() == 204
+    expect steps_or_error(record(adi, cloth, 1)) == "200 1" and adi.delete(adi_path).status() == 204
     scenarios.wait(1h)
 
     sheet = ann.get("{cloth}/steps/1")
@@ -964,8 +970,11 @@ test "a cloth has the steps that it started with, whatever its design has now" w
     cloth = add_cloth(ann, design)
     baths = each("cloth white", "cloth white\n{"dye yellow\n".repeat(9)}")
     save(ann, design, "baths.txt", baths)
-    for step in 1..=5 { expect answer(record(ann, cloth, step)) == "200 {step}" }
-    expect answer(record(ann, cloth, 6)) == "404 not_found"
+    for step in 1..=5 {
+      expect steps_or_error(record(ann, cloth, step)) == "200 {step}"
+    }
+
+    expect steps_or_error(record(ann, cloth, 6)) == "404 not_found"
   })
 }
 
@@ -975,28 +984,28 @@ test "the last step can be taken back by whoever recorded it, or by a designer" 
     (sri, _) = hire(ann, workshop, "sri", "artisan")
     (dewi, _) = hire(ann, workshop, "dewi", "designer")
     cloth = add_cloth(adi, design)
-    expect answer(take_back(adi, cloth, 1)) == "409 out_of_order"
-    expect answer(record(adi, cloth, 1)) == "200 1"
+    expect steps_or_error(take_back(adi, cloth, 1)) == "409 out_of_order"
+    expect steps_or_error(record(adi, cloth, 1)) == "200 1"
     repeating = adi.with_header("idempotency-key", "k")
     first = record(repeating, cloth, 2)
-    expect answer(first) == "200 2"
+    expect steps_or_error(first) == "200 2"
 
-    expect answer(take_back(sri, cloth, 2)) == "403 not_allowed"
+    expect steps_or_error(take_back(sri, cloth, 2)) == "403 not_allowed"
     for step in [1, 3] {
-      expect answer(take_back(sri, cloth, step)) == "409 out_of_order"
+      expect steps_or_error(take_back(sri, cloth, step)) == "409 out_of_order"
     }
 
     for step in [0, 6] {
-      expect answer(take_back(sri, cloth, step)) == "404 not_found"
+      expect steps_or_error(take_back(sri, cloth, step)) == "404 not_found"
     }
 
     undone = take_back(each(copy ann, copy dewi), cloth, 2)
-    expect answer(undone) == "200 1" and undone.body == adi.get(cloth).body
+    expect steps_or_error(undone) == "200 1" and undone.body == adi.get(cloth).body
 
     retried = record(repeating, cloth, 2)
     expect retried.status() == 200 and retried.body == first.body
     expect adi.get(cloth).int_at("steps_done") == 1
-    expect answer(take_back(adi, cloth, 1)) == "200 0"
+    expect steps_or_error(take_back(adi, cloth, 1)) == "200 0"
     expect recorders(adi, cloth) == ["", "", "", "", ""]
   })
 }
@@ -1006,7 +1015,7 @@ test "a step is never recorded after one that's taken back at the same time" wit
     (adi, _) = hire(ann, workshop, "adi", "artisan")
     cloth = add_cloth(adi, design)
     for step in 1..=2 { expect record(adi, cloth, step).status() == 200 }
-    answers = simulate(only: [], () => tasks.map_index(3, task => answer(match task {
+    answers = simulate(only: [], () => tasks.map_index(3, task => steps_or_error(match task {
       0 => take_back(ann, cloth, 2)
       1 => take_back(adi, cloth, 2)
       else => record(adi, cloth, 3)
@@ -1026,7 +1035,7 @@ test "whatever fails, an acknowledged step is kept and its retry gets the same a
     repeating = ann.with_header("idempotency-key", "k")
     reply = simulate(() => record(repeating, cloth, 1))
     if reply.end is :status(200) { expect ann.get(cloth).int_at("steps_done") == 1 }
-    expect answer(record(repeating, cloth, 1)) == "200 1"
+    expect steps_or_error(record(repeating, cloth, 1)) == "200 1"
     expect ann.get(cloth).int_at("steps_done") == 1
   })
 }
@@ -1048,19 +1057,19 @@ test "a cloth with steps left is finished only if it's abandoned, and then stays
       `{"abandon": true`,
       `{"abandon": true, "abandon": false}`,
     ] {
-      expect answer(finish(adi, cloth, body)) == "409 steps_left"
+      expect steps_or_error(finish(adi, cloth, body)) == "409 steps_left"
     }
 
     expect not adi.get(cloth).contains("finished_at")
     finished = finish(sri, cloth, each(abandon, `{"why": "torn", "abandon": true}`))
-    expect answer(finished) == "200 2" and finished.contains("finished_at")
+    expect steps_or_error(finished) == "200 2" and finished.contains("finished_at")
     expect finish(adi, cloth).body == finished.body
 
     for artisan in [adi, sri] {
       for step in 0..=6 {
         expected = if 1 <= step <= 5 { "409 finished" } else { "404 not_found" }
-        expect answer(record(artisan, cloth, step)) == expected
-        expect answer(take_back(artisan, cloth, step)) == expected
+        expect steps_or_error(record(artisan, cloth, step)) == expected
+        expect steps_or_error(take_back(artisan, cloth, step)) == expected
       }
     }
 
@@ -1076,7 +1085,7 @@ test "a cloth with none or all of its steps recorded is finished whatever the bo
         for step in 1..=count { expect record(ann, cloth, step).status() == 200 }
         expect not ann.get(cloth).contains("finished_at")
         finished = finish(ann, cloth, body)
-        expect answer(finished) == "200 {count}" and finished.contains("finished_at")
+        expect steps_or_error(finished) == "200 {count}" and finished.contains("finished_at")
       }
     }
   })
@@ -1086,7 +1095,7 @@ test "of finishing a cloth and recording its first step at once, just one succee
   with_flower((ann, _, design) => {
     cloth = add_cloth(ann, design)
     answers = simulate(only: [], () => tasks.map_index(2, task => {
-      answer(if task == 0 { record(ann, cloth, 1) } else { finish(ann, cloth) })
+      steps_or_error(if task == 0 { record(ann, cloth, 1) } else { finish(ann, cloth) })
     }))
 
     expect answers == ["200 1", "409 steps_left"] or answers == ["409 finished", "200 0"]
@@ -1108,7 +1117,7 @@ type Deed =
 type Deeds = List<(Worker, Deed)> where it.size <= 30
 type StepCount = Int where 0 <= it <= 3
 
-// A plain model of a cloth's record, from the ticket's words. Ann owns the workshop.
+// A plain model of a cloth's record, from README.md's words. Ann owns the workshop.
 data Ledger { step_count: Int, done_by: List<Worker> = [], is_finished: Bool = false }
 
 fn Ledger.refusal(self, step: Int, in_order: Int) -> Text? {
@@ -1164,7 +1173,7 @@ test "a cloth's record agrees with a plain model, whatever its people do" (
           (finish(client, cloth, "\{\"abandon\":{abandons}}"), ledger.finish(abandons))
       }
 
-      expect answer(reply) == expected
+      expect steps_or_error(reply) == expected
       expect recorders(ann, cloth)
         == ledger.done_by.map(by => id_of(people[Int(by)].1))
           + List.filled(step_count - ledger.done_by.size, "")
@@ -1190,8 +1199,8 @@ test "a trial shows its colors once it's updated, and keeps its other files and 
     save(ann, workshop, "dyes.txt", full_table())
     expect tally(ann, trial) == "unknown 15/0/20"
 
-    updated = update(ann, trial)
-    expect answer(updated) == "200 5" and updated.body == ann.get(trial).body
+    updated = update_dyes(ann, trial)
+    expect steps_or_error(updated) == "200 5" and updated.body == ann.get(trial).body
     expect tally(ann, trial) == "right 35/0/0"
     expect ann.get("{trial}/check").json_at("missing_combinations") == "[]"
     expect ann.get("{trial}/cells/2/2").text_at("steps.4.color") == "green"
@@ -1210,7 +1219,7 @@ test "a trial shows its colors once it's updated, and keeps its other files and 
     }
 
     expect ann.get("{trial}/steps").json_at("steps") == steps.json_at("steps")
-    again = update(ann, trial)
+    again = update_dyes(ann, trial)
     expect again.status() == 200 and again.body == updated.body
   })
 }
@@ -1220,7 +1229,7 @@ test "a trial takes a table that makes it wrong, and keeps it until it's updated
   with_flower((ann, workshop, design) => {
     trial = make_trial(ann, workshop, design)
     save(ann, workshop, "dyes.txt", "{short_table}\nyellow + indigo = olive")
-    expect update(ann, trial).status() == 200 and tally(ann, trial) == "wrong 15/20/0"
+    expect update_dyes(ann, trial).status() == 200 and tally(ann, trial) == "wrong 15/20/0"
     last = ann.get("{trial}/steps/5")
     expect map_at(last, "colors")
       == "1.......2 / .aaabaaa. / .aawwwaa. / .bwwywwb. / .aawwwaa. / .aaabaaa. / 3........"
@@ -1230,7 +1239,7 @@ test "a trial takes a table that makes it wrong, and keeps it until it's updated
 
     save(ann, workshop, "dyes.txt", full_table())
     expect tally(ann, trial) == "wrong 15/20/0"
-    expect update(ann, trial).status() == 200 and tally(ann, trial) == "right 35/0/0"
+    expect update_dyes(ann, trial).status() == 200 and tally(ann, trial) == "right 35/0/0"
   })
 }
 
@@ -1238,7 +1247,7 @@ test "a trial takes the whole table, even without a line that it had" with scena
   with_flower((ann, workshop, design) => {
     trial = make_trial(ann, workshop, design)
     save(ann, workshop, "dyes.txt", "white + yellow = yellow\nyellow + indigo = green")
-    expect update(ann, trial).status() == 200 and tally(ann, trial) == "unknown 31/0/4"
+    expect update_dyes(ann, trial).status() == 200 and tally(ann, trial) == "unknown 31/0/4"
     expect ann.get("{trial}/check").json_at("missing_combinations")
       == `[{"cloth":"white","dye":"indigo"}]`
   })
@@ -1250,7 +1259,7 @@ test "an update outlasts a restart, and a table is kept just while a trial holds
     (first, second) = (make_trial(ann, workshop, design), make_trial(ann, workshop, design))
     before = ann.get(second).body
     save(ann, workshop, "dyes.txt", full_table())
-    expect update(ann, first).status() == 200
+    expect update_dyes(ann, first).status() == 200
     kill()
     start([])
 
@@ -1261,7 +1270,8 @@ test "an update outlasts a restart, and a table is kept just while a trial holds
 
     save(ann, workshop, "dyes.txt", useless_table)
     expect scenarios.stored_rows("originals").size == 7
-    expect update(ann, first).status() == 200 and unpacked(ann, first) == flower_with(useless_table)
+    expect update_dyes(ann, first).status() == 200
+      and unpacked(ann, first) == flower_with(useless_table)
     expect scenarios.stored_rows("originals").size == 6
   })
 }
@@ -1272,11 +1282,11 @@ test "a trial is updated whatever has become of its design" with scenarios {
     save(ann, workshop, "dyes.txt", full_table())
     save(ann, design, "heart.txt", sample.flower()["tips.txt"])
     before = ann.get(design).body
-    expect update(ann, first).status() == 200 and tally(ann, first) == "right 35/0/0"
+    expect update_dyes(ann, first).status() == 200 and tally(ann, first) == "right 35/0/0"
     expect unpacked(ann, first) == sample.flower() and ann.get(design).body == before
 
     expect ann.delete(design).status() == 204
-    expect update(ann, second).status() == 200 and tally(ann, second) == "right 35/0/0"
+    expect update_dyes(ann, second).status() == 200 and tally(ann, second) == "right 35/0/0"
   })
 }
 
@@ -1289,7 +1299,7 @@ test "an update's if_version is the SHA-256 of the workshop's table" with scenar
     // The second time, the trial already has the table.
     for expected in ["unknown 15/0/20", "right 35/0/0"] {
       for version in stale {
-        expect answer(ann.post("{trial}/dyes?if_version={version}", "")) == "409 changed"
+        expect steps_or_error(ann.post("{trial}/dyes?if_version={version}", "")) == "409 changed"
       }
 
       expect tally(ann, trial) == expected
@@ -1311,15 +1321,15 @@ test "only a designer or an owner updates a trial" with scenarios {
     elsewhere = trial.replace(workshop, found_workshop(bo))
     queries = [short_table, full_table()].map(table => "?if_version={originals.digest_of(table)}")
     for query in queries + [""] {
-      expect answer(adi.post("{trial}/dyes{query}", "")) == "403 not_allowed"
+      expect steps_or_error(adi.post("{trial}/dyes{query}", "")) == "403 not_allowed"
       for path in [trial, elsewhere] {
         refused = bo.post("{path}/dyes{query}", "")
-        expect refused.status() == 404 and refusal(refused) == refusal(update(bo, made_up))
+        expect refused.status() == 404 and refusal(refused) == refusal(update_dyes(bo, made_up))
       }
     }
 
     expect ann.get(trial).body == before
-    expect update(dewi, trial).status() == 200 and update(dewi, made_up).status() == 404
+    expect update_dyes(dewi, trial).status() == 200 and update_dyes(dewi, made_up).status() == 404
   })
 }
 
@@ -1329,16 +1339,16 @@ test "a cloth in progress keeps its table, until it's finished or abandoned" wit
     cloth = add_cloth(ann, design, accept_flaws: true)
     for step in 1..=each(0, 2, 5) { expect record(ann, cloth, step).status() == 200 }
     before = ann.get(cloth).body
-    unchanged = update(ann, cloth)
+    unchanged = update_dyes(ann, cloth)
     expect unchanged.status() == 200 and unchanged.body == before
 
     save(ann, workshop, "dyes.txt", full_table())
-    expect answer(update(ann, cloth)) == "409 in_progress"
-    expect answer(ann.post("{cloth}/dyes?if_version=stale", "")) == "409 changed"
+    expect steps_or_error(update_dyes(ann, cloth)) == "409 in_progress"
+    expect steps_or_error(ann.post("{cloth}/dyes?if_version=stale", "")) == "409 changed"
     expect ann.get(cloth).body == before and unpacked(ann, cloth) == flower_with(short_table)
 
     expect finish(ann, cloth, abandon).status() == 200
-    expect update(ann, cloth).status() == 200 and unpacked(ann, cloth) == sample.flower()
+    expect update_dyes(ann, cloth).status() == 200 and unpacked(ann, cloth) == sample.flower()
   })
 }
 
@@ -1348,7 +1358,7 @@ test "a trial's version changes just when its table's bytes do" with scenarios {
     save(ann, design, "spare.txt", "1#")
     trial = make_trial(ann, workshop, design)
     var version = ann.get(trial).text_at("version")
-    expect update(ann, trial).text_at("version") == version
+    expect update_dyes(ann, trial).text_at("version") == version
 
     for table in ["\u{feff}{short_table} \r\n", copy short_table] {
       save(ann, workshop, "dyes.txt", table)
@@ -1375,7 +1385,7 @@ test "what's read during an update is all from before it, or all from after" wit
     path = "{cloth}/{each("check", "steps/5", "cells/2/4", "originals")}"
     before = ann.get(path)
     replies = simulate(only: [], () => tasks.map_index(2, task => {
-      if task == 0 { update(ann, cloth) } else { ann.get(path) }
+      if task == 0 { update_dyes(ann, cloth) } else { ann.get(path) }
     }))
 
     after = ann.get(path)
@@ -1397,7 +1407,7 @@ test "an update never takes a table that replaced the one it asked for" with sce
 
     expect replies[1].status() == 200 and ann.get("{workshop}/dyes").body == short_table
     expect [("200 0", useless_table), ("409 changed", sample.dyes)].has(
-      (answer(replies[0]), unpacked(ann, cloth)["dyes.txt"])
+      (steps_or_error(replies[0]), unpacked(ann, cloth)["dyes.txt"])
     )
   })
 }
@@ -1405,7 +1415,7 @@ test "an update never takes a table that replaced the one it asked for" with sce
 test "a cloth that's deleted as it's updated leaves no table behind" with scenarios {
   with_outdated_cloth((ann, _, cloth) => {
     statuses = simulate(only: [], () => tasks.map_index(2, task => {
-      if task == 0 { update(ann, cloth).status() } else { ann.delete(cloth).status() }
+      if task == 0 { update_dyes(ann, cloth).status() } else { ann.delete(cloth).status() }
     }))
 
     expect statuses == [200, 204] or statuses == [404, 204]
@@ -1419,15 +1429,15 @@ test "whatever fails, a cloth has one whole table, and a retried update takes no
   with_outdated_cloth((ann, workshop, cloth) => {
     before = ann.get(cloth).text_at("version")
     repeating = ann.with_header("idempotency-key", "k")
-    reply = simulate(() => update(repeating, cloth))
+    reply = simulate(() => update_dyes(repeating, cloth))
     is_updated = ann.get(cloth).text_at("version") != before
     if reply.end is :status(200) { expect is_updated }
     expect unpacked(ann, cloth)
       == sample.files_with("dyes.txt", if is_updated { useless_table } else { sample.dyes })
 
-    first = update(repeating, cloth)
+    first = update_dyes(repeating, cloth)
     save(ann, workshop, "dyes.txt", short_table)
-    expect first.status() == 200 and update(repeating, cloth).body == first.body
+    expect first.status() == 200 and update_dyes(repeating, cloth).body == first.body
     expect unpacked(ann, cloth) == sample.files_with("dyes.txt", useless_table)
   })
 }
@@ -1455,7 +1465,7 @@ test "a new workshop's empty table can be checked against, and kept by a cloth" 
     design = add_design(ann, workshop, sample.flower().filter((name, _) => name != "dyes.txt"))
     cloth = add_cloth(ann, design, accept_flaws: true)
     expect tally(ann, design) == "unknown 10/0/25"
-    expect finish(ann, cloth).status() == 200 and update(ann, cloth).status() == 200
+    expect finish(ann, cloth).status() == 200 and update_dyes(ann, cloth).status() == 200
     expect preview(ann, design, "dyes.txt", full_table()).text_at("after.verdict") == "right"
 
     save(ann, workshop, "dyes.txt", full_table())
@@ -1485,7 +1495,7 @@ test "a version that's misspelled, or sent as If-Match, is refused" with scenari
     expect ann.get("{workshop}/cloths").int_at("items.size") == 0
     expect ann.get(design).body == before.body
 
-    expect answer(ann.put("{heart}?if_version=stale", tips, :text)) == "409 changed"
+    expect steps_or_error(ann.put("{heart}?if_version=stale", tips, :text)) == "409 changed"
     expect ann.put("{heart}?if_version={version}", tips, :text).status() == 200
     expect ann.get("{workshop}/designs?x=1").status() == 200
   })
@@ -1706,7 +1716,7 @@ fn set_up_customer(name: Str) -> Customer {
 
   // With an if_version here, the access test stops finding one that works for the uploads. So
   // "only a designer or an owner updates a trial" tries that.
-  expect update(designer, trial).status() == 200
+  expect update_dyes(designer, trial).status() == 200
   Customer {
     people: [owner, designer, artisan],
     refused: [
@@ -1748,7 +1758,7 @@ test "nobody outside a workshop can tell what it stores" with scenarios {
       _ = record(outsider, "{hers}/cloths/x", 1)
       _ = take_back(outsider, "{hers}/cloths/x", 1)
       _ = finish(outsider, "{hers}/cloths/x")
-      _ = update(outsider, "{hers}/cloths/x")
+      _ = update_dyes(outsider, "{hers}/cloths/x")
       for path in ["people/x", "cloths/x"] { _ = outsider.delete("{hers}/{path}") }
     }
   })
@@ -1774,7 +1784,7 @@ test "nobody outside a workshop can tell that it has a design" with scenarios {
       _ = record(outsider, "{hers}/cloths/{id}", 1)
       _ = take_back(outsider, "{hers}/cloths/{id}", 1)
       _ = finish(outsider, "{hers}/cloths/{id}")
-      _ = update(outsider, "{hers}/cloths/{id}")
+      _ = update_dyes(outsider, "{hers}/cloths/{id}")
       for path in ["people/{id}", "cloths/{id}", "designs/{id}/files/first.txt"] {
         _ = outsider.delete("{hers}/{path}")
       }
@@ -1887,7 +1897,7 @@ test "no write goes ahead with a parameter, an If-Match or a body that it ignore
       obeys = write.route is "PUT /dyes" | "POST /cloths" | "POST /cloths/:id/dyes"
         or write.route.contains("/designs/:id")
       for query in ["if_version=stale", "if%5fversion=stale", "if_version", "&if_version=a;b=c"] {
-        expect answer(ann.call(method, "{path}?{query}", body))
+        expect steps_or_error(ann.call(method, "{path}?{query}", body))
           == if obeys { "409 changed" } else { "400 bad_request" }
       }
 

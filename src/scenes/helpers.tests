@@ -49,10 +49,13 @@ pub fn hire(owner: TestClient, workshop: Str, name: Str, role: Str) -> (TestClie
 // A table that says nothing about any design here.
 pub const useless_table = "a + b = c"
 
+// The flower's table, without the line that makes its green.
 pub const short_table = "white + yellow = yellow\nwhite + indigo = blue"
 
+// The flower's own table, under which it's right.
 pub fn full_table() -> Text { sample.flower()["dyes.txt"] }
 
+// A table under which the flower is wrong.
 pub fn olive_table() -> Text { full_table().replace("green", "olive") }
 
 pub fn flower_with(table: Str) -> Map<Text, Text> {
@@ -141,14 +144,17 @@ pub fn finish(artisan: TestClient, cloth: Str, body: Str = "") -> Reply {
   artisan.post("{cloth}/finish", body)
 }
 
-pub fn update(designer: TestClient, cloth: Str) -> Reply { designer.post("{cloth}/dyes", "") }
+// Brings a cloth's dye table up to date.
+pub fn update_dyes(designer: TestClient, cloth: Str) -> Reply { designer.post("{cloth}/dyes", "") }
 
+// A reply's status, error and message.
 pub fn refusal(reply: Reply) -> (Int, Text, Text) {
   (reply.status(), reply.text_at("error"), reply.text_at("message"))
 }
 
-// A reply's status, and then its error or its count of recorded steps.
-pub fn answer(reply: Reply) -> Text {
+// A reply's status, and then the cloth's `steps_done` or the error, as in "200 3" or "409
+// finished".
+pub fn steps_or_error(reply: Reply) -> Text {
   "{reply.status()} {reply.text_at(if reply.status() == 200 { "steps_done" } else { "error" })}"
 }
 
@@ -164,6 +170,7 @@ pub fn tally(client: TestClient, cloth: Str) -> Text {
   "{checked.text_at("verdict")} {counts.join("/")}"
 }
 
+// The files in a design's or a cloth's ZIP.
 pub fn unpacked(client: TestClient, cloth: Str) -> Map<Text, Text> {
   unzip.unpack(client.get("{cloth}/originals").bytes())
 }
