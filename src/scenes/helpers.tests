@@ -2,7 +2,7 @@
 // and clock. A `workshop`, a `design`, a `cloth` or a `person` is its path on the server.
 import json { Json }
 import server/scenarios { Reply, TestClient, anonymous, as_user }
-import ../main { with_server }
+import ../main
 import ../sample
 import ../unzip
 
@@ -174,6 +174,8 @@ pub fn tally(client: TestClient, cloth: Str) -> Text {
 pub fn unpacked(client: TestClient, cloth: Str) -> Map<Text, Text> {
   unzip.unpack(client.get("{cloth}/originals").bytes())
 }
+
+pub fn with_server(scenario: fn()) { scenarios.run(main.main, scenario) }
 
 // Runs a scene with Ann, her workshop's path, and the path of the sample design in it.
 pub fn with_sample(scene: fn(TestClient, Str, Str)) {
