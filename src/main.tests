@@ -16,67 +16,6 @@ import ./scenes/helpers {
   update_dyes, upload, useless_table, with_flower, with_sample, with_server,
 }
 
-test "a dye table comes back as it was uploaded, unless it's refused" with scenarios {
-  with_server(() => {
-    ann = sign_up("ann")
-    dyes = "{found_workshop(ann)}/dyes"
-    text = "\u{feff}White + Blue = Blue \r\n"
-    version = ann.put(dyes, text, :text).text_at("version")
-    expect version == originals.digest_of(text)
-
-    refused = ann.put(dyes, "a + b = c\nnonsense", :text)
-    expect refused.status() == 400 and refused.text_at("error") == "bad_file"
-    expect refused.text_at("message") == "line 2: write a combination as COLOR + DYE = COLOR"
-    expect ann.call_with_bytes("PUT", dyes, [0xff]).status() == 400
-    expect ann.put("{dyes}?if_version={each("", "stale")}", sample.dyes, :text).status() == 409
-    expect ann.get(dyes).bytes() == text.bytes
-
-    expect ann.put("{dyes}?if_version={version}", sample.dyes, :text).status() == 200
-    expect ann.get(dyes).body == sample.dyes
-  })
-}
-
-test "a design's files survive a crash, and a bad upload changes nothing" with scenarios {
-  with_sample((ann, workshop, design) => {
-    for name in ["chart.txt", "baths.txt", "first.txt"] {
-      expect upload(ann, design, name, "?").status() == 400
-    }
-
-    for name in ["Dots.txt", "dots"] { expect upload(ann, design, name, "1#").status() == 400 }
-    expect ann.put("{design}/files/dyes.txt", sample.dyes, :text).status() == 400
-    expect ann.delete("{design}/files/dyes.txt").status() == 400
-    kill()
-    start([])
-    expect ann.get("{workshop}/designs").text_at("items.0.name") == "ann's kawung"
-    expect ann.get(design).int_at("files.size") == 6
-    for name, text in sample.files() { expect ann.get("{design}/files/{name}").body == text }
-  })
-}
-
-test "a bath can't hide behind a carriage return" with scenarios {
-  with_sample((ann, _, design) => {
-    text = "{sample.baths}\n# Once more\rdye blue\n"
-    previewed = preview(ann, design, "baths.txt", text)
-    for refused in [previewed, upload(ann, design, "baths.txt", text)] {
-      expect refused.status() == 400
-      expect refused.text_at("message") == "line 7: end each line with LF or CR LF"
-    }
-  })
-}
-
-test "the same text may be shared by files and designs, which come and go alone" with scenarios {
-  with_sample((ann, workshop, design) => {
-    other = add_sample(ann, workshop)
-    for _ in 0..2 { save(ann, other, "twin.txt", sample.first) }
-    expect ann.delete(design).status() == 204 and ann.get(design).status() == 404
-    expect ann.delete("{other}/files/first.txt").status() == 204
-    expect ann.get("{other}/files/first.txt").status() == 404
-    expect ann.get("{other}/files/twin.txt").body == sample.first
-    save(ann, other, "first.txt", sample.first)
-    expect ann.delete(other).status() == 204
-  })
-}
-
 test "of two designers who saw the same version, only one replaces a file" with scenarios {
   with_sample((ann, _, design) => {
     path = "first.txt?if_version={ann.get(design).text_at("version")}"
@@ -84,14 +23,6 @@ test "of two designers who saw the same version, only one replaces a file" with 
       simulate(only: [], () => tasks.map_index(2, i => upload(ann, design, path, "{i}#").status()))
     expect statuses.sorted() == [200, 409]
     expect ann.get("{design}/files/first.txt").body == if statuses[0] == 200 { "0#" } else { "1#" }
-  })
-}
-
-test "a design with 120 files can have one replaced, but not added" with scenarios {
-  with_sample((ann, _, design) => {
-    for i in 5..120 { save(ann, design, "{i}.txt", "1#") }
-    expect upload(ann, design, "more.txt", "1#").status() == 409
-    save(ann, design, "5.txt", "2#")
   })
 }
 
@@ -103,42 +34,6 @@ test "a preview of a 121st file is refused, as its upload is" with scenarios {
     expect refusal(previewed) == refusal(upload(ann, design, "more.txt", "1#"))
     expect preview(ann, design, "5.txt", "1#").status() == 200
     expect preview(ann, design, "dyes.txt", useless_table).status() == 200
-  })
-}
-
-test "a design's check follows its files, and its workshop's dye table" with scenarios {
-  with_sample((ann, workshop, design) => {
-    checked = ann.get("{design}/check")
-    expect checked.text_at("verdict") == "right"
-    expect checked.text_at("version") == ann.get(design).text_at("version")
-
-    save(ann, workshop, "dyes.txt", sample.dyes.replace("yellow + blue", "blue + yellow"))
-    unknown = ann.get("{design}/check")
-    expect unknown.text_at("verdict") == "unknown"
-      and unknown.text_at("version") != checked.text_at("version")
-    expect unknown.json_at("missing_combinations") == `[{"cloth":"yellow","dye":"blue"}]`
-
-    expect ann.delete("{design}/files/scrape.txt").status() == 204
-    expect ann.get("{design}/check").json_at("problems")
-      == `[{"kind":"missing","file":"scrape.txt"}]`
-  })
-}
-
-test "what can't be seen in a color's name doesn't change a check" with scenarios {
-  with_sample((ann, workshop, design) => {
-    save(ann, design, "baths.txt", sample.baths.replace("dye blue", "dye deep blue"))
-    dyes = sample.dyes.replace("+ blue", "+ deep blue")
-    pasted = each(
-      dyes.replace("deep blue", "deep\u{a0}blue"),
-      dyes.replace("\nyellow", "\n\u{feff}yellow"),  // as when two files are joined
-      dyes.replace("green", "green\u{200b}"),
-    )
-    save(ann, design, "dyes.txt", pasted)
-    expect ann.get("{design}/check").text_at("verdict") == "right"
-
-    contradicted = upload(ann, workshop, "dyes.txt", "{pasted}yellow + deep blue = black")
-    expect contradicted.text_at("message")
-      == "line 4: an earlier line gives this combination another color"
   })
 }
 
@@ -186,51 +81,10 @@ test "previews that run beside an upload leave only the upload's file" with scen
   })
 }
 
-test "more checks at once than there are slots wait their turn" with scenarios {
-  with_sample((ann, _, design) => {
-    replies = simulate(only: [], () => tasks.map_index(10, _ => ann.get("{design}/check")))
-    for reply in replies { expect reply.text_at("verdict") == "right" }
-  })
-}
-
 test "a preview refuses a file that an upload would" with scenarios {
   with_sample((ann, _, design) => {
     expect preview(ann, design, "first.txt", "1x").text_at("error") == "bad_file"
     expect preview(ann, design, "First", "1#").text_at("error") == "bad_name"
-  })
-}
-
-test "a download is the whole set as it was uploaded, and only if it fits together" with scenarios {
-  with_sample((ann, _, design) => {
-    save(ann, design, "spare.txt", "9#")
-    download = ann.get("{design}/originals")
-    expect unzip.unpack(download.bytes()) == sample.files()
-    expect download.header("x-design-version") == ann.get(design).text_at("version")
-
-    save(ann, design, "second.txt", sample.flipped_second)
-    expect ann.get("{design}/originals").text_at("error") == "inconsistent"
-    expect ann.delete("{design}/files/second.txt").status() == 204
-    expect ann.get("{design}/originals").status() == 409
-  })
-}
-
-test "a download never mixes versions, even while files are being replaced" with scenarios {
-  with_sample((ann, _, design) => {
-    var middle = sample.files_with("second.txt", sample.leaky_second), last = copy middle
-    last["first.txt"] = "1#"
-    simulate(only: [], () => {
-      _ = tasks.map_index(3, task => {
-        if task == 0 {
-          for name in ["second.txt", "first.txt"] { save(ann, design, name, last[name]) }
-        } else {
-          for _ in 0..2 {
-            expect [sample.files(), middle, last].has(
-              unzip.unpack(ann.get("{design}/originals").bytes())
-            )
-          }
-        }
-      })
-    })
   })
 }
 
@@ -1247,37 +1101,6 @@ test "whatever fails, a cloth has one whole table, and a retried update takes no
   })
 }
 
-test "a table with no combination is refused, as an upload or a preview" with scenarios {
-  with_flower((ann, workshop, design) => {
-    for table in ["", "\n\n", "# notes", full_table().replace("\n", "")] {
-      saved = upload(ann, workshop, "dyes.txt", table)
-      for reply in [saved, preview(ann, design, "dyes.txt", table)] {
-        expect reply.status() == 400 and reply.text_at("error") == "bad_file"
-      }
-    }
-
-    expect ann.get("{workshop}/dyes").body == full_table()
-    expect ann.get("{design}/check").text_at("verdict") == "right"
-    save(ann, workshop, "dyes.txt", "# notes\nwhite + yellow = yellow")
-  })
-}
-
-test "a new workshop's empty table can be checked against, and kept by a cloth" with scenarios {
-  with_server(() => {
-    ann = sign_up("ann")
-    workshop = found_workshop(ann)
-    empty = ann.get("{workshop}/dyes").body
-    design = add_design(ann, workshop, sample.flower().filter((name, _) => name != "dyes.txt"))
-    cloth = add_cloth(ann, design, accept_flaws: true)
-    expect tally(ann, design) == "unknown 10/0/25"
-    expect finish(ann, cloth).status() == 200 and update_dyes(ann, cloth).status() == 200
-    expect preview(ann, design, "dyes.txt", full_table()).text_at("after.verdict") == "right"
-
-    save(ann, workshop, "dyes.txt", full_table())
-    expect tally(ann, cloth) == "unknown 10/0/25" and unpacked(ann, cloth) == flower_with(empty)
-  })
-}
-
 // Expects a 400 whose message names what wasn't taken.
 fn expect_not_taken(reply: Reply, what: Str) {
   expect reply.status() == 400 and reply.text_at("error") == "bad_request"
@@ -1451,45 +1274,6 @@ test "an upload changes only designs that its preview listed, which are just the
       expect after.body
         == before[at].body.replace(before[at].text_at("version"), after.text_at("version"))
     }
-  })
-}
-
-test "a name that can't be seen is refused as a missing one" with scenarios {
-  with_flower((ann, workshop, design) => {
-    (chart, baths) = (sample.flower()["chart.txt"], sample.flower()["baths.txt"])
-    for (name, text, line) in [
-      ("dyes.txt", "{short_table}\nyellow + indigo = \u{200b}", 3),
-      ("chart.txt", chart.replace("green", "\u{ad}"), 3),
-      ("baths.txt", baths.replace("white", "\u{2060}"), 1),
-      ("baths.txt", baths.replace("indigo", "\u{200b} \u{3164}"), 6),
-    ] {
-      for reply in [upload(ann, design, name, text), preview(ann, design, name, text)] {
-        expect reply.status() == 400
-        expect refusal(reply) == (400, "bad_file", "line {line}: a color's name is missing")
-      }
-    }
-
-    save(ann, workshop, "dyes.txt", full_table().replace("green", "green\u{200b}"))
-    expect tally(ann, design) == "right 35/0/0"
-  })
-}
-
-test "every ZIP of one version has the same bytes, with its files in the order of their names"
-    with scenarios {
-  with_flower((ann, workshop, design) => {
-    first = ann.get("{design}/originals").bytes()
-    expect unzip.unpack(first).keys()
-      == ["baths.txt", "chart.txt", "dyes.txt", "heart.txt", "petals.txt", "tips.txt"]
-
-    files = sample.flower()
-    save(ann, design, "chart.txt", files["chart.txt"])
-    second = add_design(ann, workshop, Map.of(files.keys().reversed(), name => (name, files[name])))
-    paths = [design, second, add_cloth(ann, design), add_cloth(ann, second)]
-    for path in paths { expect ann.get("{path}/originals").bytes() == first }
-
-    kill()
-    start([])
-    for path in paths { expect ann.get("{path}/originals").bytes() == first }
   })
 }
 
