@@ -102,3 +102,12 @@ test "a join code needs 16 bytes" with scenarios {
     expect join("bo").status() == 403 and join_with("bo", code_field("é".repeat(8))).status() == 200
   })
 }
+
+test "logging out ends just the token that it's sent with" with scenarios {
+  with_server(() => {
+    first = sign_up("bo")
+    second = as_user("bo").with_login(log_in("bo"))
+    expect first.post("/logout", "").status() == 204
+    expect first.get("/workshops").status() == 401 and second.get("/workshops").status() == 200
+  })
+}

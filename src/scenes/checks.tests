@@ -2,7 +2,7 @@
 import tasks
 import server/scenarios
 import ../sample
-import ./helpers { save, upload, with_sample }
+import ./helpers { save, tally, upload, with_flower, with_sample }
 
 test "a design's check follows its files, and its workshop's dye table" with scenarios {
   with_sample((ann, workshop, design) => {
@@ -37,6 +37,19 @@ test "what can't be seen in a color's name doesn't change a check" with scenario
     contradicted = upload(ann, workshop, "dyes.txt", "{pasted}yellow + deep blue = black")
     expect contradicted.text_at("message")
       == "line 4: an earlier line gives this combination another color"
+  })
+}
+
+test "a color's name ignores case, but a dotless i is another letter" with scenarios {
+  with_flower((ann, _, design) => {
+    baths = sample.flower()["baths.txt"]
+    save(ann, design, "baths.txt", baths.replace("indigo", "INDIGO"))
+    expect tally(ann, design) == "right 35/0/0"
+
+    save(ann, design, "baths.txt", baths.replace("indigo", "ındıgo"))
+    expect tally(ann, design) == "unknown 11/0/24"
+    expect ann.get("{design}/check").json_at("missing_combinations")
+      == `[{"cloth":"yellow","dye":"ındıgo"},{"cloth":"white","dye":"ındıgo"}]`
   })
 }
 

@@ -7,9 +7,9 @@ import server/scenarios { TestClient }
 import ../model { Hue, Results, Sketch }
 import ../sample
 import ./helpers {
-  add_cloth, add_design, cloth_path, finish, found_workshop, full_table, olive_table, preview,
-  refusal, save, short_table, sign_up, start_cloth, update_dyes, upload, useless_table, with_flower,
-  with_sample, with_server,
+  add_cloth, add_design, cloth_path, finish, found_workshop, full_table, hire, olive_table, preview,
+  refusal, save, short_table, sign_up, start_cloth, steps_or_error, update_dyes, upload,
+  useless_table, with_flower, with_sample, with_server,
 }
 
 test "a preview changes nothing, and foretells the check after the real replacement"
@@ -60,6 +60,23 @@ test "a preview refuses a file that an upload would" with scenarios {
   with_sample((ann, _, design) => {
     expect preview(ann, design, "first.txt", "1x").text_at("error") == "bad_file"
     expect preview(ann, design, "First", "1#").text_at("error") == "bad_name"
+  })
+}
+
+test "a preview looks at its caller and its design before its file, and an upload after"
+    with scenarios {
+  with_flower((ann, workshop, design) => {
+    (adi, _) = hire(ann, workshop, "adi", "artisan")
+    bo = sign_up("bo")
+    for name in ["heart.txt", "dyes.txt"] {
+      expect steps_or_error(preview(ann, design, name, "?")) == "400 bad_file"
+      expect preview(adi, design, name, "?").status() == 403
+      expect preview(bo, design, name, "?").status() == 404
+      expect preview(ann, "{workshop}/designs/none", name, "?").status() == 404
+      for caller in [ann, adi, bo] {
+        expect steps_or_error(upload(caller, design, name, "?")) == "400 bad_file"
+      }
+    }
   })
 }
 

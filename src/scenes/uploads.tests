@@ -97,6 +97,35 @@ test "a name that can't be seen is refused as a missing one" with scenarios {
   })
 }
 
+test "a table's first fault is the one reported, but an odd line break comes before any other"
+    with scenarios {
+  with_flower((ann, _, design) => {
+    for (table, message) in [
+      (
+        "a + b = c\na + b = d\nnonsense",
+        "line 2: an earlier line gives this combination another color",
+      ),
+      ("a + b = c\nnonsense\na + b = d", "line 2: write a combination as COLOR + DYE = COLOR"),
+      ("nonsense\na + b = c\rd + e = f", "line 2: end each line with LF or CR LF"),
+    ] {
+      expect refusal(upload(ann, design, "dyes.txt", table)) == (400, "bad_file", message)
+      expect refusal(preview(ann, design, "dyes.txt", table)) == (400, "bad_file", message)
+    }
+
+    repeated = "a + b = c\na + b = c\u{200b}"
+    expect preview(ann, design, "dyes.txt", repeated).status() == 200
+    save(ann, design, "dyes.txt", repeated)
+  })
+}
+
+test "a mark for the direction of text is refused in a color's name" with scenarios {
+  with_flower((ann, workshop, _) => {
+    marked = full_table().replace("green", "green\u{200e}")
+    expect refusal(upload(ann, workshop, "dyes.txt", marked))
+      == (400, "bad_file", "line 4: a color's name can't have +, =, # or a control character")
+  })
+}
+
 test "a table with no combination is refused, as an upload or a preview" with scenarios {
   with_flower((ann, workshop, design) => {
     for table in ["", "\n\n", "# notes", full_table().replace("\n", "")] {

@@ -4,8 +4,8 @@ import server/scenarios { Reply, TestClient, anonymous }
 import ../originals
 import ../sample
 import ./helpers {
-  add_cloth, finish, hire, named, new_cloth, olive_table, preview, save, steps_or_error, tally,
-  upload, useless_table, with_flower, with_sample,
+  add_cloth, finish, hire, named, new_cloth, olive_table, preview, save, sign_up, steps_or_error,
+  tally, upload, useless_table, with_flower, with_sample,
 }
 
 test "of two designers who saw the same version, only one replaces a file" with scenarios {
@@ -23,6 +23,32 @@ test "a cloth doesn't start if the version in its address is out of date" with s
     seen = ann.get(design).text_at("version")
     save(ann, design, "spare.txt", "1#")
     expect ann.post("{workshop}/cloths?if_version={seen}", new_cloth(ann, design)).status() == 409
+  })
+}
+
+test "a cloth starts just if its query's version and its body's are each right or absent"
+    with scenarios {
+  with_flower((ann, workshop, design) => {
+    right = ann.get(design).text_at("version")
+    choices: List<(Text?, Bool)> = [
+      (none, true),
+      (some(right), true),
+      (some("stale"), false),
+      (some(""), false),
+    ]
+    for (in_query, is_query_good) in choices {
+      query = if in_query is some(version) { "?if_version={version}" } else { "" }
+      for (in_body, is_body_good) in choices {
+        reply = ann.post("{workshop}/cloths{query}", new_cloth(ann, design, if_version: in_body))
+        if is_query_good and is_body_good {
+          expect reply.status() == 201
+        } else {
+          expect steps_or_error(reply) == "409 changed"
+        }
+      }
+    }
+
+    expect ann.get("{workshop}/cloths").int_at("items.size") == 4
   })
 }
 
@@ -112,6 +138,45 @@ test "a read or a preview still ignores what it doesn't take, and a stranger sti
     expect matching.post("/workshops?x=1", named("Solo")).status() == 201
     expect anonymous().call("DELETE", "{design}?x=1", "a body").status() == 401
     expect ann.delete("{workshop}/dyes?x=1").status() == 405
+  })
+}
+
+test "a parameter is refused before the caller's role or idempotency key is looked at"
+    with scenarios {
+  with_flower((ann, workshop, design) => {
+    (adi, _) = hire(ann, workshop, "adi", "artisan")
+    bo = sign_up("bo")
+    forced = "{design}?force=1"
+    for caller in [adi, bo] { expect_not_taken(caller.delete(forced), "force") }
+    expect bo.delete(forced).body == bo.delete(forced.replace(workshop, "/workshops/none")).body
+    expect adi.delete(design).status() == 403 and bo.delete(design).status() == 404
+
+    repeating = ann.with_header("idempotency-key", "k")
+    statuses = ["", "?force=1", ""].map(
+      query => repeating.post("{workshop}/designs{query}", named("Parang")).status()
+    )
+    expect statuses == [201, 400, 201]
+    expect ann.get("{workshop}/designs").int_at("items.size") == 2
+  })
+}
+
+test "recording a step ignores its body, and taking it back takes an empty object of up to 64 KiB"
+    with scenarios {
+  with_flower((ann, _, design) => {
+    done = "{add_cloth(ann, design)}/steps/1/done"
+    expect steps_or_error(ann.post(done, `{"if_version": "stale"}`)) == "200 1"
+    expect ann.call("DELETE", done, "\{{" ".repeat(65_535)}}").status() == 413
+    expect steps_or_error(ann.call("DELETE", done, "\{{" ".repeat(65_534)}}")) == "200 0"
+  })
+}
+
+test "If-None-Match and If-Unmodified-Since are ignored" with scenarios {
+  with_flower((ann, _, design) => {
+    (header, value) =
+      each(("If-None-Match", "*"), ("If-Unmodified-Since", "Mon, 01 Jan 2001 00:00:00 GMT"))
+    tips = sample.flower()["tips.txt"]
+    save(ann.with_header(header, value), design, "heart.txt", tips)
+    expect ann.get("{design}/files/heart.txt").body == tips
   })
 }
 

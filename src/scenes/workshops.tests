@@ -1,7 +1,10 @@
-// Founding a workshop, and who works in it.
+// Founding a workshop, who works in it, and its lists.
 import tasks
-import server/scenarios { anonymous, kill, start }
-import ./helpers { found_workshop, founder_path, hire, named, set_role, sign_up, with_server }
+import server/scenarios { Reply, anonymous, kill, start }
+import ./helpers {
+  add_cloth, add_design, found_workshop, founder_path, hire, named, set_role, sign_up, with_flower,
+  with_server,
+}
 
 test "a workshop is founded once for each idempotency key, even across a crash" with scenarios {
   with_server(() => {
@@ -51,5 +54,29 @@ test "when both owners step down at once, one stays" with scenarios {
       () => tasks.map(owners, ((owner, path)) => set_role(owner, path, "artisan")),
     )
     expect statuses.has(200) and statuses.has(409)
+  })
+}
+
+// The items of a list's reply, each as its JSON.
+fn items_of(page: Reply) -> List<Text> {
+  List.filled_by(page.int_at("items.size"), at => page.json_at("items.{at}"))
+}
+
+test "a workshop's designs and cloths are listed in pages of 1 to 200, without their files"
+    with scenarios {
+  with_flower((ann, workshop, design) => {
+    for _ in 0..2 { _ = add_design(ann, workshop, Map()) }
+    for _ in 0..3 { _ = add_cloth(ann, design) }
+    for list in ["{workshop}/designs", "{workshop}/cloths"] {
+      first = ann.get("{list}?limit=2")
+      second = ann.get("{list}?limit=2&from={first.text_at("next")}")
+      expect items_of(first).size == 2 and items_of(second).size == 1
+      expect not second.body.contains(`"next"`)
+
+      whole = items_of(ann.get(list))
+      expect items_of(first) + items_of(second) == whole
+      expect not whole.any(item => item.contains(`"files"`))
+      expect [0, 200, 201].map(limit => ann.get("{list}?limit={limit}").status()) == [400, 200, 400]
+    }
   })
 }
