@@ -1,6 +1,6 @@
 // Signing up with or without a join code, and logging in and out.
 import json
-import server/scenarios { Reply, anonymous, as_user, start }
+import server/scenarios { Reply, TestClient, anonymous, as_user, start }
 import ../main
 import ./helpers { join, log_in, refusal, sign_up, with_server }
 
@@ -109,5 +109,27 @@ test "logging out ends just the token that it's sent with" with scenarios {
     second = as_user("bo").with_login(log_in("bo"))
     expect first.post("/logout", "").status() == 204
     expect first.get("/workshops").status() == 401 and second.get("/workshops").status() == 200
+  })
+}
+
+test "a token ends 30 days after its login, even if it's in use" with scenarios {
+  with_server(() => {
+    bo = sign_up("bo")
+    scenarios.move_clock(24h * 30 - 1h)
+    expect bo.get("/workshops").status() == 200
+    scenarios.move_clock(2h)
+    expect bo.get("/workshops").status() == 401 and log_in("bo").status() == 200
+  })
+}
+
+test "an account has at most 20 tokens" with scenarios {
+  with_server(() => {
+    var sessions: List<TestClient> = [sign_up("bo")]
+    for _ in 0..20 {
+      scenarios.move_clock(1h)
+      sessions.push(as_user("bo").with_login(log_in("bo")))
+    }
+
+    expect sessions.map(bo => bo.get("/workshops").status()) == [401] + List.filled(20, 200)
   })
 }

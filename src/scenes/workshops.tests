@@ -2,8 +2,8 @@
 import tasks
 import server/scenarios { Reply, anonymous, kill, start }
 import ./helpers {
-  add_cloth, add_design, found_workshop, founder_path, hire, named, set_role, sign_up, with_flower,
-  with_server,
+  add_cloth, add_design, found_workshop, founder_path, hire, named, set_role, sign_up,
+  steps_or_error, with_flower, with_server,
 }
 
 test "a workshop is founded once for each idempotency key, even across a crash" with scenarios {
@@ -13,6 +13,25 @@ test "a workshop is founded once for each idempotency key, even across a crash" 
     kill()
     start([])
     expect found_workshop(ann) == first
+  })
+}
+
+test "an idempotency key is one account's, for one request that was taken, and lasts a day"
+    with scenarios {
+  with_server(() => {
+    (ann, bo) = (
+      sign_up("ann").with_header("idempotency-key", "k"),
+      sign_up("bo").with_header("idempotency-key", "k"),
+    )
+    expect ann.post("/workshops/none/designs", named("Parang")).status() == 404
+    first = found_workshop(ann)
+    expect steps_or_error(ann.post("/workshops", named("Another"))) == "409 key_reused"
+    expect found_workshop(bo) != first
+
+    scenarios.move_clock(23h)
+    expect found_workshop(ann) == first
+    scenarios.move_clock(2h)
+    expect found_workshop(ann) != first
   })
 }
 
