@@ -1,10 +1,10 @@
 // These go from the text of a design's files to its forecast.
 import ./dyes { Combination }
-import ./plan { Files }
+import ./plan { Files, plan_of }
 import ./sample
 
 fn forecast_of(files: Files) -> Forecast {
-  :consistent(found) = plan.assemble(files) else panic("the files don't fit")
+  found = plan_of(files)
   of(found.recipe, found.chart.cloth)
 }
 

@@ -4,7 +4,8 @@ fn problems_of(files: Files) -> List<Problem> {
   if assemble(files) is :inconsistent(problems) { problems } else { [] }
 }
 
-fn plan_of(files: Files) -> Plan {
+// The plan of files that are meant to fit together. Other modules' tests use this too.
+pub fn plan_of(files: Files) -> Plan {
   :consistent(plan) = assemble(files) else panic("the files don't fit")
   plan
 }

@@ -1,11 +1,6 @@
 import ./model { Hue, Sketch, spot_of }
-import ./plan { Files }
+import ./plan { Files, plan_of }
 import ./report
-
-fn plan_of(files: Files) -> Plan {
-  :consistent(found) = plan.assemble(files) else panic("the files don't fit")
-  found
-}
 
 fn sheets_of(files: Files) -> List<Sheet> {
   found = plan_of(files)

@@ -6,7 +6,8 @@ import ../sample
 import ../unzip
 import ./helpers {
   add_cloth, add_design, cloth_path, finish, found_workshop, hire, preview, save, sign_up,
-  start_cloth, steps_or_error, update_dyes, upload, useless_table, with_sample, with_server,
+  start_cloth, steps_or_error, unpacked, update_dyes, upload, useless_table, with_sample,
+  with_server,
 }
 
 test "a flawed design starts only if that's accepted, and an inconsistent one never does"
@@ -95,8 +96,7 @@ test "a cloth never starts with a dye table that was replaced while it was being
     expect replies[1].status() == 200
     for started in [replies[0], replies[2]] {
       if started.status() == 409 { continue }
-      download = ann.get("{cloth_path(design, started)}/originals")
-      expect unzip.unpack(download.bytes()) == sample.files()
+      expect unpacked(ann, cloth_path(design, started)) == sample.files()
     }
   })
 }

@@ -3,7 +3,7 @@ import tasks
 import server/scenarios { kill, start }
 import ../sample
 import ../unzip
-import ./helpers { add_cloth, add_design, save, with_flower, with_sample }
+import ./helpers { add_cloth, add_design, save, unpacked, with_flower, with_sample }
 
 test "a download is the whole set as it was uploaded, and only if it fits together" with scenarios {
   with_sample((ann, _, design) => {
@@ -29,9 +29,7 @@ test "a download never mixes versions, even while files are being replaced" with
           for name in ["second.txt", "first.txt"] { save(ann, design, name, last[name]) }
         } else {
           for _ in 0..2 {
-            expect [sample.files(), middle, last].has(
-              unzip.unpack(ann.get("{design}/originals").bytes())
-            )
+            expect [sample.files(), middle, last].has(unpacked(ann, design))
           }
         }
       })

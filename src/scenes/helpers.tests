@@ -152,8 +152,7 @@ pub fn refusal(reply: Reply) -> (Int, Text, Text) {
   (reply.status(), reply.text_at("error"), reply.text_at("message"))
 }
 
-// A reply's status, and then the cloth's `steps_done` or the error, as in "200 3" or "409
-// finished".
+// A reply's status, and then the cloth's `steps_done` or the error, as in "200 3".
 pub fn steps_or_error(reply: Reply) -> Text {
   "{reply.status()} {reply.text_at(if reply.status() == 200 { "steps_done" } else { "error" })}"
 }
@@ -163,16 +162,16 @@ pub fn map_at(reply: Reply, field: Str) -> Text {
   json.decode<List<Text>>(reply.json_at(field)).join(" / ")
 }
 
-// A check's verdict, and its counts of right, wrong and unknown cells.
-pub fn tally(client: TestClient, cloth: Str) -> Text {
-  checked = client.get("{cloth}/check")
+// A design's or a cloth's verdict, and its counts of right, wrong and unknown cells.
+pub fn tally(client: TestClient, path: Str) -> Text {
+  checked = client.get("{path}/check")
   counts = ["right", "wrong", "unknown"].map(kind => checked.text_at("cells.{kind}"))
   "{checked.text_at("verdict")} {counts.join("/")}"
 }
 
 // The files in a design's or a cloth's ZIP.
-pub fn unpacked(client: TestClient, cloth: Str) -> Map<Text, Text> {
-  unzip.unpack(client.get("{cloth}/originals").bytes())
+pub fn unpacked(client: TestClient, path: Str) -> Map<Text, Text> {
+  unzip.unpack(client.get("{path}/originals").bytes())
 }
 
 pub fn with_server(scenario: fn()) { scenarios.run(main.main, scenario) }
