@@ -2,39 +2,15 @@
 """Runs the largest designs through the built server, kills it, and opens its ZIPs with Python's reader."""
 import hashlib
 import io
-import json
 import os
-import subprocess
 import time
-import urllib.request
 import zipfile
 from concurrent.futures import ThreadPoolExecutor
 
+from client import add_design, call, found_workshop, start
+
 SIDE = 300
 CLOTH_CELLS = SIDE * SIDE - 1  # One cell is the alignment mark.
-opener = urllib.request.build_opener(urllib.request.ProxyHandler({}))
-
-
-def start():
-    server = subprocess.Popen([os.environ["PROGRAM"]], stdout=subprocess.PIPE)
-    assert server.stdout.readline(), "the server didn't start"
-    return server
-
-
-def call(method, path, body=None):
-    """Sends text as it is, and anything else as JSON. Returns JSON, or else bytes."""
-    request = urllib.request.Request(os.environ["URL"] + path, method=method)
-    if body is not None:
-        is_text = isinstance(body, str)
-        request.data = (body if is_text else json.dumps(body)).encode()
-        request.add_header("content-type", "text/plain" if is_text else "application/json")
-
-    began = time.monotonic()
-    with opener.open(request, timeout=60) as reply:
-        data = reply.read()
-        if time.monotonic() - began > 0.1:
-            print(f"{time.monotonic() - began:.2f} s, {len(data)} bytes: {method} {path}")
-        return json.loads(data) if "json" in reply.headers.get("content-type", "") else data
 
 
 def color(number):
@@ -49,13 +25,6 @@ def grid(symbol_at):
 def checkerboard(letters):
     legend = f"a = {color(1000)}\nb = {color(1001)}\nc = {color(1002)}\n"
     return legend + grid(lambda row, column: letters[(row + column) % 2])
-
-
-def add_design(workshop, files):
-    design = f"{workshop}/designs/" + call("POST", f"{workshop}/designs", {"name": "x" * 200})["id"]
-    for name, text in files.items():
-        call("PUT", f"{design}/files/{name}", text)
-    return design
 
 
 def start_cloth(workshop, design):
@@ -156,9 +125,7 @@ def bring_up_to_date(workshop, cloth, files, dyes):
 if __name__ == "__main__":
     server = start()
     try:
-        token = call("POST", "/join", {"name": "ann", "password": "a long password"})["token"]
-        opener.addheaders = [("authorization", f"Bearer {token}")]
-        workshop = "/workshops/" + call("POST", "/workshops", {"name": "Solo"})["id"]
+        workshop = found_workshop()
         dyes = "".join(f"{color(n)} + {color(0)} = {color(n + 1)}\n" for n in range(700))
         dyes = dyes.ljust(128 << 10, "#")
         saved = call("PUT", f"{workshop}/dyes", dyes)

@@ -3,7 +3,7 @@
 import itertools
 import string
 
-from largest import add_design, call, opener, start
+from client import add_design, call, found_workshop, start
 
 MAX_FILE = 128 << 10
 SYMBOLS = string.ascii_lowercase + string.digits + "!$%&()*,-./:;<>?@[]^_{|}~"
@@ -16,9 +16,7 @@ baths = "cloth a\n" + "".join(f"dye {name}\n" for name in NAMES[:100]) + "#\n" *
 
 server = start()
 try:
-    token = call("POST", "/join", {"name": "ann", "password": "a long password"})["token"]
-    opener.addheaders = [("authorization", f"Bearer {token}")]
-    workshop = "/workshops/" + call("POST", "/workshops", {"name": "Solo"})["id"]
+    workshop = found_workshop()
     call("PUT", f"{workshop}/dyes", dyes)
     designs = [add_design(workshop, {"baths.txt": f"#{n}\n{baths}"[:MAX_FILE]}) for n in range(1000)]
 

@@ -3,40 +3,17 @@
 
 The last release without a record of steps wrote stored/before_steps.journal, as Ann started a cloth of
 README.md's flower. A scene can't log in to it, since it has a real password hash."""
-import json
 import os
 import shutil
-import subprocess
-import urllib.request
 from pathlib import Path
 
-opener = urllib.request.build_opener(urllib.request.ProxyHandler({}))
-
-
-def start():
-    server = subprocess.Popen([os.environ["PROGRAM"]], env=os.environ | {"DATA": "data"}, stdout=subprocess.PIPE)
-    assert server.stdout.readline(), "the server didn't start"
-    return server
-
-
-def call(method, path, body=None):
-    request = urllib.request.Request(os.environ["URL"] + path, method=method)
-    if isinstance(body, str):
-        request.data = body.encode()
-        request.add_header("content-type", "text/plain")
-    elif body is not None:
-        request.data = json.dumps(body).encode()
-        request.add_header("content-type", "application/json")
-    with opener.open(request, timeout=60) as reply:
-        return json.load(reply)
-
+from client import call, sign_in, start
 
 os.mkdir("data", 0o700)
 shutil.copy(Path(__file__).parent / "stored/before_steps.journal", "data/state.1")
-server = start()
+server = start(DATA="data")
 try:
-    ann = call("POST", "/login", {"name": "ann", "password": "ann password"})
-    opener.addheaders = [("authorization", f"Bearer {ann['token']}")]
+    ann = sign_in("/login")
     workshop = f"/workshops/{call('GET', '/workshops')['items'][0]['id']}"
     cloths = f"{workshop}/cloths"
     [listed] = call("GET", cloths)["items"]
@@ -47,9 +24,9 @@ try:
 
     server.kill()
     server.wait()
-    server = start()
+    server = start(DATA="data")
     recorders = [step.get("done", {}).get("by") for step in call("GET", f"{cloth}/steps")["steps"]]
-    assert recorders == [ann["id"], None, None, None, None]
+    assert recorders == [ann, None, None, None, None]
     assert call("GET", f"{cloth}/check")["verdict"] == "right"
 
     call("POST", f"{cloth}/finish", {"abandon": True})
