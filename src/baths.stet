@@ -17,8 +17,8 @@ pub data BathOrder { cloth: Color, steps: List<Instruction> }
 
 const how_to_begin: Literal = "begin with the bare cloth's color, as in: cloth white"
 
-pub fn parse(file: Str, origin: Origin = :stored) -> BathOrder {
-  lines = syntax.statements(file)
+pub fn parse(file: Str, origin: Origin) -> BathOrder {
+  lines = syntax.statements(file, origin)
   first = lines.first() else fail Malformed { line: none, reason: how_to_begin }
   (verb, color) = split_verb(first)
   if verb != "cloth" { fail first.malformed(how_to_begin) }

@@ -15,8 +15,8 @@ import ./syntax { Color, Line, Malformed, Origin }
 // cloth, in reading order.
 pub data Chart { legend: Map<u8, Color>, grid: Grid, cloth: Map<Point, Color> }
 
-pub fn parse(file: Str, origin: Origin = :stored) -> Chart {
-  lines = syntax.lines(file)
+pub fn parse(file: Str, origin: Origin) -> Chart {
+  lines = syntax.lines(file, origin)
   legend_size = lines.find_where(line => not line.text.has('=')) else lines.size
   legend = parse_legend(lines[..legend_size], origin)
   drawing = grid.parse(

@@ -215,12 +215,15 @@ fn step_count(state: State, viewer: Viewer, cloth: Cloth) -> Int {
   claim if succeeds {
     cloth.files.get("baths.txt") is some(digest)
       and viewer.sees(state.originals.row((viewer.workshop(), digest))) is some(file)
-      and baths.parse(file.text) returns order
+      and baths.parse(file.text, :stored) returns order
       and result == order.steps.size
   }
 
   text = originals.text_of(state, viewer, cloth.files[file_names.baths])
-  order = baths.parse(text) catch _ { panic("a parser goes on reading what it once accepted") }
+  order = baths.parse(text, :stored) catch _ {
+    panic("a parser goes on reading what it once accepted")
+  }
+
   order.steps.size
 }
 

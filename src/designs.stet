@@ -108,7 +108,7 @@ pub fn others_affected(
     design = viewer.open(some(row.value()))
     digest = design.files.get(file_names.baths) else continue
     text = originals.text_of(state, viewer, digest)
-    order = baths.parse(text) catch _ { continue }
+    order = baths.parse(text, :stored) catch _ { continue }
     if change.could_affect(order) { found.push(ListedDesign { id, name: design.name }) }
   }
 

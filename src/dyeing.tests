@@ -1,8 +1,16 @@
-const on_cell = Stencil { grid: layer.parse("#1"), offset: grid.Offset { down: 0, right: 0 } }
-const beside_cell = Stencil { grid: layer.parse(".#1"), offset: grid.Offset { down: 0, right: 0 } }
+const on_cell = Stencil {
+  grid: layer.parse("#1", :stored),
+  offset: grid.Offset { down: 0, right: 0 },
+}
+
+const beside_cell = Stencil {
+  grid: layer.parse(".#1", :stored),
+  offset: grid.Offset { down: 0, right: 0 },
+}
 
 fn shade_of(take steps: List<Step>) -> Shade {
-  dye_table = dyes.parse("white + yellow = yellow\nwhite + blue = blue\nyellow + blue = green")
+  dye_table =
+    dyes.parse("white + yellow = yellow\nwhite + blue = blue\nyellow + blue = green", :stored)
   Recipe { cloth: "white", steps, dye_table }.shade_at(Point { row: 1, column: 1 })
 }
 

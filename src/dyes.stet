@@ -10,39 +10,31 @@ pub data Combination is Json { cloth: Color, dye: Color }
 // dye needs a line like any other.
 pub type DyeTable = Map<Combination, Color>
 
-// A combination that's given two results is left out, so it's reported as unknown. Such a table
-// can't be uploaded, but an older release may have taken its names for different colors.
-pub fn parse(file: Str) -> DyeTable {
+pub fn parse(file: Str, origin: Origin) -> DyeTable {
   var results = Map<Combination, Color>(), disputed = Set<Combination>()
-  for line in syntax.statements(file) {
-    (combination, color) = parse_line(line, :stored)
-    if results.get_or_insert(combination, color) != color { _ = disputed.add(combination) }
+  for line in syntax.statements(file, origin) {
+    (combination, color) = parse_line(line, origin)
+    if results.get_or_insert(combination, color) == color { continue }
+    if origin is :uploaded {
+      fail line.malformed("an earlier line gives this combination another color")
+    }
+
+    // An older release may have taken two spellings for different colors. Neither result is
+    // guessed.
+    _ = disputed.add(combination)
+  }
+
+  // A new workshop's table is empty, but an uploaded one that's empty is a slip.
+  if origin is :uploaded and results.is_empty() {
+    fail Malformed { line: none, reason: "a table needs a combination, on a line of its own" }
   }
 
   results.filter((combination, _) => not disputed.has(combination))
 }
 
+// Once it's stored, the file is read as a table that isn't empty.
 pub spec fn has_combination(file: Str) -> Bool {
-  parse(file) returns found and not found.is_empty()
-}
-
-// A new workshop's table is empty, but an uploaded one that's empty is a slip.
-pub fn validate_upload(file: Str) {
-  refuse_contradictions(file)
-  if parse(file).is_empty() {
-    fail Malformed { line: none, reason: "a table needs a combination, on a line of its own" }
-  }
-}
-
-// It reads each line as an upload's, so it also refuses a name that can't be seen.
-fn refuse_contradictions(file: Str) {
-  var results = Map<Combination, Color>()
-  for line in syntax.statements(file) {
-    (combination, color) = parse_line(line, :uploaded)
-    if results.get_or_insert(combination, color) != color {
-      fail line.malformed("an earlier line gives this combination another color")
-    }
-  }
+  parse(file, :stored) returns found and not found.is_empty()
 }
 
 fn parse_line(line: Line, origin: Origin) -> (Combination, Color) {

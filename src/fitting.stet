@@ -106,7 +106,7 @@ pub spec fn is_real(problem: Problem, files: Files) -> Bool {
 
 // These four are none if the file is missing, or can't be read.
 pub spec fn chart_in(files: Files) -> Chart? {
-  if files.get("chart.txt") is some(text) and chart.parse(text) returns found {
+  if files.get("chart.txt") is some(text) and chart.parse(text, :stored) returns found {
     found
   } else {
     none
@@ -114,11 +114,15 @@ pub spec fn chart_in(files: Files) -> Chart? {
 }
 
 spec fn dyes_in(files: Files) -> DyeTable? {
-  if files.get("dyes.txt") is some(text) and dyes.parse(text) returns found { found } else { none }
+  if files.get("dyes.txt") is some(text) and dyes.parse(text, :stored) returns found {
+    found
+  } else {
+    none
+  }
 }
 
 spec fn baths_in(files: Files) -> BathOrder? {
-  if files.get("baths.txt") is some(text) and baths.parse(text) returns found {
+  if files.get("baths.txt") is some(text) and baths.parse(text, :stored) returns found {
     found
   } else {
     none
@@ -126,5 +130,9 @@ spec fn baths_in(files: Files) -> BathOrder? {
 }
 
 spec fn layer_in(files: Files, name: Str) -> Grid? {
-  if files.get(name) is some(text) and layer.parse(text) returns found { found } else { none }
+  if files.get(name) is some(text) and layer.parse(text, :stored) returns found {
+    found
+  } else {
+    none
+  }
 }

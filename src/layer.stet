@@ -4,11 +4,11 @@
 //     .##...
 //     3.....
 import ./grid { Grid, Marks, Offset, Point, lines_up }
-import ./syntax
+import ./syntax { Origin }
 
-pub fn parse(file: Str) -> Grid {
+pub fn parse(file: Str, origin: Origin) -> Grid {
   grid.parse(
-    syntax.lines(file),
+    syntax.lines(file, origin),
     symbol => symbol == '#',
     "a layer may only have #, dots and digits",
   )

@@ -35,18 +35,16 @@ pub data Plan {
 pub type Assembly = consistent(Plan) | inconsistent(List<Problem>)
 
 // Fails with syntax.Malformed unless `text` is a good new file of the kind that `name` stands for.
-// A check asks less of a stored file, since an older release may have taken it, and a cloth can't
-// have it replaced.
+// The rules are all in the readers, as `syntax.Origin` explains.
 pub fn validate_upload(name: Str, text: Str) {
-  syntax.refuse_odd_breaks(text)
   if name == file_names.chart {
     _ = chart.parse(text, :uploaded)
   } else if name == file_names.baths {
     _ = baths.parse(text, :uploaded)
   } else if name == file_names.dyes {
-    dyes.validate_upload(text)
+    _ = dyes.parse(text, :uploaded)
   } else {
-    _ = layer.parse(text)
+    _ = layer.parse(text, :uploaded)
   }
 }
 
@@ -64,9 +62,9 @@ pub fn assemble(files: Files) -> Assembly {
   }
 
   var problems = List<Problem>()
-  found_chart = read(files, file_names.chart, edit problems, text => chart.parse(text))
-  found_table = read(files, file_names.dyes, edit problems, text => dyes.parse(text))
-  order = read(files, file_names.baths, edit problems, text => baths.parse(text))
+  found_chart = read(files, file_names.chart, edit problems, text => chart.parse(text, :stored))
+  found_table = read(files, file_names.dyes, edit problems, text => dyes.parse(text, :stored))
+  order = read(files, file_names.baths, edit problems, text => baths.parse(text, :stored))
     else return :inconsistent(problems)
 
   var stencils = Map<Text, Stencil>()
@@ -85,7 +83,7 @@ pub fn assemble(files: Files) -> Assembly {
       found_chart is some(intended) and is_placed(stencil, files, placed, intended)
     }
 
-    drawing = read(files, name, edit problems, text => layer.parse(text)) else continue
+    drawing = read(files, name, edit problems, text => layer.parse(text, :stored)) else continue
     marks = found_chart?.grid.marks else continue
     match layer.place(drawing, marks) {
       some(stencil) => stencils[name] = stencil

@@ -62,10 +62,10 @@ test "a stored name that can't be seen is still read, as an empty one" {
 
 fn read_stored(name: Str, text: Str) {
   match name {
-    "chart.txt" => _ = chart.parse(text)
-    "baths.txt" => _ = baths.parse(text)
-    "dyes.txt" => _ = dyes.parse(text)
-    else => _ = layer.parse(text)
+    "chart.txt" => _ = chart.parse(text, :stored)
+    "baths.txt" => _ = baths.parse(text, :stored)
+    "dyes.txt" => _ = dyes.parse(text, :stored)
+    else => _ = layer.parse(text, :stored)
   }
 }
 

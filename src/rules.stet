@@ -114,12 +114,12 @@ fn has_step(state: State, workshop: Str, cloth: Cloth, step: Int) -> Bool {
   claim result
     == (cloth.files.get("baths.txt") is some(listed)
       and state.originals.row((workshop, listed)) is some(stored)
-      and baths.parse(contents(stored).text) returns found
+      and baths.parse(contents(stored).text, :stored) returns found
       and step <= found.steps.size)
 
   digest = cloth.files.get(file_names.baths) else return false
   file = contents(state.originals.get((workshop, digest)) else return false)
-  order = baths.parse(file.text) catch _ { return false }
+  order = baths.parse(file.text, :stored) catch _ { return false }
   step <= order.steps.size
 }
 

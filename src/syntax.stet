@@ -13,13 +13,31 @@ pub Malformed is Shown {
   }
 }
 
+// Every reader is told where its file is from, since an upload is read more strictly. A stored file
+// has to be read as it was when an older release took it, as a cloth can't have it replaced.
+//
+// So a new rule on files goes in the reader that meets the fault, under `origin is :uploaded`. It
+// may refuse the file, but mustn't read it differently.
+pub type Origin = stored | uploaded
+
 pub data Line { number: Int, text: Str }
 
 pub fn Line.malformed(self, reason: Literal) -> Malformed { Malformed { line: @number, reason } }
 
-// Returns the lines that aren't blank. It drops what an editor adds unseen, which is a byte order
-// mark and spaces at the end of a line.
-pub fn lines(file: Str) -> List<Line> {
+// Returns the lines that aren't blank. In an upload, none may look like several, as when a comment
+// hides a step. That's refused before any other fault.
+pub fn lines(file: Str, origin: Origin) -> List<Line> {
+  found = written_lines(file)
+  if origin is :uploaded and found.first_where(has_odd_break) is some(line) {
+    fail line.malformed("end each line with LF or CR LF")
+  }
+
+  found
+}
+
+// This drops what an editor adds unseen, which is a byte order mark and spaces at the end of a
+// line.
+fn written_lines(file: Str) -> List<Line> {
   var found = List<Line>()
   for index, text in file.trim_prefix("\u{feff}").lines() {
     if not text.is_blank() {
@@ -31,38 +49,28 @@ pub fn lines(file: Str) -> List<Line> {
 }
 
 // Some editors begin a new line at each of these and others don't, so any reading would be a guess.
-fn is_odd_break(c: Char) -> Bool {
-  c is '\r' | '\u{b}' | '\u{c}' | '\u{85}' | '\u{2028}' | '\u{2029}'
-}
-
-// Fails if one of the file's `lines` could look like several, as when a comment hides a step.
-pub fn refuse_odd_breaks(file: Str) {
-  for line in lines(file) {
-    if unicode.trim(line.text).char_list().any(is_odd_break) {
-      fail line.malformed("end each line with LF or CR LF")
-    }
-  }
+fn has_odd_break(line: Line) -> Bool {
+  unicode.trim(line.text)
+    .char_list()
+    .any(c => c is '\r' | '\u{b}' | '\u{c}' | '\u{85}' | '\u{2028}' | '\u{2029}')
 }
 
 // Like `lines`, for a file in which a line that begins with # is a comment.
-pub fn statements(file: Str) -> List<Line> {
-  lines(file).filter(line => not unicode.trim(line.text).starts_with("#"))
+pub fn statements(file: Str, origin: Origin) -> List<Line> {
+  lines(file, origin).filter(line => not unicode.trim(line.text).starts_with("#"))
 }
 
 // The name of a color or a dye, in the one spelling that `color` gives it.
 pub type Color = Text
 
-// An older release took a name that can't be seen, so a stored file may have one, which is "".
-pub type Origin = stored | uploaded
-
 // Reads a name in `line`. Case, spacing and invisible characters don't count, so "Soga  Brown" is
-// "soga brown".
+// "soga brown". In a stored file, a name that has only invisible characters is "".
 pub fn color(line: Line, written: Str, origin: Origin) -> Color {
   claim if succeeds and origin is :uploaded { not result.is_empty() }
 
   visible = unicode.split_where(written, is_invisible).join("")
   name = unicode.name_key(unicode.words(visible).join(" "))
-  is_missing = if origin is :uploaded { name.is_empty() } else { unicode.trim(written).is_empty() }
+  is_missing = unicode.trim(written).is_empty() or (origin is :uploaded and name.is_empty())
   if is_missing { fail line.malformed("a color's name is missing") }
   if name.size > max_color_bytes { fail line.malformed("a color's name may take 60 bytes") }
   if name.char_list().any(c => c is '+' | '=' | '#' or c.is_unsafe_to_print()) {

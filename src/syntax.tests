@@ -23,10 +23,12 @@ test "every kind of space means what a plain one does" {
   spaces = printable_with("White_Space")
   expect spaces.has('\u{a0}') and spaces.has('\u{3000}')
   for space in spaces {
-    expect dyes.parse(plain_dyes.replace(" ", "{space}")) == dyes.parse(plain_dyes)
-    expect baths.parse(plain_baths.replace(" ", "{space}")) == baths.parse(plain_baths)
-    expect chart.parse("{plain_legend.replace(" ", "{space}")}1b")
-      == chart.parse("{plain_legend}1b")
+    expect dyes.parse(plain_dyes.replace(" ", "{space}"), :stored)
+      == dyes.parse(plain_dyes, :stored)
+    expect baths.parse(plain_baths.replace(" ", "{space}"), :stored)
+      == baths.parse(plain_baths, :stored)
+    expect chart.parse("{plain_legend.replace(" ", "{space}")}1b", :stored)
+      == chart.parse("{plain_legend}1b", :stored)
   }
 }
 

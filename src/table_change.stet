@@ -14,11 +14,14 @@ pub type TableChange { before: DyeTable?, after: DyeTable, by_cloth: Map<Color, 
   }
 
 pub fn between(today: Str, accepted: Str) -> TableChange {
-  claim dyes.parse(accepted) returns found and identical(result.after, found)
-  claim identical(result.before, if dyes.parse(today) returns found { some(found) } else { none })
+  claim dyes.parse(accepted, :stored) returns found and identical(result.after, found)
+  claim identical(
+    result.before,
+    if dyes.parse(today, :stored) returns found { some(found) } else { none },
+  )
 
-  before: DyeTable? = some(dyes.parse(today)) catch _ { none }
-  after = dyes.parse(accepted) catch _ { panic("a table is read before it's accepted") }
+  before: DyeTable? = some(dyes.parse(today, :stored)) catch _ { none }
+  after = dyes.parse(accepted, :stored) catch _ { panic("a table is read before it's accepted") }
   var combinations = Set.of(after.keys())
   if before is some(table) { combinations.extend(table.keys()) }
   TableChange {

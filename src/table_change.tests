@@ -1,7 +1,7 @@
 import ./model { Hue, Sketch }
 
 fn could_affect(today: Str, accepted: Str, order: Str) -> Bool {
-  between(today, accepted).could_affect(baths.parse(order))
+  between(today, accepted).could_affect(baths.parse(order, :stored))
 }
 
 test "a design is listed just when the plain model says" (sketch: Sketch, hue: Hue?) {
