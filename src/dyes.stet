@@ -11,16 +11,33 @@ pub data Combination is Json { cloth: Color, dye: Color }
 pub type DyeTable = Map<Combination, Color>
 
 pub fn parse(file: Str, origin: Origin) -> DyeTable {
+  // Together, these say that an upload which is taken has a combination once it's stored.
+  claim if succeeds and origin is :uploaded { has_lines_of(result, file) }
+  claim if origin is :stored and any table: DyeTable { has_lines_of(table, file) } {
+    succeeds and not result.is_empty()
+  }
+
   var results = Map<Combination, Color>(), disputed = Set<Combination>()
-  for line in syntax.statements(file, origin) {
+  lines = syntax.statements(file, origin)
+  for done, line in lines {
+    invariant (done == 0) == results.is_empty()
+    invariant if origin is :uploaded {
+      disputed.is_empty() and every at in 0..done { has_line(results, lines[at]) }
+    }
+
+    invariant every table: DyeTable {
+      if origin is :stored and has_lines_of(table, file) {
+        disputed.is_empty() and every key, made in results { table.get(key) == made }
+      }
+    }
+
     (combination, color) = parse_line(line, origin)
     if results.get_or_insert(combination, color) == color { continue }
     if origin is :uploaded {
       fail line.malformed("an earlier line gives this combination another color")
     }
 
-    // An older release may have taken two spellings for different colors. Neither result is
-    // guessed.
+    // An older release may have taken two spellings for different colors, so it's left unknown.
     _ = disputed.add(combination)
   }
 
@@ -32,9 +49,15 @@ pub fn parse(file: Str, origin: Origin) -> DyeTable {
   results.filter((combination, _) => not disputed.has(combination))
 }
 
-// Once it's stored, the file is read as a table that isn't empty.
-pub spec fn has_combination(file: Str) -> Bool {
-  parse(file, :stored) returns found and not found.is_empty()
+// Read as an upload, the file has at least one combination, and the table agrees with them all.
+spec fn has_lines_of(table: DyeTable, file: Str) -> Bool {
+  syntax.statements(file, :uploaded) returns lines
+    and not lines.is_empty()
+    and every line in lines { has_line(table, line) }
+}
+
+spec fn has_line(table: DyeTable, line: Line) -> Bool {
+  parse_line(line, :uploaded) returns (combination, color) and table.get(combination) == color
 }
 
 fn parse_line(line: Line, origin: Origin) -> (Combination, Color) {

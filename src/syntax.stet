@@ -63,15 +63,22 @@ pub fn statements(file: Str, origin: Origin) -> List<Line> {
 // The name of a color or a dye, in the one spelling that `color` gives it.
 pub type Color = Text
 
-// Reads a name in `line`. Case, spacing and invisible characters don't count, so "Soga  Brown" is
-// "soga brown". In a stored file, a name that has only invisible characters is "".
+// Reads a name in `line`. In a stored file, one that has only invisible characters is "".
 pub fn color(line: Line, written: Str, origin: Origin) -> Color {
   claim if succeeds and origin is :uploaded { not result.is_empty() }
 
+  name = spelling(line, written)
+  if origin is :uploaded and name.is_empty() { fail line.malformed(name_is_missing) }
+  name
+}
+
+const name_is_missing: Literal = "a color's name is missing"
+
+// Case, spacing and invisible characters don't count, so "Soga  Brown" is "soga brown".
+fn spelling(line: Line, written: Str) -> Color {
+  if unicode.trim(written).is_empty() { fail line.malformed(name_is_missing) }
   visible = unicode.split_where(written, is_invisible).join("")
   name = unicode.name_key(unicode.words(visible).join(" "))
-  is_missing = unicode.trim(written).is_empty() or (origin is :uploaded and name.is_empty())
-  if is_missing { fail line.malformed("a color's name is missing") }
   if name.size > max_color_bytes { fail line.malformed("a color's name may take 60 bytes") }
   if name.char_list().any(c => c is '+' | '=' | '#' or c.is_unsafe_to_print()) {
     fail line.malformed("a color's name can't have +, =, # or a control character")

@@ -12,7 +12,11 @@ pub const upload_limits = http.Options { max_body: 128 << 10 }
 
 // Returns the body's text, if it's a good file of the kind that `name` stands for.
 pub fn accept(name: Str, body: http.Body) -> Text {
-  claim if succeeds and name == file_names.dyes { dyes.has_combination(result) }
+  // Once it's stored, a table isn't refused by its reader, and has a combination.
+  claim if succeeds and dyes.parse(result, :stored) fails { name != file_names.dyes }
+  claim if succeeds and name == file_names.dyes and dyes.parse(result, :stored) returns found {
+    not found.is_empty()
+  }
 
   if not file_names.is_valid(name) {
     fail error.bad_request(
