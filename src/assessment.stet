@@ -6,6 +6,7 @@ import ./plan { Files }
 import ./report { Verdict, is_verdict_for }
 import ./state { Manifest }
 import ./transfers
+import ./versions
 
 // What the check found of one version of a design. `listed` are the hashes of the `checked` texts.
 // Only `of` makes one, so a verdict can't be made up, or moved to other files.
@@ -38,15 +39,9 @@ pub fn of(snapshot: Snapshot) -> Assessment {
   }
 }
 
-// What an artisan asks for, beyond the design.
-pub data Terms { if_version: Text?, accept_flaws: Bool }
-
-// The design still has the files that were checked, and is the version that was asked for. It's
-// right, or else its flaws are accepted.
-pub spec fn Assessment.allows(self, current: Manifest, terms: Terms) -> Bool {
-  current == @listed
-    and (terms.if_version is none or terms.if_version == @version)
-    and (@verdict is :right or (terms.accept_flaws and @verdict is :wrong | :unknown))
+// The design still has the files that were checked. It's right, or else its flaws are accepted.
+pub spec fn Assessment.allows(self, current: Manifest, accept_flaws: Bool) -> Bool {
+  current == @listed and (@verdict is :right or (accept_flaws and @verdict is :wrong | :unknown))
 }
 
 // `files` has every file that the checked cloth needs, under the hash that was checked, and no
@@ -59,16 +54,15 @@ pub spec fn Assessment.is_needed_part(self, files: Manifest) -> Bool {
 }
 
 // Returns the files for a new cloth, given those that its design has now. Otherwise fails with 409.
-pub fn Assessment.files_to_start(self, current: Manifest, terms: Terms) -> Manifest {
-  claim succeeds == @allows(current, terms)
+pub fn Assessment.files_to_start(self, current: Manifest, accept_flaws: Bool) -> Manifest {
+  claim succeeds == @allows(current, accept_flaws)
   claim if succeeds { @is_needed_part(result) }
 
-  if current != @listed { fail transfers.changed() }
-  transfers.require_version(terms.if_version, @version)
+  if current != @listed { fail versions.changed() }
   match @verdict {
     :right => {}
     :inconsistent => fail transfers.inconsistent()
-    :wrong | :unknown => if not terms.accept_flaws {
+    :wrong | :unknown => if not accept_flaws {
       fail error.conflict(
         "the design's verdict is {@verdict}, so starting it takes accept_flaws",
         code: "flawed",

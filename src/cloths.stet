@@ -6,7 +6,7 @@ import server/http { Created, Reply, Request, Response, SignedIn }
 import server/private_rows { Private }
 import server/verbs { Verbs }
 import ./access { Viewer }
-import ./assessment { Assessment, Terms }
+import ./assessment { Assessment }
 import ./baths
 import ./designs
 import ./file_names
@@ -18,7 +18,7 @@ import ./paging { Listing, Wanted }
 import ./record
 import ./report { is_verdict_for }
 import ./state { database, Cloth, Done, State, Title }
-import ./transfers { Precondition }
+import ./versions { Precondition }
 
 pub fn add_routes(edit router: http.Router<Text>) {
   router.with(heavy.limits, group => group.write("POST /workshops/:workshop/cloths", start))
@@ -65,10 +65,6 @@ fn view(id: Str, cloth: Cloth) -> ClothView {
 
 data NewCloth is Json { name: Title, design: Text, if_version: Text?, accept_flaws: Bool = false }
 
-fn NewCloth.terms(self) -> Terms {
-  Terms { if_version: @if_version, accept_flaws: @accept_flaws }
-}
-
 // The check is too slow to run in the change, so the change makes sure that it still applies. All
 // of the design's refusals are in the change too, so that a retry gets its first answer even if the
 // design has been spoiled or deleted since.
@@ -79,18 +75,16 @@ fn start(
   seen: Precondition,
   new: NewCloth,
 ) -> Response {
-  claim before add(_, viewer, _, asked, _, _) { viewer.workshop() == workshop and asked == new }
-  claim before add(_, _, _, _, checked, _) {
-    seen.if_version is none or seen.if_version == checked.version
+  claim before add(_, viewer, _, asked, given, _, _) {
+    viewer.workshop() == workshop and asked == new and given == seen
   }
 
   found = assess(caller, request, workshop, new.design)
   database.write(request, caller, (state, tx) => {
     viewer = access.writer_for(state, tx, workshop, :make_cloth)
     assessed = error.found(found)
-    transfers.require_version(seen.if_version, assessed.version)
     id = tx.new_id()
-    cloth = add(edit state, viewer, id, new, assessed, tx.now)
+    cloth = add(edit state, viewer, id, new, seen, assessed, tx.now)
     Created(view(id, cloth)).respond()
   })
 }
@@ -100,20 +94,24 @@ fn add(
   viewer: Viewer,
   id: Str,
   new: NewCloth,
+  seen: Precondition,
   found: Assessment,
   now: Moment,
 ) -> Cloth {
+  spec is_version_wanted = (seen.if_version is none or seen.if_version == found.version)
+    and (new.if_version is none or new.if_version == found.version)
+
   // A flawed design starts only if that's accepted, and one that doesn't fit together never does.
   claim if succeeds {
     is_verdict_for(:right, found.checked) or (new.accept_flaws and fits_together(found.checked))
   }
 
-  claim if succeeds { new.if_version is none or new.if_version == found.version }
+  claim if succeeds { is_version_wanted }
 
-  // A right design that hasn't changed can always be started.
+  // A design that hasn't changed can always be started, if it's right or its flaws are accepted.
   claim if designs.lists_design(found.listed, old state, viewer, new.design)
-      and (new.if_version is none or new.if_version == found.version)
-      and found.verdict is :right {
+      and is_version_wanted
+      and (found.verdict is :right or (new.accept_flaws and found.verdict is :wrong | :unknown)) {
     succeeds
   }
 
@@ -126,8 +124,10 @@ fn add(
       and saved.version == found.version
   }
 
+  // A new cloth may be sent a version in its query, in its body or in both.
+  for sent in [seen.if_version, new.if_version] { versions.require_current(sent, found.version) }
   current = designs.current_files(state, viewer, viewer.design(state, new.design))
-  files = found.files_to_start(current, new.terms())
+  files = found.files_to_start(current, new.accept_flaws)
   cloth = Cloth {
     name: new.name,
     design: new.design,
@@ -306,7 +306,7 @@ fn give_table(edit state: State, viewer: Viewer, id: Str, seen: Precondition) ->
 
   var cloth = viewer.cloth(state, id)
   dyes = viewer.details(state).dyes
-  transfers.require_version(seen.if_version, dyes)
+  versions.require_current(seen.if_version, dyes)
   replaced = copy cloth.files[file_names.dyes]
   if replaced == dyes { return cloth }
   require_finished(cloth)

@@ -12,7 +12,8 @@ import ./originals { Snapshot }
 import ./paging { Listing, Wanted }
 import ./state { database, Design, Manifest, State, Title }
 import ./table_change { TableChange }
-import ./transfers { Precondition }
+import ./transfers
+import ./versions { Precondition }
 
 const max_files = 120
 
@@ -210,7 +211,7 @@ fn delete_file(
 
 fn design_to_change(state: State, viewer: Viewer, id: Str, seen: Precondition) -> Design {
   design = viewer.design(state, id)
-  transfers.require_version(seen.if_version, manifest.version(current_files(state, viewer, design)))
+  versions.require_current(seen.if_version, manifest.version(current_files(state, viewer, design)))
   design
 }
 

@@ -7,7 +7,8 @@ import ./access { Viewer }
 import ./file_names
 import ./originals
 import ./state { database, Digest, State, Workshop }
-import ./transfers { Precondition }
+import ./transfers
+import ./versions { Precondition }
 
 pub fn add_routes(edit router: http.Router<Text>) {
   router.read("GET /workshops/:workshop/dyes", download)
@@ -46,7 +47,7 @@ fn replace(
   text = transfers.accept(file_names.dyes, body)
   database.write(request, caller, (state, tx) => {
     viewer = access.writer_for(state, tx, workshop, :design)
-    transfers.require_version(seen.if_version, viewer.details(state).dyes)
+    versions.require_current(seen.if_version, viewer.details(state).dyes)
     http.json_of(200, Saved { version: store(edit state, viewer, text) })
   })
 }

@@ -39,19 +39,6 @@ pub fn download(name: Str, text: Str) -> Response {
   http.user_file_download("text/plain; charset=utf-8", name, copy text.bytes)
 }
 
-// A client sends the version that it last saw, so that it can't act on changes that it hasn't seen.
-// An empty one matches nothing, and isn't taken for none.
-pub data Precondition { if_version: Text? }
-pub Precondition is http.Query { null_is_none = false }
-
-pub fn require_version(expected: Text?, current: Str) {
-  if expected is some(version) and version != current { fail changed() }
-}
-
-pub fn changed() -> error.Error {
-  error.conflict("the files have changed since that version", code: "changed")
-}
-
 pub fn download_set(request: http.Request, version: Str, files: Files) -> Response {
   claim before zip.pack(packed) { identical(packed, files) }
 

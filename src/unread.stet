@@ -5,7 +5,7 @@ import json { Json }
 import url
 import server/http { Request, Response }
 
-// The writes whose handlers take a `transfers.Precondition`. No other takes a query parameter.
+// The writes whose handlers take a `versions.Precondition`. No other takes a query parameter.
 const versioned_routes: List<Text> = [
   "PUT /dyes",
   "DELETE /designs/:id",
