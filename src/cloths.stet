@@ -20,14 +20,23 @@ import ./report { is_verdict_for }
 import ./state { database, Cloth, Done, State, Title }
 import ./versions { Precondition }
 
+const start_route = "POST /workshops/:workshop/cloths"
+const update_dyes_route = "POST /workshops/:workshop/cloths/:id/dyes"
+
+// The writes whose handlers take a `Precondition`.
+pub const versioned_routes: List<Text> = [start_route, update_dyes_route]
+
+// An update replaces a file, so a version that's sent in its body mustn't go unread.
+pub const bodiless_routes: List<Text> = [update_dyes_route]
+
 pub fn add_routes(edit router: http.Router<Text>) {
-  router.with(heavy.limits, group => group.write("POST /workshops/:workshop/cloths", start))
+  router.with(heavy.limits, group => group.write(start_route, start))
   router.read("GET /workshops/:workshop/cloths", list)
   router.read("GET /workshops/:workshop/cloths/:id", show)
   router.write("POST /workshops/:workshop/cloths/:id/steps/:n/done", record_step)
   router.write("DELETE /workshops/:workshop/cloths/:id/steps/:n/done", take_back_step)
   router.write("POST /workshops/:workshop/cloths/:id/finish", finish)
-  router.write("POST /workshops/:workshop/cloths/:id/dyes", update_dyes)
+  router.write(update_dyes_route, update_dyes)
   router.write("DELETE /workshops/:workshop/cloths/:id", delete)
 }
 

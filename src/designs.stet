@@ -17,16 +17,21 @@ import ./versions { Precondition }
 
 const max_files = 120
 
+const delete_route = "DELETE /workshops/:workshop/designs/:id"
+const put_file_route = "PUT /workshops/:workshop/designs/:id/files/:name"
+const delete_file_route = "DELETE /workshops/:workshop/designs/:id/files/:name"
+
+// The writes whose handlers take a `Precondition`.
+pub const versioned_routes: List<Text> = [delete_route, put_file_route, delete_file_route]
+
 pub fn add_routes(edit router: http.Router<Text>) {
   router.write("POST /workshops/:workshop/designs", create)
   router.read("GET /workshops/:workshop/designs", list)
   router.read("GET /workshops/:workshop/designs/:id", show)
-  router.write("DELETE /workshops/:workshop/designs/:id", delete)
+  router.write(delete_route, delete)
   router.read("GET /workshops/:workshop/designs/:id/files/:name", download_file)
-  router.write("DELETE /workshops/:workshop/designs/:id/files/:name", delete_file)
-  router.with(transfers.upload_limits, group => {
-    group.write("PUT /workshops/:workshop/designs/:id/files/:name", put_file)
-  })
+  router.write(delete_file_route, delete_file)
+  router.with(transfers.upload_limits, group => { group.write(put_file_route, put_file) })
 }
 
 // A design's own files, with the dye table that its workshop has now.

@@ -10,12 +10,14 @@ import ./state { database, Digest, State, Workshop }
 import ./transfers
 import ./versions { Precondition }
 
+const replace_route = "PUT /workshops/:workshop/dyes"
+
+// The write whose handler takes a `Precondition`.
+pub const versioned_routes: List<Text> = [replace_route]
+
 pub fn add_routes(edit router: http.Router<Text>) {
   router.read("GET /workshops/:workshop/dyes", download)
-  router.with(
-    transfers.upload_limits,
-    group => group.write("PUT /workshops/:workshop/dyes", replace),
-  )
+  router.with(transfers.upload_limits, group => group.write(replace_route, replace))
 }
 
 fn download(caller: SignedIn<Text>, request: Request, workshop: Str) -> Response {

@@ -20,7 +20,7 @@ import ./dye_tables
 import ./join_code
 import ./state { database }
 import ./steps
-import ./unread
+import ./strict_writes { StrictWrites }
 import ./workshops
 
 // A workshop's rows can only be read for one of its people, or by the rules on each change. That
@@ -53,6 +53,16 @@ fn add_routes(edit router: http.Router<Text>) {
   router.health("/healthz", () => true)
 }
 
+fn request_order(http_config: http.Config) -> StrictWrites {
+  StrictWrites {
+    versioned_routes: dye_tables.versioned_routes
+      + designs.versioned_routes
+      + cloths.versioned_routes,
+    bodiless_routes: cloths.bodiless_routes,
+    max_body: http_config.max_body,
+  }
+}
+
 fn sign_in(request: http.SignInRequest) -> auth.SignIn<Text> {
   members.identify_caller(request, database.members())
 }
@@ -78,7 +88,7 @@ fn main() {
         http.coded_errors,
         add_routes,
         store: database.upkeep(),
-        order: unread.Refusing { max_body: http_config.max_body },
+        order: request_order(http_config),
       )
     })
   }

@@ -1,6 +1,7 @@
 // `if_version`, by which a client makes sure that it isn't acting on changes that it hasn't seen.
 //
-// A handler takes it as a `Precondition`, and calls `require_current` in its change.
+// A handler takes it as a `Precondition`, and calls `require_current` in its change. Its module
+// also has to list the route in `versioned_routes`, or strict_writes.stet refuses the parameter.
 import error
 import server/http
 

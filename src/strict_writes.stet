@@ -5,29 +5,21 @@ import json { Json }
 import url
 import server/http { Request, Response }
 
-// The writes whose handlers take a `versions.Precondition`. No other takes a query parameter.
-const versioned_routes: List<Text> = [
-  "PUT /dyes",
-  "DELETE /designs/:id",
-  "PUT /designs/:id/files/:name",
-  "DELETE /designs/:id/files/:name",
-  "POST /cloths",
-  "POST /cloths/:id/dyes",
-]
+// The library's usual order of steps, with these refusals before any handler, so that a new route
+// has them too. Only a write in `versioned_routes` takes a query parameter, which is `if_version`.
+// A DELETE takes no body, and nor does a write in `bodiless_routes`.
+pub data StrictWrites { versioned_routes: List<Text>, bodiless_routes: List<Text>, max_body: Size }
 
-// The library's usual order, with these refusals before any handler, so that a new route has them.
-pub data Refusing { max_body: Size }
-
-pub Refusing is http.Order<Text> {
+pub StrictWrites is http.Order<Text> {
   fn answer(self, edit arrived: http.Arrived<Text>, steps: http.OrderSteps<Text>) -> Response {
     arrived.require_path()
     found = arrived.require_route()
-    if found.writes and arrived.pattern(found).strip_prefix("/workshops/:workshop") is some(rest) {
-      route = "{found.method} {rest}"
+    if found.writes and arrived.pattern(found).starts_with("/workshops/:workshop") {
+      route = "{found.method} {arrived.pattern(found)}"
       arrived.require_caller()
       refuse_if_match(arrived.request())
-      refuse_parameters(arrived.request(), takes_version: versioned_routes.has(route))
-      if found.method == "DELETE" or route == "POST /cloths/:id/dyes" {
+      refuse_parameters(arrived.request(), takes_version: @versioned_routes.has(route))
+      if found.method == "DELETE" or @bodiless_routes.has(route) {
         arrived.read_body(steps, @max_body)
         refuse_body(arrived.body())
       }
