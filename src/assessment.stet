@@ -1,11 +1,11 @@
 // Whether a cloth may be started from a design, and with which files.
 import error
+import ./checks
 import ./fitting { needs }
 import ./originals { Snapshot }
 import ./plan { Files }
 import ./report { Verdict, is_verdict_for }
 import ./state { Manifest }
-import ./transfers
 import ./versions
 
 // What the check found of one version of a design. `listed` are the hashes of the `checked` texts.
@@ -61,7 +61,7 @@ pub fn Assessment.files_to_start(self, current: Manifest, accept_flaws: Bool) ->
   if current != @listed { fail versions.changed() }
   match @verdict {
     :right => {}
-    :inconsistent => fail transfers.inconsistent()
+    :inconsistent => fail checks.inconsistent()
     :wrong | :unknown => if not accept_flaws {
       fail error.conflict(
         "the design's verdict is {@verdict}, so starting it takes accept_flaws",

@@ -1,5 +1,4 @@
-// The routes that take the files of a design or a cloth as a set, to check them, download them or
-// preview a replacement. None saves anything.
+// The routes that check a design or a cloth, or preview a replacement. None saves anything.
 import error
 import format { Flat }
 import json { Json }
@@ -10,10 +9,8 @@ import ./cloths
 import ./designs { ListedDesign }
 import ./dye_tables
 import ./file_names
-import ./fitting { fits_together, is_needed_part }
 import ./heavy
 import ./originals { Snapshot }
-import ./plan
 import ./preview { Preview }
 import ./report { Report, is_verdict_for }
 import ./rules
@@ -24,9 +21,7 @@ import ./transfers
 pub fn add_routes(edit router: http.Router<Text>) {
   router.with(heavy.limits, slow => {
     slow.read("GET /workshops/:workshop/designs/:id/check", check_design)
-    slow.read("GET /workshops/:workshop/designs/:id/originals", download_design)
     slow.read("GET /workshops/:workshop/cloths/:id/check", check_cloth)
-    slow.read("GET /workshops/:workshop/cloths/:id/originals", download_cloth)
     slow.with(transfers.upload_limits, group => {
       group.read("POST /workshops/:workshop/designs/:id/preview/:name", preview_file)
     })
@@ -48,22 +43,22 @@ spec fn Checked.is_for(self, snapshot: Snapshot) -> Bool {
 
 fn check_design(caller: SignedIn<Text>, request: Request, workshop: Str, id: Str) -> Checked {
   claim if succeeds {
-    any read_design(workshop: from, id: found) returned snapshot {
+    any designs.read_snapshot(workshop: from, id: found) returned snapshot {
       from == workshop and found == id and result.is_for(snapshot)
     }
   }
 
-  checked(request, read_design(caller, request, workshop, id))
+  checked(request, designs.read_snapshot(caller, request, workshop, id))
 }
 
 fn check_cloth(caller: SignedIn<Text>, request: Request, workshop: Str, id: Str) -> Checked {
   claim if succeeds {
-    any read_cloth(workshop: from, id: found) returned snapshot {
+    any cloths.read_snapshot(workshop: from, id: found) returned snapshot {
       from == workshop and found == id and result.is_for(snapshot)
     }
   }
 
-  checked(request, read_cloth(caller, request, workshop, id))
+  checked(request, cloths.read_snapshot(caller, request, workshop, id))
 }
 
 fn checked(request: Request, snapshot: Snapshot) -> Checked {
@@ -73,37 +68,12 @@ fn checked(request: Request, snapshot: Snapshot) -> Checked {
   Checked { version: snapshot.version, report: Flat(found) }
 }
 
-fn download_design(caller: SignedIn<Text>, request: Request, workshop: Str, id: Str) -> Response {
-  claim before transfers.download_set(_, version, files) {
-    any read_design(workshop: from, id: found) returned snapshot {
-      from == workshop
-        and found == id
-        and version == snapshot.version
-        and is_needed_part(files, snapshot.files)
-        and fits_together(files)
-    }
-  }
-
-  snapshot = read_design(caller, request, workshop, id)
-  files =
-    heavy.compute(request, () => plan.whole_set(snapshot.files)) else fail transfers.inconsistent()
-  prove is_needed_part(files, snapshot.files)
-  prove fits_together(files)
-  transfers.download_set(request, snapshot.version, files)
-}
-
-fn download_cloth(caller: SignedIn<Text>, request: Request, workshop: Str, id: Str) -> Response {
-  claim before transfers.download_set(_, version, files) {
-    any read_cloth(workshop: from, id: found) returned snapshot {
-      from == workshop
-        and found == id
-        and version == snapshot.version
-        and identical(files, snapshot.files)
-    }
-  }
-
-  snapshot = read_cloth(caller, request, workshop, id)
-  transfers.download_set(request, snapshot.version, snapshot.files)
+// What a route answers if it needs the design's files to fit together, and they don't.
+pub fn inconsistent() -> error.Error {
+  error.conflict(
+    "the design's files don't fit together, and its check says why",
+    code: "inconsistent",
+  )
 }
 
 fn preview_file(
@@ -170,28 +140,4 @@ fn require_room(state: State, viewer: Viewer, id: Str, name: Str, text: Str) {
   }
 
   if not rules.has_room_for_files(state, after) { fail error.conflict("{rules.no_room_for_files}") }
-}
-
-pub fn read_design(caller: SignedIn<Text>, request: Request, workshop: Str, id: Str) -> Snapshot {
-  claim if succeeds {
-    any designs.snapshot(viewer: who, id: found) returned loaded {
-      who.workshop() == workshop and found == id and identical(loaded, result)
-    }
-  }
-
-  database.read(request, state => {
-    designs.snapshot(state, access.viewer_for(state, caller, workshop, :see), id)
-  })
-}
-
-pub fn read_cloth(caller: SignedIn<Text>, request: Request, workshop: Str, id: Str) -> Snapshot {
-  claim if succeeds {
-    any cloths.snapshot(viewer: who, id: found) returned loaded {
-      who.workshop() == workshop and found == id and identical(loaded, result)
-    }
-  }
-
-  database.read(request, state => {
-    cloths.snapshot(state, access.viewer_for(state, caller, workshop, :see), id)
-  })
 }

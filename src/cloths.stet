@@ -51,6 +51,32 @@ pub fn snapshot(state: State, viewer: Viewer, id: Str) -> Snapshot {
   originals.load(state, viewer, cloth.version, cloth.files)
 }
 
+// The same for a route, whose caller only has to be one of the workshop's people.
+pub fn read_snapshot(caller: SignedIn<Text>, request: Request, workshop: Str, id: Str) -> Snapshot {
+  claim if succeeds {
+    any snapshot(viewer: who, id: found) returned loaded {
+      who.workshop() == workshop and found == id and identical(loaded, result)
+    }
+  }
+
+  database.read(request, state => {
+    snapshot(state, access.viewer_for(state, caller, workshop, :see), id)
+  })
+}
+
+// A cloth's files and its recorded steps, as they were at one moment.
+pub fn read_with_record(
+  caller: SignedIn<Text>,
+  request: Request,
+  workshop: Str,
+  id: Str,
+) -> (Snapshot, List<Done>) {
+  database.read(request, state => {
+    viewer = access.viewer_for(state, caller, workshop, :see)
+    (snapshot(state, viewer, id), viewer.cloth(state, id).done)
+  })
+}
+
 // A list leaves out `files`.
 data ClothView is Json {
   id: Text,

@@ -58,6 +58,19 @@ pub fn snapshot(state: State, viewer: Viewer, id: Str) -> Snapshot {
   originals.load(state, viewer, manifest.version(listed), listed)
 }
 
+// The same for a route, whose caller only has to be one of the workshop's people.
+pub fn read_snapshot(caller: SignedIn<Text>, request: Request, workshop: Str, id: Str) -> Snapshot {
+  claim if succeeds {
+    any snapshot(viewer: who, id: found) returned loaded {
+      who.workshop() == workshop and found == id and identical(loaded, result)
+    }
+  }
+
+  database.read(request, state => {
+    snapshot(state, access.viewer_for(state, caller, workshop, :see), id)
+  })
+}
+
 data DesignView is Json { id: Text, name: Text, version: Text, files: List<Entry> }
 
 fn view(state: State, viewer: Viewer, id: Str) -> DesignView {

@@ -16,6 +16,7 @@ import ./accounts
 import ./checks
 import ./cloths
 import ./designs
+import ./downloads
 import ./dye_tables
 import ./join_code
 import ./state { database }
@@ -48,6 +49,7 @@ fn add_routes(edit router: http.Router<Text>) {
   dye_tables.add_routes(edit router)
   designs.add_routes(edit router)
   checks.add_routes(edit router)
+  downloads.add_routes(edit router)
   steps.add_routes(edit router)
   cloths.add_routes(edit router)
   router.health("/healthz", () => true)

@@ -4,15 +4,14 @@ import format { Flat }
 import json { Json }
 import server/http { Request, SignedIn }
 import server/verbs { Verbs }
-import ./access
 import ./checks
 import ./cloths
+import ./designs
 import ./heavy
 import ./originals { Snapshot }
 import ./plan { Plan }
 import ./sheet { Heading, History, Sheet }
-import ./state { database, Done }
-import ./transfers
+import ./state { Done }
 
 pub fn add_routes(edit router: http.Router<Text>) {
   router.with(heavy.limits, slow => {
@@ -29,11 +28,11 @@ data StepList is Json { version: Text, steps: List<ListedStep> }
 data ListedStep is Json { heading: Flat<Heading>, done: Done? }
 
 fn design_steps(caller: SignedIn<Text>, request: Request, workshop: Str, id: Str) -> StepList {
-  list_steps(request, checks.read_design(caller, request, workshop, id), [])
+  list_steps(request, designs.read_snapshot(caller, request, workshop, id), [])
 }
 
 fn cloth_steps(caller: SignedIn<Text>, request: Request, workshop: Str, id: Str) -> StepList {
-  (snapshot, done) = read_with_record(caller, request, workshop, id)
+  (snapshot, done) = cloths.read_with_record(caller, request, workshop, id)
   list_steps(request, snapshot, done)
 }
 
@@ -47,11 +46,11 @@ fn list_steps(request: Request, snapshot: Snapshot, done: [Done]) -> StepList {
 data Drawn is Json { version: Text, sheet: Flat<Sheet>, done: Done? }
 
 fn design_sheet(caller: SignedIn<Text>, request: Request, workshop: Str, id: Str, n: Int) -> Drawn {
-  draw_sheet(request, checks.read_design(caller, request, workshop, id), [], n)
+  draw_sheet(request, designs.read_snapshot(caller, request, workshop, id), [], n)
 }
 
 fn cloth_sheet(caller: SignedIn<Text>, request: Request, workshop: Str, id: Str, n: Int) -> Drawn {
-  (snapshot, done) = read_with_record(caller, request, workshop, id)
+  (snapshot, done) = cloths.read_with_record(caller, request, workshop, id)
   draw_sheet(request, snapshot, done, n)
 }
 
@@ -70,7 +69,7 @@ fn design_cell(
   row: Int,
   column: Int,
 ) -> Followed {
-  follow_cell(request, checks.read_design(caller, request, workshop, id), row, column)
+  follow_cell(request, designs.read_snapshot(caller, request, workshop, id), row, column)
 }
 
 fn cloth_cell(
@@ -81,7 +80,7 @@ fn cloth_cell(
   row: Int,
   column: Int,
 ) -> Followed {
-  follow_cell(request, checks.read_cloth(caller, request, workshop, id), row, column)
+  follow_cell(request, cloths.read_snapshot(caller, request, workshop, id), row, column)
 }
 
 fn follow_cell(request: Request, snapshot: Snapshot, row: Int, column: Int) -> Followed {
@@ -89,19 +88,7 @@ fn follow_cell(request: Request, snapshot: Snapshot, row: Int, column: Int) -> F
   Followed { version: snapshot.version, history: Flat(error.found(found)) }
 }
 
-fn read_with_record(
-  caller: SignedIn<Text>,
-  request: Request,
-  workshop: Str,
-  id: Str,
-) -> (Snapshot, List<Done>) {
-  database.read(request, state => {
-    viewer = access.viewer_for(state, caller, workshop, :see)
-    (cloths.snapshot(state, viewer, id), viewer.cloth(state, id).done)
-  })
-}
-
 fn plan_of(snapshot: Snapshot) -> Plan {
-  :consistent(found) = plan.assemble(snapshot.files) else fail transfers.inconsistent()
+  :consistent(found) = plan.assemble(snapshot.files) else fail checks.inconsistent()
   found
 }

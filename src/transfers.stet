@@ -1,11 +1,9 @@
-// What the routes that take or send a file have in common.
+// What the routes that take or send one file have in common.
 import error
 import server/http { Response }
 import ./dyes
 import ./file_names
-import ./heavy
-import ./plan { Files }
-import ./zip
+import ./plan
 
 // This fits the largest grid and its legend.
 pub const upload_limits = http.Options { max_body: 128 << 10 }
@@ -37,19 +35,4 @@ pub fn accept(name: Str, body: http.Body) -> Text {
 
 pub fn download(name: Str, text: Str) -> Response {
   http.user_file_download("text/plain; charset=utf-8", name, copy text.bytes)
-}
-
-pub fn download_set(request: http.Request, version: Str, files: Files) -> Response {
-  claim before zip.pack(packed) { identical(packed, files) }
-
-  archive = heavy.compute(request, () => zip.pack(files))
-  http.user_file_download("application/zip", "batik-{version.first_bytes(12)}.zip", archive)
-    .header("x-design-version", version)
-}
-
-pub fn inconsistent() -> error.Error {
-  error.conflict(
-    "the design's files don't fit together, and its check says why",
-    code: "inconsistent",
-  )
 }
