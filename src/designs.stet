@@ -5,13 +5,11 @@ import server/http { Created, Reply, Request, Response, SignedIn }
 import server/private_rows { Private }
 import server/verbs { Verbs }
 import ./access { Viewer }
-import ./baths
 import ./file_names
 import ./manifest { Entry }
 import ./originals { Snapshot }
 import ./paging { Listing, Wanted }
 import ./state { database, Design, Manifest, State, Title }
-import ./table_change { TableChange }
 import ./transfers
 import ./versions { Precondition }
 
@@ -111,27 +109,6 @@ fn list(
       ListedDesign { id, name: viewer.open(some(stored)).name }
     }))
   })
-}
-
-// The designs that a new dye table could change, other than `previewed`, in the order of `list`.
-pub fn others_affected(
-  state: State,
-  viewer: Viewer,
-  previewed: Str,
-  change: TableChange,
-) -> List<ListedDesign> {
-  var found = List<ListedDesign>()
-  for row in state.designs.all().under(viewer.workshop()) {
-    (_, id) = row.key()
-    if id == previewed { continue }
-    design = viewer.open(some(row.value()))
-    digest = design.files.get(file_names.baths) else continue
-    text = originals.text_of(state, viewer, digest)
-    order = baths.parse(text, :stored) catch _ { continue }
-    if change.could_affect(order) { found.push(ListedDesign { id, name: design.name }) }
-  }
-
-  found
 }
 
 fn show(caller: SignedIn<Text>, request: Request, workshop: Str, id: Str) -> DesignView {

@@ -19,6 +19,7 @@ import ./designs
 import ./downloads
 import ./dye_tables
 import ./join_code
+import ./previews
 import ./state { database }
 import ./steps
 import ./strict_writes { StrictWrites }
@@ -41,7 +42,7 @@ claim never uses members.sign_up_as_guest
 claim never uses members.sign_up_with_identity
 
 // Only the route that refuses an empty table replaces one. A preview just does so in a copy.
-claim never uses dye_tables.store except [dye_tables.replace, checks.require_room]
+claim never uses dye_tables.store except [dye_tables.replace, previews.require_room_for_table]
 
 fn add_routes(edit router: http.Router<Text>) {
   accounts.add_routes(edit router)
@@ -50,6 +51,7 @@ fn add_routes(edit router: http.Router<Text>) {
   designs.add_routes(edit router)
   checks.add_routes(edit router)
   downloads.add_routes(edit router)
+  previews.add_routes(edit router)
   steps.add_routes(edit router)
   cloths.add_routes(edit router)
   router.health("/healthz", () => true)
