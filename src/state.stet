@@ -99,28 +99,34 @@ pub State is saved_state.Stored {
     )
     proved require follows_roles
 
-    keeps_cloths = tx.keeps_rule(
-      "a cloth stays until it's finished, and only then may take its workshop's dye table",
-      rules.keeps_cloths(before, after),
-    )
-    proved require keeps_cloths
-
     starts_from_design = tx.keeps_rule(
       "a cloth starts with its design's files, and its workshop's dye table",
       rules.starts_from_design(before, after),
     )
     proved require starts_from_design
 
-    keeps_records = tx.keeps_rule(
-      "a cloth's steps are recorded and taken back in order, until it's finished",
-      rules.keeps_records(before, after, tx),
+    removes_only_finished = tx.keeps_rule(
+      "a cloth stays until it's finished",
+      rules.removes_only_finished_cloths(before, after),
     )
-    proved require keeps_records
+    proved require removes_only_finished
+
+    changes_files_only_by_update = tx.keeps_rule(
+      "a cloth's files change only when it's finished and takes its workshop's dye table",
+      rules.changes_cloth_files_only_by_update(before, after),
+    )
+    proved require changes_files_only_by_update
+
+    keeps_records_in_order = tx.keeps_rule(
+      "a cloth's steps are recorded and taken back in order, until it's finished",
+      rules.keeps_records_in_order(before, after, tx),
+    )
+    proved require keeps_records_in_order
 
     // This one is only proved, since the guards on originals cover it as the server runs. Only a
     // test that breaks a rule on purpose skips the proof.
     if not tx.skips_proof {
-      proved require rules.keeps_files_of_cloths(before, after)
+      proved require rules.spares_originals_of_cloths(before, after)
     }
 
     rules.guard(before, after, edit tx)
