@@ -1,22 +1,18 @@
 # Wax layers for batik designs
 
-An HTTP store for a batik workshop's designs. It aligns a design's wax layers, dyes the cloth by the
-workshop's own table, and reports the areas that would come out wrong or unknown. Designers preview a
-replacement before they upload it, and a cloth in progress keeps the files that it started with. Artisans
-get a sheet for each step, and record the steps as they do them. A finished cloth can take a newer dye table.
-
-    stet build && tmp/main    # serves http://127.0.0.1:8080, and keeps its data in data/
-
-`HOST`, `PORT` and `DATA` change those.
-
-**Set `JOIN_CODE` whenever strangers can reach the server.** Without it anyone may sign up and fill the
-server's memory, and then every workshop's new work is refused. With it, `POST /join` also needs exactly
-that text as `code` in its body, or it gets 403 `bad_code`. It has to be at least 16 bytes, or the server
-won't start. Guesses aren't limited, so choose a random one, as from `openssl rand -hex 16`. Change it and
-restart if it gets out. Accounts that already exist, their tokens and logging in aren't affected.
+In batik, wax shields parts of a cloth from each dye bath. This server stores a workshop's designs, and
+works out how each would come out. It lines up a design's wax layers, dyes the cloth by the workshop's own
+table of dye combinations, and reports the areas that would be wrong or unknown. Designers can preview a
+replacement for a file before they upload it. Artisans start a cloth, which keeps the files that it started
+with, and follow a sheet for each step.
 
 ## Try it
-This uses the small flower in example/, and needs curl and Python.
+Build the server and start it. It serves http://127.0.0.1:8080, and keeps its data in data/.
+
+    stet build && tmp/main
+
+Run this in a second terminal, from the same folder. It needs curl and Python. It signs Ann up, uploads the
+small flower in example/, and checks it.
 
 ```sh
 api=http://127.0.0.1:${PORT:-8080}
@@ -25,60 +21,119 @@ token=$(curl -s $api/join --json '{"name": "ann", "password": "a long password"}
 call() { curl -s -w '\n' -H "Authorization: Bearer $token" "$@"; }
 
 workshop=$api/workshops/$(call $api/workshops --json '{"name": "Solo"}' | field id)
-call -T example/dyes.txt $workshop/dyes
 id=$(call $workshop/designs --json '{"name": "Flower"}' | field id)
+design=$workshop/designs/$id
+call -T example/dyes.txt $workshop/dyes >/dev/null
 for name in chart baths petals heart tips; do
-  call -T example/$name.txt $workshop/designs/$id/files/$name.txt | field version
+  call -T example/$name.txt $design/files/$name.txt >/dev/null
 done
-call $workshop/designs/$id/check
+call $design/check
+```
 
-# What if the heart's wax were one cell to the left?
-sed 's/\.#/#./' example/heart.txt | call --data-binary @- $workshop/designs/$id/preview/heart.txt
+This comes back, on one line and with a longer `version`.
 
-cloth=$(call $workshop/cloths --json '{"name": "Sarong", "design": "'$id'"}' | field id)
-call -o tmp/sarong.zip $workshop/cloths/$cloth/originals
+```json
+{"version":"74612315af32…","verdict":"right","problems":[],"warnings":[],
+ "cells":{"right":35,"wrong":0,"unknown":0},"missing_combinations":[],"area_count":0,"areas":[],
+ "map":["1.......2",
+        ".-------.",
+        ".-------.",
+        ".-------.",
+        ".-------.",
+        ".-------.",
+        "3........"]}
+```
 
-# An artisan's round. Ann adds Adi, and from then on the calls are his.
+The layers line up, and all 35 cells come out as the chart intends, so the verdict is `right`. The map has
+a `-` for each right cell, and its digits are the alignment marks.
+
+Now preview a layer. What if the wax on the flower's heart were one cell to the left?
+
+```sh
+sed 's/\.#/#./' example/heart.txt | call --data-binary @- $design/preview/heart.txt
+```
+
+The reply has a whole check from `before` and from `after`, which are cut short here, and then the `changes`.
+
+```json
+{"version":"74612315af32…","before":{"verdict":"right",…},"after":{"verdict":"wrong",…},
+ "changes":{"changed_cells":1,"removed_cells":0,"area_count":1,
+  "areas":[{"effect":"spoiled",
+            "before":{"status":"right","intended":"yellow","color":"yellow"},
+            "after":{"status":"wrong","intended":"yellow","color":"green"},
+            "cells":1,"start":{"row":4,"column":5},"top":4,"left":5,"bottom":4,"right":5}],
+  "map":["1.......2",
+         ".-------.",
+         ".-------.",
+         ".---!---.",
+         ".-------.",
+         ".-------.",
+         "3........"]}}
+```
+
+The heart, in row 4 and column 5, would be bare in the indigo bath, and so turn from yellow to green. The
+map marks that spoiled cell with `!`. Nothing was saved, so the flower is still right.
+
+### An artisan's round
+Ann adds Adi to the workshop. He starts a cloth of the flower, and records each step as he does it.
+
+```sh
 adi=$(curl -s $api/join --json '{"name": "adi", "password": "another long password"}')
 call -X PUT $workshop/people/$(echo "$adi" | field id) --json '{"role": "artisan"}'
-token=$(echo "$adi" | field token)
-sarong=$workshop/cloths/$cloth
+token=$(echo "$adi" | field token)                        # From here on, the calls are his.
 
-call $sarong/steps
-next=$(($(call $sarong | field steps_done) + 1))
-call $sarong/steps/$next | python3 -m json.tool    # where the wax goes
-call -X POST $sarong/steps/$next/done | field steps_done
+sarong=$workshop/cloths/$(call $workshop/cloths --json '{"name": "Sarong", "design": "'$id'"}' | field id)
+call -o tmp/sarong.zip $sarong/originals                  # This saves the cloth's files.
+call $sarong/steps                                        # There are five.
+call $sarong/steps/1 | python3 -m json.tool               # The first sheet shows where the wax goes.
+call -X POST $sarong/steps/1/done | field steps_done      # This prints 1.
 
-call -X POST $sarong/steps/3/done                  # refused, since it would skip a bath
-call -X POST $sarong/steps/2/done | field steps_done
-call -X DELETE $sarong/steps/2/done | field steps_done    # it wasn't dyed after all
-call $sarong/cells/2/5                             # how one tip comes to be blue
+call -X POST $sarong/steps/3/done                         # This is refused, since it would skip a bath.
+call -X POST $sarong/steps/2/done | field steps_done      # This prints 2.
+call -X DELETE $sarong/steps/2/done | field steps_done    # It wasn't dyed after all, so it's 1 again.
+call $sarong/cells/2/5                                    # This shows how one tip comes to be blue.
 
 for step in 2 3 4 5; do call -X POST $sarong/steps/$step/done | field steps_done; done
 call -X POST $sarong/finish | field finished_at
 ```
 
+## Running it for a workshop
+`HOST`, `PORT` and `DATA` set the server's address and the folder for its data.
+
+**Set `JOIN_CODE` whenever strangers can reach the server.** Without it anyone may sign up and fill the
+server's memory, and then every workshop's new work is refused. With it, `POST /join` also needs exactly
+that text as `code` in its body, or it gets 403 `bad_code`. It has to be at least 16 bytes, or the server
+won't start. Guesses aren't limited, so choose a random one, as from `openssl rand -hex 16`. Change it and
+restart if it gets out. Accounts that already exist, their tokens and logging in aren't affected.
+
+**Give every workshop two owners.** A token ends 30 days after its login, or when it's logged out. An
+account has at most 20, so one more login ends the one that was used least recently. No route changes or
+resets a password. So if a sole owner forgets theirs, nobody can add or remove people once their token ends.
+
 ## The files
-All are UTF-8 text, with lines that end in LF or CR LF. Color names ignore case, extra spaces of any kind
-and invisible characters, and may take 60 bytes in lower case. A name that has nothing else is refused as a
-missing one.
+All are UTF-8 text, with lines that end in LF or CR LF.
 
 | File | What it holds |
 |-|-|
 | `dyes.txt` | The workshop's table, with lines such as `yellow + indigo = green`: the cloth's color, the dye and the result. Nothing is inferred, not even the reverse order or `blue + blue`. A new workshop's is empty, but an upload or a preview with no combination gets 400 `bad_file`. |
 | `baths.txt` | The bath order: `cloth COLOR`, and then one `wax LAYER`, `remove LAYER` or `dye COLOR` on each line. |
 | `chart.txt` | A legend with lines such as `g = green`, and then a grid of those letters. Its dots and marks aren't cloth. |
-| Any other `NAME.txt` | A layer, which is a grid with `#` where wax goes on or comes off, and `.` elsewhere. NAME is up to 60 of a-z, 0-9, `-` and `_`. |
+| Any other `NAME.txt` | A layer, which is a grid with `#` where wax goes on or comes off, and `.` elsewhere. NAME is up to 60 of a-z, 0-9, `-` and `_`. Windows may not unpack one that's named `aux`, `con` or `nul`. |
 
 In the first two, a line that begins with `#` is a comment.
 
+**A color's name** may take 60 bytes in lower case. It ignores case, extra spaces of any kind and most
+invisible characters, and a name that has nothing else is refused as a missing one. Marks for the direction
+of text, such as U+200E, aren't ignored. They're refused, as control characters, `+`, `=` and `#` are. A
+dotless ı doesn't match I, so `KIRMIZI` and `kırmızı` are different colors.
+
 **Alignment marks** are digits. A grid needs at least one, and may use each once. A layer is slid
-until all of its marks lie on the chart's marks of the same digits, so it may have margins of its own.
-Use three that aren't in a line, and a layer that's flipped or turned will be caught.
+until all of its marks lie on the chart's marks of the same digits, so it may have margins of its own. It's never
+turned or flipped to fit. Use three marks that aren't in a line, and a layer that's drawn that way will be caught.
 
 ## Routes
 `POST /join` and `/login` take `{name, password}`, and return an account's `id` and a bearer `token`.
-`/join` also takes the `code`, if one is set. `POST /logout` ends the session. `POST /workshops` founds
+`/join` also takes the `code`, if one is set. `POST /logout` ends its token. `POST /workshops` founds
 a workshop from `{name}`, and `GET /workshops` lists yours. The rest are under `/workshops/:workshop`. An
 artisan may use every GET, a designer may do all that an artisan may, and an owner may do everything.
 
@@ -91,7 +146,7 @@ artisan may use every GET, a designer may do all that an artisan may, and an own
 | `GET`, `DELETE /designs/:id` | designer | A design's `version`, and each file's SHA-256 |
 | `GET`, `PUT`, `DELETE /designs/:id/files/:name` | designer | One file, as the body |
 | `POST /designs/:id/preview/:name` | designer | What the body would change as that file, which may be `dyes.txt`. It saves nothing, and gets its upload's 409 if the design or the workshop has no room for the file |
-| `GET`, `POST /cloths` | artisan | Lists cloths, or starts one from `{name, design}`. A wrong or unknown design also needs `"accept_flaws": true` |
+| `GET`, `POST /cloths` | artisan | Lists cloths, or starts one from `{name, design}`. A wrong or unknown design also needs `"accept_flaws": true`, as for a trial cloth that's to find a missing combination |
 | `GET`, `DELETE /cloths/:id` | designer | A cloth, its files and `steps_done`. It can be deleted once it's finished |
 | `POST`, `DELETE /cloths/:id/steps/:n/done` | artisan | Records the next step, or takes back the last. Only a designer may take back someone else's |
 | `POST /cloths/:id/finish` | artisan | Marks it finished. With some steps recorded but not all, it gets 409 `steps_left` unless the body has `"abandon": true` |
@@ -102,9 +157,21 @@ artisan may use every GET, a designer may do all that an artisan may, and an own
 | `GET /designs/:id/steps/:n`, `/cloths/:id/steps/:n` | | One step's sheet |
 | `GET /designs/:id/cells/:row/:column`, `/cloths/:id/cells/:row/:column` | | One cell's history |
 
-A list returns `items`, and `next` to send as `?from=`. An error is `{error, message}`.
+An error is `{error, message}`.
 
-A design's `version` changes with any of its files, or the dye table. Checks, sheets and previews return it,
+**A list** returns up to 50 `items`, or as many as `?limit=` says. A limit that isn't from 1 to 200 gets 400.
+If there are more items, it also has `next`, which you send as `?from=` to get the following page. A listed
+design or cloth has no `files`.
+
+**To retry a write safely,** send it with an `idempotency-key` header that you make up, and send the same
+one with the retry. That works for founding a workshop, and for every write under one. A key belongs to
+your account, and lasts a day.
+- The same request under the same key gets its first reply, and isn't done again.
+- A different request under that key gets 409 `key_reused`.
+- A request that was refused doesn't use up its key.
+- Once you leave a workshop or are removed, the replies to your earlier writes aren't sent again, in any workshop. Such a retry gets 409 `already_done`, or 404 if it starts a cloth in the workshop that you left.
+
+**A design's `version`** changes with any of its files, or the dye table. Checks, sheets and previews return it,
 and so does a ZIP's `x-design-version` header. Send it as `?if_version=` when you change the design or
 start a cloth, and you get 409 if it's out of date. A new cloth may also have `if_version` in its body.
 For `PUT /dyes` and `POST /cloths/:id/dyes`, send the SHA-256 of the workshop's table. Deleting a cloth
@@ -113,9 +180,10 @@ takes no version.
 So that a version is never lost on the way, a write under `/workshops/:workshop` gets 400 if it has an
 `If-Match` header, or a query parameter that its route doesn't take. So does a DELETE, or
 `POST /cloths/:id/dyes`, whose body is neither empty nor `{}`. The message says what wasn't taken. A GET or
-a preview ignores those.
+a preview ignores those. `If-None-Match` and `If-Unmodified-Since` are always ignored, so they protect nothing.
 
-**A check** has a `verdict` of `right`, `wrong`, `unknown` or `inconsistent`.
+**A check** has a `verdict` of `right`, `wrong`, `unknown` or `inconsistent`. One wrong cell makes it `wrong`,
+even if others are unknown. A design is checked against today's dye table, and a cloth against its own.
 - `problems` are the files that are `missing` or `misaligned`. They make it inconsistent, and then no color is given.
 - `warnings` are the layers that are `unused`, or reach `off_the_cloth`.
 - `areas` are connected cells with the same flaw. Each has its `intended` color, its real `color` or the `missing` combination, and its bounds, counted from 1 in the chart's grid. The 1,000 largest are listed, out of `area_count`.
@@ -133,6 +201,7 @@ That's the `id` and `name` of each other design that could meet a changed combin
 - What a design could meet goes by its bath order and today's table alone, whatever its wax does. It begins with the cloth's color. In each bath, every color so far meets the dye, and the table's results are added to those colors.
 - A design with no readable bath order isn't listed, and nor is any cloth.
 - The list is there even if it's empty, or the previewed design is inconsistent.
+- The list is of that moment. A table's `if_version` doesn't notice a design that's added or edited between the preview and the upload.
 
 **A new chart** is laid over the old one by its marks.
 - Only the marks on layers that the bath order names count, each digit once. If it names no layer, all the marks that the charts share count.
@@ -167,7 +236,7 @@ cloth, or else the first of these that applies:
 3. 409 `out_of_order`, unless it's the next step to record, or the last to take back.
 4. 403, if an artisan takes back someone else's.
 
-Recording the last step doesn't finish the cloth. A retry under its `idempotency-key` gets its first answer.
+Recording the last step doesn't finish the cloth.
 
 **Bringing a cloth's table up to date** lets a trial show its colors once the line that it lacked is added.
 `POST /cloths/:id/dyes` needs no body, and returns the cloth. It takes the workshop's whole table, whatever
@@ -176,82 +245,92 @@ histories, files and ZIP go by that table until you ask again. The one that it h
 something else holds it. The first of these that applies changes nothing:
 1. 409 `changed`, if `?if_version=` is out of date.
 2. 200, if the cloth already has that very table.
-3. 409 `in_progress`, if it isn't finished, since it has to keep the files that it started with.
+3. 409 `in_progress`, if it's neither finished nor abandoned, since it has to keep the files that it started with.
 
 **Limits.** A file may take 128 KiB, a grid 300 by 300 cells, a bath order 100 steps, and a design 120
 files. A workshop may have 500 people, 1,000 designs, 10,000 cloths and 5,000 different files, and an
 account may found 20 workshops. All stored data has to fit in memory.
 
 ## What's proved, and what's tested
-The proofs hold for all inputs, with these gaps:
-- They take each file as the server reads it, so they wouldn't catch a line or a color's name that it misreads.
-- They end before a reply is written as JSON or as a ZIP.
-- Unless a rule speaks of a route, it's proved of the code that does the job. That the route hands that code the right things, and passes on its answer, is mostly only tested.
-- They trust sign-in, the store and the server library.
+A proof holds for all inputs, but every proof here has these gaps:
+- It takes each file as the server reads it, so it wouldn't catch a line or a color's name that's misread.
+- It ends before a reply is written as JSON or as a ZIP.
+- Unless it speaks of a route, it's about the code that does the job. That the route hands that code the right things, and passes on its answer, is mostly only tested.
+- It trusts sign-in, the store and the server library.
 
-**Proved of layers and dyes**
-- A grid's marks are just the digits that are written in it. Given a chart's grid and legend, its cloth is just the cells that have a legend's letter, in that letter's color.
-- An alignment puts every mark of the layer on the chart's, and is found whenever there is one. The layer then acts on just the cells that are under a `#`.
-- A design is consistent just if its chart, dye table and bath order can be read, and every layer that the bath order names is there, can be read and lines up. Otherwise a problem is given. A file that's called missing or misaligned really is.
-- A consistent design is dyed by its own table, and by just the steps of its bath order, in their order.
-- A waxed cell keeps its color until a step removes its wax.
-- A bare cell that meets a combination missing from the table ends as unknown, and no other cell does. `missing_combinations` has just the first one that each such cell met.
-- `PUT /dyes` never stores a table that has no combination. That it takes every other good table is only tested.
+The rules are numbered as in NOTES.md.
 
-**Proved of checks, downloads and previews**
-- The verdict that a check's route returns is for the stored files of that design or cloth, read at one moment. It's `inconsistent` just if they don't fit. Otherwise it's `right` just if every cell comes out as intended, and `wrong` just if some cell is known not to.
-- A design's download route packs just the files that its cloth needs, as they were stored at one moment. They fit together, and make the same cloth as the whole design. A cloth's download route packs just its own files.
-- A preview's verdicts are those before and after that one replacement, and it has `changes` just if both are consistent.
-- A preview lays one chart over the other by the rules under "A new chart".
-- With the charts laid that way, it finds just the cells that differ, counts the changed and removed ones exactly, and rightly calls each `fixed`, `spoiled`, `altered` or `added`. If marks have moved, that way may not be how the cloth really lies.
-- In a design with layers, a preview finds no change if the layers' marks stay put and every cell comes out as it did. That moving the chart's other marks leaves the cells as they were is only tested.
-- If a design's bath order is judged safe from a new table, that table changes none of its cells, whatever its wax does. That `other_designs` has all the rest, and none that it needn't, is only tested.
+1. **Wax keeps a color.** *Proved:* A layer acts on just the cells under its `#`, and a waxed cell keeps its
+   color until a step removes its wax.
+2. **Nothing is guessed.** *Proved:* A cell is unknown just if it met a missing combination while bare.
+   `missing_combinations` has just the first that each such cell met.
+3. **The verdict is true.** *Proved:* A design is consistent just if the files that it needs are there, can
+   be read and line up. It's then dyed by its own table and steps. It's `right` just if every cell comes out
+   as intended, and `wrong` just if one is known not to. A check's route gives that verdict for the stored
+   files of one moment. A file that's called missing or misaligned really is. *Not proved:* The tally,
+   areas, map and warnings are only tested. So are which files are called unreadable, and that every problem
+   is listed.
+4. **A cloth keeps its files.** *Proved:* It starts with just the checked files that it needs. Its design
+   has to be unchanged, match any `if_version`, and be right or have its flaws accepted. Nothing else in the
+   check holds it back. No route deletes a cloth in progress, changes its files or its version, or edits or
+   removes a stored file that any cloth holds. *Not proved:* That a cloth outlasts a crash, or opens if an
+   older release stored it, is only tested.
+5. **A download is one whole set.** *Proved:* A design's route packs just the files that its cloth needs,
+   from one moment, and they fit together. A cloth's route packs just its own. *Not proved:* It's only
+   tested that an upload is stored byte for byte, and that two ZIPs of one version are the same.
+6. **A preview is true.** *Proved:* Its verdicts are those before and after that one replacement, and it has
+   `changes` just if both are consistent. It lays the charts as under "A new chart", which may not be how
+   the cloth really lies. The cells that then differ are found, counted and labeled exactly. The compiler
+   checks that it saves nothing. *Not proved:* Its areas and map are only tested. So are that it compares
+   the right two designs, and that it matches its upload, even in being refused for lack of room.
+7. **An unused mark changes nothing.** *Proved:* In a design with layers, a preview finds no change if their
+   marks stay put and every cell comes out as it did. *Not proved:* That moving another mark leaves the
+   cells as they were is only tested.
+8. **A table changes only the listed designs.** *Proved:* If a bath order is judged safe from a new table,
+   that table changes none of its cells, whatever its wax does. *Not proved:* That `other_designs` has all
+   the rest, and none that it needn't, is only tested.
+9. **Sheets and histories agree.** *Proved:* After each step, a cell's history agrees with the cloth that
+   the sheet is drawn from, and both end as the check does. A step's work is just the cells whose wax it
+   changes, or the bare ones in a bath. No two colors share a letter, other than `*`. *Not proved:* Drawing
+   the maps and the legend is only tested. So are which letter a color gets, and that the routes use the
+   right files, step and cell.
+10. **A record stays in order.** *Proved:* On any route, it starts empty, and changes only by gaining its
+    next step, in the caller's name and at that time, or by losing its last. An artisan can't take back
+    someone else's. A finished cloth stays finished, with the same record. Until then the next step can
+    always be recorded, and the last taken back by someone who's allowed to. Finishing is refused just if
+    some steps are recorded but not all, and the cloth isn't abandoned. *Not proved:* Which refusal comes
+    first, reading `abandon`, and that the route passes on the right step are only tested.
+11. **A cloth has one table.** *Proved:* On any route, a finished cloth's files and version change only when
+    a designer or an owner gives it the workshop's table. That changes nothing else about it, and no other
+    cloth, design or workshop. It's refused just if `if_version` is out of date, or the cloth is in progress
+    and has another table. Nothing changes then, or if it has the table already. *Not proved:* It's only
+    tested that its version then differs, that its sheets and histories go by the same table as its check
+    and ZIP, and which refusal it gets.
+12. **Roles are obeyed.** *Proved:* On any route, a workshop is changed only as the caller's role allows,
+    and its name, files, designs and cloths are opened only for its people. *Not proved:* Who sees the list
+    of people is only tested, and so is that someone who has left can't get an old reply by a retry.
+13. **Outsiders learn nothing.** *Not proved:* Beyond rule 12, this is only tested, by comparing an
+    outsider's replies with and without a dye table, a design or a cloth.
+14. **The join code is needed.** *Proved:* While one is set, `POST /join` signs up only someone who sends
+    that very text. The compiler checks that no other route calls the library to sign someone up. *Not
+    proved:* Reading the code, its least length, and that it isn't shown or logged are only tested.
+15. **No version is ignored.** *Not proved:* This is only tested, by sending every write under a workshop
+    parameters, an `If-Match` and bodies that it doesn't take.
 
-**Proved of sheets and histories**
-- A cell's history has its intended color. After each step, it has the cell's wax and its color or missing combination, by the same rules as a check.
-- The cloth that a sheet is drawn from has each cell as its history does. After the last step, it has just the check's cells, colors and unknowns. Its work is just the cells whose wax the step changes, or the bare ones in a bath.
-- No two colors are given the same letter, other than `*`. Drawing a sheet's maps and legend with those letters is only tested. So is which letter a color gets, and that it's the same on every sheet.
+A few more things are proved. A grid's marks are just its digits, a chart's cloth is just the cells that have
+a legend's letter, and a layer's alignment is found whenever there is one. `PUT /dyes` never stores a table
+that has no combination, though it's only tested that it takes every other good one.
 
-**Proved of cloths**
-- A cloth starts only if its design still has the files that were checked, and any `if_version` matches. The design has to be right, or else consistent with its flaws accepted. Nothing else in the check holds back a right design.
-- It starts with just the checked files that it needs, dye table included.
-- On any route, a new cloth has its design's chart and bath order, its workshop's dye table, no other file that isn't the design's, and no step recorded.
-- No route deletes a cloth that's in progress, or changes its version or which files it has. No route edits or removes a stored file that any cloth holds.
-- On any route, a finished cloth's files change only when a designer or an owner gives it the workshop's dye table. Its version changes at no other time, and nothing else about it changes with them.
-- Bringing a cloth's table up to date gives it the workshop's table, and keeps its other files. It changes no other cloth, design or workshop. That it drops no file that a design or a workshop still holds is checked on every call.
-- That update is refused just if `if_version` is out of date, or the cloth is in progress and has another table. If it's refused, or the cloth already has the table, nothing changes.
-- On any route, a cloth's record changes only by gaining the next step of its own bath order, in the caller's name and at that time, or by losing its last. An artisan can't take back someone else's. A finished cloth stays finished, and its record never changes.
-- Until a cloth is finished, its next step can always be recorded, and its last taken back by someone who's allowed to. Finishing is refused just if some of its steps are recorded but not all, and it isn't abandoned.
+Some rules are checked on every change, and aren't proved. Those are the quotas, that a workshop has an owner,
+and that each file is stored under its own hash, for just as long as something holds it. So rules 4 and 5 also
+rest on those checks, and on SHA-256.
 
-**Proved of access**
-- On any route, a workshop is changed only as the caller's role allows. Only an owner adds people, sets their roles or removes others, and an artisan can't change a design or the dye table.
-- On any route, a workshop's name, files, designs and cloths are opened only for its people. That someone who has left can't get an old reply again by a retry is only tested.
-- While a join code is set, `POST /join` signs up only someone who sends that very text.
+Everything else is only tested, such as the rest of reading the files, versions, lists, tokens, retries,
+simultaneous requests, and that a valid request gets through its route.
 
-**Checked, but not proved.** The compiler checks that a preview saves nothing, and that only `POST /join`
-calls the library to sign someone up or add an account. A change to the data is refused unless each file
-is stored under its own hash, and is stored for just as long as a cloth, a design or a workshop holds it.
-That a hash always stands for the same text rests on that, and on SHA-256.
-The quotas, and that a workshop has an owner, are checked in the same way.
-
-**Only tested**
-- The rest of reading the files: their lines, color names, legends, steps and dye tables.
-- Warnings, which files are called unreadable, and that every problem is listed.
-- That a preview hands the comparison the designs from before and after its replacement.
-- A report's tally, the areas and maps of reports and previews, versions, JSON and ZIPs, and that two ZIPs of one version are the same.
-- That the routes for steps, sheets and histories use the right files, step and cell, and each step's action, layer, dye and `done`.
-- Which refusal a change to the record gets, that its route passes on the step that was asked for, and reading `abandon`.
-- That a cloth's version differs once it has a new table, that its sheets and histories go by the same table as its check and ZIP, and which refusal an update gets.
-- That a cloth which an older release stored still opens, by test/older_cloth.py.
-- That an upload is stored byte for byte, and that a preview matches the real replacement, and is refused for lack of room just when its upload is.
-- That a valid request gets through its route, who sees the list of people, and that an outsider can't tell what dye table, designs or cloths a workshop has.
-- That a write is refused for a query parameter, an `If-Match` or a body that it doesn't take. That's tried on every write under a workshop.
-- Reading the join code from the setting and from a request, its least length, and that it isn't shown or logged.
-- Crashes, retries and simultaneous requests.
-
-src/model.tests is a plain model of a small design. Generated designs are compared with it as reports,
-as previews, as sheets, and through the server as they're edited, started and given new tables. A cloth's record has a
-model too, in src/main.tests. test/largest.py runs the largest designs through the built server, where a
-preview takes about 2 s and 160 MB and a sheet under 1 s, and then designs whose checks take about as
-long as the server's usual CPU limit. slow/near_cpu_limit.sh sends many more of those. test/most_designs.py
+`stet prove` proves the claims, and `stet test --scripts` runs the tests. Those in src/scenes/ run the whole
+server. Generated designs are compared with the plain model in src/model.tests, and a cloth's record with
+the one in src/scenes/records.tests. test/largest.py runs the largest designs through the built server, where
+a preview takes about 2 s and 160 MB and a sheet under 1 s. It also sends requests that take about as long as
+the server's usual CPU limit, and slow/near_cpu_limit.sh sends many more of those. test/most_designs.py
 previews a table for 1,000 designs with the largest bath orders, which takes about 3 s.
