@@ -128,8 +128,9 @@ of text, such as U+200E, aren't ignored. They're refused, as control characters,
 dotless ı doesn't match I, so `KIRMIZI` and `kırmızı` are different colors.
 
 **Alignment marks** are digits. A grid needs at least one, and may use each once. A layer is slid
-until all of its marks lie on the chart's marks of the same digits, so it may have margins of its own. It's never
-turned or flipped to fit. Use three marks that aren't in a line, and a layer that's drawn that way will be caught.
+until all of its marks lie on the chart's marks of the same digits, so it may have margins of its own.
+It's never turned or flipped to fit. With three marks that aren't in a line, a layer that was drawn flipped
+or turned is always reported.
 
 ## Routes
 `POST /join` and `/login` take `{name, password}`, and return an account's `id` and a bearer `token`.
@@ -146,7 +147,7 @@ artisan may use every GET, a designer may do all that an artisan may, and an own
 | `GET`, `DELETE /designs/:id` | designer | A design's `version`, and each file's SHA-256 |
 | `GET`, `PUT`, `DELETE /designs/:id/files/:name` | designer | One file, as the body |
 | `POST /designs/:id/preview/:name` | designer | What the body would change as that file, which may be `dyes.txt`. It saves nothing, and gets its upload's 409 if the design or the workshop has no room for the file |
-| `GET`, `POST /cloths` | artisan | Lists cloths, or starts one from `{name, design}`. A wrong or unknown design also needs `"accept_flaws": true`, as for a trial cloth that's to find a missing combination |
+| `GET`, `POST /cloths` | artisan | Lists cloths, or starts one from `{name, design}`. A wrong or unknown design also needs `"accept_flaws": true`, since a trial cloth is how a workshop learns a combination |
 | `GET`, `DELETE /cloths/:id` | designer | A cloth, its files and `steps_done`. It can be deleted once it's finished |
 | `POST`, `DELETE /cloths/:id/steps/:n/done` | artisan | Records the next step, or takes back the last. Only a designer may take back someone else's |
 | `POST /cloths/:id/finish` | artisan | Marks it finished. With some steps recorded but not all, it gets 409 `steps_left` unless the body has `"abandon": true` |
